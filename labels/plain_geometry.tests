@@ -1,0 +1,42 @@
+// Slow and obvious geometry in floats, for tests to judge the library by. It calls none of the
+// library's own geometry.
+import ./geometry { Cell }
+
+pub data Spot { x: F64, y: F64 }
+
+// Returns the cell's corners, clockwise on the page.
+pub fn outline(cell: Cell) -> List<Spot> {
+  [(0, 0), (1, 0), (1, 1), (0, 1)].map(((along, down)) => Spot {
+    x: F64(cell.corner.x + along * cell.along.x + down * cell.down.x),
+    y: F64(cell.corner.y + along * cell.along.y + down * cell.down.y),
+  })
+}
+
+fn side(from: Spot, to: Spot, spot: Spot) -> F64 {
+  (to.x - from.x) * (spot.y - from.y) - (to.y - from.y) * (spot.x - from.x)
+}
+
+// Cuts one outline down by each side of the other, and asks whether any area is left.
+pub fn overlap(a: Cell, b: Cell) -> Bool {
+  knife = outline(b)
+  var rest = outline(a)
+  for i, from in knife {
+    to = knife[(i + 1) % 4]
+    var kept = List<Spot>()
+    for j, p in rest {
+      q = rest[(j + 1) % rest.size]
+      (p_side, q_side) = (side(from, to, p), side(from, to, q))
+      if p_side >= 0.0 { kept.push(p) }
+      if p_side * q_side < 0.0 {
+        share = p_side / (p_side - q_side)
+        kept.push(Spot { x: p.x + (q.x - p.x) * share, y: p.y + (q.y - p.y) * share })
+      }
+    }
+
+    rest = kept
+  }
+
+  var area = 0.0
+  for i in 2..rest.size { area += side(rest[0], rest[i - 1], rest[i]) }
+  area > 0.000000001
+}
