@@ -11,3 +11,6 @@
 3. A label that crosses a sheet edge is on every sheet that it touches, with exactly the same position and shape, whichever sheets were asked for before, or none. Ties and long chains of conflicts make no difference.
 4. Nothing goes missing silently. Every feature on a sheet either has its label there, or is listed with a true reason.
 5. A label belongs to its feature: it's beside its point, along its road or wholly inside its area. Its text is never cut by the outer edge of the map.
+
+## Other rules
+- A character of width 0, such as a combining accent, stays with the letter before it. There's no kerning or shaping, and text runs from left to right in the order given.
