@@ -1,0 +1,49 @@
+// A feature together with its font, which is all that its label's positions depend on.
+import ./features { Feature }
+import ./fonts { Font, Unprintable }
+import ./geometry { Rect }
+import ./points
+import ./shapes { Misfit, Shape }
+
+pub data Entry { feature: Feature, font: Frozen<Font> }
+
+pub type Positions = found(List<Shape>) | misfit(Misfit)
+
+// Returns a rectangle that covers the feature and every position of its label. It's much quicker to
+// work out than the positions are.
+pub fn Entry.reach(self) -> Rect {
+  match @feature.site {
+    :point(at, radius) => {
+      // Text that can't be printed takes no space, and `positions` says why.
+      width = @font.measure(@feature.label) catch _ { return Rect.at(at.point()) }
+      points.reach(at.point(), radius, width, @font.height)
+    }
+  }
+}
+
+// Returns the label's positions on a map that covers `region`, best first. They mustn't depend on
+// any sheet or any other feature, or neighboring sheets could disagree.
+pub fn Entry.positions(self, region: Rect) -> Positions {
+  shapes = @shapes(region) catch e {
+    return :misfit(match e {
+      Unprintable(:no_text) => :no_text
+      Unprintable(:unknown_character(char)) => :unknown_character(char)
+      Misfit(misfit) => misfit
+    })
+  }
+
+  :found(shapes)
+}
+
+fn Entry.shapes(self, region: Rect) -> List<Shape> {
+  match @feature.site {
+    :point(at, radius) => points.positions(at.point(), radius, @feature.label, @font, region)
+  }
+}
+
+// Whether any of the feature itself is in the rectangle or on its edge.
+pub fn Entry.lies_on(self, rect: Rect) -> Bool {
+  match @feature.site {
+    :point(at, _) => rect.covers(Rect.at(at.point()))
+  }
+}

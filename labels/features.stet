@@ -1,0 +1,23 @@
+// The things on a map that have names.
+import ./fonts { Length }
+import ./geometry { Point }
+
+// With every input inside this range, sums of coordinates fit in an Int, and products in an i128.
+pub const max_coordinate = 1_000_000_000_000
+
+pub type Coordinate = Int where -max_coordinate <= it <= max_coordinate
+pub data Vertex { x: Coordinate, y: Coordinate }
+
+internal fn Vertex.point(self) -> Point { Point { x: @x, y: @y } }
+
+pub type Site =
+  // A town or a peak. A square that reaches `radius` from it each way is kept for its symbol.
+  | point(at: Vertex, radius: Length)
+
+pub data Feature {
+  id: Text,
+  label: Text,
+  priority: Int,  // A higher number is more important.
+  font: Text,
+  site: Site,
+}

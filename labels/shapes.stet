@@ -1,0 +1,34 @@
+// A label in one position: what's drawn, and the space that it takes.
+import ./geometry { Cell, Rect }
+
+pub type Mark = text(Text) | symbol
+
+// A straight piece of a label, such as a line of text, one letter on a bend or a town's dot.
+pub data Piece { mark: Mark, cell: Cell }
+
+pub type Shape { pub readonly pieces: List<Piece>, pub readonly bounds: Rect }
+
+// Why a label has no position, even on a map with no other labels.
+pub type Misfit =
+  | no_text
+  | unknown_character(Char)  // Its font has no width for this.
+  | off_map                  // The feature is outside the map, or its label would cross the edge.
+
+internal fn Shape.new(take pieces: List<Piece>) -> Shape {
+  require not pieces.is_empty()
+
+  var bounds = pieces[0].cell.bounds()
+  for piece in pieces { bounds = bounds.joined(piece.cell.bounds()) }
+  Shape { pieces, bounds }
+}
+
+internal fn Shape.clashes(self, other: Shape, gap: Size) -> Bool {
+  @bounds.grown(gap).meets(other.bounds)
+    and @pieces.any(mine => other.pieces.any(theirs => mine.cell.clashes(theirs.cell, gap)))
+}
+
+// Whether some of the label's area is inside the rectangle.
+internal fn Shape.touches(self, rect: Rect) -> Bool {
+  page = Cell.upright(rect.left, rect.top, rect.width(), rect.height())
+  @pieces.any(piece => piece.cell.clashes(page, 0))
+}
