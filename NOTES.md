@@ -15,3 +15,5 @@
 ## Other rules
 - A character of width 0, such as a combining accent, stays with the letter before it. There's no kerning or shaping, and text runs from left to right in the order given.
 - A point's label is tried at the upper right, lower right, upper left, lower left, right, left, top and bottom, in that order. A point outside the map gets no label. Its symbol may cross the map's edge.
+- A label is on a sheet if some of its area is, so one that only reaches the edge isn't. A feature that's exactly on an edge is on both sheets.
+- A more important label takes its best position even if another would have left room for a lesser one.

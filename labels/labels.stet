@@ -1,13 +1,92 @@
-// Places the labels of a map that's printed as a grid of sheets.
+// Places the labels of a map that's printed as a grid of sheets. Make a Placer from an Atlas, and
+// ask it for any sheets in any order.
 
 pub module
 
+import ./atlases
+import ./contest { Contest }
+import ./features
 import ./fonts
 import ./geometry
+import ./grids
+import ./shapes
 
-pub type Point = geometry.Point
-pub type Rect = geometry.Rect
-pub type Cell = geometry.Cell
+pub type Atlas = atlases.Atlas
+pub type AtlasError = atlases.AtlasError
+pub type Grid = grids.Grid
+pub type Extent = grids.Extent
 pub type Font = fonts.Font
 pub type Length = fonts.Length
 pub type Height = fonts.Height
+pub type Feature = features.Feature
+pub type Site = features.Site
+pub type Vertex = features.Vertex
+pub type Coordinate = features.Coordinate
+
+pub type Shape = shapes.Shape
+pub type Piece = shapes.Piece
+pub type Mark = shapes.Mark
+pub type Misfit = shapes.Misfit
+pub type Cell = geometry.Cell
+pub type Point = geometry.Point
+pub type Rect = geometry.Rect
+
+// Both lists go from the most important feature to the least. Coordinates are the map's, and a
+// label that crosses the frame is given whole.
+pub data Sheet { frame: Rect, labels: List<Label>, left_off: List<LeftOff> }
+
+pub data Label { id: Text, shape: Shape }
+
+// A feature that's on the sheet, though its label isn't.
+pub data LeftOff { id: Text, reason: Reason }
+
+pub type Reason =
+  | blocked(by: List<Text>)  // Each position is taken by one of these features' labels.
+  | elsewhere                // It's placed, but on another sheet.
+  | misfit(Misfit)
+
+// Remembers what it has decided, which makes later sheets quicker and never changes them.
+pub type Placer { pub readonly grid: Grid, contest: Contest }
+
+pub fn Placer.new(atlas: Atlas) -> Placer fails AtlasError {
+  entries = atlases.ranked_entries(atlas)
+  Placer { grid: atlas.grid, contest: Contest(entries, atlas.grid.region(), atlas.gap) }
+}
+
+// Columns and rows count from 1. Returns none if the grid has no such sheet.
+pub fn Placer.sheet(edit self, column: Int, row: Int) -> Sheet? {
+  sheet_in(edit @contest, try @grid.frame(column, row))
+}
+
+// Returns all the sheets laid together.
+pub fn Placer.whole_map(edit self) -> Sheet { sheet_in(edit @contest, @grid.region()) }
+
+fn sheet_in(edit contest: Contest, frame: Rect) -> Sheet {
+  var labels = List<Label>(), left_off = List<LeftOff>()
+  for rank in 0..contest.entries.size {
+    if not contest.reaches[rank].meets(frame) { continue }
+    contest.decide(rank)
+
+    entry = contest.entries[rank]
+    if contest.verdicts[rank] is :placed(shape, _) and shape.touches(frame) {
+      labels.push(Label { id: entry.feature.id, shape })
+    } else if entry.lies_on(frame) {
+      left_off.push(LeftOff { id: entry.feature.id, reason: reason_for(contest, rank) })
+    }
+  }
+
+  Sheet { frame, labels, left_off }
+}
+
+fn reason_for(contest: Contest, rank: Int) -> Reason {
+  match contest.verdicts[rank] {
+    :placed(_, _) => :elsewhere
+    :blocked(blockers) => {
+      var ranks = blockers.sorted()
+      ranks.dedup()
+      :blocked(ranks.map(blocker => contest.entries[blocker].feature.id))
+    }
+    :misfit(misfit) => :misfit(misfit)
+    :undecided => panic("a label has no verdict after it was decided")
+  }
+}

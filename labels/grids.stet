@@ -1,0 +1,32 @@
+// How the map is cut into sheets.
+import ./features { max_coordinate }
+import ./geometry { Rect }
+
+pub type Extent = Int where 1 <= it <= max_coordinate
+
+// The map's top left corner is at (0, 0), in the sheet at column 1 and row 1.
+pub data Grid { columns: Extent, rows: Extent, sheet_width: Extent, sheet_height: Extent }
+  where columns <= max_coordinate / sheet_width and rows <= max_coordinate / sheet_height,
+    "the map is over 1,000,000,000,000 units across"
+
+pub fn Grid.region(self) -> Rect {
+  Rect { left: 0, top: 0, right: @columns * @sheet_width, bottom: @rows * @sheet_height }
+}
+
+// Returns the part of the map that a sheet shows, or none if there's no such sheet.
+pub fn Grid.frame(self, column: Int, row: Int) -> Rect? {
+  if not (1 <= column <= @columns and 1 <= row <= @rows) { return none }
+  Rect {
+    left: (column - 1) * @sheet_width,
+    top: (row - 1) * @sheet_height,
+    right: column * @sheet_width,
+    bottom: row * @sheet_height,
+  }
+}
+
+test "sheets are counted from 1, and tile the map" {
+  grid = Grid { columns: 3, rows: 2, sheet_width: 100, sheet_height: 50 }
+  expect grid.region() == Rect { left: 0, top: 0, right: 300, bottom: 100 }
+  expect grid.frame(3, 2) == Rect { left: 200, top: 50, right: 300, bottom: 100 }
+  expect grid.frame(each(0, 4), 1) is none and grid.frame(1, each(0, 3)) is none
+}

@@ -1,0 +1,73 @@
+fn town(id: Str, priority: Int, x: Int, y: Int, label: Str = "Ely") -> Feature {
+  Feature { id, label, priority, font: "plain", site: :point(Vertex { x, y }, 0) }
+}
+
+// A row of sheets so low that a label can only go to the right or the left of its town.
+fn strip(take features: List<Feature>) -> Atlas {
+  widths: Map<Char, Length> = Map.of_pairs([('E', 10), ('l', 10), ('y', 10)])
+  Atlas {
+    grid: Grid { columns: 10, rows: 1, sheet_width: 100, sheet_height: 12 },
+    fonts: Map.of_pairs([("plain", Font { height: 12, widths })]),
+    features,
+  }
+}
+
+fn sheet_alone(atlas: Atlas, column: Int) -> Sheet {
+  var placer = Placer(atlas)
+  placer.sheet(column, 1) else panic("no such sheet")
+}
+
+fn lefts(sheet: Sheet) -> Text {
+  sheet.labels.map(label => "{label.id}@{label.shape.bounds.left}").join(" ")
+}
+
+test "a label that crosses an edge is the same on both sheets" {
+  atlas = strip([town("a", 1, 90, 6)])
+  expect lefts(sheet_alone(atlas, 1)) == "a@92"
+  expect sheet_alone(atlas, 2).labels == sheet_alone(atlas, 1).labels
+  expect sheet_alone(atlas, 3).labels == []
+}
+
+test "a label that only reaches an edge isn't on the next sheet" {
+  expect sheet_alone(strip([town("a", 1, 68, 6)]), 2).labels == []
+}
+
+test "priority decides, and then the id" {
+  sheet = sheet_alone(strip([town("c", 1, 50, 6), town("b", 1, 50, 6), town("z", 2, 50, 6)]), 1)
+  expect lefts(sheet) == "z@52 b@18"
+  expect sheet.left_off == [LeftOff { id: "c", reason: :blocked(["z", "b"]) }]
+}
+
+test "a tie nine sheets away moves a label" {
+  chain = List.filled_by(24, i => town("t{i.zero_pad(2)}", 0, 960 - 40 * i, 6))
+  expect lefts(sheet_alone(strip(chain), 1)) == "t22@82 t23@42"
+
+  pushed = strip([town("a", 0, 1000, 6)].list() + chain)
+  expect lefts(sheet_alone(pushed, 1)) == "t21@88 t22@48 t23@8"
+}
+
+test "each feature on the sheet that has no label there has a reason" {
+  atlas = strip([
+    town("a", 0, 99, 6),
+    town("b", 0, 20, 6, ""),
+    town("c", 0, 20, 6, "Eye"),
+    town("d", 0, 20, 6, "E".repeat(101)),
+    town("e", 0, 101, 6, ""),
+  ])
+  expect sheet_alone(atlas, 1).left_off == [
+    LeftOff { id: "a", reason: :elsewhere },
+    LeftOff { id: "b", reason: :misfit(:no_text) },
+    LeftOff { id: "c", reason: :misfit(:unknown_character('e')) },
+    LeftOff { id: "d", reason: :misfit(:off_map) },
+  ]
+}
+
+test "an atlas with a repeated id or a missing font is refused" {
+  expect Placer(strip([town("a", 1, 0, 0), town("a", 2, 9, 9)])) fails :duplicate_id("a")
+  expect Placer(strip([Feature { ..town("a", 1, 0, 0), font: "x" }])) fails :unknown_font("a", "x")
+}
+
+test "there's no sheet outside the grid" {
+  var placer = Placer(strip([]))
+  expect placer.sheet(11, 1) is none
+}
