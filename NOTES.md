@@ -17,3 +17,5 @@
 - A point's label is tried at the upper right, lower right, upper left, lower left, right, left, top and bottom, in that order. A point outside the map gets no label. Its symbol may cross the map's edge.
 - A label is on a sheet if some of its area is, so one that only reaches the edge isn't. A feature that's exactly on an edge is on both sheets.
 - A more important label takes its best position even if another would have left room for a lesser one.
+- A road's letters are centered on it, and read from left to right or upward. They turn by at most 35° from one to the next, are never more than 110° from level, and spread on a bend so as not to overlap. Straight and central places come first.
+- Places along a road are one text height apart, or further on a long road, so that there are about 128. If none fits, the reason given is that of the middle one on the first stretch that's long enough.

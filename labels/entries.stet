@@ -1,8 +1,9 @@
 // A feature together with its font, which is all that its label's positions depend on.
-import ./features { Feature }
+import ./features { Feature, points_of }
 import ./fonts { Font, Unprintable }
 import ./geometry { Rect }
 import ./points
+import ./roads
 import ./shapes { Misfit, Shape }
 
 pub data Entry { feature: Feature, font: Frozen<Font> }
@@ -12,12 +13,11 @@ pub type Positions = found(List<Shape>) | misfit(Misfit)
 // Returns a rectangle that covers the feature and every position of its label. It's much quicker to
 // work out than the positions are.
 pub fn Entry.reach(self) -> Rect {
+  // Text that can't be printed takes no space, and `positions` says why.
+  width = @font.measure(@feature.label) catch _ { 0 }
   match @feature.site {
-    :point(at, radius) => {
-      // Text that can't be printed takes no space, and `positions` says why.
-      width = @font.measure(@feature.label) catch _ { return Rect.at(at.point()) }
-      points.reach(at.point(), radius, width, @font.height)
-    }
+    :point(at, radius) => points.reach(at.point(), radius, width, @font.height)
+    :road(line) => roads.reach(points_of(line), width, @font.height)
   }
 }
 
@@ -38,6 +38,7 @@ pub fn Entry.positions(self, region: Rect) -> Positions {
 fn Entry.shapes(self, region: Rect) -> List<Shape> {
   match @feature.site {
     :point(at, radius) => points.positions(at.point(), radius, @feature.label, @font, region)
+    :road(line) => roads.positions(points_of(line), @feature.label, @font, region)
   }
 }
 
@@ -45,5 +46,6 @@ fn Entry.shapes(self, region: Rect) -> List<Shape> {
 pub fn Entry.lies_on(self, rect: Rect) -> Bool {
   match @feature.site {
     :point(at, _) => rect.covers(Rect.at(at.point()))
+    :road(line) => roads.lies_on(points_of(line), rect)
   }
 }

@@ -10,9 +10,14 @@ pub data Vertex { x: Coordinate, y: Coordinate }
 
 internal fn Vertex.point(self) -> Point { Point { x: @x, y: @y } }
 
+pub type Line = List<Vertex> where it.size >= 2, "needs at least 2 vertices"
+
+pub fn points_of(vertices: [Vertex]) -> List<Point> { vertices.map(vertex => vertex.point()) }
+
 pub type Site =
   // A town or a peak. A square that reaches `radius` from it each way is kept for its symbol.
   | point(at: Vertex, radius: Length)
+  | road(Line)
 
 pub data Feature {
   id: Text,

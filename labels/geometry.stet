@@ -15,11 +15,27 @@ pub fn Rect.at(point: Point) -> Rect {
   Rect { left: point.x, top: point.y, right: point.x, bottom: point.y }
 }
 
+// Returns the smallest rectangle that covers the points.
+pub fn Rect.around(points: [Point]) -> Rect {
+  require not points.is_empty()
+
+  var rect = Rect.at(points[0])
+  for point in points { rect = rect.joined(Rect.at(point)) }
+  rect
+}
+
 pub fn Rect.width(self) -> Int { @right - @left }
 pub fn Rect.height(self) -> Int { @bottom - @top }
 
 pub fn Rect.meets(self, other: Rect) -> Bool {
   @left <= other.right and other.left <= @right and @top <= other.bottom and other.top <= @bottom
+}
+
+pub fn Rect.meets_segment(self, from: Point, to: Point) -> Bool {
+  if not @meets(Rect.around([from, to])) { return false }
+  direction = to.minus(from)
+  (low, high) = Cell.upright(@left, @top, @width(), @height()).extent_across(direction)
+  low <= cross(direction, from) <= high
 }
 
 pub fn Rect.covers(self, other: Rect) -> Bool {

@@ -20,6 +20,7 @@ pub type Length = fonts.Length
 pub type Height = fonts.Height
 pub type Feature = features.Feature
 pub type Site = features.Site
+pub type Line = features.Line
 pub type Vertex = features.Vertex
 pub type Coordinate = features.Coordinate
 

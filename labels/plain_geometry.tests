@@ -1,6 +1,6 @@
 // Slow and obvious geometry in floats, for tests to judge the library by. It calls none of the
 // library's own geometry.
-import ./geometry { Cell }
+import ./geometry { Cell, Point }
 
 pub data Spot { x: F64, y: F64 }
 
@@ -39,4 +39,16 @@ pub fn overlap(a: Cell, b: Cell) -> Bool {
   var area = 0.0
   for i in 2..rest.size { area += side(rest[0], rest[i - 1], rest[i]) }
   area > 0.000000001
+}
+
+pub fn distance_to_line(spot: Spot, line: [Point]) -> F64 {
+  var least = F64.infinity()
+  for i in 1..line.size {
+    (x, y) = (spot.x - F64(line[i - 1].x), spot.y - F64(line[i - 1].y))
+    (dx, dy) = (F64(line[i].x - line[i - 1].x), F64(line[i].y - line[i - 1].y))
+    share = ((x * dx + y * dy) / max(dx * dx + dy * dy, 1.0)).clamp(0.0, 1.0)
+    least = min(least, (x - share * dx).hypot(y - share * dy))
+  }
+
+  least
 }

@@ -13,6 +13,8 @@ pub type Misfit =
   | no_text
   | unknown_character(Char)  // Its font has no width for this.
   | off_map                  // The feature is outside the map, or its label would cross the edge.
+  | road_too_short
+  | road_too_winding
 
 internal fn Shape.new(take pieces: List<Piece>) -> Shape {
   require not pieces.is_empty()

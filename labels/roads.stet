@@ -1,0 +1,137 @@
+// Positions along a road. Each letter is centered on the road, and turned to follow it.
+import ./fonts { Font, Letter }
+import ./geometry { Cell, Point, Rect }
+import ./shapes { Misfit, Piece, Shape }
+import ./tracks { Track, Vector }
+
+const sharpest_turn = 0.82    // The cosine of 35°, between one letter and the next.
+const furthest_over = -0.34   // The cosine of 110°. A letter that's turned further is upside down.
+const tries_per_road = 128.0  // Places along a very long road are spread out to about this many.
+
+// Returns the space that any label of this width may take.
+pub fn reach(road: [Point], width: Int, height: Int) -> Rect {
+  // A letter's center is on the road. Rounding moves its corners by less than 2.
+  Rect.around(road).grown((width + height) / 2 + 3)
+}
+
+data Candidate { shape: Shape, cost: F64 }
+
+// Returns the positions that are on the map, preferring those that are straight and central.
+pub fn positions(road: [Point], text: Str, font: Font, region: Rect) -> List<Shape> {
+  (width, height) = (F64(font.measure(text)), F64(font.height))
+  stretches = tracks.within(road, region)
+  if stretches.is_empty() { fail Misfit.off_map }
+
+  var length = 0.0
+  for track in stretches { length += track.length() }
+  step = max(length / tries_per_road, height)
+
+  letters = font.letters(text)
+  var candidates = List<Candidate>(), first_misfit: Misfit? = none
+  for track in stretches {
+    for offset in offsets((track.length() - width) / 2.0, step) {
+      middle = track.length() / 2.0 + offset
+      (shape, bend) = lay_out(track, middle, letters, width, height, region) catch misfit {
+        if first_misfit is none { first_misfit = misfit }
+        continue
+      }
+
+      candidates.push(Candidate { shape, cost: bend + offset.abs() / track.length() })
+    }
+  }
+
+  if candidates.is_empty() { fail first_misfit else Misfit.road_too_short }
+  candidates.sort_by(candidate => candidate.cost)
+  candidates.map(candidate => candidate.shape)
+}
+
+// Returns 0, -step, step, -2 * step and so on, as far as the limit.
+fn offsets(limit: F64, step: F64) -> List<F64> {
+  if limit < 0.0 { return [] }
+  var offsets: List<F64> = [0.0], next = step
+  while next <= limit {
+    offsets.extend([-next, next])
+    next += step
+  }
+
+  offsets
+}
+
+// Sets the letters around `middle`. Returns their shape, and about how many radians they turn by.
+fn lay_out(
+  track: Track,
+  middle: F64,
+  letters: [Letter],
+  width: F64,
+  height: F64,
+  region: Rect,
+) -> (Shape, F64) {
+  // Text reads from left to right, or else upward, whichever way the road was drawn.
+  chord = track.point_at(middle + width / 2.0).minus(track.point_at(middle - width / 2.0))
+  way = if chord.x > 0.0 or (chord.x == 0.0 and chord.y < 0.0) { 1.0 } else { -1.0 }
+
+  var pieces = List<Piece>(), start = middle - way * width / 2.0
+  var last_heading: Vector? = none, bend = 0.0
+  for letter in letters {
+    (cell, heading, end) = set_letter(track, start, way, F64(letter.width), height, pieces)
+    if heading.x < furthest_over { fail Misfit.road_too_winding }
+    if last_heading is some(last) {
+      if heading.dot(last) < sharpest_turn { fail Misfit.road_too_winding }
+      bend += heading.minus(last).length()
+    }
+
+    pieces.push(Piece { mark: :text(letter.text), cell })
+    last_heading = heading
+    start = end
+  }
+
+  shape = Shape(pieces)
+  if not region.covers(shape.bounds) { fail Misfit.off_map }
+  (shape, bend)
+}
+
+// Sets a letter from `start`, or a little further on if it would run into one that's already set,
+// as on the inside of a bend. Returns its cell, its direction and where along the track it ends.
+fn set_letter(
+  track: Track,
+  start: F64,
+  way: F64,
+  width: F64,
+  height: F64,
+  earlier: [Piece],
+) -> (Cell, Vector, F64) {
+  var spacing = 0.0
+  while spacing <= max(height / 2.0, 2.0) {
+    end = start + way * (spacing + width)
+    if not (-0.5 <= end <= track.length() + 0.5) { fail Misfit.road_too_short }
+
+    middle = end - way * width / 2.0
+    heading = heading_at(track, middle, way * max(width, height))
+    cell = cell_at(track.point_at(middle), heading.times(width), heading.turned().times(height))
+    if not earlier.any(piece => piece.cell.clashes(cell, 0)) { return (cell, heading, end) }
+    spacing += max(height / 50.0, 0.5)
+  }
+
+  fail Misfit.road_too_winding
+}
+
+// Returns the road's direction over a span, so that narrow letters don't follow every small kink.
+fn heading_at(track: Track, middle: F64, span: F64) -> Vector {
+  chord = track.point_at(middle + span / 2.0).minus(track.point_at(middle - span / 2.0))
+  if chord.length() == 0.0 { fail Misfit.road_too_winding }
+  chord.times(1.0 / chord.length())
+}
+
+fn cell_at(center: Vector, along: Vector, down: Vector) -> Cell {
+  corner = center.minus(along.plus(down).times(0.5))
+  Cell { corner: corner.rounded(), along: along.rounded(), down: down.rounded() }
+}
+
+// Whether any of the road is in the rectangle or on its edge.
+pub fn lies_on(road: [Point], rect: Rect) -> Bool {
+  for i in 1..road.size {
+    if rect.meets_segment(road[i - 1], road[i]) { return true }
+  }
+
+  false
+}

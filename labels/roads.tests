@@ -1,0 +1,83 @@
+import random
+import ./plain_geometry { Spot }
+
+const region = Rect { left: 0, top: 0, right: 10_000, bottom: 10_000 }
+
+fn along(road: [(Int, Int)], text: Str = "High St") -> List<Shape> {
+  font = Font { height: 100, default_width: 60 }
+  positions(road.map(((x, y)) => Point { x, y }), text, font, region)
+}
+
+test "a straight road is labeled in the middle, left to right, whichever way it's drawn" {
+  road = each([(1000, 500), (3000, 500)], [(3000, 500), (1000, 500)])
+  expect along(road, "A1")[0].pieces == [
+    Piece { mark: :text("A"), cell: Cell.upright(1940, 450, 60, 100) },
+    Piece { mark: :text("1"), cell: Cell.upright(2000, 450, 60, 100) },
+  ]
+}
+
+test "a road that runs north and south reads upward" {
+  road = each([(500, 1000), (500, 3000)], [(500, 3000), (500, 1000)])
+  expect along(road)[0].pieces.all(piece => piece.cell.along == Point { x: 0, y: -60 })
+}
+
+test "letters turn with a bend" {
+  pieces = along([(1000, 1000), (1280, 930), (1560, 1000)])[0].pieces
+  expect pieces[0].cell.along == Point { x: 58, y: -15 }
+  expect pieces[6].cell.along == Point { x: 58, y: 15 }
+}
+
+test "a straight stretch is better than a bend in the middle" {
+  pieces = along([(1000, 1000), (2000, 1000), (2900, 1400)])[0].pieces
+  expect pieces.all(piece => piece.cell.along == pieces[0].cell.along)
+}
+
+test "a road that's mostly beyond the map is labeled on it" {
+  expect along([(9000, 500), (1_000_000_000_000, 500)])[0].bounds.left == 9290
+}
+
+test "a road with no position says why" {
+  expect along([(1000, 500), (1419, 500)]) fails Misfit.road_too_short
+  expect along([(1000, 500), (1000, 500)]) fails Misfit.road_too_short
+  expect along([(1000, 500), (1250, 500), (1000, 520)]) fails Misfit.road_too_winding
+  expect along([(1000, 500), (1250, 500), (1000, 500)]) fails Misfit.road_too_winding
+  expect along([(1000, -500), (3000, -500)]) fails Misfit.off_map
+  expect along([(1000, 10), (3000, 10)]) fails Misfit.off_map
+}
+
+test "a road is on the sheets that it passes through, and no others" {
+  road = [Point { x: 0, y: 0 }, Point { x: 100, y: 100 }]
+  expect lies_on(road, Rect { left: 40, top: 30, right: 60, bottom: 40 })
+  expect not lies_on(road, Rect { left: 41, top: 30, right: 60, bottom: 40 })
+  expect not lies_on(road, Rect { left: 101, top: 101, right: 200, bottom: 200 })
+}
+
+test "letters are on the road and the map, in reach, in order and apart" (seed: u32) {
+  var rng = random.new(seed)
+  height = if rng.chance(0.3) { rng.between(1, 4) } else { 100 }
+  width = rng.between(1, 2 * height)
+  var road: List<Point> = [Point { x: rng.below(2000), y: rng.below(2000) }]
+  for i in 0..rng.between(1, 6) {
+    (dx, dy) = (rng.between(-4 * height, 4 * height), rng.between(-4 * height, 4 * height))
+    road.push(Point { x: road[i].x + dx, y: road[i].y + dy })
+  }
+
+  font = Font { height, default_width: width }
+  shapes = positions(road, "abcd", font, region) catch _ { return }
+  for shape in shapes {
+    expect region.covers(shape.bounds) and reach(road, 4 * width, height).covers(shape.bounds)
+    expect shape.pieces.map(piece => piece.mark) == [:text("a"), :text("b"), :text("c"), :text("d")]
+    for i, piece in shape.pieces {
+      corners = plain_geometry.outline(piece.cell)
+      center = Spot {
+        x: (corners[0].x + corners[2].x) / 2.0,
+        y: (corners[0].y + corners[2].y) / 2.0,
+      }
+
+      expect plain_geometry.distance_to_line(center, road) < 1.5
+      expect (Vector.of(piece.cell.along).length() - F64(width)).abs() < 1.0
+      expect (Vector.of(piece.cell.down).length() - F64(height)).abs() < 1.0
+      expect shape.pieces[..i].all(other => not plain_geometry.overlap(piece.cell, other.cell))
+    }
+  }
+}

@@ -1,0 +1,78 @@
+// Measures along roads. This uses floats, but only +, -, *, / and square roots, which round the
+// same way on every machine.
+import ./geometry { Point, Rect }
+
+pub data Vector { x: F64, y: F64 }
+
+pub fn Vector.of(point: Point) -> Vector { Vector { x: F64(point.x), y: F64(point.y) } }
+pub fn Vector.plus(self, other: Vector) -> Vector { Vector { x: @x + other.x, y: @y + other.y } }
+pub fn Vector.minus(self, other: Vector) -> Vector { Vector { x: @x - other.x, y: @y - other.y } }
+pub fn Vector.times(self, factor: F64) -> Vector { Vector { x: @x * factor, y: @y * factor } }
+pub fn Vector.dot(self, other: Vector) -> F64 { @x * other.x + @y * other.y }
+pub fn Vector.length(self) -> F64 { @dot(self).sqrt() }
+
+// Turns a quarter of the way clockwise, from a line of text's direction to its "down".
+pub fn Vector.turned(self) -> Vector { Vector { x: -@y, y: @x } }
+
+pub fn Vector.rounded(self) -> Point { Point { x: nearest(@x), y: nearest(@y) } }
+
+fn nearest(value: F64) -> Int {
+  value.round().to_int() else panic("a coordinate isn't finite")
+}
+
+fn between(from: Vector, to: Vector, share: F64) -> Vector {
+  from.plus(to.minus(from).times(share))
+}
+
+// An unbroken stretch of road. `distances[i]` is how far along it `points[i]` is, and they
+// increase.
+pub type Track { points: List<Vector>, distances: List<F64> }
+
+pub fn Track.length(self) -> F64 { @distances[@distances.size - 1] }
+
+// A distance beyond either end gives that end.
+pub fn Track.point_at(self, distance: F64) -> Vector {
+  next = @distances.partition_point(passed => passed <= distance)
+  if next == 0 { return @points[0] }
+  if next == @points.size { return @points[next - 1] }
+  (before, after) = (@distances[next - 1], @distances[next])
+  between(@points[next - 1], @points[next], (distance - before) / (after - before))
+}
+
+fn Track.extend_to(edit self, point: Vector) {
+  distance = @length() + point.minus(@points[@points.size - 1]).length()
+  if distance > @length() {
+    @points.push(point)
+    @distances.push(distance)
+  }
+}
+
+// Returns the stretches of a road that are inside the region.
+pub fn within(road: [Point], region: Rect) -> List<Track> {
+  var tracks = List<Track>()
+  for i in 1..road.size {
+    (from, to) = (Vector.of(road[i - 1]), Vector.of(road[i]))
+    (x_low, x_high) = shares_between(from.x, to.x, region.left, region.right) else continue
+    (y_low, y_high) = shares_between(from.y, to.y, region.top, region.bottom) else continue
+    (enters, leaves) = (max(max(x_low, y_low), 0.0), min(min(x_high, y_high), 1.0))
+    if enters > leaves { continue }
+
+    if tracks.is_empty() or not region.covers(Rect.at(road[i - 1])) {
+      tracks.push(Track { points: [between(from, to, enters)], distances: [0.0] })
+    }
+
+    tracks[tracks.size - 1].extend_to(between(from, to, leaves))
+  }
+
+  tracks
+}
+
+// On the way from `from` (0) to `to` (1), returns where a value is from `low` to `high`.
+fn shares_between(from: F64, to: F64, low: Int, high: Int) -> (F64, F64)? {
+  if from == to {
+    return if F64(low) <= from <= F64(high) { (0.0, 1.0) } else { none }
+  }
+
+  (a, b) = ((F64(low) - from) / (to - from), (F64(high) - from) / (to - from))
+  (min(a, b), max(a, b))
+}
