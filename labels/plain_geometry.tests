@@ -52,3 +52,18 @@ pub fn distance_to_line(spot: Spot, line: [Point]) -> F64 {
 
   least
 }
+
+// Counts the edges that a ray to the right crosses.
+pub fn is_inside(spot: Spot, rings: [List<Point>]) -> Bool {
+  var crossings = 0
+  for ring in rings {
+    for i, a in ring {
+      b = ring[(i + 1) % ring.size]
+      if (F64(a.y) > spot.y) == (F64(b.y) > spot.y) { continue }
+      x = F64(a.x) + F64(b.x - a.x) * (spot.y - F64(a.y)) / F64(b.y - a.y)
+      if x > spot.x { crossings += 1 }
+    }
+  }
+
+  crossings % 2 == 1
+}

@@ -1,0 +1,78 @@
+// Finds what's inside an area. A point is inside if it's within an odd number of the area's rings,
+// so a ring inside another is a hole, and one beside it is another part.
+import ./geometry { Point, Rect }
+
+// `upper.y` is at most `lower.y`.
+pub data Edge { upper: Point, lower: Point }
+
+pub type Outline { pub readonly edges: List<Edge>, pub readonly bounds: Rect }
+
+pub data Span { left: Int, right: Int }
+
+// Each ring is closed from its last point to its first.
+pub fn Outline.new(rings: [List<Point>]) -> Outline {
+  var edges = List<Edge>(), bounds = Rect.around(rings[0])
+  for ring in rings {
+    bounds = bounds.joined(Rect.around(ring))
+    for i, a in ring {
+      b = ring[(i + 1) % ring.size]
+      edges.push(if a.y <= b.y { Edge { upper: a, lower: b } } else { Edge { upper: b, lower: a } })
+    }
+  }
+
+  Outline { edges, bounds }
+}
+
+// Whether any of the area is in the rectangle or on its edge.
+pub fn Outline.meets(self, rect: Rect) -> Bool {
+  if @edges.any(edge => rect.meets_segment(edge.upper, edge.lower)) { return true }
+
+  // The rectangle is all inside or all outside, so one corner decides.
+  crossings =
+    @edges.count(edge => edge.passes_below(rect.top) and edge.x_at(rect.top, :floor) < rect.left)
+  crossings % 2 == 1
+}
+
+// Returns, from left to right, the spans in which all of the band from `top` to `bottom` is inside.
+pub fn Outline.spans(self, top: Int, bottom: Int) -> List<Span> {
+  require top < bottom
+
+  // Each edge in the band rules out the x that it covers there. What's between those is all inside
+  // or all outside, by how many edges cross the top of the band to its left.
+  var cuts = List<(Span, Bool)>()
+  for edge in @edges {
+    if edge.lower.y <= top or edge.upper.y >= bottom { continue }
+    cuts.push((edge.span_within(top, bottom), edge.passes_below(top)))
+  }
+
+  cuts.sort_by_int(((span, _)) => span.left)
+
+  var spans = List<Span>(), is_inside = false, reached = @bounds.left
+  for (cut, crosses) in cuts {
+    if is_inside and reached < cut.left { spans.push(Span { left: reached, right: cut.left }) }
+    reached = max(reached, cut.right)
+    if crosses { is_inside = not is_inside }
+  }
+
+  spans
+}
+
+// Whether the edge crosses a level line that's very slightly below y, and so meets no vertex.
+fn Edge.passes_below(self, y: Int) -> Bool { @upper.y <= y < @lower.y }
+
+fn Edge.x_at(self, y: Int, rounding: Round) -> Int {
+  run = (@lower.x - @upper.x).mul_div(y - @upper.y, @lower.y - @upper.y, rounding)
+  @upper.x + (run else panic("y is on the edge, and the edge isn't level"))
+}
+
+fn Edge.span_within(self, top: Int, bottom: Int) -> Span {
+  if @upper.y == @lower.y {
+    return Span { left: min(@upper.x, @lower.x), right: max(@upper.x, @lower.x) }
+  }
+
+  (from, to) = (max(@upper.y, top), min(@lower.y, bottom))
+  Span {
+    left: min(@x_at(from, :floor), @x_at(to, :floor)),
+    right: max(@x_at(from, :ceiling), @x_at(to, :ceiling)),
+  }
+}

@@ -1,0 +1,49 @@
+import random
+import ./plain_geometry { Spot }
+
+fn outline(rings: [List<(Int, Int)>]) -> Outline {
+  Outline(rings.map(ring => ring.map(((x, y)) => Point { x, y })))
+}
+
+fn lake_with_island() -> Outline {
+  outline([[(0, 0), (100, 0), (100, 100), (0, 100)], [(40, 40), (60, 40), (50, 60)]])
+}
+
+test "an island splits a band, even one that it's wholly within" {
+  expect lake_with_island().spans(0, 40) == [Span { left: 0, right: 100 }]
+  expect lake_with_island().spans(30, 70)
+    == [Span { left: 0, right: 40 }, Span { left: 60, right: 100 }]
+  expect lake_with_island().spans(45, 70)
+    == [Span { left: 0, right: 42 }, Span { left: 58, right: 100 }]
+  expect lake_with_island().spans(-1, 20) == [] and lake_with_island().spans(90, 101) == []
+}
+
+test "an area is on a sheet that it surrounds, but not on one in its hole" {
+  expect lake_with_island().meets(Rect { left: 10, top: 40, right: 20, bottom: 50 })
+  expect lake_with_island().meets(Rect { left: -10, top: -10, right: 200, bottom: 200 })
+  expect not lake_with_island().meets(Rect { left: 48, top: 42, right: 52, bottom: 46 })
+  expect not lake_with_island().meets(Rect { left: 101, top: 0, right: 110, bottom: 46 })
+}
+
+test "all of a span is inside, even if rings cross themselves and each other" (seed: u32) {
+  var rng = random.new(seed), rings = List<List<Point>>()
+  for _ in 0..rng.between(1, 2) {
+    var ring = List<Point>()
+    for _ in 0..rng.between(3, 6) {
+      ring.push(Point { x: rng.below(6) * 4, y: rng.below(6) * 2 })
+    }
+
+    rings.push(ring)
+  }
+
+  top = rng.below(10)
+  bottom = top + rng.between(1, 3)
+  for span in Outline(rings).spans(top, bottom) {
+    for x in span.left * 2..span.right * 2 {
+      for y in top * 2..bottom * 2 {
+        spot = Spot { x: F64(x) / 2.0 + 0.251, y: F64(y) / 2.0 + 0.25 }
+        expect plain_geometry.is_inside(spot, rings)
+      }
+    }
+  }
+}
