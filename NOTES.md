@@ -19,3 +19,4 @@
 - A more important label takes its best position even if another would have left room for a lesser one.
 - A road's letters are centered on it, and read from left to right or upward. They turn by at most 35° from one to the next, are never more than 110° from level, and spread on a bend so as not to overlap. Straight and central places come first.
 - Places along a road are one text height apart, or further on a long road, so that there are about 128. If none fits, the reason given is that of the middle one on the first stretch that's long enough.
+- An area's label is level. Places with the most room come first, and all those on one line before those on two, which break at the space that makes the text narrowest. Rows are tried a quarter of the text's height apart, or further in a large area, so that there are about 64. A strip that the label only just fits may be missed.

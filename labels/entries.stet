@@ -1,7 +1,9 @@
 // A feature together with its font, which is all that its label's positions depend on.
-import ./features { Feature, points_of }
+import ./areas
+import ./features { Feature, Rings, points_of }
 import ./fonts { Font, Unprintable }
 import ./geometry { Rect }
+import ./outlines { Outline }
 import ./points
 import ./roads
 import ./shapes { Misfit, Shape }
@@ -18,6 +20,7 @@ pub fn Entry.reach(self) -> Rect {
   match @feature.site {
     :point(at, radius) => points.reach(at.point(), radius, width, @font.height)
     :road(line) => roads.reach(points_of(line), width, @font.height)
+    :area(rings) => outline_of(rings).bounds
   }
 }
 
@@ -39,6 +42,7 @@ fn Entry.shapes(self, region: Rect) -> List<Shape> {
   match @feature.site {
     :point(at, radius) => points.positions(at.point(), radius, @feature.label, @font, region)
     :road(line) => roads.positions(points_of(line), @feature.label, @font, region)
+    :area(rings) => areas.positions(outline_of(rings), @feature.label, @font, region)
   }
 }
 
@@ -47,5 +51,8 @@ pub fn Entry.lies_on(self, rect: Rect) -> Bool {
   match @feature.site {
     :point(at, _) => rect.covers(Rect.at(at.point()))
     :road(line) => roads.lies_on(points_of(line), rect)
+    :area(rings) => outline_of(rings).meets(rect)
   }
 }
+
+fn outline_of(rings: Rings) -> Outline { Outline(rings.map(ring => points_of(ring))) }

@@ -52,6 +52,18 @@ pub fn Rect.joined(self, other: Rect) -> Rect {
   }
 }
 
+// Returns the part that both cover, if they meet.
+pub fn Rect.cut_to(self, other: Rect) -> Rect {
+  require @meets(other)
+
+  Rect {
+    left: max(@left, other.left),
+    top: max(@top, other.top),
+    right: min(@right, other.right),
+    bottom: min(@bottom, other.bottom),
+  }
+}
+
 pub fn Rect.grown(self, margin: Int) -> Rect {
   Rect {
     left: @left - margin,

@@ -21,6 +21,8 @@ pub type Height = fonts.Height
 pub type Feature = features.Feature
 pub type Site = features.Site
 pub type Line = features.Line
+pub type Ring = features.Ring
+pub type Rings = features.Rings
 pub type Vertex = features.Vertex
 pub type Coordinate = features.Coordinate
 

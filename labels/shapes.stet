@@ -15,6 +15,7 @@ pub type Misfit =
   | off_map                  // The feature is outside the map, or its label would cross the edge.
   | road_too_short
   | road_too_winding
+  | area_too_small
 
 internal fn Shape.new(take pieces: List<Piece>) -> Shape {
   require not pieces.is_empty()

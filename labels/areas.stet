@@ -1,0 +1,129 @@
+// Positions inside an area: level text on one line, or else on two.
+import ./fonts { Font }
+import ./geometry { Cell, Point, Rect }
+import ./outlines { Outline, Span }
+import ./shapes { Misfit, Piece, Shape }
+import ./tracks { Vector }
+
+// These keep the work on a very large or ragged area in proportion to its outline.
+const rows_per_area = 64
+const columns_per_area = 16
+const spans_per_row = 8
+
+data TextLine { text: Str, width: Int }
+
+// Returns the positions that are wholly inside both the area and the map, the roomiest first.
+pub fn positions(outline: Outline, text: Str, font: Font, region: Rect) -> List<Shape> {
+  whole = TextLine { text, width: font.measure(text) }
+  if not outline.meets(region) { fail Misfit.off_map }
+
+  var shapes = blocks(outline, [whole], font.height, region)
+  if wrapped(text, font) is some(lines) {
+    shapes.append(blocks(outline, lines, font.height, region))
+  }
+
+  if shapes.is_empty() { fail Misfit.area_too_small }
+  shapes
+}
+
+// Breaks text at the space that makes it narrowest. Returns none if no space has text on both
+// sides.
+fn wrapped(text: Str, font: Font) -> [TextLine; 2]? {
+  var best: [TextLine; 2]? = none
+  for at, byte in text.bytes {
+    if byte != ' ' { continue }
+    (first, second) = (text[..at].trim_end(), text[at..].trim_start())
+    lines = [
+      TextLine { text: first, width: font.measure(first) },
+      TextLine { text: second, width: font.measure(second) },
+    ] catch :no_text {
+      continue
+    }
+
+    if best is not some(other) or widest(lines) < widest(other) { best = lines }
+  }
+
+  best
+}
+
+fn widest(lines: [TextLine]) -> Int { lines.map(line => line.width).max() else panic("no lines") }
+
+// Returns the positions of these lines, centered one above the other.
+fn blocks(outline: Outline, lines: [TextLine], line_height: Int, region: Rect) -> List<Shape> {
+  (width, height) = (widest(lines), lines.size * line_height)
+  visible = outline.bounds.cut_to(region)
+  row_step = max(line_height.ceil_div(4), visible.height() / rows_per_area)
+  column_step = max(width.ceil_div(4), visible.width() / columns_per_area)
+
+  var boxes = List<Rect>()
+  for top in outward(visible.top, visible.bottom - height, row_step) {
+    for span in widest_spans(outline, top, top + height, region) {
+      for left in outward(span.left, span.right - width, column_step) {
+        boxes.push(Rect { left, top, right: left + width, bottom: top + height })
+      }
+    }
+  }
+
+  // The sort is stable, so of those that are equally roomy the most central comes first.
+  var ranked = boxes.map(box => (room_around(box, outline, region), box))
+  ranked.sort_by(((room, _)) => -room)
+  ranked.map(((_, box)) => stacked(lines, line_height, box))
+}
+
+// Returns numbers from `low` to `high` that are `step` apart, from the middle outward.
+fn outward(low: Int, high: Int, step: Int) -> List<Int> {
+  if low > high { return [] }
+  middle = low + (high - low) / 2
+  var numbers: List<Int> = [middle]
+  for i in 1..=(middle - low) / step { numbers.extend([middle - i * step, middle + i * step]) }
+  numbers
+}
+
+fn widest_spans(outline: Outline, top: Int, bottom: Int, region: Rect) -> List<Span> {
+  var spans = outline.spans(top, bottom)
+    .map(span => Span { left: max(span.left, region.left), right: min(span.right, region.right) })
+  spans.sort_by_int(span => span.left - span.right)
+  spans.truncate(spans_per_row)
+  spans
+}
+
+// Returns how far the box's center is from the nearest shore or edge of the map. Distances across
+// are in the box's widths and those down are in its heights, so a long name looks for a long space.
+fn room_around(box: Rect, outline: Outline, region: Rect) -> F64 {
+  low = seen_from(box, Point { x: region.left, y: region.top })
+  high = seen_from(box, Point { x: region.right, y: region.bottom })
+  var room = min(min(-low.x, -low.y), min(high.x, high.y))
+  for edge in outline.edges {
+    room = min(room, distance_to_segment(seen_from(box, edge.upper), seen_from(box, edge.lower)))
+  }
+
+  room
+}
+
+fn seen_from(box: Rect, point: Point) -> Vector {
+  Vector {
+    x: F64(point.x - box.left) / F64(box.width()) - 0.5,
+    y: F64(point.y - box.top) / F64(box.height()) - 0.5,
+  }
+}
+
+// Returns the distance from (0, 0).
+fn distance_to_segment(from: Vector, to: Vector) -> F64 {
+  direction = to.minus(from)
+  if from.dot(direction) >= 0.0 { return from.length() }
+  if to.dot(direction) <= 0.0 { return to.length() }
+  from.dot(direction.turned()).abs() / direction.length()
+}
+
+fn stacked(lines: [TextLine], line_height: Int, box: Rect) -> Shape {
+  var pieces = List<Piece>()
+  for i, line in lines {
+    (left, top) = (box.left + (box.width() - line.width) / 2, box.top + i * line_height)
+    pieces.push(Piece {
+      mark: :text(line.text),
+      cell: Cell.upright(left, top, line.width, line_height),
+    })
+  }
+
+  Shape(pieces)
+}

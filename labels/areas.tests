@@ -1,0 +1,59 @@
+import random
+import ./plain_geometry { Spot }
+
+const region = Rect { left: 0, top: 0, right: 1000, bottom: 1000 }
+
+fn box(left: Int, top: Int, right: Int, bottom: Int) -> List<Point> {
+  [(left, top), (right, top), (right, bottom), (left, bottom)].map(((x, y)) => Point { x, y })
+}
+
+fn inside(rings: [List<Point>], text: Str = "Tarn") -> List<Shape> {
+  positions(Outline(rings), text, Font { height: 20, default_width: 10 }, region)
+}
+
+test "a plain lake is labeled in the middle" {
+  expect inside([box(100, 100, 300, 900)])[0].pieces
+    == [Piece { mark: :text("Tarn"), cell: Cell.upright(180, 490, 40, 20) }]
+}
+
+test "a label goes to the roomy side of an island" {
+  bounds = inside([box(0, 0, 400, 100), box(100, 10, 220, 90)])[0].bounds
+  expect bounds == Rect { left: 290, top: 40, right: 330, bottom: 60 }
+}
+
+test "a lake that's mostly beyond the map is labeled in the part that shows" {
+  bounds = inside([box(900, 0, 1_000_000_000_000, 100)])[0].bounds
+  expect bounds == Rect { left: 930, top: 40, right: 970, bottom: 60 }
+}
+
+test "a name that's too wide is broken where it's narrowest" {
+  expect inside([box(0, 0, 70, 40)], "Loch an  Eilein")[0].pieces == [
+    Piece { mark: :text("Loch an"), cell: Cell.upright(0, 0, 70, 20) },
+    Piece { mark: :text("Eilein"), cell: Cell.upright(5, 20, 60, 20) },
+  ]
+  expect inside([box(0, 0, 150, 400)], "Loch an  Eilein")[0].pieces.size == 1
+}
+
+test "an area with no position says why" {
+  expect inside([box(0, 0, 39, 100)], each("Tarn", "Tarn ")) fails Misfit.area_too_small
+  expect inside([box(0, 0, 100, 19)]) fails Misfit.area_too_small
+  expect inside([box(0, 0, 0, 0)]) fails Misfit.area_too_small
+  expect inside([box(-200, 0, -100, 100)]) fails Misfit.off_map
+}
+
+test "every position is in the area and on the map" (seed: u32) {
+  var rng = random.new(seed), ring = List<Point>()
+  for _ in 0..rng.between(3, 7) {
+    ring.push(Point { x: rng.between(-40, 120), y: rng.between(-40, 120) })
+  }
+
+  shapes = inside([ring], "a bc") catch _ { return }
+  for shape in shapes {
+    expect region.covers(shape.bounds) and Rect.around(ring).covers(shape.bounds)
+    for x in [F64(shape.bounds.left) + 0.001, F64(shape.bounds.right) - 0.001] {
+      for y in [F64(shape.bounds.top) + 0.001, F64(shape.bounds.bottom) - 0.001] {
+        expect plain_geometry.is_inside(Spot { x, y }, [ring])
+      }
+    }
+  }
+}
