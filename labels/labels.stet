@@ -11,6 +11,8 @@ import ./geometry
 import ./grids
 import ./shapes
 
+pub const max_coordinate = features.max_coordinate
+
 pub type Atlas = atlases.Atlas
 pub type AtlasError = atlases.AtlasError
 pub type Grid = grids.Grid

@@ -1,0 +1,56 @@
+import tasks
+
+const sample = """
+  \{"grid": \{"columns": 2, "rows": 1, "sheet_width": 100, "sheet_height": 50}, "gap": 1,
+   "fonts": \{"f": \{"height": 10, "widths": \{"il": 2, "é": 5}, "default_width": 6}},
+   "features": [
+    \{"id": "p", "label": "Ely", "priority": 3, "font": "f", "point": [90, 20], "radius": 2},
+    \{"id": "r", "label": "A1", "priority": 2, "font": "f", "road": [[0, 40], [90, 40]]},
+    \{"id": "a", "label": "Mere", "priority": -1, "font": "f", "area": [[[0, 0], [80, 0], [0, 30]]]}]}
+  """
+
+fn refusal(was: Str, now: Str) -> Text {
+  _ = parse(sample.replace(was, now)) catch e { return e.message }
+  "accepted"
+}
+
+test "every part of a file is read" {
+  atlas = parse(sample)
+  expect atlas.grid == Grid { columns: 2, rows: 1, sheet_width: 100, sheet_height: 50 }
+  expect atlas.gap == 1
+  widths: Map<Char, Length> = Map.of_pairs([('i', 2), ('l', 2), ('é', 5)])
+  expect atlas.fonts.get("f") == Font { height: 10, widths, default_width: 6 }
+  expect atlas.features[0] == Feature {
+    id: "p",
+    label: "Ely",
+    priority: 3,
+    font: "f",
+    site: :point(Vertex { x: 90, y: 20 }, 2),
+  }
+
+  expect atlas.features[1].site == :road(vertices([(0, 40), (90, 40)]))
+  expect atlas.features[2].site == :area([vertices([(0, 0), (80, 0), (0, 30)])])
+}
+
+test "a mistake is refused, with its place" {
+  expect refusal(`"radius"`, `"radios"`)
+    == `"features[0]": line 4: radios isn't allowed here. Did you mean radius?`
+  expect refusal("[90, 20]", "[90.5, 20]").starts_with(`"features[0].point[0]"`)
+  expect refusal("[90, 20]", "[1000000000001, 20]").starts_with(`"features[0].point[0]"`)
+  expect refusal("[0, 40], ", "") == `"features[1].road": needs at least 2 vertices`
+  expect refusal(`"é"`, `"éi"`) == `font "f": 'i' has two widths`
+  expect refusal(`"columns": 2`, `"columns": 10000000001`)
+    == "the map is over 1,000,000,000,000 units across"
+  expect refusal(`"road"`, each(`"radius": 1, "road"`, `"point": [1, 1], "road"`))
+    == `feature "r": give one of point, road and area, and a radius only for a point`
+}
+
+test "a damaged file is refused or placed, and never panics or hangs" (position: u16, byte: u8?) {
+  var source = copy sample.bytes
+  index = Int(position) % source.size
+  if byte is some(new) { source[index] = new } else { source.truncate(index) }
+  _ = tasks.isolated(limits: tasks.Limits { cpu: :total(1s), memory: 1 << 28 }, () => {
+    var placer = labels.Placer(parse(source)) catch _ { return 0 }
+    placer.whole_map().labels.size
+  })
+}
