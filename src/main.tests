@@ -1,0 +1,54 @@
+// These tests run the real main on a simulated machine.
+import server/scenarios { CommandResult, run_command }
+
+const two_sheets: Str = embed "../test/two_sheets.json"
+
+fn with_tool(scene: fn()) {
+  scenarios.run(main, autostart: false, files: [("map.json", two_sheets)], scene)
+}
+
+const crossing =
+  `{"id":"city","pieces":[{"text":"R&D","corner":[94,10],"along":[18,0],"down":[0,10]},`
+    + `{"corner":[88,18],"along":[4,0],"down":[0,4]}]}`
+
+const first_sheet = `{"column":1,"row":1,"frame":[0,0,100,50],"labels":[`
+  + crossing
+  + `],"left_off":[`
+  + `{"id":"suburb","reason":"blocked","by":["city"]},`
+  + `{"id":"lane","reason":"road_too_short"},`
+  + `{"id":"mill","reason":"unknown_character","character":"?"},`
+  + `{"id":"pond","reason":"area_too_small"},`
+  + `{"id":"road","reason":"elsewhere"}]}`
+  + "\n"
+
+const second_sheet = `{"column":2,"row":1,"frame":[100,0,200,50],"labels":[`
+  + crossing
+  + `,`
+  + `{"id":"road","pieces":[{"text":"D","corner":[137,35],"along":[6,0],"down":[0,10]}]}],`
+  + `"left_off":[]}`
+  + "\n"
+
+test "place prints the sheets that are named, or all of them" with scenarios {
+  with_tool(() => {
+    expect run_command("place map.json") == CommandResult { stdout: first_sheet + second_sheet }
+    expect run_command("place map.json 2,1 1,1")
+      == CommandResult { stdout: second_sheet + first_sheet }
+    expect run_command("place - 2,1", input: two_sheets) == CommandResult { stdout: second_sheet }
+  })
+}
+
+fn refused(message: Str) -> CommandResult {
+  CommandResult { exit_code: 2, stderr: "maplabel: {message}\n" }
+}
+
+test "a mistake prints nothing but its message" with scenarios {
+  with_tool(() => {
+    expect run_command("place x") == refused(`"x": no such file or folder`)
+    expect run_command("place map.json 1,1 1,2")
+      == refused("there's no sheet 1,2: they go from 1,1 to 2,1")
+    expect run_command("place map.json B1").stderr.contains("must be COLUMN,ROW")
+    expect run_command("place -", input: two_sheets.replace("suburb", "city"))
+      == refused(`two features have the id "city"`)
+    expect run_command("place -", input: two_sheets.replace(`"road":`, `"area":`)).exit_code == 2
+  })
+}
