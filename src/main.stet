@@ -1,20 +1,24 @@
 // The command, which reads a feature file and prints what the library makes of it.
 import cli
 import io
-import labels { AtlasError, Grid, Placer }
+import labels { Atlas, Grid, Placer, Sheet }
 import system
-import ./feature_file { InvalidFile }
+import ./feature_file
+import ./preview
 import ./report
 
 // Places the labels of a map that's printed as a grid of sheets. A sheet is named COLUMN,ROW, and
 // 1,1 is at the top left.
 type Command =
-  | place(Place)  // print a line of JSON for each sheet that's named, or for all of them
+  | place(Place)      // print a line of JSON for each sheet that's named, or for all of them
+  | preview(Preview)  // print an SVG picture of one sheet, or of the whole map
 
 data Place { file: cli.FileOrDash, sheets: List<SheetName> }
+data Preview { file: cli.FileOrDash, sheet: SheetName? }
 
 Command is cli.Cli
 Place is cli.Cli { file as "FILE", sheets as "SHEET" }
+Preview is cli.Cli { file as "FILE", sheet as "SHEET" }
 
 data SheetName { column: Int, row: Int }
 
@@ -34,14 +38,13 @@ SheetName is FromText {
 // Each case holds the message for the user.
 type Failure = bad_input(Text) | output_lost(Text)
 
-fn load(file: cli.FileOrDash) -> Placer {
-  Placer(feature_file.parse(io.reader_or_stdin(file.path()).read_all())) catch e {
-    fail Failure.bad_input(match e {
-      InvalidFile(invalid) => invalid.message
-      AtlasError(error) => "{error}"
-      io.Error(error) => "{error}"
-    })
-  }
+fn read_atlas(file: cli.FileOrDash) -> Atlas {
+  source = io.reader_or_stdin(file.path()).read_all() catch e { fail Failure.bad_input("{e}") }
+  feature_file.parse(source) catch e { fail Failure.bad_input(e.message) }
+}
+
+fn placer_for(atlas: Atlas) -> Placer {
+  Placer(atlas) catch e { fail Failure.bad_input("{e}") }
 }
 
 fn check_exists(name: SheetName, grid: Grid) {
@@ -56,13 +59,16 @@ fn print(text: Str) {
   io.write_stdout(text) catch e { fail Failure.output_lost("the output is incomplete: {e}") }
 }
 
+fn sheet_at(edit placer: Placer, column: Int, row: Int) -> Sheet {
+  placer.sheet(column, row) else panic("the sheet was checked")
+}
+
 fn print_sheet(edit placer: Placer, column: Int, row: Int) {
-  sheet = placer.sheet(column, row) else panic("the sheet was checked")
-  print(report.line(column, row, sheet))
+  print(report.line(column, row, sheet_at(edit placer, column, row)))
 }
 
 fn place(options: Place) {
-  var placer = load(options.file)
+  var placer = placer_for(read_atlas(options.file))
   grid = placer.grid
   for name in options.sheets { check_exists(name, grid) }
   for name in options.sheets { print_sheet(edit placer, name.column, name.row) }
@@ -74,9 +80,23 @@ fn place(options: Place) {
   }
 }
 
+fn draw(options: Preview) {
+  atlas = read_atlas(options.file)
+  var placer = placer_for(atlas)
+  sheet = if options.sheet is some(name) {
+    check_exists(name, atlas.grid)
+    sheet_at(edit placer, name.column, name.row)
+  } else {
+    placer.whole_map()
+  }
+
+  print(preview.svg(atlas, sheet))
+}
+
 fn run(command: Command) {
   match command {
     :place(options) => place(options)
+    :preview(options) => draw(options)
   }
 }
 

@@ -52,3 +52,15 @@ test "a mistake prints nothing but its message" with scenarios {
     expect run_command("place -", input: two_sheets.replace(`"road":`, `"area":`)).exit_code == 2
   })
 }
+
+test "a preview draws a crossing label on both sheets, one sheet's width apart" with scenarios {
+  with_tool(() => {
+    matrix = "matrix(0.10000 0.00000 0.00000 0.10000"
+    first = run_command("preview map.json 1,1").stdout
+    expect first.contains("{matrix} 94 10)") and first.contains(">R&amp;D</text>")
+    expect run_command("preview map.json 2,1").stdout.contains("{matrix} -6 10)")
+    expect run_command("preview map.json").stdout.count("<text") == 2
+    expect run_command("preview map.json 3,1")
+      == refused("there's no sheet 3,1: they go from 1,1 to 2,1")
+  })
+}
