@@ -1,0 +1,136 @@
+#!/usr/bin/env python3
+# Runs the built program, $PROGRAM, on large maps, and judges its output with geometry of its own.
+import itertools
+import json
+import math
+import os
+import random
+import subprocess
+from collections import defaultdict
+from xml.etree import ElementTree
+
+rng = random.Random(1)
+
+
+def save(features, **grid):
+    fonts = {"f": {"height": 300, "default_width": 170}}
+    with open("map.json", "w") as file:
+        file.write(json.dumps({"grid": grid, "fonts": fonts, "features": features}))
+
+
+def run(command, *sheets):
+    return subprocess.check_output([os.environ["PROGRAM"], command, "map.json", *sheets])
+
+
+def place(*sheets):
+    return [json.loads(line) for line in run("place", *sheets).splitlines()]
+
+
+def feature(number, priority, label, **site):
+    return {"id": f"f{number:07}", "label": label, "priority": priority, "font": "f", **site}
+
+
+def random_site(side):
+    x, y, kind = rng.randrange(side), rng.randrange(side), rng.randrange(20)
+    if kind == 0:
+        turns = [i * math.tau / 12 for i in range(12)]
+        ring = [[x + int(rng.uniform(1200, 2000) * math.cos(t)), y + int(900 * math.sin(t))] for t in turns]
+        return {"area": [ring]}
+    if kind <= 2:
+        road, heading = [], rng.uniform(0, math.tau)
+        for _ in range(12):
+            road.append([x, y])
+            heading += rng.gauss(0, 0.3)
+            x, y = x + int(600 * math.cos(heading)), y + int(600 * math.sin(heading))
+        return {"road": road}
+    return {"point": [x, y], "radius": 40}
+
+
+def corners(piece):
+    (x, y), (ax, ay), (dx, dy) = piece["corner"], piece["along"], piece["down"]
+    return [(x, y), (x + ax, y + ay), (x + ax + dx, y + ay + dy), (x + dx, y + dy)]
+
+
+def is_beyond_a_side(a, b):
+    sides = zip(a, a[1:] + a[:1])
+    return any(all((x2 - x1) * (y - y1) <= (y2 - y1) * (x - x1) for x, y in b) for (x1, y1), (x2, y2) in sides)
+
+
+def overlap(a, b):
+    return not is_beyond_a_side(a, b) and not is_beyond_a_side(b, a)
+
+
+def squares_under(outline, size):
+    xs, ys = zip(*outline)
+    return itertools.product(range(min(xs) // size, max(xs) // size + 1), range(min(ys) // size, max(ys) // size + 1))
+
+
+def crowded_map():
+    count, size = 40_000, 30_000
+    names = ["Ely", "Wells", "Long Water", "St Just \x00\uffff<"]
+    features = [feature(i, rng.randrange(3), rng.choice(names), **random_site(8 * size)) for i in range(count)]
+    save(features, columns=8, rows=8, sheet_width=size, sheet_height=size)
+    sheets = place()
+    for column, row in [(1, 1), (4, 5), (5, 5), (8, 8)]:
+        assert place(f"{column},{row}") == [sheets[(row - 1) * 8 + column - 1]]
+
+    labels, shown_on = {}, defaultdict(set)
+    for sheet in sheets:
+        for label in sheet["labels"]:
+            assert labels.setdefault(label["id"], label) == label
+            shown_on[label["id"]].add((sheet["column"] - 1, sheet["row"] - 1))
+    assert len(labels) > count / 2 and sum(len(on) > 1 for on in shown_on.values()) > 500
+    assert len(labels.keys() | {left["id"] for sheet in sheets for left in sheet["left_off"]}) == count
+
+    nearby = defaultdict(list)
+    for name, label in labels.items():
+        touched = set()
+        for outline in map(corners, label["pieces"]):
+            for x, y in squares_under(outline, size):
+                frame = corners({"corner": (x * size, y * size), "along": (size, 0), "down": (0, size)})
+                if 0 <= x < 8 and 0 <= y < 8 and overlap(outline, frame):
+                    touched.add((x, y))
+            for square in squares_under(outline, 500):
+                assert not any(overlap(outline, other) for other in nearby[square]), name
+                nearby[square].append(outline)
+        assert touched == shown_on[name], name
+
+    picture = ElementTree.fromstring(run("preview"))
+    texts = sum("text" in piece for label in labels.values() for piece in label["pieces"])
+    assert len(picture.findall(".//{*}text")) == texts
+
+
+# On a strip this low, each label can only go right or left, and one at the far end pushes them all.
+def long_chain():
+    count = 200_000
+    towns = [feature(i, 0, "Wells", point=[1000 * (count - i), 150]) for i in range(count)]
+    for columns, left in [(count // 10 + 1, 1050), (count // 10, 100)]:
+        save(towns, columns=columns, rows=1, sheet_width=10_000, sheet_height=300)
+        assert place("1,1")[0]["labels"][-1]["pieces"][0]["corner"] == [left, 0]
+
+
+def one_pile():
+    count = 100_000
+    towns = [feature(i, i, "Wells", point=[5000, 5000]) for i in range(count)]
+    save(towns, columns=1, rows=1, sheet_width=10_000, sheet_height=10_000)
+    [sheet] = place()
+    assert [label["id"] for label in sheet["labels"]] == [town["id"] for town in towns[:-5:-1]]
+    assert len(sheet["left_off"]) == count - 4
+
+
+def largest_numbers():
+    far, top = 10**12, 2**63 - 1
+    features = [
+        feature(0, top, "Lake", area=[[[-far, -far], [far, -far], [far, far], [-far, far]]]),
+        feature(1, -top - 1, "Road", road=[[-far, -far], [far, far]]),
+        feature(2, 0, "Town", point=[far, far], radius=10**6),
+    ]
+    save(features, columns=1, rows=1, sheet_width=far, sheet_height=far)
+    assert len(place()[0]["labels"]) == 3
+    ElementTree.fromstring(run("preview"))
+
+
+crowded_map()
+long_chain()
+one_pile()
+largest_numbers()
