@@ -10,18 +10,56 @@ data Node { rect: Rect, lowest: Int }
 // second half of the list holds the leaves, one for each rank. A node with nothing below it is
 // none.
 pub type SpaceIndex { nodes: List<Node?>, leaf_of: List<Int> }
+  claim @nodes.size == 2 * @leaf_of.size
+  claim every leaf in @leaf_of { @leaf_of.size <= leaf < @nodes.size }
+  claim every a, leaf in @leaf_of {
+    every b in 0..a { @leaf_of[b] != leaf }
+  }
+  claim every rank, leaf in @leaf_of {
+    if @nodes[leaf] is some(node) { node.lowest == rank }
+  }
+  claim every at in 2..@nodes.size { stands_for(@nodes[at / 2], @nodes[at]) }
+
+spec fn stands_for(above: Node?, below: Node?) -> Bool {
+  inner = below else return true
+  above is some(outer) and outer.rect.covers(inner.rect) and outer.lowest <= inner.lowest
+}
+
+pub spec fn SpaceIndex.size(self) -> Int { @leaf_of.size }
+
+pub spec fn SpaceIndex.rect_of(self, rank: Int) -> Rect? {
+  if 0 <= rank < @size() and @nodes[@leaf_of[rank]] is some(node) { node.rect } else { none }
+}
 
 // Gives rank i the rectangle `rects[i]`.
 pub fn SpaceIndex.new(rects: [Rect]) -> SpaceIndex {
+  claim result.size() == rects.size
+  claim every rank, rect in rects { result.rect_of(rank) == rect }
+
   keys = rects.map(rect => locality(rect))
   var order = List.filled_by(rects.size, rank => rank)
   order.sort_by_int(rank => keys[rank])
 
   var leaf_of = List.filled(rects.size, 0)
-  for slot, rank in order { leaf_of[rank] = rects.size + slot }
+  for slot, rank in order {
+    invariant leaf_of.size == rects.size
+    invariant every done in order[..slot] {
+      rects.size <= leaf_of[done] < 2 * rects.size and order[leaf_of[done] - rects.size] == done
+    }
+
+    leaf_of[rank] = rects.size + slot
+  }
+
+  prove every rank in 0..rects.size { order.has(rank) }
 
   var index = SpaceIndex { nodes: List<Node?>.filled(2 * rects.size, none), leaf_of }
-  for rank, rect in rects { index.put(rank, rect) }
+  for rank, rect in rects {
+    invariant index.size() == rects.size
+    invariant every done in 0..rank { index.rect_of(done) == rects[done] }
+
+    index.put(rank, rect)
+  }
+
   index
 }
 
@@ -42,9 +80,19 @@ fn locality(rect: Rect) -> Int {
 
 // Replaces a rank's rectangle, or removes it.
 pub fn SpaceIndex.put(edit self, rank: Int, rect: Rect?) {
+  claim @size() == (old self).size() and @rect_of(rank) == rect
+  claim every other in 0..@size() {
+    other == rank or @rect_of(other) == (old self).rect_of(other)
+  }
+
   var at = @leaf_of[rank]
   @nodes[at] = if rect is some(given) { Node { rect: given, lowest: rank } } else { none }
+  spec leaves = @nodes
   while at > 1 {
+    invariant 1 <= at < @nodes.size and @nodes.size == leaves.size
+    invariant every leaf in @leaf_of.size..@nodes.size { @nodes[leaf] == leaves[leaf] }
+    invariant every k in 2..@nodes.size { k == at or stands_for(@nodes[k / 2], @nodes[k]) }
+
     at /= 2
     summary = merged(@nodes[2 * at], @nodes[2 * at + 1])
     if summary == @nodes[at] { return }
@@ -53,6 +101,8 @@ pub fn SpaceIndex.put(edit self, rank: Int, rect: Rect?) {
 }
 
 fn merged(first: Node?, second: Node?) -> Node? {
+  claim stands_for(result, first) and stands_for(result, second)
+
   a = first else return second
   b = second else return first
   Node { rect: a.rect.joined(b.rect), lowest: min(a.lowest, b.lowest) }
@@ -60,10 +110,35 @@ fn merged(first: Node?, second: Node?) -> Node? {
 
 // Returns the lowest rank in `from..below` whose rectangle meets `rect`, or else `below`.
 pub fn SpaceIndex.first_meeting(self, rect: Rect, from: Int, below: Int) -> Int {
+  claim result == below or from <= result < below
+  claim every rank in from..result { not (@rect_of(rank) is some(held) and held.meets(rect)) }
+
+  proof if @size() > 0 {
+    prove every leaf in @leaf_of { is_under(leaf, 1) } by { under_root(leaf) }
+  }
+
   if @leaf_of.is_empty() { below } else { @search(1, rect, from, below) }
 }
 
 fn SpaceIndex.search(self, at: Int, rect: Rect, from: Int, below: Int) -> Int {
+  require 1 <= at < @nodes.size
+  claim result == below or from <= result < below
+  claim every leaf in @leaf_of.size..@nodes.size {
+    if is_under(leaf, at) and @nodes[leaf] is some(found) and found.rect.meets(rect) {
+      not (from <= found.lowest < result)
+    }
+  }
+
+  prove every leaf in @leaf_of.size..@nodes.size {
+    if is_under(leaf, at) {
+      stands_for(@nodes[at], @nodes[leaf])
+        and (leaf == at
+          or (2 * at <= leaf and (is_under(leaf, 2 * at) or is_under(leaf, 2 * at + 1))))
+    }
+  } by {
+    follow_down(self, leaf, at)
+  }
+
   node = @nodes[at] else return below
   if node.lowest >= below or not node.rect.meets(rect) { return below }
   if at >= @leaf_of.size {
@@ -74,4 +149,26 @@ fn SpaceIndex.search(self, at: Int, rect: Rect, from: Int, below: Int) -> Int {
   (left, right) = (2 * at, 2 * at + 1)
   (first, second) = if @nodes[left]?.lowest == node.lowest { (left, right) } else { (right, left) }
   @search(second, rect, from, @search(first, rect, from, below))
+}
+
+spec fn is_under(node: Int, top: Int) -> Bool {
+  node == top or (node > top >= 1 and is_under(node / 2, top))
+}
+
+proof fn under_root(node: Int) {
+  claim if node >= 1 { is_under(node, 1) }
+
+  if node > 1 { under_root(node / 2) }
+}
+
+// A node stands for everything under it, and all of that is under one of its children.
+proof fn follow_down(index: SpaceIndex, node: Int, top: Int) {
+  claim if 1 <= top and node < index.nodes.size and is_under(node, top) {
+    top <= node
+      and stands_for(index.nodes[top], index.nodes[node])
+      and (node == top
+        or (2 * top <= node and (is_under(node, 2 * top) or is_under(node, 2 * top + 1))))
+  }
+
+  if node > top >= 1 { follow_down(index, node / 2, top) }
 }
