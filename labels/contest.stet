@@ -5,8 +5,10 @@
 //
 // The work is lazy, though. To decide one label, only the more important ones that might be in its
 // way are decided, and those in their way, however far that leads. Every verdict is kept.
-import ./entries { Entry }
-import ./geometry { Rect }
+part proofs/contest
+
+import ./entries { Entry, Positions }
+import ./geometry { Rect, are_near }
 import ./shapes { Misfit, Shape }
 import ./space_index { SpaceIndex }
 
@@ -29,6 +31,14 @@ pub type Contest {
   // bounds, or nothing.
   spaces: SpaceIndex,
 }
+  claim @reaches.size == @entries.size and @verdicts.size == @entries.size
+  claim @spaces.size() == @entries.size
+  claim every rank, entry in @entries { @reaches[rank] == entry.reach() }
+  claim every rank, verdict in @verdicts { @spaces.rect_of(rank) == space(verdict, @reaches[rank]) }
+  claim every rank, verdict in @verdicts {
+    verdict is :undecided
+      or follows_rule(@verdicts, @reaches, @gap, rank, verdict, @entries[rank].positions(@region))
+  }
 
 // A label that's partway through its positions. The one being tried is `shapes[blockers.size]`, and
 // it's known to be clear of every rank below `checked`.
@@ -36,6 +46,8 @@ data Attempt { rank: Int, shapes: List<Shape>, blockers: List<Int>, checked: Int
 
 // `entries` go from the most important to the least.
 pub fn Contest.new(take entries: List<Entry>, region: Rect, gap: Size) -> Contest {
+  claim identical(result.entries, old entries) and result.region == region and result.gap == gap
+
   reaches = entries.map(entry => entry.reach())
   verdicts = List.filled(entries.size, Verdict.undecided)
   spaces = SpaceIndex(reaches)
@@ -44,6 +56,10 @@ pub fn Contest.new(take entries: List<Entry>, region: Rect, gap: Size) -> Contes
 
 // Gives this label a verdict, unless it has one.
 pub fn Contest.decide(edit self, rank: Int) {
+  require 0 <= rank < @entries.size
+  claim @verdicts[rank] is not :undecided
+  claim continues(self, old self)
+
   if @verdicts[rank] is not :undecided { return }
 
   // Each attempt waits for the one after it. This isn't recursion, because a chain of conflicts can
@@ -51,18 +67,44 @@ pub fn Contest.decide(edit self, rank: Int) {
   var waiting = List<Attempt>()
   if @begin(rank) is some(attempt) { waiting.push(attempt) }
   while waiting.pop() is some(popped) {
+    invariant continues(self, old self)
+    invariant if waiting.is_empty() {
+      @verdicts[rank] is not :undecided
+    } else {
+      waiting[0].rank == rank
+    }
+
+    invariant every i, later in waiting {
+      every earlier in waiting[..i] { later.rank < earlier.rank }
+    }
+
+    invariant every held in waiting { is_sound(self, held) }
+    invariant every held in waiting {
+      @entries[held.rank].positions(@region) == :found(held.shapes)
+    }
+
     var attempt = popped
     if @advance(edit attempt) is some(rival) {
       waiting.push(attempt)
       if @begin(rival) is some(next) { waiting.push(next) }
     } else {
-      @finish(attempt)
+      @record(attempt.rank, verdict_of(attempt))
     }
   }
 }
 
 // Starts on a label, or gives it its verdict at once if it has no positions.
 fn Contest.begin(edit self, rank: Int) -> Attempt? {
+  proved require 0 <= rank < @entries.size and @verdicts[rank] is :undecided
+  claim if result is some(attempt) {
+    identical(self, old self)
+      and attempt.rank == rank
+      and is_sound(self, attempt)
+      and @entries[rank].positions(@region) == :found(attempt.shapes)
+  } else {
+    settles(self, old self, rank)
+  }
+
   match take @entries[rank].positions(@region) {
     :found(shapes) => {
       // The index would hide a label that strayed beyond its reach from the labels that it's near.
@@ -73,8 +115,7 @@ fn Contest.begin(edit self, rank: Int) -> Attempt? {
       Attempt { rank, shapes, blockers: [], checked: 0 }
     }
     :misfit(misfit) => {
-      @verdicts[rank] = :misfit(misfit)
-      @spaces.put(rank, none)
+      @record(rank, :misfit(misfit))
       none
     }
   }
@@ -83,13 +124,26 @@ fn Contest.begin(edit self, rank: Int) -> Attempt? {
 // Goes on until a position is clear or none is left. If it meets a more important label that has to
 // be decided first, it stops and returns that one's rank.
 fn Contest.advance(self, edit attempt: Attempt) -> Int? {
-  while attempt.blockers.size < attempt.shapes.size {
+  proved require is_sound(self, attempt)
+  claim is_sound(self, attempt)
+  claim attempt.rank == old attempt.rank and identical(attempt.shapes, old attempt.shapes)
+  claim if result is some(rival) {
+    0 <= rival < attempt.rank and @verdicts[rival] is :undecided
+  } else {
+    is_finished(attempt)
+  }
+
+  while not is_finished(attempt) {
+    invariant is_sound(self, attempt)
+    invariant attempt.rank == old attempt.rank and identical(attempt.shapes, old attempt.shapes)
+
     shape = attempt.shapes[attempt.blockers.size]
     rival = @spaces.first_meeting(shape.bounds.grown(@gap), attempt.checked, attempt.rank)
-    if rival == attempt.rank { return none }
-    if @verdicts[rival] is :undecided { return rival }
-
-    if @verdicts[rival] is :placed(other, _) and shape.clashes(other, @gap) {
+    if rival == attempt.rank {
+      attempt.checked = rival
+    } else if @verdicts[rival] is :undecided {
+      return rival
+    } else if @verdicts[rival] is :placed(other, _) and shape.clashes(other, @gap) {
       attempt.blockers.push(rival)
       attempt.checked = 0
     } else {
@@ -100,13 +154,41 @@ fn Contest.advance(self, edit attempt: Attempt) -> Int? {
   none
 }
 
-fn Contest.finish(edit self, take attempt: Attempt) {
-  Attempt { rank, shapes, blockers, .. } = take attempt
+fn is_finished(attempt: Attempt) -> Bool {
+  attempt.blockers.size == attempt.shapes.size or attempt.checked == attempt.rank
+}
+
+fn verdict_of(take attempt: Attempt) -> Verdict {
+  Attempt { shapes, blockers, .. } = take attempt
   if shapes.get(blockers.size) is some(shape) {
-    @spaces.put(rank, shape.bounds)
-    @verdicts[rank] = :placed(shape, blockers)
+    :placed(shape, blockers)
   } else {
-    @spaces.put(rank, none)
-    @verdicts[rank] = :blocked(blockers)
+    :blocked(blockers)
+  }
+}
+
+fn Contest.record(edit self, rank: Int, take verdict: Verdict) {
+  proved require 0 <= rank < @entries.size and @verdicts[rank] is :undecided
+  proved require follows_rule(
+    @verdicts,
+    @reaches,
+    @gap,
+    rank,
+    verdict,
+    @entries[rank].positions(@region),
+  )
+  claim settles(self, old self, rank)
+
+  spec before = @verdicts
+  @spaces.put(rank, space(verdict, @reaches[rank]))
+  @verdicts[rank] = verdict
+  prove extends(@verdicts, before, @reaches)
+}
+
+fn space(verdict: Verdict, reach: Rect) -> Rect? {
+  match verdict {
+    :undecided => reach
+    :placed(shape, _) => shape.bounds
+    :blocked(_) | :misfit(_) => none
   }
 }

@@ -1,6 +1,8 @@
 // Points, rectangles and the cells that text occupies. As on a page, x grows to the right and y
 // grows downward. Everything is a whole number, so a test for overlap is exact.
 
+part proofs/geometry
+
 pub data Point { x: Int, y: Int }
 
 pub fn Point.minus(self, other: Point) -> Point { Point { x: @x - other.x, y: @y - other.y } }
@@ -77,6 +79,7 @@ pub fn Rect.grown(self, margin: Int) -> Rect {
 // its top right, and `down` to its bottom left. A turned cell has these rounded to whole units, so
 // it's a parallelogram that's very nearly a rectangle.
 pub data Cell { corner: Point, along: Point, down: Point }
+  where i128(along.x) * i128(down.y) > i128(along.y) * i128(down.x), "a cell must have an area"
 
 pub fn Cell.upright(left: Int, top: Int, width: Int, height: Int) -> Cell {
   Cell {
@@ -87,6 +90,8 @@ pub fn Cell.upright(left: Int, top: Int, width: Int, height: Int) -> Cell {
 }
 
 pub fn Cell.bounds(self) -> Rect {
+  claim is_within(self, result)
+
   Rect {
     left: @corner.x + min(@along.x, 0) + min(@down.x, 0),
     top: @corner.y + min(@along.y, 0) + min(@down.y, 0),
@@ -99,6 +104,8 @@ pub fn Cell.bounds(self) -> Rect {
 // Sharing an edge isn't overlapping. Two convex shapes are apart exactly when a line along one of
 // their sides fits between them, and the gap adds an upright square's sides to those.
 pub fn Cell.clashes(self, other: Cell, gap: Size) -> Bool {
+  claim result == collide(self, other, gap)
+
   not (are_apart(@bounds(), other.bounds(), gap)
     or is_lane(@along, self, other, gap)
     or is_lane(@down, self, other, gap)
@@ -115,6 +122,8 @@ fn are_apart(a: Rect, b: Rect, gap: Size) -> Bool {
 
 // Whether a straight lane in this direction, as wide as the gap needs, passes between the cells.
 fn is_lane(direction: Point, a: Cell, b: Cell, gap: Size) -> Bool {
+  claim result == are_apart_on(a, b, -direction.y, direction.x, gap)
+
   width = i128(gap) * i128(direction.x.abs() + direction.y.abs())
   (a_low, a_high) = a.extent_across(direction)
   (b_low, b_high) = b.extent_across(direction)

@@ -36,13 +36,16 @@ pub fn positions(at: Point, radius: Int, text: Str, font: Font, region: Rect) ->
     (center, under),
   ]
 
-  symbol = Cell.upright(at.x - radius, at.y - radius, 2 * radius, 2 * radius)
   var shapes = List<Shape>()
   for (x, y) in corners {
     cell = Cell.upright(x, y, width, height)
     if not region.covers(cell.bounds()) { continue }
     var pieces: List<Piece> = [Piece { mark: :text(text), cell }]
-    if radius > 0 { pieces.push(Piece { mark: :symbol, cell: symbol }) }
+    if radius > 0 {
+      square = Cell.upright(at.x - radius, at.y - radius, 2 * radius, 2 * radius)
+      pieces.push(Piece { mark: :symbol, cell: square })
+    }
+
     shapes.push(Shape(pieces))
   }
 

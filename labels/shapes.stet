@@ -1,5 +1,5 @@
 // A label in one position: what's drawn, and the space that it takes.
-import ./geometry { Cell, Rect }
+import ./geometry { Cell, Rect, are_near, collide, is_within }
 
 pub type Mark = text(Text) | symbol
 
@@ -7,6 +7,7 @@ pub type Mark = text(Text) | symbol
 pub data Piece { mark: Mark, cell: Cell }
 
 pub type Shape { pub readonly pieces: List<Piece>, pub readonly bounds: Rect }
+  claim every piece in @pieces { is_within(piece.cell, @bounds) }
 
 // Why a label has no position, even on a map with no other labels.
 pub type Misfit =
@@ -21,11 +22,38 @@ internal fn Shape.new(take pieces: List<Piece>) -> Shape {
   require not pieces.is_empty()
 
   var bounds = pieces[0].cell.bounds()
-  for piece in pieces { bounds = bounds.joined(piece.cell.bounds()) }
+  for at, piece in pieces {
+    invariant every done in pieces[..at] { is_within(done.cell, bounds) }
+
+    bounds = bounds.joined(piece.cell.bounds())
+  }
+
   Shape { pieces, bounds }
 }
 
+internal spec fn Shape.collides(self, other: Shape, gap: Int) -> Bool {
+  opaque
+  any mine in @pieces {
+    any theirs in other.pieces { collide(mine.cell, theirs.cell, gap) }
+  }
+}
+
+internal proof fn colliding_shapes_are_near(a: Shape, b: Shape, gap: Int) {
+  about a.collides(b, gap)
+  claim if a.collides(b, gap) { are_near(a.bounds, b.bounds, gap) }
+
+  prove every mine in a.pieces {
+    every theirs in b.pieces {
+      if collide(mine.cell, theirs.cell, gap) { are_near(a.bounds, b.bounds, gap) }
+    }
+  } by {
+    geometry.colliding_cells_are_near(mine.cell, theirs.cell, a.bounds, b.bounds, gap)
+  }
+}
+
 internal fn Shape.clashes(self, other: Shape, gap: Size) -> Bool {
+  claim result == @collides(other, gap)
+
   @bounds.grown(gap).meets(other.bounds)
     and @pieces.any(mine => other.pieces.any(theirs => mine.cell.clashes(theirs.cell, gap)))
 }

@@ -1,0 +1,154 @@
+// What it means for two cells to clash, in arithmetic that can't overflow.
+part of geometry
+
+// The least and the greatest value of x * point.x + y * point.y over a cell's points.
+spec fn lowest(cell: Cell, x: Int, y: Int) -> Int {
+  dot(cell.corner, x, y) + min(dot(cell.along, x, y), 0) + min(dot(cell.down, x, y), 0)
+}
+
+spec fn highest(cell: Cell, x: Int, y: Int) -> Int {
+  dot(cell.corner, x, y) + max(dot(cell.along, x, y), 0) + max(dot(cell.down, x, y), 0)
+}
+
+spec fn dot(point: Point, x: Int, y: Int) -> Int { x * point.x + y * point.y }
+
+spec fn are_apart_on(a: Cell, b: Cell, x: Int, y: Int, gap: Int) -> Bool {
+  margin = gap * (max(x, -x) + max(y, -y))
+  (x != 0 or y != 0)
+    and (highest(a, x, y) + margin <= lowest(b, x, y)
+      or highest(b, x, y) + margin <= lowest(a, x, y))
+}
+
+internal spec fn collide(a: Cell, b: Cell, gap: Int) -> Bool {
+  opaque
+  not (are_apart_on(a, b, 1, 0, gap)
+    or are_apart_on(a, b, 0, 1, gap)
+    or are_apart_on(a, b, -a.along.y, a.along.x, gap)
+    or are_apart_on(a, b, -a.down.y, a.down.x, gap)
+    or are_apart_on(a, b, -b.along.y, b.along.x, gap)
+    or are_apart_on(a, b, -b.down.y, b.down.x, gap))
+}
+
+internal spec fn is_within(cell: Cell, rect: Rect) -> Bool {
+  rect.left <= lowest(cell, 1, 0)
+    and highest(cell, 1, 0) <= rect.right
+    and rect.top <= lowest(cell, 0, 1)
+    and highest(cell, 0, 1) <= rect.bottom
+}
+
+internal spec fn are_near(a: Rect, b: Rect, gap: Int) -> Bool {
+  a.left - gap <= b.right
+    and b.left <= a.right + gap
+    and a.top - gap <= b.bottom
+    and b.top <= a.bottom + gap
+}
+
+internal proof fn colliding_cells_are_near(
+  a: Cell,
+  b: Cell,
+  around_a: Rect,
+  around_b: Rect,
+  gap: Int,
+) {
+  claim if collide(a, b, gap) and is_within(a, around_a) and is_within(b, around_b) {
+    are_near(around_a, around_b, gap)
+  }
+}
+
+// The test for a clash is safe: cells that pass it share no point, even if one is moved by up to
+// the gap. This holds for a point at any fractions s/n and t/n of the way along and down the first
+// cell, and u/n and v/n of the second.
+pub proof fn clear_cells_share_no_point(
+  a: Cell,
+  b: Cell,
+  gap: Size,
+  n: Int,
+  s: Int,
+  t: Int,
+  u: Int,
+  v: Int,
+) {
+  require not collide(a, b, gap)
+  require 0 < s < n, 0 < t < n, 0 <= u <= n, 0 <= v <= n
+
+  spec across = (n * a.corner.x + s * a.along.x + t * a.down.x)
+    - (n * b.corner.x + u * b.along.x + v * b.down.x)
+  spec down = (n * a.corner.y + s * a.along.y + t * a.down.y)
+    - (n * b.corner.y + u * b.along.y + v * b.down.y)
+  claim max(across, -across) > n * gap or max(down, -down) > n * gap
+
+  apart_on_axis(a, b, 1, 0, gap, n, s, t, u, v)
+  apart_on_axis(a, b, 0, 1, gap, n, s, t, u, v)
+  apart_on_axis(a, b, -a.along.y, a.along.x, gap, n, s, t, u, v)
+  apart_on_axis(a, b, -a.down.y, a.down.x, gap, n, s, t, u, v)
+  apart_on_axis(a, b, -b.along.y, b.along.x, gap, n, s, t, u, v)
+  apart_on_axis(a, b, -b.down.y, b.down.x, gap, n, s, t, u, v)
+}
+
+proof fn apart_on_axis(
+  a: Cell,
+  b: Cell,
+  x: Int,
+  y: Int,
+  gap: Int,
+  n: Int,
+  s: Int,
+  t: Int,
+  u: Int,
+  v: Int,
+) {
+  require gap >= 0
+  require 0 < s < n, 0 < t < n, 0 <= u <= n, 0 <= v <= n
+
+  spec across = (n * a.corner.x + s * a.along.x + t * a.down.x)
+    - (n * b.corner.x + u * b.along.x + v * b.down.x)
+  spec down = (n * a.corner.y + s * a.along.y + t * a.down.y)
+    - (n * b.corner.y + u * b.along.y + v * b.down.y)
+  claim if are_apart_on(a, b, x, y, gap) {
+    max(across, -across) > n * gap or max(down, -down) > n * gap
+  }
+
+  if not are_apart_on(a, b, x, y, gap) { return }
+  spec on_a = n * dot(a.corner, x, y) + s * dot(a.along, x, y) + t * dot(a.down, x, y)
+  spec on_b = n * dot(b.corner, x, y) + u * dot(b.along, x, y) + v * dot(b.down, x, y)
+  prove on_a - on_b == x * across + y * down
+  has_extent(a, x, y)
+  between_ends(dot(a.corner, x, y), dot(a.along, x, y), dot(a.down, x, y), n, s, t)
+  between_ends(dot(b.corner, x, y), dot(b.along, x, y), dot(b.down, x, y), n, u, v)
+  prove n * lowest(a, x, y) < on_a < n * highest(a, x, y)
+  prove n * lowest(b, x, y) <= on_b <= n * highest(b, x, y)
+  spec margin = gap * (max(x, -x) + max(y, -y))
+  scaled(highest(a, x, y), margin, lowest(b, x, y), n)
+  scaled(highest(b, x, y), margin, lowest(a, x, y), n)
+  prove max(on_a - on_b, on_b - on_a) > n * margin
+  prove n * margin == max(x, -x) * (n * gap) + max(y, -y) * (n * gap)
+  product_bound(x, across, n * gap)
+  product_bound(y, down, n * gap)
+}
+
+proof fn has_extent(cell: Cell, x: Int, y: Int) {
+  require x != 0 or y != 0
+  claim dot(cell.along, x, y) != 0 or dot(cell.down, x, y) != 0
+
+  spec area = cell.along.x * cell.down.y - cell.along.y * cell.down.x
+  prove x * area == dot(cell.along, x, y) * cell.down.y - dot(cell.down, x, y) * cell.along.y
+  prove y * area == dot(cell.down, x, y) * cell.along.x - dot(cell.along, x, y) * cell.down.x
+}
+
+proof fn between_ends(start: Int, p: Int, q: Int, n: Int, s: Int, t: Int) {
+  require 0 <= s <= n, 0 <= t <= n
+
+  spec value = n * start + s * p + t * q
+  spec low = n * (start + min(p, 0) + min(q, 0))
+  spec high = n * (start + max(p, 0) + max(q, 0))
+  claim low <= value <= high
+  claim if 0 < s < n and 0 < t < n and (p != 0 or q != 0) { low < value < high }
+}
+
+proof fn scaled(a: Int, b: Int, c: Int, n: Int) {
+  claim if n >= 0 and a + b <= c { n * a + n * b <= n * c }
+}
+
+proof fn product_bound(a: Int, b: Int, limit: Int) {
+  claim if max(b, -b) <= limit { -(max(a, -a) * limit) <= a * b <= max(a, -a) * limit }
+}
