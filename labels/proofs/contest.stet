@@ -91,3 +91,78 @@ spec fn settles(after: Contest, before: Contest, rank: Int) -> Bool {
     }
   }
 }
+
+pub spec fn Contest.shape_of(self, rank: Int) -> Shape? {
+  if 0 <= rank < @verdicts.size and @verdicts[rank] is :placed(shape, _) { shape } else { none }
+}
+
+pub spec fn Contest.has_decided(self, rank: Int) -> Bool {
+  0 <= rank < @verdicts.size and @verdicts[rank] is not :undecided
+}
+
+// The contests are on the same map, and have the same `count` most important labels. Each may have
+// any others below those, and may have decided anything so far.
+pub spec fn start_alike(a: Contest, b: Contest, count: Int) -> Bool {
+  a.region == b.region
+    and a.gap == b.gap
+    and count <= a.entries.size
+    and count <= b.entries.size
+    and every rank in 0..count { identical(a.entries[rank], b.entries[rank]) }
+}
+
+// Whether and where a label is placed depends on the more important labels and nothing else.
+pub proof fn contests_agree(a: Contest, b: Contest, rank: Int) {
+  claim if start_alike(a, b, rank + 1) and a.has_decided(rank) and b.has_decided(rank) {
+    a.shape_of(rank) == b.shape_of(rank)
+  }
+
+  decreases rank
+
+  if not (start_alike(a, b, rank + 1) and a.has_decided(rank) and b.has_decided(rank)) { return }
+  prove every earlier in 0..rank {
+    if a.has_decided(earlier) and b.has_decided(earlier) {
+      a.shape_of(earlier) == b.shape_of(earlier)
+    }
+  } by {
+    contests_agree(a, b, earlier)
+  }
+
+  tries_no_further(a, b, rank)
+  tries_no_further(b, a, rank)
+}
+
+// What's clear in one contest can't be blocked in the other.
+proof fn tries_no_further(a: Contest, b: Contest, rank: Int) {
+  require start_alike(a, b, rank + 1), a.has_decided(rank), b.has_decided(rank)
+  require every earlier in 0..rank {
+    if a.has_decided(earlier) and b.has_decided(earlier) {
+      a.shape_of(earlier) == b.shape_of(earlier)
+    }
+  }
+
+  claim if a.verdicts[rank] is :placed(_, mine) {
+    b.verdicts[rank] is :placed(_, theirs) and theirs.size <= mine.size
+  }
+
+  :placed(shape, mine) = a.verdicts[rank] else return
+  if b.verdicts[rank] is :placed(_, theirs) | :blocked(theirs) and theirs.size > mine.size {
+    spec blocker = theirs[mine.size]
+    prove 0 <= blocker < rank
+      and b.shape_of(blocker) is some(other)
+      and shape.collides(other, a.gap)
+    prove a.reaches[blocker] == b.reaches[blocker]
+    prove not a.has_decided(blocker)
+  }
+}
+
+// A label is clear of every more important one, even if only another contest has decided that.
+pub proof fn labels_are_clear(a: Contest, earlier: Int, b: Contest, later: Int) {
+  claim if earlier < later
+      and start_alike(a, b, earlier + 1)
+      and a.shape_of(earlier) is some(first)
+      and b.shape_of(later) is some(second) {
+    not second.collides(first, b.gap)
+  }
+
+  contests_agree(a, b, earlier)
+}
