@@ -29,11 +29,27 @@ pub fn outranks(a: Feature, b: Feature) -> Bool {
 
 // Returns the features with their fonts, from the most important to the least.
 pub fn ranked_entries(atlas: Atlas) -> List<Entry> fails AtlasError {
+  claim if succeeds { result.size == atlas.features.size }
+  claim if succeeds {
+    every feature in atlas.features {
+      any entry in result { identical(entry.feature, feature) }
+    }
+  }
+
+  claim if succeeds {
+    every rank, entry in result {
+      every earlier in result[..rank] { earlier.feature.priority >= entry.feature.priority }
+    }
+  }
+
   var fonts = Map<Text, Frozen<Font>>()
   for name, font in atlas.fonts { fonts[name] = Frozen.of(font) }
 
   var entries = List<Entry>(), ids = Set<Text>()
-  for feature in atlas.features {
+  for at, feature in atlas.features {
+    invariant entries.size == at
+    invariant every i in 0..at { identical(entries[i].feature, atlas.features[i]) }
+
     if not ids.add(feature.id) { fail :duplicate_id(feature.id) }
     font = fonts.get(feature.font) else fail :unknown_font(feature.id, feature.font)
     entries.push(Entry { feature, font })

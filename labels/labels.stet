@@ -3,8 +3,10 @@
 
 pub module
 
+part proofs/labels
+
 import ./atlases
-import ./contest { Contest }
+import ./contest { Contest, contests_agree, continues, labels_are_clear, start_alike }
 import ./features
 import ./fonts
 import ./geometry
@@ -52,8 +54,14 @@ pub type Reason =
 
 // Remembers what it has decided, which makes later sheets quicker and never changes them.
 pub type Placer { pub readonly grid: Grid, contest: Contest }
+  // A label is never ranked above one of higher priority.
+  claim every rank, entry in @contest.entries {
+    every earlier in @contest.entries[..rank] { earlier.feature.priority >= entry.feature.priority }
+  }
 
 pub fn Placer.new(atlas: Atlas) -> Placer fails AtlasError {
+  claim if succeeds { result.contest.gap == atlas.gap }
+
   entries = atlases.ranked_entries(atlas)
   Placer { grid: atlas.grid, contest: Contest(entries, atlas.grid.region(), atlas.gap) }
 }
@@ -67,8 +75,42 @@ pub fn Placer.sheet(edit self, column: Int, row: Int) -> Sheet? {
 pub fn Placer.whole_map(edit self) -> Sheet { sheet_in(edit @contest, @grid.region()) }
 
 fn sheet_in(edit contest: Contest, frame: Rect) -> Sheet {
+  require frame.left < frame.right and frame.top < frame.bottom
+  claim continues(contest, old contest) and result.frame == frame
+
+  // The sheet has decided every label that could touch it, and has just those that do.
+  claim every rank, reach in contest.reaches {
+    if reach.meets(frame) { contest.has_decided(rank) }
+  }
+
+  claim every label in result.labels {
+    label.shape.touches(frame)
+      and any rank in 0..contest.entries.size { is_label_of(contest, rank, label) }
+  }
+
+  claim every rank, entry in contest.entries {
+    if contest.shape_of(rank) is some(shape) and shape.touches(frame) {
+      result.labels.has(Label { id: entry.feature.id, shape })
+    }
+  }
+
   var labels = List<Label>(), left_off = List<LeftOff>()
   for rank in 0..contest.entries.size {
+    invariant continues(contest, old contest)
+    invariant every done in 0..rank {
+      if contest.reaches[done].meets(frame) { contest.has_decided(done) }
+    }
+
+    invariant every label in labels {
+      label.shape.touches(frame) and any done in 0..rank { is_label_of(contest, done, label) }
+    }
+
+    invariant every done in 0..rank {
+      if contest.shape_of(done) is some(shape) and shape.touches(frame) {
+        labels.has(Label { id: contest.entries[done].feature.id, shape })
+      }
+    }
+
     if not contest.reaches[rank].meets(frame) { continue }
     contest.decide(rank)
 

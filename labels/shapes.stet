@@ -51,6 +51,17 @@ internal proof fn colliding_shapes_are_near(a: Shape, b: Shape, gap: Int) {
   }
 }
 
+internal proof fn colliding_is_mutual(a: Shape, b: Shape, gap: Int) {
+  about a.collides(b, gap)
+  claim a.collides(b, gap) == b.collides(a, gap)
+
+  prove every mine in a.pieces {
+    every theirs in b.pieces {
+      collide(mine.cell, theirs.cell, gap) == collide(theirs.cell, mine.cell, gap)
+    }
+  }
+}
+
 internal fn Shape.clashes(self, other: Shape, gap: Size) -> Bool {
   claim result == @collides(other, gap)
 
@@ -60,6 +71,15 @@ internal fn Shape.clashes(self, other: Shape, gap: Size) -> Bool {
 
 // Whether some of the label's area is inside the rectangle.
 internal fn Shape.touches(self, rect: Rect) -> Bool {
+  require rect.left < rect.right and rect.top < rect.bottom
+  claim if result { @bounds.meets(rect) }
+
   page = Cell.upright(rect.left, rect.top, rect.width(), rect.height())
+  prove every piece in @pieces {
+    if collide(piece.cell, page, 0) { are_near(@bounds, rect, 0) }
+  } by {
+    geometry.colliding_cells_are_near(piece.cell, page, @bounds, rect, 0)
+  }
+
   @pieces.any(piece => piece.cell.clashes(page, 0))
 }

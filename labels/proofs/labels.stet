@@ -1,0 +1,97 @@
+// The rules, as they're seen in two sheets.
+part of labels
+
+spec fn is_label_of(contest: Contest, rank: Int, label: Label) -> Bool {
+  contest.shape_of(rank) == label.shape and contest.entries[rank].feature.id == label.id
+}
+
+spec fn have_same_map(a: Placer, b: Placer) -> Bool {
+  a.contest.entries.size == b.contest.entries.size
+    and start_alike(a.contest, b.contest, a.contest.entries.size)
+}
+
+// Placers that are made from the same atlas have the same map.
+fn same_atlas_gives_same_map(atlas: Atlas) -> ProofOnly<Bool> fails AtlasError {
+  claim if succeeds { result }
+
+  (a, b) = (Placer(atlas), Placer(atlas))
+  proof_only(have_same_map(a, b))
+}
+
+// Takes any sheet from each of two placers, whatever they've been asked before. They still have the
+// same map afterward.
+fn sheets_line_up(
+  edit a: Placer,
+  edit b: Placer,
+  at_a: (Int, Int),
+  at_b: (Int, Int),
+) -> (Sheet, Sheet)? {
+  proved require have_same_map(a, b)
+  claim have_same_map(a, b)
+
+  // A label on one sheet that touches the other is on that too, with the same position and shape.
+  claim if result is some((first, second)) {
+    every label in first.labels {
+      if label.shape.touches(second.frame) { second.labels.has(label) }
+    }
+  }
+
+  // No label on one collides with a different label on the other, which may be the same sheet.
+  claim if result is some((first, second)) {
+    every mine in first.labels {
+      every theirs in second.labels {
+        mine == theirs or not mine.shape.collides(theirs.shape, a.contest.gap)
+      }
+    }
+  }
+
+  first = try a.sheet(at_a.0, at_a.1)
+  second = try b.sheet(at_b.0, at_b.1)
+  spec count = a.contest.entries.size
+  prove every rank in 0..count {
+    if a.contest.has_decided(rank) and b.contest.has_decided(rank) {
+      a.contest.shape_of(rank) == b.contest.shape_of(rank)
+    }
+  } by {
+    contests_agree(a.contest, b.contest, rank)
+  }
+
+  prove every rank in 0..count {
+    if a.contest.shape_of(rank) is some(shape) { b.contest.reaches[rank].covers(shape.bounds) }
+  }
+
+  prove every label in first.labels {
+    any rank in 0..count { is_label_of(a.contest, rank, label) }
+  }
+
+  prove every label in first.labels {
+    if label.shape.touches(second.frame) { label.shape.bounds.meets(second.frame) }
+  }
+
+  prove every label in first.labels {
+    if label.shape.bounds.meets(second.frame) {
+      any rank in 0..count { is_label_of(b.contest, rank, label) }
+    }
+  }
+
+  prove every label in first.labels {
+    every rank in 0..count {
+      if is_label_of(b.contest, rank, label) and label.shape.touches(second.frame) {
+        second.labels.has(label)
+      }
+    }
+  }
+
+  prove every i in 0..count {
+    every j in 0..count {
+      if i != j and a.contest.shape_of(i) is some(mine) and b.contest.shape_of(j) is some(theirs) {
+        not mine.collides(theirs, a.contest.gap)
+      }
+    }
+  } by {
+    labels_are_clear(a.contest, i, b.contest, j)
+    labels_are_clear(b.contest, j, a.contest, i)
+  }
+
+  (first, second)
+}
