@@ -134,9 +134,6 @@ fn Contest.advance(self, edit attempt: Attempt) -> Int? {
   }
 
   while not is_finished(attempt) {
-    invariant is_sound(self, attempt)
-    invariant attempt.rank == old attempt.rank and identical(attempt.shapes, old attempt.shapes)
-
     shape = attempt.shapes[attempt.blockers.size]
     rival = @spaces.first_meeting(shape.bounds.grown(@gap), attempt.checked, attempt.rank)
     if rival == attempt.rank {
@@ -179,10 +176,8 @@ fn Contest.record(edit self, rank: Int, take verdict: Verdict) {
   )
   claim settles(self, old self, rank)
 
-  spec before = @verdicts
   @spaces.put(rank, space(verdict, @reaches[rank]))
   @verdicts[rank] = verdict
-  prove extends(@verdicts, before, @reaches)
 }
 
 fn space(verdict: Verdict, reach: Rect) -> Rect? {

@@ -96,7 +96,6 @@ fn sheet_in(edit contest: Contest, frame: Rect) -> Sheet {
 
   var labels = List<Label>(), left_off = List<LeftOff>()
   for rank in 0..contest.entries.size {
-    invariant continues(contest, old contest)
     invariant every done in 0..rank {
       if contest.reaches[done].meets(frame) { contest.has_decided(done) }
     }

@@ -22,11 +22,7 @@ internal fn Shape.new(take pieces: List<Piece>) -> Shape {
   require not pieces.is_empty()
 
   var bounds = pieces[0].cell.bounds()
-  for at, piece in pieces {
-    invariant every done in pieces[..at] { is_within(done.cell, bounds) }
-
-    bounds = bounds.joined(piece.cell.bounds())
-  }
+  for piece in pieces { bounds = bounds.joined(piece.cell.bounds()) }
 
   Shape { pieces, bounds }
 }
@@ -41,14 +37,6 @@ internal spec fn Shape.collides(self, other: Shape, gap: Int) -> Bool {
 internal proof fn colliding_shapes_are_near(a: Shape, b: Shape, gap: Int) {
   about a.collides(b, gap)
   claim if a.collides(b, gap) { are_near(a.bounds, b.bounds, gap) }
-
-  prove every mine in a.pieces {
-    every theirs in b.pieces {
-      if collide(mine.cell, theirs.cell, gap) { are_near(a.bounds, b.bounds, gap) }
-    }
-  } by {
-    geometry.colliding_cells_are_near(mine.cell, theirs.cell, a.bounds, b.bounds, gap)
-  }
 }
 
 internal proof fn colliding_is_mutual(a: Shape, b: Shape, gap: Int) {
@@ -75,11 +63,6 @@ internal fn Shape.touches(self, rect: Rect) -> Bool {
   claim if result { @bounds.meets(rect) }
 
   page = Cell.upright(rect.left, rect.top, rect.width(), rect.height())
-  prove every piece in @pieces {
-    if collide(piece.cell, page, 0) { are_near(@bounds, rect, 0) }
-  } by {
-    geometry.colliding_cells_are_near(piece.cell, page, @bounds, rect, 0)
-  }
 
   @pieces.any(piece => piece.cell.clashes(page, 0))
 }

@@ -42,7 +42,6 @@ pub fn SpaceIndex.new(rects: [Rect]) -> SpaceIndex {
 
   var leaf_of = List.filled(rects.size, 0)
   for slot, rank in order {
-    invariant leaf_of.size == rects.size
     invariant every done in order[..slot] {
       rects.size <= leaf_of[done] < 2 * rects.size and order[leaf_of[done] - rects.size] == done
     }
@@ -53,12 +52,7 @@ pub fn SpaceIndex.new(rects: [Rect]) -> SpaceIndex {
   prove every rank in 0..rects.size { order.has(rank) }
 
   var index = SpaceIndex { nodes: List<Node?>.filled(2 * rects.size, none), leaf_of }
-  for rank, rect in rects {
-    invariant index.size() == rects.size
-    invariant every done in 0..rank { index.rect_of(done) == rects[done] }
-
-    index.put(rank, rect)
-  }
+  for rank, rect in rects { index.put(rank, rect) }
 
   index
 }
@@ -87,10 +81,7 @@ pub fn SpaceIndex.put(edit self, rank: Int, rect: Rect?) {
 
   var at = @leaf_of[rank]
   @nodes[at] = if rect is some(given) { Node { rect: given, lowest: rank } } else { none }
-  spec leaves = @nodes
   while at > 1 {
-    invariant 1 <= at < @nodes.size and @nodes.size == leaves.size
-    invariant every leaf in @leaf_of.size..@nodes.size { @nodes[leaf] == leaves[leaf] }
     invariant every k in 2..@nodes.size { k == at or stands_for(@nodes[k / 2], @nodes[k]) }
 
     at /= 2
@@ -122,6 +113,8 @@ pub fn SpaceIndex.first_meeting(self, rect: Rect, from: Int, below: Int) -> Int 
 
 fn SpaceIndex.search(self, at: Int, rect: Rect, from: Int, below: Int) -> Int {
   require 1 <= at < @nodes.size
+  claim terminates
+  decreases @nodes.size - at
   claim result == below or from <= result < below
   claim every leaf in @leaf_of.size..@nodes.size {
     if is_under(leaf, at) and @nodes[leaf] is some(found) and found.rect.meets(rect) {

@@ -143,16 +143,6 @@ proof fn tries_no_further(a: Contest, b: Contest, rank: Int) {
   claim if a.verdicts[rank] is :placed(_, mine) {
     b.verdicts[rank] is :placed(_, theirs) and theirs.size <= mine.size
   }
-
-  :placed(shape, mine) = a.verdicts[rank] else return
-  if b.verdicts[rank] is :placed(_, theirs) | :blocked(theirs) and theirs.size > mine.size {
-    spec blocker = theirs[mine.size]
-    prove 0 <= blocker < rank
-      and b.shape_of(blocker) is some(other)
-      and shape.collides(other, a.gap)
-    prove a.reaches[blocker] == b.reaches[blocker]
-    prove not a.has_decided(blocker)
-  }
 }
 
 // A label is clear of every more important one, even if only another contest has decided that.

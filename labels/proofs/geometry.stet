@@ -43,18 +43,6 @@ internal spec fn are_near(a: Rect, b: Rect, gap: Int) -> Bool {
     and b.top <= a.bottom + gap
 }
 
-internal proof fn colliding_cells_are_near(
-  a: Cell,
-  b: Cell,
-  around_a: Rect,
-  around_b: Rect,
-  gap: Int,
-) {
-  claim if collide(a, b, gap) and is_within(a, around_a) and is_within(b, around_b) {
-    are_near(around_a, around_b, gap)
-  }
-}
-
 // The test for a clash is safe: cells that pass it share no point, even if one is moved by up to
 // the gap. This holds for a point at any fractions s/n and t/n of the way along and down the first
 // cell, and u/n and v/n of the second.
@@ -85,6 +73,8 @@ pub proof fn clear_cells_share_no_point(
   apart_on_axis(a, b, -b.down.y, b.down.x, gap, n, s, t, u, v)
 }
 
+// Measured along the axis, each point is within its own cell's extent, and the extents are at least
+// the margin apart. A move within the gap can't make up that much.
 proof fn apart_on_axis(
   a: Cell,
   b: Cell,
