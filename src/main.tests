@@ -64,3 +64,13 @@ test "a preview draws a crossing label on both sheets, one sheet's width apart" 
       == refused("there's no sheet 3,1: they go from 1,1 to 2,1")
   })
 }
+
+test "a preview rings the towns that were dropped, and not one that's labeled next door"
+    with scenarios {
+  with_tool(() => {
+    expect run_command("preview map.json 1,1").stdout.count("stroke-width='0.5'") == 2
+    moved = two_sheets.replace(`"R?"`, `"R"`).replace("[10, 20]", "[99, 32]")
+    expect run_command("place - 1,1", input: moved).stdout.contains(`"mill","reason":"elsewhere"`)
+    expect run_command("preview - 1,1", input: moved).stdout.count("stroke-width='0.5'") == 1
+  })
+}

@@ -6,15 +6,15 @@ import printf
 
 const longer_side_pixels = 1400
 
-// Draws each feature that the sheet lists. A point whose label was left off is a hollow red ring.
+// Draws each feature that the sheet lists. A point whose label was dropped is a hollow red ring.
 pub fn svg(atlas: Atlas, sheet: Sheet) -> Text {
   frame = sheet.frame
-  labeled = Set.of(sheet.labels.map(label => label.id))
-  left_off = Set.of(sheet.left_off.map(left_off => left_off.id))
+  listed = Set.of(sheet.labels.map(it => it.id) + sheet.left_off.map(it => it.id))
+  dropped = Set.of(sheet.left_off.filter(it => it.reason is not :elsewhere).map(it => it.id))
 
   var areas = List<Html>(), roads = List<Html>(), rings = List<Html>()
   for feature in atlas.features {
-    if not (labeled.has(feature.id) or left_off.has(feature.id)) { continue }
+    if not listed.has(feature.id) { continue }
     height = F64(text_height(atlas, feature))
     match feature.site {
       :area(outline) => {
@@ -22,7 +22,7 @@ pub fn svg(atlas: Atlas, sheet: Sheet) -> Text {
         areas.push("<path d='{path}' stroke-width='{height / 12.0}'/>\n")
       }
       :road(line) => roads.push("<path d='{path_through(line, frame)}' stroke-width='{height}'/>\n")
-      :point(at, radius) => if left_off.has(feature.id) {
+      :point(at, radius) => if dropped.has(feature.id) {
         (x, y, r) = (at.x - frame.left, at.y - frame.top, max(F64(radius), height / 8.0))
         rings.push("<circle cx='{x}' cy='{y}' r='{r}' stroke-width='{height / 20.0}'/>\n")
       }
