@@ -87,8 +87,7 @@ fn widest_spans(outline: Outline, top: Int, bottom: Int, region: Rect) -> List<S
   spans
 }
 
-// Returns how far the box's center is from the nearest shore or edge of the map. Distances across
-// are in the box's widths and those down are in its heights, so a long name looks for a long space.
+// Returns how far the box's center is from the nearest shore or edge of the map.
 fn room_around(box: Rect, outline: Outline, region: Rect) -> F64 {
   low = seen_from(box, Point { x: region.left, y: region.top })
   high = seen_from(box, Point { x: region.right, y: region.bottom })
@@ -100,10 +99,14 @@ fn room_around(box: Rect, outline: Outline, region: Rect) -> F64 {
   room
 }
 
+// Measures from the box's center, in units of the box with a margin around it. So a long name looks
+// for a long space, and the margin keeps it from hugging a shore to gain a little width.
 fn seen_from(box: Rect, point: Point) -> Vector {
+  (width, height) = (F64(box.width()), F64(box.height()))
+  margins = width / 2.0
   Vector {
-    x: F64(point.x - box.left) / F64(box.width()) - 0.5,
-    y: F64(point.y - box.top) / F64(box.height()) - 0.5,
+    x: (F64(point.x - box.left) - width / 2.0) / (width + margins),
+    y: (F64(point.y - box.top) - height / 2.0) / (height + margins),
   }
 }
 

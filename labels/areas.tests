@@ -21,6 +21,11 @@ test "a label goes to the roomy side of an island" {
   expect bounds == Rect { left: 290, top: 40, right: 330, bottom: 60 }
 }
 
+test "a long name doesn't hug the widest shore" {
+  lake = [(0, 0), (300, 0), (260, 200), (40, 200)].map(((x, y)) => Point { x, y })
+  expect 50 <= inside([lake], "Llyn Padarn")[0].bounds.top <= 100
+}
+
 test "a lake that's mostly beyond the map is labeled in the part that shows" {
   bounds = inside([box(900, 0, 1_000_000_000_000, 100)])[0].bounds
   expect bounds == Rect { left: 930, top: 40, right: 970, bottom: 60 }
