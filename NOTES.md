@@ -4,10 +4,11 @@
 - **Does a town's dot need room too?** The spec speaks only of labels. Here the dot is placed or left off together with its name, so no name is printed over a dot that's drawn. Reserving every dot beforehand would let a village push a city's name off the map, which rule 2 forbids.
 - **Should a long road or a large lake be named on every sheet that it crosses?** Here each feature has one label on the whole map, and its other sheets report it as `elsewhere`. To repeat a name, give the road as several features.
 - **Which of two equal priorities wins?** The one whose id comes first, byte by byte, so that the order of the file doesn't matter.
+- **May a label cover a road's line or a shore?** Here it may. Only other labels and their symbols are in its way.
 
 ## Rules that must always hold
 1. No two labels overlap, whether they're on one sheet or on two.
-2. No label is dropped, or even moved, for a less important one. A label that has a free position is placed.
+2. No label is dropped, or even moved, for a less important one. If any of the positions that are tried for a label is free, it's placed.
 3. A label that crosses a sheet edge is on every sheet that it touches, with exactly the same position and shape, whichever sheets were asked for before, or none. Ties and long chains of conflicts make no difference.
 4. Nothing goes missing silently. Every feature on a sheet either has its label there, or is listed with a true reason.
 5. A label belongs to its feature: it's beside its point, along its road or wholly inside its area. Its text is never cut by the outer edge of the map.
