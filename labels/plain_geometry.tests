@@ -5,12 +5,16 @@ import ./geometry { Cell, Point }
 pub data Spot { x: F64, y: F64 }
 
 // Returns the cell's corners, clockwise on the page.
-pub fn outline(cell: Cell) -> List<Spot> {
-  [(0, 0), (1, 0), (1, 1), (0, 1)].map(((along, down)) => Spot {
-    x: F64(cell.corner.x + along * cell.along.x + down * cell.down.x),
-    y: F64(cell.corner.y + along * cell.along.y + down * cell.down.y),
+pub fn corners(cell: Cell) -> List<Point> {
+  [(0, 0), (1, 0), (1, 1), (0, 1)].map(((along, down)) => Point {
+    x: cell.corner.x + along * cell.along.x + down * cell.down.x,
+    y: cell.corner.y + along * cell.along.y + down * cell.down.y,
   })
 }
+
+fn spot_at(point: Point) -> Spot { Spot { x: F64(point.x), y: F64(point.y) } }
+
+pub fn outline(cell: Cell) -> List<Spot> { corners(cell).map(corner => spot_at(corner)) }
 
 fn side(from: Spot, to: Spot, spot: Spot) -> F64 {
   (to.x - from.x) * (spot.y - from.y) - (to.y - from.y) * (spot.x - from.x)
@@ -39,6 +43,20 @@ pub fn overlap(a: Cell, b: Cell) -> Bool {
   var area = 0.0
   for i in 2..rest.size { area += side(rest[0], rest[i - 1], rest[i]) }
   area > 0.000000001
+}
+
+// Whether the cells overlap, or are less than the gap apart both across and down. Cells that don't
+// overlap are closest at a corner of one of them.
+pub fn crowd(a: Cell, b: Cell, gap: Int) -> Bool {
+  overlap(a, b) or has_corner_near(a, b, gap) or has_corner_near(b, a, gap)
+}
+
+fn has_corner_near(cell: Cell, other: Cell, gap: Int) -> Bool {
+  gap > 0 and corners(cell).any(corner => overlap(other, Cell {
+    corner: Point { x: corner.x - gap, y: corner.y - gap },
+    along: Point { x: 2 * gap, y: 0 },
+    down: Point { x: 0, y: 2 * gap },
+  }))
 }
 
 pub fn distance_to_line(spot: Spot, line: [Point]) -> F64 {

@@ -1,36 +1,9 @@
 // Tries the rules of NOTES.md through the public interface, on crowded maps with many ties.
 import random
-import ./labels { Atlas, Cell, Feature, Font, Grid, Label, Placer, Rect, Sheet, Site, Vertex }
+import ./labels { Atlas, Cell, Label, Placer, Rect, Sheet }
 import ./plain_geometry
-
-const grid = Grid { columns: 3, rows: 2, sheet_width: 60, sheet_height: 50 }
-
-fn wander(edit rng: random.Rng, count: Int) -> List<Vertex> {
-  var vertices: List<Vertex> = [Vertex { x: rng.between(-5, 185), y: rng.between(-5, 105) }]
-  for i in 0..count - 1 {
-    last = vertices[i]
-    vertices.push(Vertex { x: last.x + rng.between(-50, 50), y: last.y + rng.between(-40, 40) })
-  }
-
-  vertices
-}
-
-fn random_atlas(edit rng: random.Rng) -> Atlas {
-  var features = List<Feature>()
-  for i in 0..rng.below(30) {
-    site: Site = match rng.below(5) {
-      0 => :road(wander(edit rng, 3))
-      1 => :area([wander(edit rng, 4)])
-      else => :point(wander(edit rng, 1)[0], rng.below(3))
-    }
-
-    label = ["Ely", "A 1", "Wells"][rng.below(3)]
-    features.push(Feature { id: "f{i}", label, priority: rng.below(3), font: "plain", site })
-  }
-
-  fonts: Map<Text, Font> = Map.of_pairs([("plain", Font { height: 10, default_width: 6 })])
-  Atlas { grid, gap: rng.below(3), fonts, features }
-}
+import ./plain_placer { Outcome }
+import ./sample_maps { random_atlas }
 
 fn whole_map(atlas: Atlas) -> Sheet {
   var placer = Placer(atlas)
@@ -56,6 +29,23 @@ test "no two labels overlap" (seed: u32) {
     for other in labels[..i] {
       expect not other.shape.pieces.any(piece => covers_some_of(label, piece.cell))
     }
+  }
+}
+
+test "every kind of label takes its first free position, as a plain placer's does" (seed: u32) {
+  var rng = random.new(seed)
+  atlas = random_atlas(edit rng)
+  all = whole_map(atlas)
+  for id, expected in plain_placer.outcomes(atlas) {
+    outcome: Outcome = if all.labels.first_where(it => it.id == id) is some(label) {
+      :placed(label.shape)
+    } else if all.left_off.first_where(it => it.id == id)?.reason is some(:blocked(by)) {
+      :blocked(by)
+    } else {
+      :no_position
+    }
+
+    expect outcome == expected
   }
 }
 

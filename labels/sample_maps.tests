@@ -1,0 +1,75 @@
+// Makes small, crowded maps with many ties, and features that run over the edges.
+import random
+import ./labels { Atlas, Feature, Font, Grid, Site, Vertex }
+
+const grid = Grid { columns: 3, rows: 2, sheet_width: 60, sheet_height: 50 }
+
+fn anywhere(edit rng: random.Rng) -> Vertex {
+  Vertex { x: rng.between(-5, 185), y: rng.between(-5, 105) }
+}
+
+fn wander(edit rng: random.Rng, count: Int) -> List<Vertex> {
+  var vertices: List<Vertex> = [anywhere(edit rng)]
+  for i in 0..count - 1 {
+    last = vertices[i]
+    vertices.push(Vertex { x: last.x + rng.between(-50, 50), y: last.y + rng.between(-40, 40) })
+  }
+
+  vertices
+}
+
+// Returns a ring with a vertex in each quarter, from `near` to `far` away both across and down.
+fn ring_around(edit rng: random.Rng, center: Vertex, near: Int, far: Int) -> List<Vertex> {
+  var ring = List<Vertex>()
+  for (across, down) in [(-1, -1), (1, -1), (1, 1), (-1, 1)] {
+    ring.push(Vertex {
+      x: center.x + across * rng.between(near, far),
+      y: center.y + down * rng.between(near, far),
+    })
+  }
+
+  ring
+}
+
+// Some lakes surround a whole sheet, and some of their islands do too.
+fn lake_with_island(edit rng: random.Rng) -> Site {
+  (center, size) = (anywhere(edit rng), rng.between(5, 50))
+  shore = ring_around(edit rng, center, size + 5, size + 25)
+  :area([shore, ring_around(edit rng, center, size - 4, size)])
+}
+
+fn lake_in_two_parts(edit rng: random.Rng) -> Site {
+  (first, second) = (anywhere(edit rng), anywhere(edit rng))
+  :area([ring_around(edit rng, first, 2, 20), ring_around(edit rng, second, 2, 20)])
+}
+
+fn random_site(edit rng: random.Rng) -> Site {
+  vertex_count = rng.between(2, 5)
+  match rng.below(12) {
+    0..=2 => :road(wander(edit rng, vertex_count))
+    3 | 4 => :area([wander(edit rng, vertex_count + 1)])
+    5 => lake_with_island(edit rng)
+    6 => lake_in_two_parts(edit rng)
+    else => :point(anywhere(edit rng), rng.below(3))
+  }
+}
+
+pub fn random_atlas(edit rng: random.Rng) -> Atlas {
+  var features = List<Feature>()
+  for i in 0..rng.below(30) {
+    features.push(Feature {
+      id: "f{i}",
+      label: ["Ely", "A 1", "Wells"][rng.below(3)],
+      priority: rng.below(3),
+      font: ["plain", "tall"][rng.below(2)],
+      site: random_site(edit rng),
+    })
+  }
+
+  widths: Map<Char, labels.Length> = Map.of_pairs([('l', 3), ('W', 11)])
+  fonts: Map<Text, Font> = Map.of_pairs([
+    ("plain", Font { height: 10, default_width: 6 }),
+    ("tall", Font { height: 14, widths, default_width: 7 }),
+  ])
+  Atlas { grid, gap: rng.below(3), fonts, features }
+}
