@@ -12,6 +12,17 @@ fn strip(take features: List<Feature>) -> Atlas {
   }
 }
 
+fn vertices(pairs: [(Int, Int)]) -> List<Vertex> { pairs.map(((x, y)) => Vertex { x, y }) }
+
+// A ring across the whole height of the strip.
+fn band(left: Int, right: Int) -> List<Vertex> {
+  vertices([(left, 0), (right, 0), (right, 12), (left, 12)])
+}
+
+fn named(id: Str, take site: Site) -> Feature {
+  Feature { id, label: "Ely", priority: 0, font: "plain", site }
+}
+
 fn sheet_alone(atlas: Atlas, column: Int) -> Sheet {
   var placer = Placer(atlas)
   placer.sheet(column, 1) else panic("no such sheet")
@@ -44,6 +55,21 @@ test "a tie nine sheets away moves a label" {
 
   pushed = strip([town("a", 0, 1000, 6)].list() + chain)
   expect lefts(sheet_alone(pushed, 1)) == "t21@88 t22@48 t23@8"
+}
+
+test "a lake's name keeps off its island, and goes to a part that has room" {
+  expect lefts(sheet_alone(strip([named("a", :area([band(0, 100), band(20, 70)]))]), 1)) == "a@70"
+  expect lefts(sheet_alone(strip([named("a", :area([band(0, 20), band(50, 80)]))]), 1)) == "a@50"
+}
+
+test "a lake's or a road's name moves aside for a more important one" {
+  lake = named("b", :area([band(0, 100)]))
+  expect lefts(sheet_alone(strip([lake]), 1)) == "b@35"
+  expect lefts(sheet_alone(strip([lake, town("a", 1, 48, 6)]), 1)) == "a@50 b@19"
+
+  road = named("b", :road(vertices([(0, 6), (100, 6)])))
+  expect lefts(sheet_alone(strip([road]), 1)) == "b@35"
+  expect lefts(sheet_alone(strip([road, town("a", 1, 48, 6)]), 1)) == "a@50 b@11"
 }
 
 test "each feature on the sheet that has no label there has a reason" {

@@ -1,6 +1,6 @@
 // Slow and obvious geometry in floats, for tests to judge the library by. It calls none of the
 // library's own geometry.
-import ./geometry { Cell, Point }
+import ./geometry { Cell, Point, Rect }
 
 pub data Spot { x: F64, y: F64 }
 
@@ -15,6 +15,18 @@ pub fn corners(cell: Cell) -> List<Point> {
 fn spot_at(point: Point) -> Spot { Spot { x: F64(point.x), y: F64(point.y) } }
 
 pub fn outline(cell: Cell) -> List<Spot> { corners(cell).map(corner => spot_at(corner)) }
+
+pub fn center(cell: Cell) -> Spot {
+  ends = outline(cell)
+  Spot { x: (ends[0].x + ends[2].x) / 2.0, y: (ends[0].y + ends[2].y) / 2.0 }
+}
+
+// Returns the rectangle's corners, clockwise on the page, each moved in by `inset`.
+pub fn box(rect: Rect, inset: F64 = 0.0) -> List<Spot> {
+  (left, right) = (F64(rect.left) + inset, F64(rect.right) - inset)
+  (top, bottom) = (F64(rect.top) + inset, F64(rect.bottom) - inset)
+  [(left, top), (right, top), (right, bottom), (left, bottom)].map(((x, y)) => Spot { x, y })
+}
 
 fn side(from: Spot, to: Spot, spot: Spot) -> F64 {
   (to.x - from.x) * (spot.y - from.y) - (to.y - from.y) * (spot.x - from.x)
@@ -84,4 +96,33 @@ pub fn is_inside(spot: Spot, rings: [List<Point>]) -> Bool {
   }
 
   crossings % 2 == 1
+}
+
+// Whether any of the line is in a convex outline or on its edge: it starts there, or meets a side.
+pub fn line_meets(line: [Point], convex: [Spot]) -> Bool {
+  sides = List.filled_by(convex.size, i => (convex[i], convex[(i + 1) % convex.size]))
+  if sides.all(((from, to)) => side(from, to, spot_at(line[0])) >= 0.0) { return true }
+  for i in 1..line.size {
+    (a, b) = (spot_at(line[i - 1]), spot_at(line[i]))
+    if sides.any(((from, to)) => segments_meet(a, b, from, to)) { return true }
+  }
+
+  false
+}
+
+fn segments_meet(a: Spot, b: Spot, c: Spot, d: Spot) -> Bool {
+  side(a, b, c) * side(a, b, d) <= 0.0
+    and side(c, d, a) * side(c, d, b) <= 0.0
+    and max(min(a.x, b.x), min(c.x, d.x)) <= min(max(a.x, b.x), max(c.x, d.x))
+    and max(min(a.y, b.y), min(c.y, d.y)) <= min(max(a.y, b.y), max(c.y, d.y))
+}
+
+pub fn shore_meets(rings: [List<Point>], convex: [Spot]) -> Bool {
+  rings.any(ring => line_meets(ring + ring[..1], convex))
+}
+
+// The rectangle may touch a shore, but no shore passes through it.
+pub fn is_wholly_inside(rect: Rect, rings: [List<Point>]) -> Bool {
+  inner = box(rect, 0.001)
+  is_inside(inner[0], rings) and not shore_meets(rings, inner)
 }

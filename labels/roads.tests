@@ -1,5 +1,5 @@
 import random
-import ./plain_geometry { Spot }
+import ./plain_geometry
 
 const region = Rect { left: 0, top: 0, right: 10_000, bottom: 10_000 }
 
@@ -68,13 +68,7 @@ test "letters are on the road and the map, in reach, in order and apart" (seed: 
     expect region.covers(shape.bounds) and reach(road, 4 * width, height).covers(shape.bounds)
     expect shape.pieces.map(piece => piece.mark) == [:text("a"), :text("b"), :text("c"), :text("d")]
     for i, piece in shape.pieces {
-      corners = plain_geometry.outline(piece.cell)
-      center = Spot {
-        x: (corners[0].x + corners[2].x) / 2.0,
-        y: (corners[0].y + corners[2].y) / 2.0,
-      }
-
-      expect plain_geometry.distance_to_line(center, road) < 1.5
+      expect plain_geometry.distance_to_line(plain_geometry.center(piece.cell), road) < 1.5
       expect (Vector.of(piece.cell.along).length() - F64(width)).abs() < 1.0
       expect (Vector.of(piece.cell.down).length() - F64(height)).abs() < 1.0
       expect shape.pieces[..i].all(other => not plain_geometry.overlap(piece.cell, other.cell))

@@ -1,8 +1,8 @@
 // Tries the rules of NOTES.md through the public interface, on crowded maps with many ties.
 import random
-import ./labels { Atlas, Cell, Label, Placer, Rect, Sheet }
+import ./labels { Atlas, Cell, Feature, Font, Label, Placer, Rect, Sheet }
 import ./plain_geometry
-import ./plain_placer { Outcome }
+import ./plain_placer { Outcome, map_of, plain_points }
 import ./sample_maps { random_atlas }
 
 fn whole_map(atlas: Atlas) -> Sheet {
@@ -18,9 +18,11 @@ fn shows_in(label: Label, frame: Rect) -> Bool {
   covers_some_of(label, Cell.upright(frame.left, frame.top, frame.width(), frame.height()))
 }
 
-fn priority_of(atlas: Atlas, id: Str) -> Int {
-  atlas.features.first_where(feature => feature.id == id)?.priority else panic("no such feature")
+fn feature_of(atlas: Atlas, id: Str) -> Feature {
+  atlas.features.first_where(feature => feature.id == id) else panic("no such feature")
 }
+
+fn priority_of(atlas: Atlas, id: Str) -> Int { feature_of(atlas, id).priority }
 
 test "no two labels overlap" (seed: u32) {
   var rng = random.new(seed)
@@ -101,5 +103,62 @@ test "each town on a sheet is there once, with its label or a true reason" (seed
     expect by.all(
       id => placed.has(id) and priority_of(atlas, id) >= priority_of(atlas, left_off.id)
     )
+  }
+}
+
+// Returns an upright cell's rectangle, or none if it's turned.
+fn level_rect(cell: Cell) -> Rect? {
+  if cell.along.y != 0 or cell.down.x != 0 or cell.along.x < 0 { return none }
+  (left, top) = (cell.corner.x, cell.corner.y)
+  Rect { left, top, right: left + cell.along.x, bottom: top + cell.down.y }
+}
+
+fn belongs_to(feature: Feature, cell: Cell, font: Font) -> Bool {
+  match feature.site {
+    :point(at, radius) => {
+      rect = level_rect(cell) else return false
+      distance =
+        max(max(rect.left - at.x, at.x - rect.right), max(rect.top - at.y, at.y - rect.bottom))
+      radius < distance <= radius + font.height / 4
+    }
+    :road(line) =>
+      plain_geometry.distance_to_line(plain_geometry.center(cell), plain_points(line)) < 1.5
+    :area(rings) => level_rect(cell) is some(rect)
+      and plain_geometry.is_wholly_inside(rect, rings.map(ring => plain_points(ring)))
+  }
+}
+
+fn has_size_of(text: Str, cell: Cell, font: Font) -> Bool {
+  width = text.char_list().sum(char => Int(font.widths.get(char) else font.default_width else 0))
+  (F64(cell.along.x).hypot(F64(cell.along.y)) - F64(width)).abs() < 1.0
+    and (F64(cell.down.x).hypot(F64(cell.down.y)) - F64(font.height)).abs() < 1.0
+}
+
+test "a label is its feature's text, in its font, at its feature and on the map" (seed: u32) {
+  var rng = random.new(seed)
+  atlas = random_atlas(edit rng)
+  map = map_of(atlas)
+  for label in whole_map(atlas).labels {
+    feature = feature_of(atlas, label.id)
+    font = atlas.fonts.get(feature.font) else panic("no such font")
+    var texts = List<Text>(), symbols = List<Cell>()
+    for piece in label.shape.pieces {
+      :text(text) = piece.mark else {
+        symbols.push(piece.cell)
+        continue
+      }
+
+      texts.push(text)
+      expect belongs_to(feature, piece.cell, font) and has_size_of(text, piece.cell, font)
+      expect plain_geometry.corners(piece.cell)
+        .all(it => 0 <= it.x <= map.right and 0 <= it.y <= map.bottom)
+    }
+
+    expect texts.join(if feature.site is :area(_) { " " } else { "" }) == feature.label
+    if feature.site is :point(at, radius) and radius > 0 {
+      expect symbols == [Cell.upright(at.x - radius, at.y - radius, 2 * radius, 2 * radius)]
+    } else {
+      expect symbols == []
+    }
   }
 }
