@@ -88,6 +88,25 @@ test "each feature on the sheet that has no label there has a reason" {
   ]
 }
 
+// Returns the columns of the sheets that list a feature that has no label.
+fn columns_listing(take site: Site) -> List<Int> {
+  atlas = strip([Feature { ..named("a", site), label: "" }])
+  List
+    .filled_by(10, i => i + 1)
+    .filter(column => not sheet_alone(atlas, column).left_off.is_empty())
+}
+
+test "a road is listed on each sheet that it's on, and not where it's beyond the map" {
+  road = vertices([(50, 6), (50, -20), (350, -20), (350, 6), (500, 6)])
+  expect columns_listing(:road(road)) == [1, 4, 5, 6]
+}
+
+test "an area is listed on a sheet that it surrounds, and not in a hole or between its parts" {
+  shore = vertices([(50, -20), (650, -20), (650, 30), (50, 30)])
+  island = vertices([(250, -10), (450, -10), (450, 20), (250, 20)])
+  expect columns_listing(:area([shore, island, band(850, 860)])) == [1, 2, 3, 5, 6, 7, 9]
+}
+
 test "an atlas with a repeated id or a missing font is refused" {
   expect Placer(strip([town("a", 1, 0, 0), town("a", 2, 9, 9)])) fails :duplicate_id("a")
   expect Placer(strip([Feature { ..town("a", 1, 0, 0), font: "x" }])) fails :unknown_font("a", "x")

@@ -78,18 +78,22 @@ test "a sheet is its part of the whole map, alone or after others, in any file o
   }
 }
 
-test "each town on a sheet is there once, with its label or a true reason" (seed: u32) {
-  var rng = random.new(seed)
-  atlas = random_atlas(edit rng)
-  placed = whole_map(atlas).labels.map(label => label.id)
-  var placer = Placer(atlas)
-  sheet = placer.sheet(rng.between(1, 3), rng.between(1, 2)) else panic("no such sheet")
-  frame = sheet.frame
+fn is_on(feature: Feature, frame: Rect) -> Bool {
+  page = plain_geometry.box(frame)
+  match feature.site {
+    :point(at, _) => frame.left <= at.x <= frame.right and frame.top <= at.y <= frame.bottom
+    :road(line) => plain_geometry.line_meets(plain_points(line), page)
+    :area(given) => {
+      rings = given.map(ring => plain_points(ring))
+      plain_geometry.shore_meets(rings, page) or plain_geometry.is_inside(page[0], rings)
+    }
+  }
+}
 
+fn check_left_off(sheet: Sheet, atlas: Atlas, placed: [Text]) {
   listed = sheet.labels.map(it => it.id) + sheet.left_off.map(it => it.id)
   for feature in atlas.features {
-    :point(at, _) = feature.site else continue
-    if frame.left <= at.x <= frame.right and frame.top <= at.y <= frame.bottom {
+    if is_on(feature, sheet.frame) {
       expect listed.count(id => id == feature.id) == 1
     } else {
       expect not sheet.left_off.any(it => it.id == feature.id)
@@ -103,6 +107,20 @@ test "each town on a sheet is there once, with its label or a true reason" (seed
     expect by.all(
       id => placed.has(id) and priority_of(atlas, id) >= priority_of(atlas, left_off.id)
     )
+  }
+}
+
+test "each feature on a sheet is there once, with its label or a true reason" (seed: u32) {
+  var rng = random.new(seed)
+  atlas = random_atlas(edit rng)
+  all = whole_map(atlas)
+  placed = all.labels.map(label => label.id)
+  check_left_off(all, atlas, placed)
+  for row in 1..=atlas.grid.rows {
+    for column in 1..=atlas.grid.columns {
+      var placer = Placer(atlas)
+      check_left_off(placer.sheet(column, row) else panic("no such sheet"), atlas, placed)
+    }
   }
 }
 
