@@ -45,6 +45,56 @@ test "a road with no position says why" {
   expect along([(1000, 10), (3000, 10)]) fails Misfit.off_map
 }
 
+// Sets a wide letter on each leg of a road that only just has room for them, so there's one place
+// to try. Each leg heads this many degrees counterclockwise from level.
+fn on_legs(headings: [Int]) -> List<Shape> {
+  var road: List<Point> = [Point { x: 5000, y: 5000 }]
+  for i, degrees in headings {
+    length = if 0 < i < headings.size - 1 { 1000.0 } else { 1080.0 }
+    angle = F64(degrees).to_radians()
+    leg = Vector { x: angle.cos(), y: -angle.sin() }.times(length)
+    road.push(Vector.of(road[i]).plus(leg).rounded())
+  }
+
+  positions(road, "W".repeat(headings.size), Font { height: 100, default_width: 1000 }, region)
+}
+
+test "a letter may turn by up to 35° from the one before, either way" {
+  way = each(1, -1)
+  expect on_legs([0, 34 * way]) succeeds
+  expect on_legs([0, 36 * way]) fails Misfit.road_too_winding
+}
+
+test "a letter may be up to 110° from level, either way" {
+  way = each(1, -1)
+  expect on_legs([50 * way, 80 * way, 109 * way]) succeeds
+  expect on_legs([50 * way, 80 * way, 111 * way]) fails Misfit.road_too_winding
+}
+
+fn degrees_of(piece: Piece) -> F64 {
+  F64(piece.cell.along.y).atan2(F64(piece.cell.along.x)).to_degrees()
+}
+
+// The letters are so large that rounding turns them by less than the code's margin of 0.08°.
+test "on a curling road, no letter turns too sharply or is upside down" (seed: u32) {
+  var rng = random.new(seed)
+  font = Font { height: rng.between(1000, 5000), default_width: 5000 }
+  curl = rng.float() * 1.4 - 0.7
+  var road: List<Point> = [Point { x: 0, y: 0 }], angle = rng.float() * 6.3
+  for i in 0..10 {
+    angle += curl + rng.float() * 0.6 - 0.3
+    leg = Vector { x: angle.cos(), y: angle.sin() }.times(5000.0)
+    road.push(Vector.of(road[i]).plus(leg).rounded())
+  }
+
+  shapes = positions(road, "abcde", font, region.grown(100_000)) catch _ { return }
+  for shape in shapes {
+    angles = shape.pieces.map(piece => degrees_of(piece))
+    expect angles.all(degrees => degrees.abs() <= 110.0)
+    for i in 1..angles.size { expect (angles[i] - angles[i - 1]).abs() <= 35.0 }
+  }
+}
+
 test "a road is on the sheets that it passes through, and no others" {
   road = [Point { x: 0, y: 0 }, Point { x: 100, y: 100 }]
   expect lies_on(road, Rect { left: 40, top: 30, right: 60, bottom: 40 })
