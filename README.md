@@ -62,8 +62,8 @@ sides.
 |-|-|
 | `blocked` | Each position is taken by a label that outranks it. `by` lists their ids. |
 | `elsewhere` | It's placed, on another sheet. |
-| `off_map` | The label would cross the outer edge of the map. |
-| `road_too_short`, `road_too_winding`, `area_too_small` | It doesn't fit its own feature. |
+| `off_map` | The label fits its feature, but only across or beyond the outer edge of the map. |
+| `road_too_short`, `road_too_winding`, `area_too_small` | It doesn't fit its own feature at any place that was tried, on the map or beyond it. |
 | `unknown_character` | The font has no width for `character`. |
 | `no_text` | The label is blank. |
 

@@ -17,12 +17,25 @@ pub fn positions(outline: Outline, text: Str, font: Font, region: Rect) -> List<
   whole = TextLine { text, width: font.measure(text) }
   if not outline.meets(region) { fail Misfit.off_map }
 
-  var shapes = blocks(outline, [whole], font.height, region)
-  if wrapped(text, font) is some(lines) {
-    shapes.append(blocks(outline, lines, font.height, region))
+  // The map's edge may be to blame, so the area is only too small if no part of it has room.
+  var shapes = positions_in(outline, whole, font, region)
+  if shapes.is_empty() and not region.covers(outline.bounds) {
+    shapes = positions_in(outline, whole, font, outline.bounds)
   }
 
   if shapes.is_empty() { fail Misfit.area_too_small }
+  shapes.retain(shape => region.covers(shape.bounds))
+  if shapes.is_empty() { fail Misfit.off_map }
+  shapes
+}
+
+// Returns the positions on one line, and then those on two.
+fn positions_in(outline: Outline, whole: TextLine, font: Font, region: Rect) -> List<Shape> {
+  var shapes = blocks(outline, [whole], font.height, region)
+  if wrapped(whole.text, font) is some(lines) {
+    shapes.append(blocks(outline, lines, font.height, region))
+  }
+
   shapes
 }
 

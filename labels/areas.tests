@@ -46,6 +46,14 @@ test "an area with no position says why" {
   expect inside([box(-200, 0, -100, 100)]) fails Misfit.off_map
 }
 
+test "an area isn't blamed for the map's edge, unless no part of it has room" {
+  expect inside([box(-90_000, -90_000, 30, 30)]) fails Misfit.off_map
+  expect inside([box(0, 990, 100, 1010)]) fails Misfit.off_map
+  expect inside([box(-40, 0, 30, 40)], "Loch an Eilein") fails Misfit.off_map
+  expect inside([box(0, 0, 30, 30), box(-200, 0, -100, 100)]) fails Misfit.off_map
+  expect inside([box(-9, -90_000, 30, 30)]) fails Misfit.area_too_small
+}
+
 test "every position is in the area and on the map" (seed: u32) {
   var rng = random.new(seed), ring = List<Point>()
   for _ in 0..rng.between(3, 7) {

@@ -18,21 +18,37 @@ data Candidate { shape: Shape, cost: F64 }
 
 // Returns the positions that are on the map, preferring those that are straight and central.
 pub fn positions(road: [Point], text: Str, font: Font, region: Rect) -> List<Shape> {
-  (width, height) = (F64(font.measure(text)), F64(font.height))
+  width = F64(font.measure(text))
   stretches = tracks.within(road, region)
   if stretches.is_empty() { fail Misfit.off_map }
 
+  (letters, height) = (font.letters(text), F64(font.height))
+  positions_on(stretches, letters, width, height, region) catch misfit {
+    // The map's edge may be to blame, so the road is only at fault if no part of it will do.
+    bounds = Rect.around(road)
+    if misfit is :off_map or region.covers(bounds) { fail misfit }
+    positions_on(tracks.within(road, bounds), letters, width, height, region)
+  }
+}
+
+// Fails with `off_map` if the letters fit somewhere, but only by leaving the region.
+fn positions_on(
+  stretches: [Track],
+  letters: [Letter],
+  width: F64,
+  height: F64,
+  region: Rect,
+) -> List<Shape> {
   var length = 0.0
   for track in stretches { length += track.length() }
   step = max(length / tries_per_road, height)
 
-  letters = font.letters(text)
-  var candidates = List<Candidate>(), first_misfit: Misfit? = none
+  var candidates = List<Candidate>(), reason: Misfit? = none
   for track in stretches {
     for offset in offsets((track.length() - width) / 2.0, step) {
       middle = track.length() / 2.0 + offset
       (shape, bend) = lay_out(track, middle, letters, width, height, region) catch misfit {
-        if first_misfit is none { first_misfit = misfit }
+        if reason is none or misfit is :off_map { reason = misfit }
         continue
       }
 
@@ -40,7 +56,7 @@ pub fn positions(road: [Point], text: Str, font: Font, region: Rect) -> List<Sha
     }
   }
 
-  if candidates.is_empty() { fail first_misfit else Misfit.road_too_short }
+  if candidates.is_empty() { fail reason else Misfit.road_too_short }
   candidates.sort_by(candidate => candidate.cost)
   candidates.map(candidate => candidate.shape)
 }

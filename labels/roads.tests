@@ -45,6 +45,20 @@ test "a road with no position says why" {
   expect along([(1000, 10), (3000, 10)]) fails Misfit.off_map
 }
 
+test "a road isn't blamed for the map's edge" {
+  // The part that's on the map is too short, or too winding.
+  expect along([(-90_000, 1000), (300, 1000)]) fails Misfit.off_map
+  expect along([(-90_000, 500), (250, 500), (0, 520)]) fails Misfit.off_map
+
+  // It's all on the map, but its middle is too winding and its ends are too near the edge.
+  expect along([(1000, 10), (1600, 10), (1600, 300), (1620, 10), (2220, 10)]) fails Misfit.off_map
+}
+
+test "a road that leaves the map is still blamed if no part of it would do" {
+  expect along([(-119, 500), (300, 500)]) fails Misfit.road_too_short
+  expect along([(-150, 500), (100, 500), (-150, 520)]) fails Misfit.road_too_winding
+}
+
 // Sets a wide letter on each leg of a road that only just has room for them, so there's one place
 // to try. Each leg heads this many degrees counterclockwise from level.
 fn on_legs(headings: [Int]) -> List<Shape> {

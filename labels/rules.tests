@@ -1,6 +1,6 @@
 // Tries the rules of NOTES.md through the public interface, on crowded maps with many ties.
 import random
-import ./labels { Atlas, Cell, Feature, Font, Label, Placer, Rect, Sheet }
+import ./labels { Atlas, Cell, Feature, Font, Grid, Label, Placer, Rect, Sheet, Site, Vertex }
 import ./plain_geometry
 import ./plain_placer { Outcome, map_of, plain_points }
 import ./sample_maps { random_atlas }
@@ -121,6 +121,41 @@ test "each feature on a sheet is there once, with its label or a true reason" (s
       var placer = Placer(atlas)
       check_left_off(placer.sheet(column, row) else panic("no such sheet"), atlas, placed)
     }
+  }
+}
+
+// Returns the atlas with just this feature, in the middle of a map so large that no edge is near.
+fn without_edges(feature: Feature, atlas: Atlas) -> Atlas {
+  site: Site = match feature.site {
+    :point(at, radius) => :point(moved([at])[0], radius)
+    :road(line) => :road(moved(line))
+    :area(rings) => :area(rings.map(ring => moved(ring)))
+  }
+
+  grid = Grid { columns: 1, rows: 1, sheet_width: 2000, sheet_height: 2000 }
+  Atlas { ..atlas, grid, features: [Feature { ..feature, site }] }
+}
+
+fn moved(vertices: [Vertex]) -> List<Vertex> {
+  vertices.map(vertex => Vertex { x: vertex.x + 1000, y: vertex.y + 1000 })
+}
+
+test "a label that's said not to fit its feature doesn't fit on a larger map either" (seed: u32) {
+  var rng = random.new(seed)
+  atlas = random_atlas(edit rng)
+  for left_off in whole_map(atlas).left_off {
+    if left_off.reason is :misfit(:road_too_short | :road_too_winding | :area_too_small) {
+      expect whole_map(without_edges(feature_of(atlas, left_off.id), atlas)).left_off == [left_off]
+    }
+  }
+}
+
+test "a feature that's all on the map and far from its edge is never off the map" (seed: u32) {
+  var rng = random.new(seed)
+  atlas = random_atlas(edit rng)
+  for feature in atlas.features {
+    expect whole_map(without_edges(feature, atlas)).left_off
+      .all(it => it.reason != :misfit(:off_map))
   }
 }
 

@@ -13,7 +13,7 @@ pub type Shape { pub readonly pieces: List<Piece>, pub readonly bounds: Rect }
 pub type Misfit =
   | no_text
   | unknown_character(Char)  // Its font has no width for this.
-  | off_map                  // The feature is outside the map, or its label would cross the edge.
+  | off_map  // The feature is outside the map, or its label only fits past the edge.
   | road_too_short
   | road_too_winding
   | area_too_small

@@ -37,6 +37,29 @@ test "place prints the sheets that are named, or all of them" with scenarios {
   })
 }
 
+test "a name that would cross the map's edge is off the map, and a blank one has no text"
+    with scenarios {
+  with_tool(() => {
+    file = """
+      \{"grid": \{"columns": 1, "rows": 1, "sheet_width": 10000, "sheet_height": 8000},
+       "fonts": \{"f": \{"height": 400, "default_width": 210}},
+       "features": [
+        \{"id": "r", "label": "Mill Lane", "priority": 3, "font": "f",
+         "road": [[-90000, 1000], [300, 1000]]},
+        \{"id": "a", "label": "Mill Lane", "priority": 2, "font": "f",
+         "area": [[[-90000, -90000], [300, -90000], [300, 300], [-90000, 300]]]},
+        \{"id": "w", "label": "Mill Lane", "priority": 1, "font": "f",
+         "road": [[1000, 1000], [2100, 1000], [1000, 1100]]},
+        \{"id": "p", "label": " ", "priority": 0, "font": "f", "point": [500, 500]}]}
+      """
+    expect run_command("place -", input: file).stdout
+      == `{"column":1,"row":1,"frame":[0,0,10000,8000],"labels":[],"left_off":[`
+        + `{"id":"r","reason":"off_map"},{"id":"a","reason":"off_map"},`
+        + `{"id":"w","reason":"road_too_winding"},{"id":"p","reason":"no_text"}]}`
+        + "\n"
+  })
+}
+
 fn refused(message: Str) -> CommandResult {
   CommandResult { exit_code: 2, stderr: "maplabel: {message}\n" }
 }
