@@ -9,6 +9,7 @@ import ./tracks { Vector }
 const rows_per_area = 64
 const columns_per_area = 16
 const spans_per_row = 8
+const rows_per_batch = 256
 
 data TextLine { text: Str, width: Int }
 
@@ -65,22 +66,71 @@ fn widest(lines: [TextLine]) -> Int { lines.map(line => line.width).max() else p
 fn blocks(outline: Outline, lines: [TextLine], line_height: Int, region: Rect) -> List<Shape> {
   (width, height) = (widest(lines), lines.size * line_height)
   visible = outline.bounds.cut_to(region)
-  row_step = max(line_height.ceil_div(4), visible.height() / rows_per_area)
-  column_step = max(width.ceil_div(4), visible.width() / columns_per_area)
+  fine_step = line_height.ceil_div(4)
+  row_step = max(fine_step, visible.height() / rows_per_area)
+  rows = outward(visible.top, visible.bottom - height, row_step)
+  var boxes = boxes_on(rows, outline, width, height, visible)
 
-  var boxes = List<Rect>()
-  for top in outward(visible.top, visible.bottom - height, row_step) {
-    for span in widest_spans(outline, top, top + height, region) {
-      for left in outward(span.left, span.right - width, column_step) {
-        boxes.push(Rect { left, top, right: left + width, bottom: top + height })
-      }
-    }
+  // Rows that are far apart can miss all the room there is, as in a small lake with a long outlet.
+  if boxes.is_empty() and row_step > fine_step {
+    closer = rows_with_room(outline, width, height, fine_step, visible)
+    boxes = boxes_on(closer, outline, width, height, visible)
   }
 
   // The sort is stable, so of those that are equally roomy the most central comes first.
   var ranked = boxes.map(box => (room_around(box, outline, region), box))
   ranked.sort_by(((room, _)) => -room)
   ranked.map(((_, box)) => stacked(lines, line_height, box))
+}
+
+fn boxes_on(rows: [Int], outline: Outline, width: Int, height: Int, visible: Rect) -> List<Rect> {
+  column_step = max(width.ceil_div(4), visible.width() / columns_per_area)
+  var boxes = List<Rect>()
+  for top in rows {
+    for span in widest_spans(outline, top, top + height, visible) {
+      for left in outward(span.left, span.right - width, column_step) {
+        boxes.push(Rect { left, top, right: left + width, bottom: top + height })
+      }
+    }
+  }
+
+  boxes
+}
+
+// Returns the tops of some rows where a box fits, if it fits on any at a multiple of `step`.
+fn rows_with_room(
+  outline: Outline,
+  width: Int,
+  height: Int,
+  step: Int,
+  visible: Rect,
+) -> List<Int> {
+  var found = List<Int>()
+  for batch in rows_worth_trying(outline, height, step, visible).chunks(rows_per_batch) {
+    nearby = outline.cut_to_band(batch[0], batch[batch.size - 1] + height)
+    found.append(batch.filter(top => {
+      widest_spans(nearby, top, top + height, visible).any(span => span.right - span.left >= width)
+    }))
+  }
+
+  found.chunks(max(found.size.ceil_div(rows_per_area), 1)).map(run => run[run.size / 2])
+}
+
+// Between one bend of the shore and the next, a span only widens or only narrows. So the widest
+// rows are those around the bends. The row midway is added as it's furthest from them.
+fn rows_worth_trying(outline: Outline, height: Int, step: Int, visible: Rect) -> List<Int> {
+  bends = outline.bends(visible).map(y => y - visible.top)
+  var rows = List<Int>()
+  for i, y in bends {
+    for row in (y - height).floor_div(step)..=y.ceil_div(step) { rows.push(row) }
+    if i > 0 { rows.push((bends[i - 1] + y - height) / 2 / step) }
+  }
+
+  rows.sort()
+  rows.dedup()
+  rows
+    .map(row => visible.top + row * step)
+    .filter(top => visible.top <= top <= visible.bottom - height)
 }
 
 // Returns numbers from `low` to `high` that are `step` apart, from the middle outward.

@@ -54,6 +54,44 @@ test "an area isn't blamed for the map's edge, unless no part of it has room" {
   expect inside([box(-9, -90_000, 30, 30)]) fails Misfit.area_too_small
 }
 
+fn on_large_map(rings: [List<Point>]) -> List<Shape> {
+  large = Rect { left: 0, top: 0, right: 100_000, bottom: 100_000 }
+  positions(Outline(rings), "Tarn", Font { height: 20, default_width: 10 }, large)
+}
+
+test "room isn't missed because the rest of the area is far away" {
+  parts = [box(0, 0, 30, 30), box(0, 500, 200, 700), box(0, 99_970, 30, 100_000)]
+  expect on_large_map(parts)[0].bounds == Rect { left: 80, top: 590, right: 120, bottom: 610 }
+
+  lake_with_outlet = [(0, 0), (200, 0), (200, 200), (10, 200), (10, 40_000), (0, 40_000)]
+  expect on_large_map([lake_with_outlet.map(((x, y)) => Point { x, y })])[0].bounds.top == 90
+}
+
+test "room isn't missed in a strip that has no vertex near the map" {
+  far = 100_000_000
+  strip = [(-far, -99_300), (far, 100_700), (far, 100_740), (-far, -99_260)]
+  expect on_large_map([strip.map(((x, y)) => Point { x, y })]) succeeds
+}
+
+// The spare room is a step between rows, and a unit each side for rounding.
+test "a small part of a large area is found if it has a little room to spare" (seed: u32) {
+  var rng = random.new(seed)
+  (x, y) = (rng.between(-20, 99_000), rng.between(-20, 99_000))
+  var part = List<Point>()
+  for (across, down) in [(-1, 0), (0, -1), (1, 0), (0, 1)] {
+    part.push(Point {
+      x: x + across * rng.between(40, 70) + rng.between(-9, 9),
+      y: y + down * rng.between(20, 50) + rng.between(-9, 9),
+    })
+  }
+
+  room = Rect { left: x - 21, top: y - 12, right: x + 21, bottom: y + 13 }
+  if room.left < 0 or room.top < 0 or not plain_geometry.is_wholly_inside(room, [part]) { return }
+
+  shapes = on_large_map([box(-20, 0, -10, 100_000), part])
+  expect shapes.all(shape => plain_geometry.is_wholly_inside(shape.bounds, [part]))
+}
+
 test "every position is in the area and on the map" (seed: u32) {
   var rng = random.new(seed), ring = List<Point>()
   for _ in 0..rng.between(3, 7) {

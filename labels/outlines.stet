@@ -57,6 +57,35 @@ pub fn Outline.spans(self, top: Int, bottom: Int) -> List<Span> {
   spans
 }
 
+// Returns an outline that has the same spans from `top` to `bottom`, and is quicker to ask there.
+pub fn Outline.cut_to_band(self, top: Int, bottom: Int) -> Outline {
+  edges = @edges.filter(edge => top < edge.lower.y and edge.upper.y < bottom)
+  Outline { edges, bounds: @bounds }
+}
+
+// Returns, from the top down, each y at which the part of the area that's in the rectangle may have
+// a corner. It leaves out places where edges cross each other.
+pub fn Outline.bends(self, rect: Rect) -> List<Int> {
+  var bends: List<Int> = [rect.top, rect.bottom]
+  for edge in @edges {
+    bends.extend([edge.upper.y, edge.lower.y])
+    for x in [rect.left, rect.right] {
+      if edge.y_at(x) is some(y) { bends.push(y) }
+    }
+  }
+
+  bends.retain(y => rect.top <= y <= rect.bottom)
+  bends.sort()
+  bends.dedup()
+  bends
+}
+
+// Returns none unless the edge has an end on each side of x.
+fn Edge.y_at(self, x: Int) -> Int? {
+  if not (min(@upper.x, @lower.x) < x < max(@upper.x, @lower.x)) { return none }
+  @upper.y + try (@lower.y - @upper.y).mul_div(x - @upper.x, @lower.x - @upper.x, :floor)
+}
+
 // Whether the edge crosses a level line that's very slightly below y, and so meets no vertex.
 fn Edge.passes_below(self, y: Int) -> Bool { @upper.y <= y < @lower.y }
 

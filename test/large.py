@@ -118,6 +118,16 @@ def one_pile():
     assert len(sheet["left_off"]) == count - 4
 
 
+# Only one pool, halfway down a long, ragged and narrow river, has room for its name.
+def long_river():
+    count, pool = 100_000, range(50_300, 50_320)
+    west = [[5000 + rng.randrange(100), 100 * i] for i in range(count)]
+    east = [[x + (3000 if i in pool else 300), y] for i, (x, y) in enumerate(west)]
+    save([feature(0, 0, "Long Water", area=[west + east[::-1]])], columns=1, rows=1, sheet_width=10_000, sheet_height=100 * count)
+    [piece] = place()[0]["labels"][0]["pieces"]
+    assert all(5000 <= x < 8100 and 100 * pool[0] <= y <= 100 * pool[-1] for x, y in corners(piece))
+
+
 def largest_numbers():
     far, top = 10**12, 2**63 - 1
     features = [
@@ -133,4 +143,5 @@ def largest_numbers():
 crowded_map()
 long_chain()
 one_pile()
+long_river()
 largest_numbers()
