@@ -113,6 +113,16 @@ pub fn Cell.clashes(self, other: Cell, gap: Size) -> Bool {
     or is_lane(other.down, self, other, gap))
 }
 
+// Whether some of the cell's area is inside the rectangle.
+pub fn Cell.touches(self, rect: Rect) -> Bool {
+  require rect.left < rect.right and rect.top < rect.bottom
+  claim result == @overlaps(rect)
+
+  page = Cell.upright(rect.left, rect.top, rect.width(), rect.height())
+  proof colliding_with_page_is_overlapping(self, page, rect)
+  @clashes(page, 0)
+}
+
 fn are_apart(a: Rect, b: Rect, gap: Size) -> Bool {
   a.right + gap <= b.left
     or b.right + gap <= a.left

@@ -84,12 +84,12 @@ fn sheet_in(edit contest: Contest, frame: Rect) -> Sheet {
   }
 
   claim every label in result.labels {
-    label.shape.touches(frame)
+    label.shape.overlaps(frame)
       and any rank in 0..contest.entries.size { is_label_of(contest, rank, label) }
   }
 
   claim every rank, entry in contest.entries {
-    if contest.shape_of(rank) is some(shape) and shape.touches(frame) {
+    if contest.shape_of(rank) is some(shape) and shape.overlaps(frame) {
       result.labels.has(Label { id: entry.feature.id, shape })
     }
   }
@@ -101,11 +101,11 @@ fn sheet_in(edit contest: Contest, frame: Rect) -> Sheet {
     }
 
     invariant every label in labels {
-      label.shape.touches(frame) and any done in 0..rank { is_label_of(contest, done, label) }
+      label.shape.overlaps(frame) and any done in 0..rank { is_label_of(contest, done, label) }
     }
 
     invariant every done in 0..rank {
-      if contest.shape_of(done) is some(shape) and shape.touches(frame) {
+      if contest.shape_of(done) is some(shape) and shape.overlaps(frame) {
         labels.has(Label { id: contest.entries[done].feature.id, shape })
       }
     }

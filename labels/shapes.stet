@@ -1,5 +1,5 @@
 // A label in one position: what's drawn, and the space that it takes.
-import ./geometry { Cell, Rect, are_near, collide, is_within }
+import ./geometry { Cell, Rect, are_near, cell_that_shows_overlaps, collide, is_within }
 
 pub type Mark = text(Text) | symbol
 
@@ -57,12 +57,39 @@ internal fn Shape.clashes(self, other: Shape, gap: Size) -> Bool {
     and @pieces.any(mine => other.pieces.any(theirs => mine.cell.clashes(theirs.cell, gap)))
 }
 
+internal spec fn Shape.overlaps(self, rect: Rect) -> Bool {
+  opaque
+  any piece in @pieces { piece.cell.overlaps(rect) }
+}
+
+internal proof fn overlapping_shape_is_near(shape: Shape, rect: Rect) {
+  about shape.overlaps(rect)
+  claim if shape.overlaps(rect) and rect.left <= rect.right and rect.top <= rect.bottom {
+    shape.bounds.meets(rect)
+  }
+}
+
+// Some point inside the label would be printed on a sheet with this frame.
+internal spec fn Shape.shows_in(self, frame: Rect) -> Bool {
+  opaque
+  any piece in @pieces { piece.cell.shows_in(frame) }
+}
+
+internal proof fn shape_that_shows_overlaps(shape: Shape, frame: Rect) {
+  about shape.shows_in(frame)
+  claim if shape.shows_in(frame) { shape.overlaps(frame) }
+
+  prove every piece in shape.pieces {
+    if piece.cell.shows_in(frame) { piece.cell.overlaps(frame) }
+  } by {
+    cell_that_shows_overlaps(piece.cell, frame)
+  }
+}
+
 // Whether some of the label's area is inside the rectangle.
 internal fn Shape.touches(self, rect: Rect) -> Bool {
   require rect.left < rect.right and rect.top < rect.bottom
-  claim if result { @bounds.meets(rect) }
+  claim result == @overlaps(rect)
 
-  page = Cell.upright(rect.left, rect.top, rect.width(), rect.height())
-
-  @pieces.any(piece => piece.cell.clashes(page, 0))
+  @pieces.any(piece => piece.cell.touches(rect))
 }

@@ -142,3 +142,140 @@ proof fn scaled(a: Int, b: Int, c: Int, n: Int) {
 proof fn product_bound(a: Int, b: Int, limit: Int) {
   claim if max(b, -b) <= limit { -(max(a, -a) * limit) <= a * b <= max(a, -a) * limit }
 }
+
+// The least and the greatest value of x * point.x + y * point.y over a rectangle's points.
+spec fn lowest_in(rect: Rect, x: Int, y: Int) -> Int {
+  min(x * rect.left, x * rect.right) + min(y * rect.top, y * rect.bottom)
+}
+
+spec fn highest_in(rect: Rect, x: Int, y: Int) -> Int {
+  max(x * rect.left, x * rect.right) + max(y * rect.top, y * rect.bottom)
+}
+
+spec fn is_outside_on(cell: Cell, rect: Rect, x: Int, y: Int) -> Bool {
+  (x != 0 or y != 0)
+    and (highest(cell, x, y) <= lowest_in(rect, x, y)
+      or highest_in(rect, x, y) <= lowest(cell, x, y))
+}
+
+// No line along a side of the cell or of the rectangle fits between them.
+internal spec fn Cell.overlaps(self, rect: Rect) -> Bool {
+  opaque
+  not (is_outside_on(self, rect, 1, 0)
+    or is_outside_on(self, rect, 0, 1)
+    or is_outside_on(self, rect, -@along.y, @along.x)
+    or is_outside_on(self, rect, -@down.y, @down.x))
+}
+
+proof fn colliding_with_page_is_overlapping(cell: Cell, page: Cell, rect: Rect) {
+  require rect.left < rect.right and rect.top < rect.bottom
+  require page.corner.x == rect.left and page.corner.y == rect.top
+  require page.along.x == rect.right - rect.left and page.along.y == 0
+  require page.down.x == 0 and page.down.y == rect.bottom - rect.top
+  claim collide(cell, page, 0) == cell.overlaps(rect)
+
+  prove are_apart_on(cell, page, 1, 0, 0) == is_outside_on(cell, rect, 1, 0)
+  prove are_apart_on(cell, page, 0, 1, 0) == is_outside_on(cell, rect, 0, 1)
+
+  page_has_extents(page, rect, -cell.along.y, cell.along.x)
+  page_has_extents(page, rect, -cell.down.y, cell.down.x)
+  axis_length_is_ignored(cell, page, page.along.x)
+  axis_length_is_ignored(cell, page, page.down.y)
+}
+
+proof fn axis_length_is_ignored(a: Cell, b: Cell, length: Int) {
+  require length > 0
+  claim are_apart_on(a, b, 0, length, 0) == are_apart_on(a, b, 0, 1, 0)
+  claim are_apart_on(a, b, -length, 0, 0) == are_apart_on(a, b, 1, 0, 0)
+
+  extents_scale(a, length)
+  extents_scale(b, length)
+  order_scales(highest(a, 0, 1), lowest(b, 0, 1), length)
+  order_scales(highest(b, 0, 1), lowest(a, 0, 1), length)
+  order_scales(highest(a, 1, 0), lowest(b, 1, 0), length)
+  order_scales(highest(b, 1, 0), lowest(a, 1, 0), length)
+}
+
+proof fn extents_scale(cell: Cell, n: Int) {
+  require n > 0
+  claim lowest(cell, 0, n) == n * lowest(cell, 0, 1)
+  claim highest(cell, 0, n) == n * highest(cell, 0, 1)
+  claim lowest(cell, -n, 0) == -(n * highest(cell, 1, 0))
+  claim highest(cell, -n, 0) == -(n * lowest(cell, 1, 0))
+}
+
+proof fn order_scales(a: Int, b: Int, n: Int) {
+  claim if n > 0 { (n * a <= n * b) == (a <= b) }
+}
+
+proof fn page_has_extents(page: Cell, rect: Rect, x: Int, y: Int) {
+  require page.corner.x == rect.left and page.corner.y == rect.top
+  require page.along.x == rect.right - rect.left and page.along.y == 0
+  require page.down.x == 0 and page.down.y == rect.bottom - rect.top
+  claim lowest(page, x, y) == lowest_in(rect, x, y)
+  claim highest(page, x, y) == highest_in(rect, x, y)
+}
+
+// A point in a cell, `along`/`of` of the way along it and `down`/`of` of the way down.
+spec data Spot { along: Int, down: Int, of: Int }
+
+// The spot is inside the cell, and in the rectangle or on its edge.
+spec fn is_in(cell: Cell, spot: Spot, rect: Rect) -> Bool {
+  n = spot.of
+  x = n * cell.corner.x + spot.along * cell.along.x + spot.down * cell.down.x
+  y = n * cell.corner.y + spot.along * cell.along.y + spot.down * cell.down.y
+  0 < spot.along < n
+    and 0 < spot.down < n
+    and n * rect.left <= x <= n * rect.right
+    and n * rect.top <= y <= n * rect.bottom
+}
+
+// Some point inside the cell would be printed on a sheet with this frame.
+internal spec fn Cell.shows_in(self, frame: Rect) -> Bool {
+  opaque
+  any spot: Spot { is_in(self, spot, frame) }
+}
+
+// The test for touching a sheet is safe: it misses no point of a cell.
+internal proof fn cell_that_shows_overlaps(cell: Cell, rect: Rect) {
+  claim if cell.shows_in(rect) { cell.overlaps(rect) }
+
+  prove every spot: Spot {
+    if is_in(cell, spot, rect) { cell.overlaps(rect) }
+  } by {
+    shared_on_axis(cell, spot, rect, 1, 0)
+    shared_on_axis(cell, spot, rect, 0, 1)
+    shared_on_axis(cell, spot, rect, -cell.along.y, cell.along.x)
+    shared_on_axis(cell, spot, rect, -cell.down.y, cell.down.x)
+  }
+}
+
+// Measured along any axis, the point is strictly within the cell's extent, and within the
+// rectangle's.
+proof fn shared_on_axis(cell: Cell, spot: Spot, rect: Rect, x: Int, y: Int) {
+  require is_in(cell, spot, rect)
+  claim not is_outside_on(cell, rect, x, y)
+
+  if x == 0 and y == 0 { return }
+  spec n = spot.of
+  spec s = spot.along
+  spec t = spot.down
+  spec px = n * cell.corner.x + s * cell.along.x + t * cell.down.x
+  spec py = n * cell.corner.y + s * cell.along.y + t * cell.down.y
+  spec value = n * dot(cell.corner, x, y) + s * dot(cell.along, x, y) + t * dot(cell.down, x, y)
+  prove value == x * px + y * py
+  has_extent(cell, x, y)
+  between_ends(dot(cell.corner, x, y), dot(cell.along, x, y), dot(cell.down, x, y), n, s, t)
+  prove n * lowest(cell, x, y) < value < n * highest(cell, x, y)
+  times_range(x, px, rect.left, rect.right, n)
+  times_range(y, py, rect.top, rect.bottom, n)
+  prove n * lowest_in(rect, x, y) <= value <= n * highest_in(rect, x, y)
+  scaled(highest(cell, x, y), 0, lowest_in(rect, x, y), n)
+  scaled(highest_in(rect, x, y), 0, lowest(cell, x, y), n)
+}
+
+proof fn times_range(factor: Int, value: Int, low: Int, high: Int, n: Int) {
+  require n > 0, n * low <= value <= n * high
+  claim n * min(factor * low, factor * high) <= factor * value
+  claim factor * value <= n * max(factor * low, factor * high)
+}

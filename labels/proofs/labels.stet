@@ -32,7 +32,14 @@ fn sheets_line_up(
   // A label on one sheet that touches the other is on that too, with the same position and shape.
   claim if result is some((first, second)) {
     every label in first.labels {
-      if label.shape.touches(second.frame) { second.labels.has(label) }
+      if label.shape.overlaps(second.frame) { second.labels.has(label) }
+    }
+  }
+
+  // So no point of a label is lost at the other's edge, whatever the test for touching says.
+  claim if result is some((first, second)) {
+    every label in first.labels {
+      if label.shape.shows_in(second.frame) { second.labels.has(label) }
     }
   }
 
@@ -65,7 +72,7 @@ fn sheets_line_up(
   }
 
   prove every label in first.labels {
-    if label.shape.touches(second.frame) { label.shape.bounds.meets(second.frame) }
+    if label.shape.overlaps(second.frame) { label.shape.bounds.meets(second.frame) }
   }
 
   prove every label in first.labels {
@@ -76,7 +83,7 @@ fn sheets_line_up(
 
   prove every label in first.labels {
     every rank in 0..count {
-      if is_label_of(b.contest, rank, label) and label.shape.touches(second.frame) {
+      if is_label_of(b.contest, rank, label) and label.shape.overlaps(second.frame) {
         second.labels.has(label)
       }
     }
