@@ -34,6 +34,7 @@ pub type Contest {
   claim @reaches.size == @entries.size and @verdicts.size == @entries.size
   claim @spaces.size() == @entries.size
   claim every rank, entry in @entries { @reaches[rank] == entry.reach() }
+  claim every rank, entry in @entries { entry.feature.site.is_within(@reaches[rank]) }
   claim every rank, verdict in @verdicts { @spaces.rect_of(rank) == space(verdict, @reaches[rank]) }
   claim every rank, verdict in @verdicts {
     verdict is :undecided

@@ -15,6 +15,8 @@ pub type Positions = found(List<Shape>) | misfit(Misfit)
 // Returns a rectangle that covers the feature and every position of its label. It's much quicker to
 // work out than the positions are.
 pub fn Entry.reach(self) -> Rect {
+  claim @feature.site.is_within(result)
+
   // Text that can't be printed takes no space, and `positions` says why.
   width = @font.measure(@feature.label) catch _ { 0 }
   match @feature.site {
@@ -48,6 +50,8 @@ fn Entry.shapes(self, region: Rect) -> List<Shape> {
 
 // Whether any of the feature itself is in the rectangle or on its edge.
 pub fn Entry.lies_on(self, rect: Rect) -> Bool {
+  claim if @feature.site.shows_in(rect) { result }
+
   match @feature.site {
     :point(at, _) => rect.covers(Rect.at(at.point()))
     :road(line) => roads.lies_on(points_of(line), rect)

@@ -1,6 +1,6 @@
 // The things on a map that have names.
 import ./fonts { Length }
-import ./geometry { Point }
+import ./geometry { Point, Rect, segment_shows_in, segment_that_shows_is_near }
 
 // With every input inside this range, sums of coordinates fit in an Int, and products in an i128.
 pub const max_coordinate = 1_000_000_000_000
@@ -23,6 +23,47 @@ pub type Site =
   | road(Line)
   // A ring inside another is a hole in it, and one beside it is another part.
   | area(Rings)
+
+// The point, or some point of the road or of the area's shore, is in the frame or on its edge.
+internal spec fn Site.shows_in(self, frame: Rect) -> Bool {
+  opaque
+  match self {
+    :point(at, _) => frame.holds(at.point())
+    :road(line) => any i in 1..line.size {
+      segment_shows_in(line[i - 1].point(), line[i].point(), frame)
+    }
+    :area(rings) => any ring in rings {
+      any i in 0..ring.size {
+        segment_shows_in(ring[i].point(), ring[(i + 1) % ring.size].point(), frame)
+      }
+    }
+  }
+}
+
+internal spec fn Site.is_within(self, rect: Rect) -> Bool {
+  opaque
+  match self {
+    :point(at, _) => rect.holds(at.point())
+    :road(line) => every vertex in line { rect.holds(vertex.point()) }
+    :area(rings) => every ring in rings {
+      every vertex in ring { rect.holds(vertex.point()) }
+    }
+  }
+}
+
+internal proof fn site_that_shows_is_near(site: Site, frame: Rect, bounds: Rect) {
+  claim if site.shows_in(frame) and site.is_within(bounds) { bounds.meets(frame) }
+
+  prove every from: Point {
+    every to: Point {
+      if segment_shows_in(from, to, frame) and bounds.holds(from) and bounds.holds(to) {
+        bounds.meets(frame)
+      }
+    }
+  } by {
+    segment_that_shows_is_near(from, to, frame, bounds)
+  }
+}
 
 pub data Feature {
   id: Text,

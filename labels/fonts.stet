@@ -20,6 +20,8 @@ fn Font.char_width(self, char: Char) -> Length {
 
 // Returns the width of a line of text, which is at least 1.
 internal fn Font.measure(self, text: Str) -> Int {
+  claim if succeeds { result >= 1 }
+
   if text.is_blank() { fail Unprintable.no_text }
   var width = 0
   for char in text.chars { width += @char_width(char) }

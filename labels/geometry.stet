@@ -20,6 +20,7 @@ pub fn Rect.at(point: Point) -> Rect {
 // Returns the smallest rectangle that covers the points.
 pub fn Rect.around(points: [Point]) -> Rect {
   require not points.is_empty()
+  claim every point in points { result.holds(point) }
 
   var rect = Rect.at(points[0])
   for point in points { rect = rect.joined(Rect.at(point)) }
@@ -34,6 +35,10 @@ pub fn Rect.meets(self, other: Rect) -> Bool {
 }
 
 pub fn Rect.meets_segment(self, from: Point, to: Point) -> Bool {
+  claim if segment_shows_in(from, to, self) or segment_shows_in(to, from, self) { result }
+
+  proof segment_that_shows_meets(from, to, self)
+  proof segment_that_shows_meets(to, from, self)
   if not @meets(Rect.around([from, to])) { return false }
   direction = to.minus(from)
   (low, high) = Cell.upright(@left, @top, @width(), @height()).extent_across(direction)

@@ -7,7 +7,7 @@ part proofs/labels
 
 import ./atlases
 import ./contest { Contest, contests_agree, continues, labels_are_clear, start_alike }
-import ./features
+import ./features { site_that_shows_is_near }
 import ./fonts
 import ./geometry
 import ./grids
@@ -94,6 +94,17 @@ fn sheet_in(edit contest: Contest, frame: Rect) -> Sheet {
     }
   }
 
+  // Each feature that's on the sheet has its label there or is listed, and every reason is true.
+  claim every entry in contest.entries {
+    if entry.feature.site.shows_in(frame) {
+      mentions(result.labels, result.left_off, entry.feature.id)
+    }
+  }
+
+  claim every left_off in result.left_off {
+    any rank in 0..contest.entries.size { is_true_of(contest, rank, left_off, frame) }
+  }
+
   var labels = List<Label>(), left_off = List<LeftOff>()
   for rank in 0..contest.entries.size {
     invariant every done in 0..rank {
@@ -110,6 +121,17 @@ fn sheet_in(edit contest: Contest, frame: Rect) -> Sheet {
       }
     }
 
+    invariant every done in 0..rank {
+      if contest.entries[done].feature.site.shows_in(frame) {
+        mentions(labels, left_off, contest.entries[done].feature.id)
+      }
+    }
+
+    invariant every listed in left_off {
+      any done in 0..rank { is_true_of(contest, done, listed, frame) }
+    }
+
+    proof site_that_shows_is_near(contest.entries[rank].feature.site, frame, contest.reaches[rank])
     if not contest.reaches[rank].meets(frame) { continue }
     contest.decide(rank)
 
@@ -125,11 +147,15 @@ fn sheet_in(edit contest: Contest, frame: Rect) -> Sheet {
 }
 
 fn reason_for(contest: Contest, rank: Int) -> Reason {
+  claim explains(contest, rank, result)
+
   match contest.verdicts[rank] {
     :placed(_, _) => :elsewhere
     :blocked(blockers) => {
       var ranks = blockers.sorted()
       ranks.dedup()
+      prove every blocker in blockers { ranks.has(blocker) }
+      prove every kept in ranks { blockers.has(kept) and 0 <= kept < rank }
       :blocked(ranks.map(blocker => contest.entries[blocker].feature.id))
     }
     :misfit(misfit) => :misfit(misfit)

@@ -11,6 +11,12 @@ pub data Span { left: Int, right: Int }
 
 // Each ring is closed from its last point to its first.
 pub fn Outline.new(rings: [List<Point>]) -> Outline {
+  claim every ring in rings {
+    every i, a in ring {
+      result.bounds.holds(a) and has_edge(result.edges, a, ring[(i + 1) % ring.size])
+    }
+  }
+
   var edges = List<Edge>(), bounds = Rect.around(rings[0])
   for ring in rings {
     bounds = bounds.joined(Rect.around(ring))
@@ -21,6 +27,10 @@ pub fn Outline.new(rings: [List<Point>]) -> Outline {
   }
 
   Outline { edges, bounds }
+}
+
+spec fn has_edge(edges: [Edge], a: Point, b: Point) -> Bool {
+  edges.has(Edge { upper: a, lower: b }) or edges.has(Edge { upper: b, lower: a })
 }
 
 // Whether any of the area is in the rectangle or on its edge.

@@ -279,3 +279,82 @@ proof fn times_range(factor: Int, value: Int, low: Int, high: Int, n: Int) {
   claim n * min(factor * low, factor * high) <= factor * value
   claim factor * value <= n * max(factor * low, factor * high)
 }
+
+internal spec fn Rect.holds(self, point: Point) -> Bool {
+  @left <= point.x <= @right and @top <= point.y <= @bottom
+}
+
+// A point on a segment, `along`/`of` of the way from one end to the other.
+spec data Share { along: Int, of: Int }
+
+spec fn passes_in(from: Point, to: Point, share: Share, rect: Rect) -> Bool {
+  n = share.of
+  x = n * from.x + share.along * (to.x - from.x)
+  y = n * from.y + share.along * (to.y - from.y)
+  0 <= share.along <= n
+    and n > 0
+    and n * rect.left <= x <= n * rect.right
+    and n * rect.top <= y <= n * rect.bottom
+}
+
+// Some point of the segment is in the frame or on its edge.
+internal spec fn segment_shows_in(from: Point, to: Point, frame: Rect) -> Bool {
+  opaque
+  any share: Share { passes_in(from, to, share, frame) }
+}
+
+// The frame meets the segment's bounds, and isn't all on one side of its line.
+spec fn straddles(rect: Rect, from: Point, to: Point) -> Bool {
+  (x, y) = (from.y - to.y, to.x - from.x)
+  rect.left <= max(from.x, to.x)
+    and min(from.x, to.x) <= rect.right
+    and rect.top <= max(from.y, to.y)
+    and min(from.y, to.y) <= rect.bottom
+    and lowest_in(rect, x, y) <= dot(from, x, y) <= highest_in(rect, x, y)
+}
+
+internal proof fn segment_that_shows_meets(from: Point, to: Point, rect: Rect) {
+  claim if segment_shows_in(from, to, rect) {
+    straddles(rect, from, to) and straddles(rect, to, from)
+  }
+
+  prove every share: Share {
+    if passes_in(from, to, share, rect) { straddles(rect, from, to) and straddles(rect, to, from) }
+  } by {
+    shared_with_segment(from, to, share, rect)
+    shared_with_segment(to, from, Share { along: share.of - share.along, of: share.of }, rect)
+  }
+}
+
+proof fn shared_with_segment(from: Point, to: Point, share: Share, rect: Rect) {
+  require passes_in(from, to, share, rect)
+  claim straddles(rect, from, to)
+
+  spec n = share.of
+  spec x = from.y - to.y
+  spec y = to.x - from.x
+  spec px = n * from.x + share.along * (to.x - from.x)
+  spec py = n * from.y + share.along * (to.y - from.y)
+  between_ends(from.x, to.x - from.x, 0, n, share.along, 0)
+  between_ends(from.y, to.y - from.y, 0, n, share.along, 0)
+  order_scales(rect.left, max(from.x, to.x), n)
+  order_scales(min(from.x, to.x), rect.right, n)
+  order_scales(rect.top, max(from.y, to.y), n)
+  order_scales(min(from.y, to.y), rect.bottom, n)
+
+  // Measured across the segment, all its points are alike.
+  prove x * px + y * py == n * dot(from, x, y)
+  times_range(x, px, rect.left, rect.right, n)
+  times_range(y, py, rect.top, rect.bottom, n)
+  prove n * lowest_in(rect, x, y) <= n * dot(from, x, y) <= n * highest_in(rect, x, y)
+  order_scales(lowest_in(rect, x, y), dot(from, x, y), n)
+  order_scales(dot(from, x, y), highest_in(rect, x, y), n)
+}
+
+internal proof fn segment_that_shows_is_near(from: Point, to: Point, frame: Rect, bounds: Rect) {
+  claim if segment_shows_in(from, to, frame) and bounds.holds(from) and bounds.holds(to) {
+    bounds.meets(frame)
+  }
+
+  segment_that_shows_meets(from, to, frame)
+}

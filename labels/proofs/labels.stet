@@ -5,6 +5,32 @@ spec fn is_label_of(contest: Contest, rank: Int, label: Label) -> Bool {
   contest.shape_of(rank) == label.shape and contest.entries[rank].feature.id == label.id
 }
 
+spec fn mentions(labels: [Label], left_off: [LeftOff], id: Str) -> Bool {
+  (any label in labels { label.id == id }) or any listed in left_off { listed.id == id }
+}
+
+// The reason says what the verdict is, and names all the labels that were in the way and no others.
+spec fn explains(contest: Contest, rank: Int, reason: Reason) -> Bool {
+  entries = contest.entries
+  0 <= rank < entries.size and match (contest.verdicts[rank], reason) {
+    (:placed(_, _), :elsewhere) => true
+    (:blocked(blockers), :blocked(by)) => {
+      (every blocker in blockers { 0 <= blocker < rank and by.has(entries[blocker].feature.id) })
+        and every id in by {
+          any blocker in blockers { 0 <= blocker < rank and entries[blocker].feature.id == id }
+        }
+    }
+    (:misfit(found), :misfit(given)) => given == found
+    else => false
+  }
+}
+
+spec fn is_true_of(contest: Contest, rank: Int, left_off: LeftOff, frame: Rect) -> Bool {
+  explains(contest, rank, left_off.reason)
+    and contest.entries[rank].feature.id == left_off.id
+    and not (contest.shape_of(rank) is some(shape) and shape.overlaps(frame))
+}
+
 spec fn have_same_map(a: Placer, b: Placer) -> Bool {
   a.contest.entries.size == b.contest.entries.size
     and start_alike(a.contest, b.contest, a.contest.entries.size)
