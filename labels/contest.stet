@@ -36,6 +36,9 @@ pub type Contest {
   claim every rank, entry in @entries { @reaches[rank] == entry.reach() }
   claim every rank, entry in @entries { entry.feature.site.is_within(@reaches[rank]) }
   claim every rank, verdict in @verdicts { @spaces.rect_of(rank) == space(verdict, @reaches[rank]) }
+  claim every verdict in @verdicts {
+    if verdict is :placed(shape, _) { shape.has_text_within(@region) }
+  }
   claim every rank, verdict in @verdicts {
     verdict is :undecided
       or follows_rule(@verdicts, @reaches, @gap, rank, verdict, @entries[rank].positions(@region))
@@ -175,6 +178,7 @@ fn Contest.record(edit self, rank: Int, take verdict: Verdict) {
     verdict,
     @entries[rank].positions(@region),
   )
+  proved require if verdict is :placed(shape, _) { shape.has_text_within(@region) }
   claim settles(self, old self, rank)
 
   @spaces.put(rank, space(verdict, @reaches[rank]))

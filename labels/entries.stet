@@ -29,6 +29,10 @@ pub fn Entry.reach(self) -> Rect {
 // Returns the label's positions on a map that covers `region`, best first. They mustn't depend on
 // any sheet or any other feature, or neighboring sheets could disagree.
 pub fn Entry.positions(self, region: Rect) -> Positions {
+  claim if result is :found(found) {
+    every shape in found { shape.has_text_within(region) }
+  }
+
   shapes = @shapes(region) catch e {
     return :misfit(match e {
       Unprintable(:no_text) => :no_text

@@ -9,6 +9,21 @@ pub data Grid { columns: Extent, rows: Extent, sheet_width: Extent, sheet_height
   where columns <= max_coordinate / sheet_width and rows <= max_coordinate / sheet_height,
     "the map is over 1,000,000,000,000 units across"
 
+// The rectangle's sides are these many sheets from the map's top left corner.
+internal spec fn Grid.is_block(
+  self,
+  rect: Rect,
+  left: Int,
+  top: Int,
+  right: Int,
+  bottom: Int,
+) -> Bool {
+  rect.left == left * @sheet_width
+    and rect.right == right * @sheet_width
+    and rect.top == top * @sheet_height
+    and rect.bottom == bottom * @sheet_height
+}
+
 pub fn Grid.region(self) -> Rect {
   Rect { left: 0, top: 0, right: @columns * @sheet_width, bottom: @rows * @sheet_height }
 }

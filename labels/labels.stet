@@ -54,6 +54,8 @@ pub type Reason =
 
 // Remembers what it has decided, which makes later sheets quicker and never changes them.
 pub type Placer { pub readonly grid: Grid, contest: Contest }
+  claim @grid.is_block(@contest.region, 0, 0, @grid.columns, @grid.rows)
+
   // A label is never ranked above one of higher priority.
   claim every rank, entry in @contest.entries {
     every earlier in @contest.entries[..rank] { earlier.feature.priority >= entry.feature.priority }
@@ -68,11 +70,21 @@ pub fn Placer.new(atlas: Atlas) -> Placer fails AtlasError {
 
 // Columns and rows count from 1. Returns none if the grid has no such sheet.
 pub fn Placer.sheet(edit self, column: Int, row: Int) -> Sheet? {
+  claim (result is not none) == (1 <= column <= @grid.columns and 1 <= row <= @grid.rows)
+  claim if result is some(sheet) {
+    @grid.is_block(sheet.frame, column - 1, row - 1, column, row)
+      and is_on_map(sheet, @contest.region)
+  }
+
   sheet_in(edit @contest, try @grid.frame(column, row))
 }
 
 // Returns all the sheets laid together.
-pub fn Placer.whole_map(edit self) -> Sheet { sheet_in(edit @contest, @grid.region()) }
+pub fn Placer.whole_map(edit self) -> Sheet {
+  claim result.frame == @contest.region and is_on_map(result, @contest.region)
+
+  sheet_in(edit @contest, @grid.region())
+}
 
 fn sheet_in(edit contest: Contest, frame: Rect) -> Sheet {
   require frame.left < frame.right and frame.top < frame.bottom

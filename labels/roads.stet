@@ -39,13 +39,21 @@ fn positions_on(
   height: F64,
   region: Rect,
 ) -> List<Shape> {
+  claim if succeeds {
+    every shape in result { shape.has_text_within(region) }
+  }
+
   var length = 0.0
   for track in stretches { length += track.length() }
   step = max(length / tries_per_road, height)
 
   var candidates = List<Candidate>(), reason: Misfit? = none
   for track in stretches {
+    invariant every candidate in candidates { candidate.shape.has_text_within(region) }
+
     for offset in offsets((track.length() - width) / 2.0, step) {
+      invariant every candidate in candidates { candidate.shape.has_text_within(region) }
+
       middle = track.length() / 2.0 + offset
       (shape, bend) = lay_out(track, middle, letters, width, height, region) catch misfit {
         if reason is none or misfit is :off_map { reason = misfit }
@@ -82,6 +90,8 @@ fn lay_out(
   height: F64,
   region: Rect,
 ) -> (Shape, F64) {
+  claim if succeeds { result.0.has_text_within(region) }
+
   // Text reads from left to right, or else upward, whichever way the road was drawn.
   chord = track.point_at(middle + width / 2.0).minus(track.point_at(middle - width / 2.0))
   way = if chord.x > 0.0 or (chord.x == 0.0 and chord.y < 0.0) { 1.0 } else { -1.0 }

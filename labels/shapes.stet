@@ -20,11 +20,18 @@ pub type Misfit =
 
 internal fn Shape.new(take pieces: List<Piece>) -> Shape {
   require not pieces.is_empty()
+  claim result.pieces == old pieces
 
   var bounds = pieces[0].cell.bounds()
   for piece in pieces { bounds = bounds.joined(piece.cell.bounds()) }
 
   Shape { pieces, bounds }
+}
+
+// Only a symbol may cross the region's edge.
+internal spec fn Shape.has_text_within(self, region: Rect) -> Bool {
+  opaque
+  every piece in @pieces { piece.mark is :symbol or is_within(piece.cell, region) }
 }
 
 internal spec fn Shape.collides(self, other: Shape, gap: Int) -> Bool {

@@ -55,7 +55,9 @@ spec fn is_sound(contest: Contest, attempt: Attempt) -> Bool {
   Attempt { rank, shapes, blockers, checked } = attempt
   0 <= checked <= rank < contest.verdicts.size
     and contest.verdicts[rank] is :undecided
-    and (every shape in shapes { contest.reaches[rank].covers(shape.bounds) })
+    and (every shape in shapes {
+      contest.reaches[rank].covers(shape.bounds) and shape.has_text_within(contest.region)
+    })
     and are_blocked(contest.verdicts, contest.gap, rank, shapes, blockers)
     and (blockers.size == shapes.size
       or is_clear(contest.verdicts, contest.reaches, contest.gap, checked, shapes[blockers.size]))

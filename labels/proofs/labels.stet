@@ -5,6 +5,11 @@ spec fn is_label_of(contest: Contest, rank: Int, label: Label) -> Bool {
   contest.shape_of(rank) == label.shape and contest.entries[rank].feature.id == label.id
 }
 
+// The edge of the map cuts no label's text.
+spec fn is_on_map(sheet: Sheet, region: Rect) -> Bool {
+  every label in sheet.labels { label.shape.has_text_within(region) }
+}
+
 spec fn mentions(labels: [Label], left_off: [LeftOff], id: Str) -> Bool {
   (any label in labels { label.id == id }) or any listed in left_off { listed.id == id }
 }
