@@ -27,6 +27,23 @@ pub fn outranks(a: Feature, b: Feature) -> Bool {
   a.priority > b.priority or (a.priority == b.priority and a.id < b.id)
 }
 
+// Higher priorities come first, and equal ones go by id. No id is repeated.
+pub spec fn is_ranked(entries: [Entry]) -> Bool {
+  every rank, entry in entries {
+    every earlier in entries[..rank] {
+      (a, b) = (earlier.feature, entry.feature)
+      a.id != b.id and a.priority >= b.priority and if a.priority == b.priority { a.id < b.id }
+    }
+  }
+}
+
+// The entry is one of the atlas's features, with the font that it names.
+pub spec fn is_from(entry: Entry, atlas: Atlas) -> Bool {
+  (any feature in atlas.features { identical(entry.feature, feature) })
+    and atlas.fonts.get(entry.feature.font) is some(font)
+    and identical(entry.font, Frozen.of(font))
+}
+
 // Returns the features with their fonts, from the most important to the least.
 pub fn ranked_entries(atlas: Atlas) -> List<Entry> fails AtlasError {
   claim if succeeds { result.size == atlas.features.size }
@@ -36,19 +53,28 @@ pub fn ranked_entries(atlas: Atlas) -> List<Entry> fails AtlasError {
     }
   }
 
+  claim if succeeds { is_ranked(result) }
   claim if succeeds {
-    every rank, entry in result {
-      every earlier in result[..rank] { earlier.feature.priority >= entry.feature.priority }
-    }
+    every entry in result { is_from(entry, atlas) }
   }
 
   var fonts = Map<Text, Frozen<Font>>()
-  for name, font in atlas.fonts { fonts[name] = Frozen.of(font) }
+  for name, font in atlas.fonts {
+    invariant every copied, frozen in fonts {
+      atlas.fonts.get(copied) is some(given) and identical(frozen, Frozen.of(given))
+    }
+
+    fonts[name] = Frozen.of(font)
+  }
 
   var entries = List<Entry>(), ids = Set<Text>()
   for at, feature in atlas.features {
     invariant entries.size == at
     invariant every i in 0..at { identical(entries[i].feature, atlas.features[i]) }
+    invariant every entry in entries { ids.has(entry.feature.id) and is_from(entry, atlas) }
+    invariant every i, entry in entries {
+      every earlier in entries[..i] { earlier.feature.id != entry.feature.id }
+    }
 
     if not ids.add(feature.id) { fail :duplicate_id(feature.id) }
     font = fonts.get(feature.font) else fail :unknown_font(feature.id, feature.font)
@@ -57,4 +83,20 @@ pub fn ranked_entries(atlas: Atlas) -> List<Entry> fails AtlasError {
 
   entries.sort_with((a, b) => outranks(a.feature, b.feature))
   entries
+}
+
+// The same entries can be ranked in only one way.
+pub proof fn ranking_is_unique(a: [Entry], b: [Entry]) {
+  require is_ranked(a), is_ranked(b)
+  require every entry in a {
+    any other in b { identical(entry, other) }
+  }
+
+  require every entry in b {
+    any other in a { identical(entry, other) }
+  }
+
+  claim identical(a, b)
+
+  same_members_sorted(a, b, (x, y) => outranks(x.feature, y.feature))
 }

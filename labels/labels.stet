@@ -56,13 +56,22 @@ pub type Reason =
 pub type Placer { pub readonly grid: Grid, contest: Contest }
   claim @grid.is_block(@contest.region, 0, 0, @grid.columns, @grid.rows)
 
-  // A label is never ranked above one of higher priority.
-  claim every rank, entry in @contest.entries {
-    every earlier in @contest.entries[..rank] { earlier.feature.priority >= entry.feature.priority }
-  }
+  claim atlases.is_ranked(@contest.entries)
 
 pub fn Placer.new(atlas: Atlas) -> Placer fails AtlasError {
-  claim if succeeds { result.contest.gap == atlas.gap }
+  claim if succeeds {
+    result.grid == atlas.grid and result.contest.gap == atlas.gap
+  }
+
+  claim if succeeds {
+    every feature in atlas.features {
+      any entry in result.contest.entries { identical(entry.feature, feature) }
+    }
+  }
+
+  claim if succeeds {
+    every entry in result.contest.entries { atlases.is_from(entry, atlas) }
+  }
 
   entries = atlases.ranked_entries(atlas)
   Placer { grid: atlas.grid, contest: Contest(entries, atlas.grid.region(), atlas.gap) }

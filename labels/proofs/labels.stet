@@ -49,6 +49,18 @@ fn same_atlas_gives_same_map(atlas: Atlas) -> ProofOnly<Bool> fails AtlasError {
   proof_only(have_same_map(a, b))
 }
 
+// That's still so if one lists the features in another order.
+fn order_of_features_is_ignored(atlas: Atlas, reordered: Atlas) -> ProofOnly<Bool>
+    fails AtlasError {
+  proved require identical(reordered, Atlas { ..atlas, features: reordered.features })
+  proved require is_permutation(reordered.features, atlas.features)
+  claim if succeeds { result }
+
+  (a, b) = (Placer(atlas), Placer(reordered))
+  proof atlases.ranking_is_unique(a.contest.entries, b.contest.entries)
+  proof_only(have_same_map(a, b))
+}
+
 // Takes any sheet from each of two placers, whatever they've been asked before. They still have the
 // same map afterward.
 fn sheets_line_up(
