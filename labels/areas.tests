@@ -39,6 +39,21 @@ test "a name that's too wide is broken where it's narrowest" {
   expect inside([box(0, 0, 150, 400)], "Loch an  Eilein")[0].pieces.size == 1
 }
 
+test "two lines are still tried, after every position on one" {
+  line_counts = inside([box(0, 0, 150, 100)], "Loch an Eilein").map(shape => shape.pieces.size)
+  expect line_counts.is_sorted() and line_counts.has(1) and line_counts.has(2)
+}
+
+test "a large lake has about 64 rows, from its top to its bottom" {
+  tops = Set.of(inside([box(0, 0, 100, 960)]).map(shape => shape.bounds.top))
+  expect tops == Set.of(List.filled_by(63, row => 5 + 15 * row))
+}
+
+test "of many parts side by side, the widest are tried" {
+  parts = List.filled_by(12, i => box(80 * i, 0, 80 * i + if i % 5 == 1 { 40 } else { 39 }, 20))
+  expect inside(parts).map(shape => shape.bounds.left).sorted() == [80, 480, 880]
+}
+
 test "an area with no position says why" {
   expect inside([box(0, 0, 39, 100)], each("Tarn", "Tarn ")) fails Misfit.area_too_small
   expect inside([box(0, 0, 100, 19)]) fails Misfit.area_too_small
@@ -73,6 +88,12 @@ test "room isn't missed in a strip that has no vertex near the map" {
   expect on_large_map([strip.map(((x, y)) => Point { x, y })]) succeeds
 }
 
+test "room isn't missed at the wide end of a wedge, whichever way it points" {
+  (base, length) = (each(500..505), each(100, -100))
+  wedge = [(0, base), (56, base), (28, base + length)].map(((x, y)) => Point { x, y })
+  expect on_large_map([box(-20, 0, -10, 100_000), wedge]) succeeds
+}
+
 // The spare room is a step between rows, and a unit each side for rounding.
 test "a small part of a large area is found if it has a little room to spare" (seed: u32) {
   var rng = random.new(seed)
@@ -105,6 +126,25 @@ test "every position is in the area and on the map" (seed: u32) {
       for y in [F64(shape.bounds.top) + 0.001, F64(shape.bounds.bottom) - 0.001] {
         expect plain_geometry.is_inside(Spot { x, y }, [ring])
       }
+    }
+  }
+}
+
+// The room is the label's size, a step between columns and between rows, and a unit for rounding.
+test "wherever an area has room to spare, one of the positions is there" (seed: u32) {
+  var rng = random.new(seed), rings = [box(0, 0, 160, 160)].list()
+  for _ in 0..rng.between(1, 2) {
+    var ring = List<Point>()
+    for _ in 0..3 { ring.push(Point { x: rng.below(160), y: rng.below(160) }) }
+    rings.push(ring)
+  }
+
+  shapes = inside(rings) catch _ { [] }
+  for _ in 0..30 {
+    (left, top) = (rng.below(160), rng.below(160))
+    room = Rect { left, top, right: left + 40 + 10 + 2, bottom: top + 20 + 5 }
+    if plain_geometry.is_wholly_inside(room, rings) {
+      expect shapes.any(shape => room.covers(shape.bounds))
     }
   }
 }

@@ -32,6 +32,18 @@ test "a straight stretch is better than a bend in the middle" {
   expect pieces.all(piece => piece.cell.along == pieces[0].cell.along)
 }
 
+test "places are a text's height apart, from the middle to both ends" {
+  expect along([(1000, 500), (1720, 500)], "A1").map(shape => shape.bounds.left)
+    == [1300, 1200, 1400, 1100, 1500, 1000, 1600]
+}
+
+test "a long road has about 128 places, shared among its stretches on the map" {
+  road = [(0, 500), (20_000, 500), (20_000, 900), (0, 900)].map(((x, y)) => Point { x, y })
+  shapes = positions(road, "A1", Font { height: 10, default_width: 6 }, region)
+  expect shapes.count(shape => shape.bounds.top == 495) == 63
+  expect shapes.count(shape => shape.bounds.top == 895) == 63
+}
+
 test "a road that's mostly beyond the map is labeled on it" {
   expect along([(9000, 500), (1_000_000_000_000, 500)])[0].bounds.left == 9290
 }
@@ -71,6 +83,14 @@ fn on_legs(headings: [Int]) -> List<Shape> {
   }
 
   positions(road, "W".repeat(headings.size), Font { height: 100, default_width: 1000 }, region)
+}
+
+test "letters that spread on a bend don't run past the road's end" {
+  (west, bend, east) =
+    (Point { x: 1000, y: 500 }, Point { x: 2000, y: 500 }, Point { x: 2866, y: 1001 })
+  road = each([west, bend, east], [east, bend, west])
+  font = Font { height: 100, default_width: 1000 }
+  expect positions(road, "WW", font, region) fails Misfit.road_too_short
 }
 
 test "a letter may turn by up to 35° from the one before, either way" {
@@ -136,6 +156,19 @@ test "letters are on the road and the map, in reach, in order and apart" (seed: 
       expect (Vector.of(piece.cell.along).length() - F64(width)).abs() < 1.0
       expect (Vector.of(piece.cell.down).length() - F64(height)).abs() < 1.0
       expect shape.pieces[..i].all(other => not plain_geometry.overlap(piece.cell, other.cell))
+    }
+  }
+}
+
+// Rounding counts for most here, and a position outside its reach would make the placer panic.
+test "the smallest letters are in reach, in any direction" {
+  font = Font { height: each(1..5), default_width: each(1..5) }
+  width = font.measure("I")
+  for dx in -5..=5 {
+    for dy in -5..=5 {
+      road = [Point { x: 50, y: 50 }, Point { x: 50 + dx, y: 50 + dy }]
+      shapes = positions(road, "I", font, region) catch :road_too_short { continue }
+      expect shapes.all(shape => reach(road, width, font.height).covers(shape.bounds))
     }
   }
 }
