@@ -2,6 +2,7 @@
 import server/scenarios { CommandResult, run_command }
 
 const two_sheets: Str = embed "../test/two_sheets.json"
+const four_sheets: Str = embed "../test/four_sheets.json"
 
 fn with_tool(scene: fn()) {
   scenarios.run(main, autostart: false, files: [("map.json", two_sheets)], scene)
@@ -34,6 +35,24 @@ test "place prints the sheets that are named, or all of them" with scenarios {
     expect run_command("place map.json 2,1 1,1")
       == CommandResult { stdout: second_sheet + first_sheet }
     expect run_command("place - 2,1", input: two_sheets) == CommandResult { stdout: second_sheet }
+  })
+}
+
+test "place goes row by row, and prints a turned letter and everything that's in a label's way"
+    with scenarios {
+  with_tool(() => {
+    printed = run_command("place -", input: four_sheets).stdout
+    [first, second, third, last] = printed.lines() else panic("there are four sheets")
+    expect first.starts_with(`{"column":1,"row":1,`) and second.starts_with(`{"column":2,"row":1,`)
+    expect third.starts_with(`{"column":1,"row":2,`)
+    expect last
+      == `{"column":2,"row":2,"frame":[100,100,200,200],"labels":[`
+        + `{"id":"road","pieces":[{"text":"R","corner":[133,151],"along":[6,-8],"down":[8,6]}]},`
+        + `{"id":"lake","pieces":[{"text":"L","corner":[120,110],"along":[10,0],"down":[0,10]}]},`
+        + `{"id":"town","pieces":[{"text":"T","corner":[184,180],"along":[10,0],"down":[0,10]},`
+        + `{"corner":[178,188],"along":[4,0],"down":[0,4]}]},`
+        + `{"id":"farm","pieces":[{"text":"F","corner":[158,190],"along":[10,0],"down":[0,10]}]}],`
+        + `"left_off":[{"id":"lane","reason":"blocked","by":["town","farm"]}]}`
   })
 }
 
@@ -85,6 +104,16 @@ test "a preview draws a crossing label on both sheets, one sheet's width apart" 
     expect run_command("preview map.json").stdout.count("<text") == 2
     expect run_command("preview map.json 3,1")
       == refused("there's no sheet 3,1: they go from 1,1 to 2,1")
+  })
+}
+
+test "a preview draws letters, dots, roads and islands from the sheet's own corner" with scenarios {
+  with_tool(() => {
+    picture = run_command("preview - 2,2", input: four_sheets).stdout
+    expect picture.contains("matrix(0.06000 -0.08000 0.08000 0.06000 33 51)")
+    expect picture.contains("<circle cx='80' cy='90' r='2'/>")
+    expect picture.contains("d='M10 90 70 10'")
+    expect picture.contains("d='M0 10 30 10 30 20 0 20ZM0 10 20 10 20 20 0 20Z'")
   })
 }
 

@@ -140,8 +140,18 @@ def largest_numbers():
     ElementTree.fromstring(run("preview"))
 
 
+def lost_output():
+    save([feature(0, 0, "Ely", point=[500, 500])], columns=1, rows=1, sheet_width=1000, sheet_height=1000)
+    for command in ["place", "preview"]:
+        with open("/dev/full", "w") as full:
+            ended = subprocess.run([os.environ["PROGRAM"], command, "map.json"], stdout=full, stderr=subprocess.PIPE)
+        assert ended.returncode == 3 and b"the output is incomplete" in ended.stderr, ended
+
+
 crowded_map()
 long_chain()
 one_pile()
 long_river()
 largest_numbers()
+if os.path.exists("/dev/full"):
+    lost_output()
