@@ -3,7 +3,7 @@ import random
 import ./labels { Atlas, Cell, Feature, Font, Grid, Label, Placer, Rect, Sheet, Site, Vertex }
 import ./plain_geometry
 import ./plain_placer { Outcome, map_of, plain_points }
-import ./sample_maps { random_atlas }
+import ./sample_maps { extreme_atlas, random_atlas }
 
 fn whole_map(atlas: Atlas) -> Sheet {
   var placer = Placer(atlas)
@@ -212,6 +212,21 @@ test "a label is its feature's text, in its font, at its feature and on the map"
       expect symbols == [Cell.upright(at.x - radius, at.y - radius, 2 * radius, 2 * radius)]
     } else {
       expect symbols == []
+    }
+  }
+}
+
+test "at the limits of every number, placing doesn't panic, and labels keep their size" (
+  seed: u32,
+) {
+  var rng = random.new(seed)
+  for _ in 0..5 {
+    atlas = extreme_atlas(edit rng)
+    font = atlas.fonts.get("plain") else panic("no such font")
+    for label in whole_map(atlas).labels {
+      expect label.shape.pieces.all(
+        it => it.mark is not :text(text) or has_size_of(text, it.cell, font)
+      )
     }
   }
 }

@@ -1,6 +1,6 @@
 // Makes small, crowded maps with many ties, and features that run over the edges.
 import random
-import ./labels { Atlas, Feature, Font, Grid, Site, Vertex }
+import ./labels { Atlas, Feature, Font, Grid, Site, Vertex, max_coordinate }
 
 const grid = Grid { columns: 3, rows: 2, sheet_width: 60, sheet_height: 50 }
 
@@ -72,4 +72,54 @@ pub fn random_atlas(edit rng: random.Rng) -> Atlas {
     ("tall", Font { height: 14, widths, default_width: 7 }),
   ])
   Atlas { grid, gap: rng.below(3), fonts, features }
+}
+
+// Returns a number that's tiny, at the limit or of any order of magnitude in between.
+fn any_size(edit rng: random.Rng, limit: Int) -> Int {
+  match rng.below(4) {
+    0 => rng.between(1, 3)
+    1 => limit - rng.below(2)
+    else => rng.between(1, max(limit >> rng.below(40), 1))
+  }
+}
+
+fn scattered(edit rng: random.Rng, count: Int) -> List<Vertex> {
+  var vertices = List<Vertex>()
+  for _ in 0..count {
+    (x, y) = (any_size(edit rng, max_coordinate), any_size(edit rng, max_coordinate))
+    vertices.push(Vertex {
+      x: if rng.chance(0.2) { -x } else { x },
+      y: if rng.chance(0.2) { -y } else { y },
+    })
+  }
+
+  vertices
+}
+
+// Returns a map of one sheet, with a feature of each kind, whose numbers go to all the limits.
+pub fn extreme_atlas(edit rng: random.Rng) -> Atlas {
+  sites: List<Site> = [
+    :point(scattered(edit rng, 1)[0], any_size(edit rng, 1_000_000)),
+    :road(scattered(edit rng, 4)),
+    :area([scattered(edit rng, 4), scattered(edit rng, 3)]),
+  ]
+  font = Font {
+    height: any_size(edit rng, 1_000_000),
+    default_width: any_size(edit rng, 1_000_000),
+  }
+
+  (sheet_width, sheet_height) =
+    (any_size(edit rng, max_coordinate), any_size(edit rng, max_coordinate))
+  Atlas {
+    grid: Grid { columns: 1, rows: 1, sheet_width, sheet_height },
+    gap: any_size(edit rng, 1_000_000),
+    fonts: Map.of_pairs([("plain", font)]),
+    features: List.filled_by(3, i => Feature {
+      id: "f{i}",
+      label: "A 1",
+      priority: 0,
+      font: "plain",
+      site: sites[i],
+    }),
+  }
 }
