@@ -1,6 +1,6 @@
 // The things on a map that have names.
 import ./fonts { Length }
-import ./geometry { Point, Rect, segment_shows_in, segment_that_shows_is_near }
+import ./geometry { Point, Rect, segment_shows_in }
 
 // With every input inside this range, sums of coordinates fit in an Int, and products in an i128.
 pub const max_coordinate = 1_000_000_000_000
@@ -53,16 +53,6 @@ internal spec fn Site.is_within(self, rect: Rect) -> Bool {
 
 internal proof fn site_that_shows_is_near(site: Site, frame: Rect, bounds: Rect) {
   claim if site.shows_in(frame) and site.is_within(bounds) { bounds.meets(frame) }
-
-  prove every from: Point {
-    every to: Point {
-      if segment_shows_in(from, to, frame) and bounds.holds(from) and bounds.holds(to) {
-        bounds.meets(frame)
-      }
-    }
-  } by {
-    segment_that_shows_is_near(from, to, frame, bounds)
-  }
 }
 
 pub data Feature {

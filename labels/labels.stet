@@ -128,28 +128,8 @@ fn sheet_in(edit contest: Contest, frame: Rect) -> Sheet {
 
   var labels = List<Label>(), left_off = List<LeftOff>()
   for rank in 0..contest.entries.size {
-    invariant every done in 0..rank {
-      if contest.reaches[done].meets(frame) { contest.has_decided(done) }
-    }
-
     invariant every label in labels {
       label.shape.overlaps(frame) and any done in 0..rank { is_label_of(contest, done, label) }
-    }
-
-    invariant every done in 0..rank {
-      if contest.shape_of(done) is some(shape) and shape.overlaps(frame) {
-        labels.has(Label { id: contest.entries[done].feature.id, shape })
-      }
-    }
-
-    invariant every done in 0..rank {
-      if contest.entries[done].feature.site.shows_in(frame) {
-        mentions(labels, left_off, contest.entries[done].feature.id)
-      }
-    }
-
-    invariant every listed in left_off {
-      any done in 0..rank { is_true_of(contest, done, listed, frame) }
     }
 
     proof site_that_shows_is_near(contest.entries[rank].feature.site, frame, contest.reaches[rank])

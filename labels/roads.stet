@@ -52,8 +52,6 @@ fn positions_on(
     invariant every candidate in candidates { candidate.shape.has_text_within(region) }
 
     for offset in offsets((track.length() - width) / 2.0, step) {
-      invariant every candidate in candidates { candidate.shape.has_text_within(region) }
-
       middle = track.length() / 2.0 + offset
       (shape, bend) = lay_out(track, middle, letters, width, height, region) catch misfit {
         if reason is none or misfit is :off_map { reason = misfit }

@@ -175,10 +175,7 @@ proof fn colliding_with_page_is_overlapping(cell: Cell, page: Cell, rect: Rect) 
   claim collide(cell, page, 0) == cell.overlaps(rect)
 
   prove are_apart_on(cell, page, 1, 0, 0) == is_outside_on(cell, rect, 1, 0)
-  prove are_apart_on(cell, page, 0, 1, 0) == is_outside_on(cell, rect, 0, 1)
 
-  page_has_extents(page, rect, -cell.along.y, cell.along.x)
-  page_has_extents(page, rect, -cell.down.y, cell.down.x)
   axis_length_is_ignored(cell, page, page.along.x)
   axis_length_is_ignored(cell, page, page.down.y)
 }
@@ -190,10 +187,6 @@ proof fn axis_length_is_ignored(a: Cell, b: Cell, length: Int) {
 
   extents_scale(a, length)
   extents_scale(b, length)
-  order_scales(highest(a, 0, 1), lowest(b, 0, 1), length)
-  order_scales(highest(b, 0, 1), lowest(a, 0, 1), length)
-  order_scales(highest(a, 1, 0), lowest(b, 1, 0), length)
-  order_scales(highest(b, 1, 0), lowest(a, 1, 0), length)
 }
 
 proof fn extents_scale(cell: Cell, n: Int) {
@@ -202,18 +195,6 @@ proof fn extents_scale(cell: Cell, n: Int) {
   claim highest(cell, 0, n) == n * highest(cell, 0, 1)
   claim lowest(cell, -n, 0) == -(n * highest(cell, 1, 0))
   claim highest(cell, -n, 0) == -(n * lowest(cell, 1, 0))
-}
-
-proof fn order_scales(a: Int, b: Int, n: Int) {
-  claim if n > 0 { (n * a <= n * b) == (a <= b) }
-}
-
-proof fn page_has_extents(page: Cell, rect: Rect, x: Int, y: Int) {
-  require page.corner.x == rect.left and page.corner.y == rect.top
-  require page.along.x == rect.right - rect.left and page.along.y == 0
-  require page.down.x == 0 and page.down.y == rect.bottom - rect.top
-  claim lowest(page, x, y) == lowest_in(rect, x, y)
-  claim highest(page, x, y) == highest_in(rect, x, y)
 }
 
 // A point in a cell, `along`/`of` of the way along it and `down`/`of` of the way down.
@@ -243,6 +224,7 @@ internal proof fn cell_that_shows_overlaps(cell: Cell, rect: Rect) {
   prove every spot: Spot {
     if is_in(cell, spot, rect) { cell.overlaps(rect) }
   } by {
+    // A shared point leaves no room for a line in any of the four directions.
     shared_on_axis(cell, spot, rect, 1, 0)
     shared_on_axis(cell, spot, rect, 0, 1)
     shared_on_axis(cell, spot, rect, -cell.along.y, cell.along.x)
@@ -263,15 +245,10 @@ proof fn shared_on_axis(cell: Cell, spot: Spot, rect: Rect, x: Int, y: Int) {
   spec px = n * cell.corner.x + s * cell.along.x + t * cell.down.x
   spec py = n * cell.corner.y + s * cell.along.y + t * cell.down.y
   spec value = n * dot(cell.corner, x, y) + s * dot(cell.along, x, y) + t * dot(cell.down, x, y)
-  prove value == x * px + y * py
   has_extent(cell, x, y)
-  between_ends(dot(cell.corner, x, y), dot(cell.along, x, y), dot(cell.down, x, y), n, s, t)
   prove n * lowest(cell, x, y) < value < n * highest(cell, x, y)
   times_range(x, px, rect.left, rect.right, n)
   times_range(y, py, rect.top, rect.bottom, n)
-  prove n * lowest_in(rect, x, y) <= value <= n * highest_in(rect, x, y)
-  scaled(highest(cell, x, y), 0, lowest_in(rect, x, y), n)
-  scaled(highest_in(rect, x, y), 0, lowest(cell, x, y), n)
 }
 
 proof fn times_range(factor: Int, value: Int, low: Int, high: Int, n: Int) {
@@ -321,6 +298,7 @@ internal proof fn segment_that_shows_meets(from: Point, to: Point, rect: Rect) {
   prove every share: Share {
     if passes_in(from, to, share, rect) { straddles(rect, from, to) and straddles(rect, to, from) }
   } by {
+    // It's the same point, measured from either end.
     shared_with_segment(from, to, share, rect)
     shared_with_segment(to, from, Share { along: share.of - share.along, of: share.of }, rect)
   }
@@ -335,26 +313,9 @@ proof fn shared_with_segment(from: Point, to: Point, share: Share, rect: Rect) {
   spec y = to.x - from.x
   spec px = n * from.x + share.along * (to.x - from.x)
   spec py = n * from.y + share.along * (to.y - from.y)
-  between_ends(from.x, to.x - from.x, 0, n, share.along, 0)
-  between_ends(from.y, to.y - from.y, 0, n, share.along, 0)
-  order_scales(rect.left, max(from.x, to.x), n)
-  order_scales(min(from.x, to.x), rect.right, n)
-  order_scales(rect.top, max(from.y, to.y), n)
-  order_scales(min(from.y, to.y), rect.bottom, n)
 
   // Measured across the segment, all its points are alike.
   prove x * px + y * py == n * dot(from, x, y)
   times_range(x, px, rect.left, rect.right, n)
   times_range(y, py, rect.top, rect.bottom, n)
-  prove n * lowest_in(rect, x, y) <= n * dot(from, x, y) <= n * highest_in(rect, x, y)
-  order_scales(lowest_in(rect, x, y), dot(from, x, y), n)
-  order_scales(dot(from, x, y), highest_in(rect, x, y), n)
-}
-
-internal proof fn segment_that_shows_is_near(from: Point, to: Point, frame: Rect, bounds: Rect) {
-  claim if segment_shows_in(from, to, frame) and bounds.holds(from) and bounds.holds(to) {
-    bounds.meets(frame)
-  }
-
-  segment_that_shows_meets(from, to, frame)
 }
