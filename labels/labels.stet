@@ -55,7 +55,6 @@ pub type Reason =
 // Remembers what it has decided, which makes later sheets quicker and never changes them.
 pub type Placer { pub readonly grid: Grid, contest: Contest }
   claim @grid.is_block(@contest.region, 0, 0, @grid.columns, @grid.rows)
-
   claim atlases.is_ranked(@contest.entries)
 
 pub fn Placer.new(atlas: Atlas) -> Placer fails AtlasError {
@@ -83,6 +82,7 @@ pub fn Placer.sheet(edit self, column: Int, row: Int) -> Sheet? {
   claim if result is some(sheet) {
     @grid.is_block(sheet.frame, column - 1, row - 1, column, row)
       and is_on_map(sheet, @contest.region)
+      and accounts_for_features(sheet, @contest)
   }
 
   sheet_in(edit @contest, try @grid.frame(column, row))
@@ -91,6 +91,7 @@ pub fn Placer.sheet(edit self, column: Int, row: Int) -> Sheet? {
 // Returns all the sheets laid together.
 pub fn Placer.whole_map(edit self) -> Sheet {
   claim result.frame == @contest.region and is_on_map(result, @contest.region)
+  claim accounts_for_features(result, @contest)
 
   sheet_in(edit @contest, @grid.region())
 }
@@ -115,16 +116,7 @@ fn sheet_in(edit contest: Contest, frame: Rect) -> Sheet {
     }
   }
 
-  // Each feature that's on the sheet has its label there or is listed, and every reason is true.
-  claim every entry in contest.entries {
-    if entry.feature.site.shows_in(frame) {
-      mentions(result.labels, result.left_off, entry.feature.id)
-    }
-  }
-
-  claim every left_off in result.left_off {
-    any rank in 0..contest.entries.size { is_true_of(contest, rank, left_off, frame) }
-  }
+  claim accounts_for_features(result, contest)
 
   var labels = List<Label>(), left_off = List<LeftOff>()
   for rank in 0..contest.entries.size {

@@ -10,6 +10,18 @@ spec fn is_on_map(sheet: Sheet, region: Rect) -> Bool {
   every label in sheet.labels { label.shape.has_text_within(region) }
 }
 
+// Each feature that's on the sheet has its label there or is listed, and every reason is true.
+spec fn accounts_for_features(sheet: Sheet, contest: Contest) -> Bool {
+  (every entry in contest.entries {
+    if entry.feature.site.shows_in(sheet.frame) {
+      mentions(sheet.labels, sheet.left_off, entry.feature.id)
+    }
+  })
+    and every left_off in sheet.left_off {
+      any rank in 0..contest.entries.size { is_true_of(contest, rank, left_off, sheet.frame) }
+    }
+}
+
 spec fn mentions(labels: [Label], left_off: [LeftOff], id: Str) -> Bool {
   (any label in labels { label.id == id }) or any listed in left_off { listed.id == id }
 }
