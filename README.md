@@ -102,25 +102,36 @@ fn main() {
 These are proved of the library, for every call that returns:
 
 - **Sheets line up.** If two placers are made from one atlas, then whatever they were asked before, a
-  label on one's sheet that touches the other's is there too, with the same position and shape.
+  label on one's sheet that has any point inside the other's frame is there too, with the same
+  position and shape. Each sheet of the grid can be asked for, and the frames tile the map.
 - **Labels don't overlap.** No two labels, on the same sheet or different ones, overlap or come
   closer than the gap.
 - **Priority is respected.** A label takes the first of its positions that no label ranked above it
   is in the way of, and it's blocked only if each position fails the test for a clash with one of
-  those. Labels ranked below it make no difference. Ranks never go against priorities.
+  those. Labels ranked below it make no difference. Ranks go by priority and then by id, so the
+  order of the features doesn't matter.
+- **Nothing goes missing silently.** If a feature's point, or any of its road or shore, is on a
+  sheet, then the sheet has its label or lists it. `elsewhere` means that it's placed and isn't on
+  this sheet. `blocked` names only placed labels that outrank it and fail the test for a clash with
+  one of its positions, with one for every position.
+- **The map's edge cuts no text.** A point's symbol may cross it.
 
 Those rely on each position being inside the rectangle that was reserved for its label, which is
 checked on every call.
 
 These are only tested:
 
-- The positions themselves: that they're beside the point, along the road or inside the area, on the
-  map, and of the text's size.
-- That the tests for a clash and for touching a sheet are exact. It's only proved that the first
-  misses no overlap.
-- That ties go by id, so the order of the file doesn't matter.
-- Which features are listed as left off, and the reasons that they're given.
-- That placing ends and doesn't panic, and all of the command.
+- Which positions a label has, and their order. That they're beside the point, along the road or
+  wholly inside the area, with the right text and size, and that a road's letters keep to their
+  angles and don't overlap each other.
+- That the tests for a clash and for touching a sheet never say yes wrongly. It's only proved that
+  they miss nothing.
+- That an area is listed on a sheet that's wholly inside it, and that no feature is listed twice, or
+  on a sheet that it isn't on.
+- That the reasons other than `blocked` and `elsewhere` are true.
+- That a valid atlas is accepted, that placing ends and doesn't panic, and all of the command.
 
-The tests compare the library with a plain version of the rule and with separate geometry, on
-generated maps. test/large.py does the like for the built command, with up to 200,000 features.
+The tests compare the library with a plain placer and with separate geometry, on generated maps of
+points, roads, and areas with islands and several parts. The plain placer gets its positions from the
+same code, so those have tests of their own. test/large.py checks the built command, with up to
+200,000 features.
