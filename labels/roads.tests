@@ -93,6 +93,18 @@ test "letters that spread on a bend don't run past the road's end" {
   expect positions(road, "WW", font, region) fails Misfit.road_too_short
 }
 
+test "a slanting road that's 100 longer than its name isn't too short" {
+  road = [Point { x: 1000, y: 1000 }, Point { x: 4371, y: 1778 }]
+  font = Font { height: 400, default_width: 210 }
+  expect positions(road, "Great North Road", font, region) succeeds
+}
+
+test "a bend that has room for its spread letters isn't too short" {
+  west = [(1074, 1356), (1168, 1196), (1319, 1088), (1500, 1050)].list()
+  east = [(1681, 1088), (1832, 1196), (1926, 1356)].list()
+  expect along(west + east, "Great North Road") succeeds
+}
+
 test "a letter may turn by up to 35° from the one before, either way" {
   way = each(1, -1)
   expect on_legs([0, 34 * way]) succeeds
