@@ -105,6 +105,30 @@ test "a bend that has room for its spread letters isn't too short" {
   expect along(west + east, "Great North Road") succeeds
 }
 
+// Each letter needs its width and 3 units for rounding. On a curve, it also needs what its inner
+// corners take, and a fiftieth of its height, which is how finely letters are spread.
+test "a straight or gently curving road gets its name if it has room, in any direction" (
+  seed: u32,
+) {
+  var rng = random.new(seed)
+  (height, count) = (rng.between(20, 2000), rng.between(2, 30))
+  width = rng.between(height / 2, height)
+  turn = if rng.chance(0.5) { 0.0 } else { rng.float() * 1.2 - 0.6 }
+  spread = if turn == 0.0 { 0.0 } else { F64(height) * (turn.abs() / 2.0 + F64(count) / 50.0) }
+  length = F64(count * (width + 3)) + spread + rng.float() * rng.float() * F64(3 * height)
+
+  (legs, heading) = (if turn == 0.0 { 1 } else { count }, rng.float() * 6.3)
+  var at = Vector { x: 0.0, y: 0.0 }, road: List<Point> = [at.rounded()]
+  for i in 0..legs {
+    angle = heading + turn * F64(i) / F64(legs)
+    at = at.plus(Vector { x: angle.cos(), y: angle.sin() }.times(length / F64(legs)))
+    road.push(at.rounded())
+  }
+
+  font = Font { height, default_width: width }
+  expect positions(road, "n".repeat(count), font, region.grown(100_000)) succeeds
+}
+
 test "a letter may turn by up to 35° from the one before, either way" {
   way = each(1, -1)
   expect on_legs([0, 34 * way]) succeeds
