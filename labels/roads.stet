@@ -7,6 +7,7 @@ import ./tracks { Track, Vector }
 const sharpest_turn = 0.82    // The cosine of 35°, between one letter and the next.
 const furthest_over = -0.34   // The cosine of 110°. A letter that's turned further is upside down.
 const tries_per_road = 128.0  // Places along a very long road are spread out to about this many.
+const rounding_overlap = 3.0  // Rounding can't push two letters further into each other than this.
 
 // Returns the space that any label of this width may take.
 pub fn reach(road: [Point], width: Int, height: Int) -> Rect {
@@ -94,7 +95,19 @@ fn lay_out(
   chord = track.point_at(middle + width / 2.0).minus(track.point_at(middle - width / 2.0))
   way = if chord.x > 0.0 or (chord.x == 0.0 and chord.y < 0.0) { 1.0 } else { -1.0 }
 
-  var pieces = List<Piece>(), start = middle - way * width / 2.0
+  // Letters that spread may run past the road's far end, while there's road left behind them.
+  (start, near_end) = (middle - way * width / 2.0, if way > 0.0 { 0.0 } else { track.length() })
+  (shape, bend) = set_letters(track, start, way, letters, height) catch :road_too_short {
+    if (start - near_end).abs() >= height { fail Misfit.road_too_short }
+    set_letters(track, near_end, way, letters, height)
+  }
+
+  if not region.covers(shape.bounds) { fail Misfit.off_map }
+  (shape, bend)
+}
+
+fn set_letters(track: Track, from: F64, way: F64, letters: [Letter], height: F64) -> (Shape, F64) {
+  var pieces = List<Piece>(), start = from
   var last_heading: Vector? = none, bend = 0.0
   for letter in letters {
     (cell, heading, end) = set_letter(track, start, way, F64(letter.width), height, pieces)
@@ -109,9 +122,7 @@ fn lay_out(
     start = end
   }
 
-  shape = Shape(pieces)
-  if not region.covers(shape.bounds) { fail Misfit.off_map }
-  (shape, bend)
+  (Shape(pieces), bend)
 }
 
 // Sets a letter from `start`, or a little further on if it would run into one that's already set,
@@ -124,6 +135,7 @@ fn set_letter(
   height: F64,
   earlier: [Piece],
 ) -> (Cell, Vector, F64) {
+  stride = max(height / 50.0, 0.5)
   var spacing = 0.0
   while spacing <= max(height / 2.0, 2.0) {
     end = start + way * (spacing + width)
@@ -133,7 +145,9 @@ fn set_letter(
     heading = heading_at(track, middle, way * max(width, height))
     cell = cell_at(track.point_at(middle), heading.times(width), heading.turned().times(height))
     if not earlier.any(piece => piece.cell.clashes(cell, 0)) { return (cell, heading, end) }
-    spacing += max(height / 50.0, 0.5)
+
+    // On a straight slant, letters only overlap because they're rounded, and need much less.
+    spacing += if spacing < rounding_overlap { min(stride, 1.0) } else { stride }
   }
 
   fail Misfit.road_too_winding
