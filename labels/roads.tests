@@ -44,6 +44,25 @@ test "a long road has about 128 places, shared among its stretches on the map" {
   expect shapes.count(shape => shape.bounds.top == 895) == 63
 }
 
+// Adds hairpins that go east, and are too tight for any name.
+fn add_hairpins(edit road: List<Point>, count: Int, height: Int) {
+  for _ in 0..count {
+    Point { x, y } = road[road.size - 1]
+    road.extend([Point { x: x + height / 2, y: y + height }, Point { x: x + height, y }])
+  }
+}
+
+test "a long mountain road is named on its one straight" {
+  var road: List<Point> = [Point { x: 0, y: 500 }]
+  add_hairpins(edit road, 1000, 100)
+  road.push(Point { x: 101_260, y: 500 })  // three times as long as the name
+  add_hairpins(edit road, 2000, 100)
+
+  font = Font { height: 100, default_width: 60 }
+  bounds = positions(road, "High St", font, region.grown(1_000_000))[0].bounds
+  expect 100_000 <= bounds.left and bounds.right <= 101_260
+}
+
 test "a road that's mostly beyond the map is labeled on it" {
   expect along([(9000, 500), (1_000_000_000_000, 500)])[0].bounds.left == 9290
 }
