@@ -63,6 +63,37 @@ test "a long mountain road is named on its one straight" {
   expect 100_000 <= bounds.left and bounds.right <= 101_260
 }
 
+// Adds road that has no place for a name: it's too winding, or it's on the top edge of the map.
+fn add_useless_road(edit road: List<Point>, edit rng: random.Rng, height: Int) {
+  (Point { x, y }, count) = (road[road.size - 1], rng.between(1, 1 << rng.below(11)))
+  if rng.chance(0.5) { return add_hairpins(edit road, count, height) }
+  end = x + count * height
+  road.extend([Point { x, y: 0 }, Point { x: end, y: 0 }, Point { x: end, y }])
+}
+
+// With a place on each straight, a label that's in the way of one doesn't cost the road its name.
+// The spare length is half a height at each end, and a step between places.
+test "each of a road's few straights has a place, however long the rest of it is" (seed: u32) {
+  var rng = random.new(seed)
+  (height, count) = (rng.between(20, 200), rng.between(2, 20))
+  length = count * height + height + max(height, count * height / 8) + 2
+  var road: List<Point> = [Point { x: 0, y: height }], straights = List<Rect>()
+  add_useless_road(edit road, edit rng, height)
+  for _ in 0..rng.between(1, 3) {
+    (left, legs) = (road[road.size - 1].x, rng.between(1, 20))
+    for leg in 1..=legs {
+      road.push(Point { x: left + length * leg / legs, y: height })
+    }
+
+    straights.push(Rect { left, top: 0, right: left + length, bottom: 2 * height })
+    add_useless_road(edit road, edit rng, height)
+  }
+
+  map = Rect { left: 0, top: 0, right: 10_000_000, bottom: 10_000 }
+  shapes = positions(road, "n".repeat(count), Font { height, default_width: height }, map)
+  for straight in straights { expect shapes.any(shape => straight.covers(shape.bounds)) }
+}
+
 test "a road that's mostly beyond the map is labeled on it" {
   expect along([(9000, 500), (1_000_000_000_000, 500)])[0].bounds.left == 9290
 }
