@@ -7,6 +7,8 @@ import ./tracks { Track, Vector }
 const sharpest_turn = 0.82    // The cosine of 35°, between one letter and the next.
 const furthest_over = -0.34   // The cosine of 110°. A letter that's turned further is upside down.
 const tries_per_road = 128.0  // Places along a very long road are spread out to about this many.
+const enough_places = 8       // If fewer of those fit, closer places are tried.
+const steps_per_name = 8.0    // Those are this many to a name's width, or a text's height apart.
 const rounding_overlap = 3.0  // Rounding can't push two letters further into each other than this.
 
 // Returns the space that any label of this width may take.
@@ -15,7 +17,16 @@ pub fn reach(road: [Point], width: Int, height: Int) -> Rect {
   Rect.around(road).grown((width + height) / 2 + 3)
 }
 
+data Name { letters: List<Letter>, width: F64, height: F64 }
+
 data Candidate { shape: Shape, cost: F64 }
+
+// The places that fit so far, and the reason to give if none does.
+data Search { candidates: List<Candidate> = [], reason: Misfit? = none }
+
+spec fn Search.is_within(self, region: Rect) -> Bool {
+  every candidate in @candidates { candidate.shape.has_text_within(region) }
+}
 
 // Returns the positions that are on the map, preferring those that are straight and central.
 pub fn positions(road: [Point], text: Str, font: Font, region: Rect) -> List<Shape> {
@@ -23,49 +34,61 @@ pub fn positions(road: [Point], text: Str, font: Font, region: Rect) -> List<Sha
   stretches = tracks.within(road, region)
   if stretches.is_empty() { fail Misfit.off_map }
 
-  (letters, height) = (font.letters(text), F64(font.height))
-  positions_on(stretches, letters, width, height, region) catch misfit {
+  name = Name { letters: font.letters(text), width, height: F64(font.height) }
+  positions_on(stretches, name, region) catch misfit {
     // The map's edge may be to blame, so the road is only at fault if no part of it will do.
     bounds = Rect.around(road)
     if misfit is :off_map or region.covers(bounds) { fail misfit }
-    positions_on(tracks.within(road, bounds), letters, width, height, region)
+    positions_on(tracks.within(road, bounds), name, region)
   }
 }
 
 // Fails with `off_map` if the letters fit somewhere, but only by leaving the region.
-fn positions_on(
-  stretches: [Track],
-  letters: [Letter],
-  width: F64,
-  height: F64,
-  region: Rect,
-) -> List<Shape> {
+fn positions_on(stretches: [Track], name: Name, region: Rect) -> List<Shape> {
   claim if succeeds {
     every shape in result { shape.has_text_within(region) }
   }
 
+  Name { width, height, .. } = name
   var length = 0.0
   for track in stretches { length += track.length() }
   step = max(length / tries_per_road, height)
 
-  var candidates = List<Candidate>(), reason: Misfit? = none
+  var search = Search {}
   for track in stretches {
-    invariant every candidate in candidates { candidate.shape.has_text_within(region) }
+    invariant search.is_within(region)
 
-    for offset in offsets((track.length() - width) / 2.0, step) {
-      middle = track.length() / 2.0 + offset
-      (shape, bend) = lay_out(track, middle, letters, width, height, region) catch misfit {
-        if reason is none or misfit is :off_map { reason = misfit }
-        continue
-      }
+    search.try_places(track, offsets((track.length() - width) / 2.0, step), name, region)
+  }
 
-      candidates.push(Candidate { shape, cost: bend + offset.abs() / track.length() })
+  // Places that are far apart can miss what straights there are, as on a long mountain road.
+  fine_step = max(width / steps_per_name, height)
+  if search.candidates.size < enough_places and step > fine_step {
+    for track in stretches {
+      invariant search.is_within(region)
+
+      search.try_places(track, offsets_near_bends(track, width, fine_step), name, region)
     }
   }
 
+  Search { candidates, reason } = take search
   if candidates.is_empty() { fail reason else Misfit.road_too_short }
-  candidates.sort_by(candidate => candidate.cost)
-  candidates.map(candidate => candidate.shape)
+  candidates.sorted_by(candidate => candidate.cost).map(candidate => candidate.shape)
+}
+
+// Each offset is from the middle of the track to the middle of the name.
+fn Search.try_places(edit self, track: Track, offsets: [F64], name: Name, region: Rect) {
+  claim if (old self).is_within(region) { @is_within(region) }
+
+  for offset in offsets {
+    middle = track.length() / 2.0 + offset
+    (shape, bend) = lay_out(track, middle, name, region) catch misfit {
+      if @reason is none or misfit is :off_map { @reason = misfit }
+      continue
+    }
+
+    @candidates.push(Candidate { shape, cost: bend + offset.abs() / track.length() })
+  }
 }
 
 // Returns 0, -step, step, -2 * step and so on, as far as the limit.
@@ -80,16 +103,29 @@ fn offsets(limit: F64, step: F64) -> List<F64> {
   offsets
 }
 
+// Returns the multiples of `step` that put the name on a bend or just clear of one. Further from
+// the bends, the road is no straighter.
+fn offsets_near_bends(track: Track, width: F64, step: F64) -> List<F64> {
+  limit = (track.length() - width) / 2.0
+  steps = (width / 2.0 / step).ceil().to_int() else panic("a name is only a few steps wide")
+  var offsets = List<F64>()
+  for distance in track.distances {
+    nearest = ((distance - track.length() / 2.0) / step).round()
+    for i in -(steps + 2)..=(steps + 2) {
+      offset = (nearest + F64(i)) * step
+      is_new = offsets.last() is not some(last) or offset > last
+      if is_new and offset.abs() <= limit { offsets.push(offset) }
+    }
+  }
+
+  offsets
+}
+
 // Sets the letters around `middle`. Returns their shape, and about how many radians they turn by.
-fn lay_out(
-  track: Track,
-  middle: F64,
-  letters: [Letter],
-  width: F64,
-  height: F64,
-  region: Rect,
-) -> (Shape, F64) {
+fn lay_out(track: Track, middle: F64, name: Name, region: Rect) -> (Shape, F64) {
   claim if succeeds { result.0.has_text_within(region) }
+
+  Name { letters, width, height } = name
 
   // Text reads from left to right, or else upward, whichever way the road was drawn.
   chord = track.point_at(middle + width / 2.0).minus(track.point_at(middle - width / 2.0))

@@ -26,7 +26,7 @@ fn between(from: Vector, to: Vector, share: F64) -> Vector {
 
 // An unbroken stretch of road. `distances[i]` is how far along it `points[i]` is, and they
 // increase.
-pub type Track { points: List<Vector>, distances: List<F64> }
+pub type Track { points: List<Vector>, pub readonly distances: List<F64> }
 
 pub fn Track.length(self) -> F64 { @distances[@distances.size - 1] }
 
