@@ -72,6 +72,11 @@ test "a lake's or a road's name moves aside for a more important one" {
   expect lefts(sheet_alone(strip([road, town("a", 1, 48, 6)]), 1)) == "a@50 b@11"
 }
 
+test "a lake's name still moves aside if the lake has a tiny part far away" {
+  lake = named("b", :area([band(0, 100), band(990, 992)]))
+  expect lefts(sheet_alone(strip([lake, town("a", 1, 48, 6)]), 1)) == "a@50 b@19"
+}
+
 test "each feature on the sheet that has no label there has a reason" {
   atlas = strip([
     town("a", 0, 99, 6),
