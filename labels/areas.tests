@@ -113,6 +113,44 @@ test "a small part of a large area is found if it has a little room to spare" (s
   expect shapes.all(shape => plain_geometry.is_wholly_inside(shape.bounds, [part]))
 }
 
+// Returns a box or a diamond around the room.
+fn lake_around(edit rng: random.Rng, room: Rect) -> List<Point> {
+  if rng.chance(0.5) { return box(room.left, room.top, room.right, room.bottom) }
+  (x, y, stretch) = (room.left + room.width() / 2, room.top + room.height() / 2, rng.between(1, 9))
+  (across, down) = (room.width() * (stretch + 1) / stretch / 2, room.height() * (stretch + 1) / 2)
+  [(-across - 2, 0), (0, -down - 2), (across + 2, 0), (0, down + 2)].map(((dx, dy)) => Point {
+    x: x + dx,
+    y: y + dy,
+  })
+}
+
+// The name is 40 by 20, and so is the label that's in its way.
+test "one label doesn't take all of a roomy lake's places, whatever other parts it has" (
+  seed: u32,
+) {
+  var rng = random.new(seed)
+  (left, top) = (rng.between(2000, 3000), rng.between(2000, 3000))
+  (width, height) = if rng.chance(0.5) { (160, 26) } else { (42, 140) }
+  var rings: List<List<Point>> = [
+    lake_around(edit rng, Rect { left, top, right: left + width, bottom: top + height }),
+  ]
+  for _ in 0..rng.below(3) {
+    (x, y) = (4000 + rng.below(1 << rng.below(17)), 4000 + rng.below(1 << rng.below(17)))
+    rings.push(
+      [
+        box(x, top, x + 30, top + 30),
+        box(left, y, left + 30, y + 30),
+        box(x, 0, x + 9, y),
+      ][rng.below(3)]
+    )
+  }
+
+  shapes = on_large_map(rings)
+  for taken in shapes {
+    expect shapes.any(shape => not shape.bounds.meets(taken.bounds))
+  }
+}
+
 test "every position is in the area and on the map" (seed: u32) {
   var rng = random.new(seed), ring = List<Point>()
   for _ in 0..rng.between(3, 7) {
