@@ -21,4 +21,4 @@
 - A road's letters are centered on it, and read from left to right or upward. They turn by at most 35° from one to the next, are never more than 110° from level, and spread on a bend so as not to overlap. Straight and central places come first. A name whose spread letters would run past one end of its road may start at the other end instead.
 - Places along a road are one text height apart, or further on a long road, so that there are about 128. If fewer than 8 of those fit, places are tried around each bend too, a text height or an eighth of the name apart, whichever is more. If none fits, the reason given is that of the middle one.
 - If a label doesn't fit the part of its road or area that's on the map, the whole feature is tried. The reason is `off_map` if it fits only across or beyond the edge, however far away, and otherwise it's the one that the feature would get on a map with no edges.
-- An area's label is level. Places with the most room come first, and all those on one line before those on two, which break at the space that makes the text narrowest. Rows are tried a quarter of the text's height apart, or further in a large area, so that there are about 64. If none of those has room, rows a quarter of the text's height apart are tried around each corner of the shore. Room may still be missed where the label only just fits, or where it's between places at which rings cross.
+- An area's label is level. Places with the most room come first, and all those on one line before those on two, which break at the space that makes the text narrowest. Rows are tried a quarter of the text's height apart, or further in a large area, so that there are about 64. If fewer than 8 of those have room, rows a quarter of the text's height apart are tried around each corner of the shore too. A row's 8 widest stretches are tried, at places a quarter of the name apart, or further so that there are about 16. Room may still be missed where the label only just fits, or where it's between places at which rings cross.

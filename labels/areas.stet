@@ -7,9 +7,12 @@ import ./tracks { Vector }
 
 // These keep the work on a very large or ragged area in proportion to its outline.
 const rows_per_area = 64
-const columns_per_area = 16
+const columns_per_row = 16
 const spans_per_row = 8
 const rows_per_batch = 256
+
+// If fewer rows than this have room, closer ones are tried.
+const enough_rows = 8
 
 data TextLine { text: Str, width: Int }
 
@@ -75,10 +78,10 @@ fn blocks(outline: Outline, lines: [TextLine], line_height: Int, region: Rect) -
   rows = outward(visible.top, visible.bottom - height, row_step)
   var boxes = boxes_on(rows, outline, width, height, visible)
 
-  // Rows that are far apart can miss all the room there is, as in a small lake with a long outlet.
-  if boxes.is_empty() and row_step > fine_step {
+  // Rows that are far apart can miss most of the room, as in a small lake with a long outlet.
+  if row_step > fine_step and Set.of(boxes.map(box => box.top)).size < enough_rows {
     closer = rows_with_room(outline, width, height, fine_step, visible)
-    boxes = boxes_on(closer, outline, width, height, visible)
+    boxes.append(boxes_on(closer, outline, width, height, visible))
   }
 
   // The sort is stable, so of those that are equally roomy the most central comes first.
@@ -88,10 +91,12 @@ fn blocks(outline: Outline, lines: [TextLine], line_height: Int, region: Rect) -
 }
 
 fn boxes_on(rows: [Int], outline: Outline, width: Int, height: Int, visible: Rect) -> List<Rect> {
-  column_step = max(width.ceil_div(4), visible.width() / columns_per_area)
   var boxes = List<Rect>()
   for top in rows {
-    for span in widest_spans(outline, top, top + height, visible) {
+    spans = roomy_spans(outline, top, width, height, visible)
+    column_step =
+      max(width.ceil_div(4), spans.sum(span => span.right - span.left) / columns_per_row)
+    for span in spans {
       for left in outward(span.left, span.right - width, column_step) {
         boxes.push(Rect { left, top, right: left + width, bottom: top + height })
       }
@@ -101,7 +106,8 @@ fn boxes_on(rows: [Int], outline: Outline, width: Int, height: Int, visible: Rec
   boxes
 }
 
-// Returns the tops of some rows where a box fits, if it fits on any at a multiple of `step`.
+// Returns the tops of some rows where a box fits, from the middle outward, if it fits on any at a
+// multiple of `step`.
 fn rows_with_room(
   outline: Outline,
   width: Int,
@@ -112,22 +118,35 @@ fn rows_with_room(
   var found = List<Int>()
   for batch in rows_worth_trying(outline, height, step, visible).chunks(rows_per_batch) {
     nearby = outline.cut_to_band(batch[0], batch[batch.size - 1] + height)
-    found.append(batch.filter(top => {
-      widest_spans(nearby, top, top + height, visible).any(span => span.right - span.left >= width)
-    }))
+    found.append(
+      batch.filter(top => not roomy_spans(nearby, top, width, height, visible).is_empty())
+    )
   }
 
-  found.chunks(max(found.size.ceil_div(rows_per_area), 1)).map(run => run[run.size / 2])
+  if found.is_empty() { return [] }
+  middle = (found[0] + found[found.size - 1]) / 2
+  kept = found.chunks(found.size.ceil_div(rows_per_area)).map(run => run[run.size / 2])
+  kept.sorted_by(top => (top - middle).abs())
 }
 
 // Between one bend of the shore and the next, a span only widens or only narrows. So the widest
-// rows are those around the bends. The row midway is added as it's furthest from them.
+// rows are those around the bends. Rows 1, 2, 4 and so on from those show how far the room goes,
+// and the row midway is added as it's furthest from them.
 fn rows_worth_trying(outline: Outline, height: Int, step: Int, visible: Rect) -> List<Int> {
   bends = outline.bends(visible).map(y => y - visible.top)
   var rows = List<Int>()
   for i, y in bends {
-    for row in (y - height).floor_div(step)..=y.ceil_div(step) { rows.push(row) }
-    if i > 0 { rows.push((bends[i - 1] + y - height) / 2 / step) }
+    first = (y - height).floor_div(step)
+    for row in first..=y.ceil_div(step) { rows.push(row) }
+    if i == 0 { continue }
+
+    rows.push((bends[i - 1] + y - height) / 2 / step)
+    last = bends[i - 1].ceil_div(step)
+    var away = 1
+    while 2 * away < first - last {
+      rows.extend([last + away, first - away])
+      away *= 2
+    }
   }
 
   rows.sort()
@@ -146,9 +165,11 @@ fn outward(low: Int, high: Int, step: Int) -> List<Int> {
   numbers
 }
 
-fn widest_spans(outline: Outline, top: Int, bottom: Int, region: Rect) -> List<Span> {
-  var spans = outline.spans(top, bottom)
+// Returns the widest few spans of the row in which a box fits.
+fn roomy_spans(outline: Outline, top: Int, width: Int, height: Int, region: Rect) -> List<Span> {
+  var spans = outline.spans(top, top + height)
     .map(span => Span { left: max(span.left, region.left), right: min(span.right, region.right) })
+  spans.retain(span => span.right - span.left >= width)
   spans.sort_by_int(span => span.left - span.right)
   spans.truncate(spans_per_row)
   spans
