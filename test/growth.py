@@ -1,0 +1,72 @@
+#!/usr/bin/env python3
+# Checks that the built program, $PROGRAM, takes time in proportion to the map. It compares CPU
+# times with each other, so it doesn't matter how fast the machine is.
+import json
+import math
+import os
+import random
+import resource
+import subprocess
+
+SHEET = 10_000
+SMALL, LARGE = 20_000, 160_000  # Each map has this many vertices, and a sheet for every ten.
+MOST_GROWTH = 24  # It's 8 if time goes by the size, and 64 if it goes by the size squared.
+
+rng = random.Random(1)
+
+
+def sheets_across(count):
+    return math.isqrt(count // 10)
+
+
+def anywhere(count):
+    return [rng.randrange(sheets_across(count) * SHEET) for _ in "xy"]
+
+
+def towns(count):
+    return [{"point": anywhere(count)} for _ in range(count)]
+
+
+def shore(count):
+    middle = sheets_across(count) * SHEET // 2
+    turns = [i * math.tau / count for i in range(count)]
+    radii = [middle * (0.9 + 0.05 * math.sin(37 * turn)) for turn in turns]
+    return [[middle + int(r * math.cos(t)), middle + int(r * math.sin(t))] for r, t in zip(radii, turns)]
+
+
+def sea(count):
+    return [{"area": [shore(count)]}]
+
+
+# It's too narrow for its name, and most of it is beyond the map.
+def river(count):
+    west = [[5000 + rng.randrange(100), 2000 * i] for i in range(count // 2)]
+    return [{"area": [west + [[x + 200, y] for x, y in reversed(west)]]}]
+
+
+def seconds_for(sites, count):
+    across = sheets_across(count)
+    grid = {"columns": across, "rows": across, "sheet_width": SHEET, "sheet_height": SHEET}
+    fonts = {"f": {"height": 300, "default_width": 170}}
+    features = [
+        {"id": str(i), "label": "Long Water", "priority": i % 3, "font": "f", **site}
+        for i, site in enumerate(sites(count))
+    ]
+    source = json.dumps({"grid": grid, "fonts": fonts, "features": features}).encode()
+
+    before = resource.getrusage(resource.RUSAGE_CHILDREN)
+    printed = subprocess.check_output([os.environ["PROGRAM"], "place", "-"], input=source)
+    after = resource.getrusage(resource.RUSAGE_CHILDREN)
+    assert printed.count(b"\n") == across * across
+    return after.ru_utime - before.ru_utime + after.ru_stime - before.ru_stime
+
+
+too_slow = []
+for sites in [towns, sea, river]:
+    small, large = seconds_for(sites, SMALL), seconds_for(sites, LARGE)
+    print(f"{sites.__name__}: {small:.2f} s, and then {large:.2f} s")
+
+    # A run of a few milliseconds is too short to measure by.
+    if large > MOST_GROWTH * max(small, 0.05):
+        too_slow.append(sites.__name__)
+assert not too_slow, f"time grows faster than the map for {too_slow}"
