@@ -27,6 +27,22 @@ def towns(count):
     return [{"point": anywhere(count)} for _ in range(count)]
 
 
+def diamond(x, y, size):
+    return [[x - 2 * size, y], [x, y - size], [x + 2 * size, y], [x, y + size]]
+
+
+def streets(count):
+    return [{"road": diamond(*anywhere(count), 1000)} for _ in range(count // 4)]
+
+
+def ponds(count):
+    return [{"area": [diamond(*anywhere(count), 600)]} for _ in range(count // 4)]
+
+
+def islands(count):
+    return [{"area": [diamond(*anywhere(count), 300) for _ in range(count // 4)]}]
+
+
 def shore(count):
     middle = sheets_across(count) * SHEET // 2
     turns = [i * math.tau / count for i in range(count)]
@@ -38,15 +54,24 @@ def sea(count):
     return [{"area": [shore(count)]}]
 
 
+def coast_road(count):
+    return [{"road": shore(count)}]
+
+
+# It's too winding for its name, and most of it is beyond the map.
+def mountain_road(count):
+    return [{"road": [[5000 + 600 * (i % 2), 300 * i] for i in range(count)]}]
+
+
 # It's too narrow for its name, and most of it is beyond the map.
 def river(count):
     west = [[5000 + rng.randrange(100), 2000 * i] for i in range(count // 2)]
     return [{"area": [west + [[x + 200, y] for x, y in reversed(west)]]}]
 
 
-def seconds_for(sites, count):
-    across = sheets_across(count)
-    grid = {"columns": across, "rows": across, "sheet_width": SHEET, "sheet_height": SHEET}
+def seconds_for(sites, count, is_cut):
+    across, size = (sheets_across(count), SHEET) if is_cut else (1, sheets_across(count) * SHEET)
+    grid = {"columns": across, "rows": across, "sheet_width": size, "sheet_height": size}
     fonts = {"f": {"height": 300, "default_width": 170}}
     features = [
         {"id": str(i), "label": "Long Water", "priority": i % 3, "font": "f", **site}
@@ -61,12 +86,16 @@ def seconds_for(sites, count):
     return after.ru_utime - before.ru_utime + after.ru_stime - before.ru_stime
 
 
+# Each kind of feature comes as many small ones and as one large one. Those that are many also come
+# all on one sheet.
+many, single = [towns, streets, ponds], [sea, islands, river, coast_road, mountain_road]
 too_slow = []
-for sites in [towns, sea, river]:
-    small, large = seconds_for(sites, SMALL), seconds_for(sites, LARGE)
-    print(f"{sites.__name__}: {small:.2f} s, and then {large:.2f} s")
+for sites, is_cut in [(sites, True) for sites in many + single] + [(sites, False) for sites in many]:
+    name = sites.__name__ + ("" if is_cut else " on one sheet")
+    small, large = seconds_for(sites, SMALL, is_cut), seconds_for(sites, LARGE, is_cut)
+    print(f"{name}: {small:.2f} s, and then {large:.2f} s")
 
     # A run of a few milliseconds is too short to measure by.
     if large > MOST_GROWTH * max(small, 0.05):
-        too_slow.append(sites.__name__)
+        too_slow.append(name)
 assert not too_slow, f"time grows faster than the map for {too_slow}"
