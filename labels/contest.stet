@@ -30,9 +30,13 @@ pub type Contest {
   // The space that each label may still take: its reach until it's decided, and then its shape's
   // bounds, or nothing.
   spaces: SpaceIndex,
+
+  // Every label's reach, whatever its verdict.
+  reach_index: SpaceIndex,
 }
   claim @reaches.size == @entries.size and @verdicts.size == @entries.size
-  claim @spaces.size() == @entries.size
+  claim @spaces.size() == @entries.size and @reach_index.size() == @entries.size
+  claim every rank, reach in @reaches { @reach_index.rect_of(rank) == reach }
   claim every rank, entry in @entries { @reaches[rank] == entry.reach() }
   claim every rank, entry in @entries { entry.feature.site.is_within(@reaches[rank]) }
   claim every rank, verdict in @verdicts { @spaces.rect_of(rank) == space(verdict, @reaches[rank]) }
@@ -54,8 +58,17 @@ pub fn Contest.new(take entries: List<Entry>, region: Rect, gap: Size) -> Contes
 
   reaches = entries.map(entry => entry.reach())
   verdicts = List.filled(entries.size, Verdict.undecided)
-  spaces = SpaceIndex(reaches)
-  Contest { entries, reaches, verdicts, region, gap, spaces }
+  reach_index = SpaceIndex(reaches)
+  Contest { entries, reaches, verdicts, region, gap, spaces: reach_index, reach_index }
+}
+
+// Returns, in order, the ranks whose reaches meet the rectangle.
+pub fn Contest.ranks_near(self, rect: Rect) -> List<Int> {
+  claim every rank, reach in @reaches {
+    if reach.meets(rect) { result.has(rank) }
+  }
+
+  @reach_index.all_meeting(rect)
 }
 
 // Gives this label a verdict, unless it has one.

@@ -119,13 +119,30 @@ fn sheet_in(edit contest: Contest, frame: Rect) -> Sheet {
   claim accounts_for_features(result, contest)
 
   var labels = List<Label>(), left_off = List<LeftOff>()
-  for rank in 0..contest.entries.size {
+  near = contest.ranks_near(frame)
+  for at, rank in near {
+    invariant continues(contest, old contest)
+    invariant every done in near[..at] { contest.has_decided(done) }
     invariant every label in labels {
-      label.shape.overlaps(frame) and any done in 0..rank { is_label_of(contest, done, label) }
+      label.shape.overlaps(frame)
+        and any done in 0..contest.entries.size { is_label_of(contest, done, label) }
     }
 
-    proof site_that_shows_is_near(contest.entries[rank].feature.site, frame, contest.reaches[rank])
-    if not contest.reaches[rank].meets(frame) { continue }
+    invariant every done in near[..at] {
+      entry = contest.entries[done]
+      if contest.shape_of(done) is some(shape) and shape.overlaps(frame) {
+        labels.has(Label { id: entry.feature.id, shape })
+      } else if entry.feature.site.shows_in(frame) {
+        any listed in left_off { listed.id == entry.feature.id }
+      } else {
+        true
+      }
+    }
+
+    invariant every listed in left_off {
+      any done in 0..contest.entries.size { is_true_of(contest, done, listed, frame) }
+    }
+
     contest.decide(rank)
 
     entry = contest.entries[rank]
@@ -134,6 +151,12 @@ fn sheet_in(edit contest: Contest, frame: Rect) -> Sheet {
     } else if entry.lies_on(frame) {
       left_off.push(LeftOff { id: entry.feature.id, reason: reason_for(contest, rank) })
     }
+  }
+
+  prove every rank, entry in contest.entries {
+    if entry.feature.site.shows_in(frame) { near.has(rank) }
+  } by {
+    site_that_shows_is_near(entry.feature.site, frame, contest.reaches[rank])
   }
 
   Sheet { frame, labels, left_off }

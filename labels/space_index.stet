@@ -144,6 +144,50 @@ fn SpaceIndex.search(self, at: Int, rect: Rect, from: Int, below: Int) -> Int {
   @search(second, rect, from, @search(first, rect, from, below))
 }
 
+// Returns, in order, the ranks whose rectangles meet `rect`.
+pub fn SpaceIndex.all_meeting(self, rect: Rect) -> List<Int> {
+  claim every rank in 0..@size() {
+    if @rect_of(rank) is some(held) and held.meets(rect) { result.has(rank) }
+  }
+
+  proof if @size() > 0 {
+    prove every leaf in @leaf_of { is_under(leaf, 1) } by { under_root(leaf) }
+  }
+
+  var ranks = List<Int>()
+  if not @leaf_of.is_empty() { @gather(1, rect, edit ranks) }
+  ranks.sort()
+  ranks
+}
+
+fn SpaceIndex.gather(self, at: Int, rect: Rect, edit ranks: List<Int>) {
+  require 1 <= at < @nodes.size
+  claim terminates
+  decreases @nodes.size - at
+  claim every rank in old ranks { ranks.has(rank) }
+  claim every leaf in @leaf_of.size..@nodes.size {
+    if is_under(leaf, at) and @nodes[leaf] is some(found) and found.rect.meets(rect) {
+      ranks.has(found.lowest)
+    }
+  }
+
+  prove every leaf in @leaf_of.size..@nodes.size {
+    if is_under(leaf, at) {
+      stands_for(@nodes[at], @nodes[leaf])
+        and (leaf == at
+          or (2 * at <= leaf and (is_under(leaf, 2 * at) or is_under(leaf, 2 * at + 1))))
+    }
+  } by {
+    follow_down(self, leaf, at)
+  }
+
+  node = @nodes[at] else return
+  if not node.rect.meets(rect) { return }
+  if at >= @leaf_of.size { return ranks.push(node.lowest) }
+  @gather(2 * at, rect, edit ranks)
+  @gather(2 * at + 1, rect, edit ranks)
+}
+
 spec fn is_under(node: Int, top: Int) -> Bool {
   node == top or (node > top >= 1 and is_under(node / 2, top))
 }
