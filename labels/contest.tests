@@ -3,16 +3,8 @@ import ./features { Feature, Vertex }
 import ./fonts { Font }
 
 fn town(x: Int, y: Int, label: Str = "Ely", radius: Int = 0) -> Entry {
-  Entry {
-    feature: Feature {
-      id: "",
-      label,
-      priority: 0,
-      font: "",
-      site: :point(Vertex { x, y }, radius),
-    },
-    font: Frozen.of(Font { height: 12, default_width: 10 }),
-  }
+  feature = Feature { id: "", label, priority: 0, font: "", site: :point(Vertex { x, y }, radius) }
+  Entry(feature, Frozen.of(Font { height: 12, default_width: 10 }))
 }
 
 // The rule, with no index and no laziness.

@@ -1,14 +1,28 @@
 // A feature together with its font, which is all that its label's positions depend on.
 import ./areas
-import ./features { Feature, Rings, points_of }
+import ./features { Feature, Site, points_of }
 import ./fonts { Font, Unprintable }
-import ./geometry { Rect }
-import ./outlines { Outline }
+import ./geometry { Point, Rect }
+import ./outlines { Outline, has_edge }
 import ./points
 import ./roads
 import ./shapes { Misfit, Shape }
 
-pub data Entry { feature: Feature, font: Frozen<Font> }
+pub type Entry { pub readonly feature: Feature, pub readonly font: Frozen<Font>, trace: Trace }
+  claim identical(@trace, trace_of(@feature.site)) and @trace.is_of(@feature.site)
+
+// A site in a form that's quick to ask about, since every sheet that it's near will ask.
+type Trace =
+  | point(at: Point, radius: Int)
+  | road(line: List<Point>, outline: Frozen<Outline>)
+  | area(Frozen<Outline>)
+
+pub fn Entry.new(take feature: Feature, take font: Frozen<Font>) -> Entry {
+  claim identical(result.feature, old feature) and identical(result.font, old font)
+
+  trace = trace_of(feature.site)
+  Entry { feature, font, trace }
+}
 
 pub type Positions = found(List<Shape>) | misfit(Misfit)
 
@@ -19,10 +33,10 @@ pub fn Entry.reach(self) -> Rect {
 
   // Text that can't be printed takes no space, and `positions` says why.
   width = @font.measure(@feature.label) catch _ { 0 }
-  match @feature.site {
-    :point(at, radius) => points.reach(at.point(), radius, width, @font.height)
-    :road(line) => roads.reach(points_of(line), width, @font.height)
-    :area(rings) => outline_of(rings).bounds
+  match @trace {
+    :point(at, radius) => points.reach(at, radius, width, @font.height)
+    :road(line, _) => roads.reach(line, width, @font.height)
+    :area(outline) => outline.bounds
   }
 }
 
@@ -45,10 +59,10 @@ pub fn Entry.positions(self, region: Rect) -> Positions {
 }
 
 fn Entry.shapes(self, region: Rect) -> List<Shape> {
-  match @feature.site {
-    :point(at, radius) => points.positions(at.point(), radius, @feature.label, @font, region)
-    :road(line) => roads.positions(points_of(line), @feature.label, @font, region)
-    :area(rings) => areas.positions(outline_of(rings), @feature.label, @font, region)
+  match @trace {
+    :point(at, radius) => points.positions(at, radius, @feature.label, @font, region)
+    :road(line, _) => roads.positions(line, @feature.label, @font, region)
+    :area(outline) => areas.positions(outline, @feature.label, @font, region)
   }
 }
 
@@ -56,11 +70,40 @@ fn Entry.shapes(self, region: Rect) -> List<Shape> {
 pub fn Entry.lies_on(self, rect: Rect) -> Bool {
   claim if @feature.site.shows_in(rect) { result }
 
-  match @feature.site {
-    :point(at, _) => rect.covers(Rect.at(at.point()))
-    :road(line) => roads.lies_on(points_of(line), rect)
-    :area(rings) => outline_of(rings).meets(rect)
+  match @trace {
+    :point(at, _) => rect.covers(Rect.at(at))
+    :road(_, outline) => outline.crosses(rect)
+    :area(outline) => outline.meets(rect)
   }
 }
 
-fn outline_of(rings: Rings) -> Outline { Outline(rings.map(ring => points_of(ring))) }
+fn trace_of(site: Site) -> Trace {
+  claim result.is_of(site)
+
+  match site {
+    :point(at, radius) => :point(at.point(), radius)
+    :road(vertices) => {
+      line = points_of(vertices)
+      outline = Frozen.of(Outline.along(line))
+      :road(line, outline)
+    }
+    :area(rings) => :area(Frozen.of(Outline(rings.map(ring => points_of(ring)))))
+  }
+}
+
+// The trace has all of the site.
+spec fn Trace.is_of(self, site: Site) -> Bool {
+  match (self, site) {
+    (:point(traced, kept), :point(at, radius)) => traced == at.point() and kept == radius
+    (:road(line, outline), :road(vertices)) => line.size == vertices.size
+      and (every i, vertex in vertices { line[i] == vertex.point() })
+      and every i in 1..line.size { has_edge(outline.edges, line[i - 1], line[i]) }
+    (:area(outline), :area(rings)) => every ring in rings {
+      every i in 0..ring.size {
+        outline.bounds.holds(ring[i].point())
+          and has_edge(outline.edges, ring[i].point(), ring[(i + 1) % ring.size].point())
+      }
+    }
+    else => false
+  }
+}

@@ -1,11 +1,18 @@
 // Finds what's inside an area. A point is inside if it's within an odd number of the area's rings,
 // so a ring inside another is a hole, and one beside it is another part.
-import ./geometry { Point, Rect }
+import ./geometry { Point, Rect, segment_shows_in }
+import ./space_index { by_locality }
+
+const edges_per_run = 256
 
 // `upper.y` is at most `lower.y`.
 pub data Edge { upper: Point, lower: Point }
 
-pub type Outline { pub readonly edges: List<Edge>, pub readonly bounds: Rect }
+// Edges that are near each other are listed together, and `runs` has a rectangle around each run of
+// them. So a question about one place skips the rest of a long shore.
+pub type Outline { pub readonly edges: List<Edge>, runs: List<Rect>, pub readonly bounds: Rect }
+  claim @runs.size == (@edges.size + edges_per_run - 1) / edges_per_run
+  claim every i, edge in @edges { @runs[i / edges_per_run].covers(edge.bounds()) }
 
 pub data Span { left: Int, right: Int }
 
@@ -17,29 +24,107 @@ pub fn Outline.new(rings: [List<Point>]) -> Outline {
     }
   }
 
+  order = by_locality(rings.map(ring => Rect.around(ring)))
   var edges = List<Edge>(), bounds = Rect.around(rings[0])
-  for ring in rings {
+  for done, at in order {
+    invariant every earlier in order[..done] {
+      ring = rings[earlier]
+      every i, a in ring {
+        bounds.holds(a) and has_edge(edges, a, ring[(i + 1) % ring.size])
+      }
+    }
+
+    ring = rings[at]
     bounds = bounds.joined(Rect.around(ring))
-    for i, a in ring {
-      b = ring[(i + 1) % ring.size]
-      edges.push(if a.y <= b.y { Edge { upper: a, lower: b } } else { Edge { upper: b, lower: a } })
+    for i, a in ring { edges.push(Edge.between(a, ring[(i + 1) % ring.size])) }
+  }
+
+  Outline.of_edges(edges, bounds)
+}
+
+// A road's outline isn't closed, so it has no inside. Only ask it what it `crosses`.
+pub fn Outline.along(road: [Point]) -> Outline {
+  claim every i in 1..road.size { has_edge(result.edges, road[i - 1], road[i]) }
+
+  var edges = List<Edge>()
+  for i in 1..road.size { edges.push(Edge.between(road[i - 1], road[i])) }
+  Outline.of_edges(edges, Rect.around(road))
+}
+
+fn Outline.of_edges(take edges: List<Edge>, bounds: Rect) -> Outline {
+  claim result.bounds == bounds and result.edges == old edges
+
+  var runs = List<Rect>()
+  for i, edge in edges {
+    invariant runs.size == (i + edges_per_run - 1) / edges_per_run
+    invariant every k in 0..i { runs[k / edges_per_run].covers(edges[k].bounds()) }
+
+    if i % edges_per_run == 0 { runs.push(edge.bounds()) }
+    runs[i / edges_per_run] = runs[i / edges_per_run].joined(edge.bounds())
+  }
+
+  Outline { edges, runs, bounds }
+}
+
+pub spec fn has_edge(edges: [Edge], a: Point, b: Point) -> Bool {
+  edges.has(Edge { upper: a, lower: b }) or edges.has(Edge { upper: b, lower: a })
+}
+
+// Returns the edges whose bounds meet the rectangle.
+fn Outline.edges_near(self, rect: Rect) -> List<Edge> {
+  claim every edge in @edges {
+    if edge.bounds().meets(rect) { result.has(edge) }
+  }
+
+  var near = List<Edge>()
+  for at, run in @runs {
+    invariant every k in 0..min(at * edges_per_run, @edges.size) {
+      if @edges[k].bounds().meets(rect) { near.has(@edges[k]) }
+    }
+
+    if not run.meets(rect) { continue }
+    for i in at * edges_per_run..min((at + 1) * edges_per_run, @edges.size) {
+      invariant every k in 0..i {
+        if @edges[k].bounds().meets(rect) { near.has(@edges[k]) }
+      }
+
+      if @edges[i].bounds().meets(rect) { near.push(@edges[i]) }
     }
   }
 
-  Outline { edges, bounds }
+  near
 }
 
-spec fn has_edge(edges: [Edge], a: Point, b: Point) -> Bool {
-  edges.has(Edge { upper: a, lower: b }) or edges.has(Edge { upper: b, lower: a })
+// Whether any edge is in the rectangle or on its edge.
+pub fn Outline.crosses(self, rect: Rect) -> Bool {
+  claim every edge in @edges {
+    if segment_shows_in(edge.upper, edge.lower, rect)
+        or segment_shows_in(edge.lower, edge.upper, rect) {
+      result
+    }
+  }
+
+  prove every edge in @edges {
+    if segment_shows_in(edge.upper, edge.lower, rect)
+        or segment_shows_in(edge.lower, edge.upper, rect) {
+      edge.bounds().meets(rect)
+    }
+  } by {
+    geometry.segment_that_shows_meets(edge.upper, edge.lower, rect)
+    geometry.segment_that_shows_meets(edge.lower, edge.upper, rect)
+  }
+
+  @edges_near(rect).any(edge => rect.meets_segment(edge.upper, edge.lower))
 }
 
 // Whether any of the area is in the rectangle or on its edge.
 pub fn Outline.meets(self, rect: Rect) -> Bool {
-  if @edges.any(edge => rect.meets_segment(edge.upper, edge.lower)) { return true }
+  if @crosses(rect) { return true }
 
   // The rectangle is all inside or all outside, so one corner decides.
-  crossings =
-    @edges.count(edge => edge.passes_below(rect.top) and edge.x_at(rect.top, :floor) < rect.left)
+  leftward = Rect { left: @bounds.left, top: rect.top, right: rect.left, bottom: rect.top }
+  crossings = @edges_near(leftward)
+    .count(edge => edge.passes_below(rect.top) and edge.x_at(rect.top, :floor) < rect.left)
   crossings % 2 == 1
 }
 
@@ -69,8 +154,7 @@ pub fn Outline.spans(self, top: Int, bottom: Int) -> List<Span> {
 
 // Returns an outline that has the same spans from `top` to `bottom`, and is quicker to ask there.
 pub fn Outline.cut_to_band(self, top: Int, bottom: Int) -> Outline {
-  edges = @edges.filter(edge => top < edge.lower.y and edge.upper.y < bottom)
-  Outline { edges, bounds: @bounds }
+  Outline.of_edges(@edges_near(Rect { ..@bounds, top, bottom }), @bounds)
 }
 
 // Returns, from the top down, each y at which the part of the area that's in the rectangle may have
@@ -89,6 +173,12 @@ pub fn Outline.bends(self, rect: Rect) -> List<Int> {
   bends.dedup()
   bends
 }
+
+fn Edge.between(a: Point, b: Point) -> Edge {
+  if a.y <= b.y { Edge { upper: a, lower: b } } else { Edge { upper: b, lower: a } }
+}
+
+fn Edge.bounds(self) -> Rect { Rect.at(@upper).joined(Rect.at(@lower)) }
 
 // Returns none unless the edge has an end on each side of x.
 fn Edge.y_at(self, x: Int) -> Int? {

@@ -25,6 +25,33 @@ test "an area is on a sheet that it surrounds, but not on one in its hole" {
   expect not lake_with_island().meets(Rect { left: 101, top: 0, right: 110, bottom: 46 })
 }
 
+test "a road is on the sheets that it passes through, and no others" {
+  road = Outline.along([Point { x: 0, y: 0 }, Point { x: 100, y: 100 }])
+  expect road.crosses(Rect { left: 40, top: 30, right: 60, bottom: 40 })
+  expect not road.crosses(Rect { left: 41, top: 30, right: 60, bottom: 40 })
+  expect not road.crosses(Rect { left: 101, top: 101, right: 200, bottom: 200 })
+}
+
+test "a long shore or road gives the same answers as each of its edges does" (seed: u32) {
+  var rng = random.new(seed), line: List<Point> = [Point { x: 0, y: 0 }]
+  for i in 0..rng.between(2, 3 * edges_per_run) {
+    line.push(Point { x: line[i].x + rng.between(-9, 10), y: line[i].y + rng.between(-9, 10) })
+  }
+
+  (road, lake) = (Outline.along(line), Outline([line]))
+  for _ in 0..10 {
+    near = line[rng.below(line.size)]
+    (left, top) = (near.x + rng.between(-30, 30), near.y + rng.between(-30, 30))
+    rect = Rect { left, top, right: left + rng.between(1, 9), bottom: top + rng.between(1, 9) }
+    page = plain_geometry.box(rect)
+    expect road.crosses(rect) == plain_geometry.line_meets(line, page)
+    expect lake.meets(rect)
+      == (plain_geometry.shore_meets([line], page) or plain_geometry.is_inside(page[0], [line]))
+    expect lake.cut_to_band(top, rect.bottom).spans(top, rect.bottom)
+      == lake.spans(top, rect.bottom)
+  }
+}
+
 test "all of a span is inside, even if rings cross themselves and each other" (seed: u32) {
   var rng = random.new(seed), rings = List<List<Point>>()
   for _ in 0..rng.between(1, 2) {

@@ -200,12 +200,3 @@ fn cell_at(center: Vector, along: Vector, down: Vector) -> Cell {
   corner = center.minus(along.plus(down).times(0.5))
   Cell { corner: corner.rounded(), along: along.rounded(), down: down.rounded() }
 }
-
-// Whether any of the road is in the rectangle or on its edge.
-pub fn lies_on(road: [Point], rect: Rect) -> Bool {
-  for i in 1..road.size {
-    if rect.meets_segment(road[i - 1], road[i]) { return true }
-  }
-
-  false
-}

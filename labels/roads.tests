@@ -215,13 +215,6 @@ test "on a curling road, no letter turns too sharply or is upside down" (seed: u
   }
 }
 
-test "a road is on the sheets that it passes through, and no others" {
-  road = [Point { x: 0, y: 0 }, Point { x: 100, y: 100 }]
-  expect lies_on(road, Rect { left: 40, top: 30, right: 60, bottom: 40 })
-  expect not lies_on(road, Rect { left: 41, top: 30, right: 60, bottom: 40 })
-  expect not lies_on(road, Rect { left: 101, top: 101, right: 200, bottom: 200 })
-}
-
 test "letters are on the road and the map, in reach, in order and apart" (seed: u32) {
   var rng = random.new(seed)
   height = if rng.chance(0.3) { rng.between(1, 4) } else { 100 }

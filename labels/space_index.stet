@@ -36,10 +36,7 @@ pub fn SpaceIndex.new(rects: [Rect]) -> SpaceIndex {
   claim result.size() == rects.size
   claim every rank, rect in rects { result.rect_of(rank) == rect }
 
-  keys = rects.map(rect => locality(rect))
-  var order = List.filled_by(rects.size, rank => rank)
-  order.sort_by_int(rank => keys[rank])
-
+  order = by_locality(rects)
   var leaf_of = List.filled(rects.size, 0)
   for slot, rank in order {
     invariant every done in order[..slot] {
@@ -49,12 +46,21 @@ pub fn SpaceIndex.new(rects: [Rect]) -> SpaceIndex {
     leaf_of[rank] = rects.size + slot
   }
 
-  prove every rank in 0..rects.size { order.has(rank) }
-
   var index = SpaceIndex { nodes: List<Node?>.filled(2 * rects.size, none), leaf_of }
   for rank, rect in rects { index.put(rank, rect) }
 
   index
+}
+
+// Returns the rectangles' indexes, with those that are near each other together.
+pub fn by_locality(rects: [Rect]) -> List<Int> {
+  claim result.size == rects.size and every at in result { 0 <= at < rects.size }
+  claim every at in 0..rects.size { result.has(at) }
+
+  keys = rects.map(rect => locality(rect))
+  var order = List.filled_by(rects.size, at => at)
+  order.sort_by_int(at => keys[at])
+  order
 }
 
 // A sort key that brings together rectangles of about the same size and place, by a Z-order curve
