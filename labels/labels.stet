@@ -78,6 +78,7 @@ pub fn Placer.new(atlas: Atlas) -> Placer fails AtlasError {
 
 // Columns and rows count from 1. Returns none if the grid has no such sheet.
 pub fn Placer.sheet(edit self, column: Int, row: Int) -> Sheet? {
+  claim continues(@contest, old @contest)
   claim (result is not none) == (1 <= column <= @grid.columns and 1 <= row <= @grid.rows)
   claim if result is some(sheet) {
     @grid.is_block(sheet.frame, column - 1, row - 1, column, row)
@@ -90,6 +91,7 @@ pub fn Placer.sheet(edit self, column: Int, row: Int) -> Sheet? {
 
 // Returns all the sheets laid together.
 pub fn Placer.whole_map(edit self) -> Sheet {
+  claim continues(@contest, old @contest)
   claim result.frame == @contest.region and is_on_map(result, @contest.region)
   claim accounts_for_features(result, @contest)
 

@@ -73,13 +73,22 @@ fn order_of_features_is_ignored(atlas: Atlas, reordered: Atlas) -> ProofOnly<Boo
   proof_only(have_same_map(a, b))
 }
 
-// Takes any sheet from each of two placers, whatever they've been asked before. They still have the
-// same map afterward.
+type Request = sheet(column: Int, row: Int) | whole_map
+
+inline fn Placer.answer(edit self, request: Request) -> Sheet? {
+  match request {
+    :sheet(column, row) => @sheet(column, row)
+    :whole_map => @whole_map()
+  }
+}
+
+// Takes any sheet, or the whole map, from each of two placers, whatever they've been asked before.
+// They still have the same map afterward.
 fn sheets_line_up(
   edit a: Placer,
   edit b: Placer,
-  at_a: (Int, Int),
-  at_b: (Int, Int),
+  for_a: Request,
+  for_b: Request,
 ) -> (Sheet, Sheet)? {
   proved require have_same_map(a, b)
   claim have_same_map(a, b)
@@ -107,8 +116,8 @@ fn sheets_line_up(
     }
   }
 
-  first = try a.sheet(at_a.0, at_a.1)
-  second = try b.sheet(at_b.0, at_b.1)
+  first = try a.answer(for_a)
+  second = try b.answer(for_b)
   spec count = a.contest.entries.size
   prove every rank in 0..count {
     if a.contest.has_decided(rank) and b.contest.has_decided(rank) {
