@@ -19,7 +19,7 @@ data TextLine { text: Str, width: Int }
 // Returns the positions that are wholly inside both the area and the map, the roomiest first.
 pub fn positions(outline: Outline, text: Str, font: Font, region: Rect) -> List<Shape> {
   claim if succeeds {
-    every shape in result { shape.has_text_within(region) }
+    not result.is_empty() and every shape in result { shape.has_text_within(region) }
   }
 
   whole = TextLine { text, width: font.measure(text) }

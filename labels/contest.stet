@@ -43,6 +43,9 @@ pub type Contest {
   claim every verdict in @verdicts {
     if verdict is :placed(shape, _) { shape.has_text_within(@region) }
   }
+  claim every verdict in @verdicts {
+    if verdict is :blocked(blockers) { not blockers.is_empty() }
+  }
   claim every rank, verdict in @verdicts {
     verdict is :undecided
       or follows_rule(@verdicts, @reaches, @gap, rank, verdict, @entries[rank].positions(@region))
@@ -192,6 +195,7 @@ fn Contest.record(edit self, rank: Int, take verdict: Verdict) {
     @entries[rank].positions(@region),
   )
   proved require if verdict is :placed(shape, _) { shape.has_text_within(@region) }
+  proved require if verdict is :blocked(blockers) { not blockers.is_empty() }
   claim settles(self, old self, rank)
 
   @spaces.put(rank, space(verdict, @reaches[rank]))

@@ -44,7 +44,7 @@ pub fn Entry.reach(self) -> Rect {
 // any sheet or any other feature, or neighboring sheets could disagree.
 pub fn Entry.positions(self, region: Rect) -> Positions {
   claim if result is :found(found) {
-    every shape in found { shape.has_text_within(region) }
+    not found.is_empty() and every shape in found { shape.has_text_within(region) }
   }
 
   shapes = @shapes(region) catch e {

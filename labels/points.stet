@@ -19,7 +19,7 @@ fn distance_to_text(radius: Int, height: Int) -> Int { radius + height.ceil_div(
 // Returns the positions that are on the map, in the order that mapmakers usually prefer them.
 pub fn positions(at: Point, radius: Int, text: Str, font: Font, region: Rect) -> List<Shape> {
   claim if succeeds {
-    every shape in result { shape.has_text_within(region) }
+    not result.is_empty() and every shape in result { shape.has_text_within(region) }
   }
 
   (width, height) = (font.measure(text), Int(font.height))

@@ -46,7 +46,7 @@ pub fn positions(road: [Point], text: Str, font: Font, region: Rect) -> List<Sha
 // Fails with `off_map` if the letters fit somewhere, but only by leaving the region.
 fn positions_on(stretches: [Track], name: Name, region: Rect) -> List<Shape> {
   claim if succeeds {
-    every shape in result { shape.has_text_within(region) }
+    not result.is_empty() and every shape in result { shape.has_text_within(region) }
   }
 
   Name { width, height, .. } = name

@@ -55,6 +55,7 @@ spec fn is_sound(contest: Contest, attempt: Attempt) -> Bool {
   Attempt { rank, shapes, blockers, checked } = attempt
   0 <= checked <= rank < contest.verdicts.size
     and contest.verdicts[rank] is :undecided
+    and not shapes.is_empty()
     and (every shape in shapes {
       contest.reaches[rank].covers(shape.bounds) and shape.has_text_within(contest.region)
     })

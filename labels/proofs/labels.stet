@@ -32,7 +32,10 @@ spec fn explains(contest: Contest, rank: Int, reason: Reason) -> Bool {
   0 <= rank < entries.size and match (contest.verdicts[rank], reason) {
     (:placed(_, _), :elsewhere) => true
     (:blocked(blockers), :blocked(by)) => {
-      (every blocker in blockers { 0 <= blocker < rank and by.has(entries[blocker].feature.id) })
+      not by.is_empty()
+        and (every blocker in blockers {
+          0 <= blocker < rank and by.has(entries[blocker].feature.id)
+        })
         and every id in by {
           any blocker in blockers { 0 <= blocker < rank and entries[blocker].feature.id == id }
         }
