@@ -171,7 +171,6 @@ fn set_letter(
   height: F64,
   earlier: [Piece],
 ) -> (Cell, Vector, F64) {
-  stride = max(height / 50.0, 0.5)
   var spacing = 0.0
   while spacing <= max(height / 2.0, 2.0) {
     end = start + way * (spacing + width)
@@ -181,12 +180,18 @@ fn set_letter(
     heading = heading_at(track, middle, way * max(width, height))
     cell = cell_at(track.point_at(middle), heading.times(width), heading.turned().times(height))
     if not earlier.any(piece => piece.cell.clashes(cell, 0)) { return (cell, heading, end) }
-
-    // On a straight slant, letters only overlap because they're rounded, and need much less.
-    spacing += if spacing < rounding_overlap { min(stride, 1.0) } else { stride }
+    spacing = wider(spacing, height)
   }
 
   fail Misfit.road_too_winding
+}
+
+// Returns the next spacing to try. They go by a fiftieth of the height, after a few single units
+// for letters on a straight slant, which only overlap because they're rounded.
+fn wider(spacing: F64, height: F64) -> F64 {
+  stride = max(height / 50.0, 0.5)
+  if spacing >= stride { return spacing + stride }
+  if spacing < rounding_overlap { min(spacing + 1.0, stride) } else { stride }
 }
 
 // Returns the road's direction over a span, so that narrow letters don't follow every small kink.
