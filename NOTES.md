@@ -5,6 +5,10 @@
 - **Should a long road or a large lake be named on every sheet that it crosses?** Here each feature has one label on the whole map, and its other sheets report it as `elsewhere`. To repeat a name, give the road as several features.
 - **Which of two equal priorities wins?** The one whose id comes first, byte by byte, so that the order of the file doesn't matter.
 - **May a label cover a road's line or a shore?** Here it may. Only other labels and their symbols are in its way.
+- **Should a name that only just fits be searched for exactly?** Here places are sampled, so an area with less than a quarter of a text height to spare, or a straight with less than two, can be called too small or too winding. An exact search would be slower, and would put such names right against the shore or the bend.
+- **May a name cross the line between two parts of an area that touch?** Here it may not, so a lake that's given as two tiles can be `area_too_small`. Where parts overlap, or a ring is given twice, the overlap is a hole. Merge such parts first.
+- **May a name run across the start of a road that's a closed loop?** Here it may not, so a loop that starts in the middle of its only straight can be `road_too_winding`. Start it at a corner.
+- **Should a line break in a label start a new line?** Here it's measured like any other character, so a font with a `default_width` sets the label on one line.
 
 ## Rules that must always hold
 1. No two labels overlap, whether they're on one sheet or on two.
@@ -17,6 +21,7 @@
 - A character of width 0, such as a combining accent, stays with the letter before it. There's no kerning or shaping, and text runs from left to right in the order given.
 - A point's label is tried at the upper right, lower right, upper left, lower left, right, left, top and bottom, in that order. A point outside the map gets no label. Its symbol may cross the map's edge.
 - A label is on a sheet if some of its area is, so one that only reaches the edge isn't. A feature that's exactly on an edge is on both sheets.
+- The gap is measured across and down, so labels that meet corner to corner are kept up to 1.4 times as far apart.
 - A more important label takes its best position even if another would have left room for a lesser one.
 - A road's letters are centered on it, and read from left to right or upward. They turn by at most 35° from one to the next, are never more than 110° from level, and spread on a bend so as not to overlap. Straight and central places come first. A name whose spread letters would run past one end of its road may start at the other end instead.
 - Places along a road are one text height apart, or further on a long road, so that there are about 128. If fewer than 8 of those fit, places are tried around each bend too, a text height or an eighth of the name apart, whichever is more. If none fits, the reason given is that of the middle one.

@@ -6,8 +6,8 @@ identical on each sheet that it touches, even if the sheets are made separately.
 
 The rule is that each label, from the most important down, takes its best position that's still
 free. To make one sheet, the library decides only the labels that could affect it, and follows a
-chain of conflicts as far as it goes. A file of a million mixed features takes about a second for
-one sheet, and half a minute for all 1,369 of them.
+chain of conflicts as far as it goes. A file of a million mixed features takes a second or two for
+one sheet, and about 20 seconds for all 1,369 of them, in under 1 GB.
 
 ## The command
 
@@ -60,12 +60,15 @@ sides.
 
 | Reason | Meaning |
 |-|-|
-| `blocked` | Each position is taken by a label that outranks it. `by` lists their ids. |
+| `blocked` | Each place where it fits is taken by a label that outranks it. `by` lists their ids. |
 | `elsewhere` | It's placed, on another sheet. |
 | `off_map` | The label fits its feature, but only across or beyond the outer edge of the map. |
-| `road_too_short`, `road_too_winding`, `area_too_small` | It doesn't fit its own feature at any place that was tried, on the map or beyond it. |
+| `road_too_short`, `road_too_winding`, `area_too_small` | It doesn't fit its own feature, on the map or beyond it. |
 | `unknown_character` | The font has no width for `character`. |
 | `no_text` | The label is blank. |
+
+Reasons are about the places that were tried, which NOTES.md lists. Room between them can be missed,
+most often where a label only just fits.
 
 ## The library
 
@@ -99,7 +102,7 @@ fn main() {
 
 ## What's proved, and what's tested
 
-These are proved of the library, for every call that returns:
+These are proved of the library, for every call that returns. The whole map counts as a sheet too.
 
 - **Sheets line up.** If two placers are made from one atlas, then whatever they were asked before, a
   label on one's sheet that has any point inside the other's frame is there too, with the same
@@ -112,8 +115,8 @@ These are proved of the library, for every call that returns:
   order of the features doesn't matter.
 - **Nothing goes missing silently.** If a feature's point, or any of its road or shore, is on a
   sheet, then the sheet has its label or lists it. `elsewhere` means that it's placed and isn't on
-  this sheet. `blocked` names only placed labels that outrank it and fail the test for a clash with
-  one of its positions, with one for every position.
+  this sheet. `blocked` names at least one label. Each is placed, outranks it and fails the test for
+  a clash with one of its positions, and every position has one.
 - **The map's edge cuts no text.** A point's symbol may cross it.
 
 Those rely on each position being inside the rectangle that was reserved for its label, which is
@@ -124,6 +127,8 @@ These are only tested:
 - Which positions a label has, and their order. That they're beside the point, along the road or
   wholly inside the area, with the right text and size, and that a road's letters keep to their
   angles and don't overlap each other.
+- That a road or an area with room for its name gets a position. The proofs would allow any label to
+  be left off as not fitting.
 - That the tests for a clash and for touching a sheet never say yes wrongly. It's only proved that
   they miss nothing.
 - That an area is listed on a sheet that's wholly inside it, and that no feature is listed twice, or
@@ -134,4 +139,4 @@ These are only tested:
 The tests compare the library with a plain placer and with separate geometry, on generated maps of
 points, roads, and areas with islands and several parts. The plain placer gets its positions from the
 same code, so those have tests of their own. test/large.py checks the built command, with up to
-200,000 features.
+200,000 features, and test/growth.py that its time goes by the size of the map.
