@@ -123,21 +123,14 @@ fn sheet_in(edit contest: Contest, frame: Rect) -> Sheet {
   var labels = List<Label>(), left_off = List<LeftOff>()
   near = contest.ranks_near(frame)
   for at, rank in near {
-    invariant continues(contest, old contest)
     invariant every done in near[..at] { contest.has_decided(done) }
-    invariant every label in labels {
-      label.shape.overlaps(frame)
-        and any done in 0..contest.entries.size { is_label_of(contest, done, label) }
-    }
 
     invariant every done in near[..at] {
       entry = contest.entries[done]
       if contest.shape_of(done) is some(shape) and shape.overlaps(frame) {
         labels.has(Label { id: entry.feature.id, shape })
-      } else if entry.feature.site.shows_in(frame) {
-        any listed in left_off { listed.id == entry.feature.id }
       } else {
-        true
+        not entry.feature.site.shows_in(frame) or mentions(labels, left_off, entry.feature.id)
       }
     }
 

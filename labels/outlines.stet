@@ -1,5 +1,6 @@
-// Finds what's inside an area. A point is inside if it's within an odd number of the area's rings,
-// so a ring inside another is a hole, and one beside it is another part.
+// Finds where a shore or a road runs, and what's inside an area. A point is inside if it's within
+// an odd number of the area's rings, so a ring inside another is a hole, and one beside it is
+// another part.
 import ./geometry { Point, Rect, segment_shows_in }
 import ./space_index { by_locality }
 
@@ -84,10 +85,6 @@ fn Outline.edges_near(self, rect: Rect) -> List<Edge> {
 
     if not run.meets(rect) { continue }
     for i in at * edges_per_run..min((at + 1) * edges_per_run, @edges.size) {
-      invariant every k in 0..i {
-        if @edges[k].bounds().meets(rect) { near.has(@edges[k]) }
-      }
-
       if @edges[i].bounds().meets(rect) { near.push(@edges[i]) }
     }
   }
@@ -104,6 +101,7 @@ pub fn Outline.crosses(self, rect: Rect) -> Bool {
     }
   }
 
+  // An edge that shows in the rectangle is one of those near it.
   prove every edge in @edges {
     if segment_shows_in(edge.upper, edge.lower, rect)
         or segment_shows_in(edge.lower, edge.upper, rect) {

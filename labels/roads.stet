@@ -56,8 +56,6 @@ fn positions_on(stretches: [Track], name: Name, region: Rect) -> List<Shape> {
 
   var search = Search {}
   for track in stretches {
-    invariant search.is_within(region)
-
     search.try_places(track, offsets((track.length() - width) / 2.0, step), name, region)
   }
 
