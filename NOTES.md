@@ -1,14 +1,7 @@
 # Notes
 
 ## Open questions
-- **Does a town's dot need room too?** The spec speaks only of labels. Here the dot is placed or left off together with its name, so no name is printed over a dot that's drawn. Reserving every dot beforehand would let a village push a city's name off the map, which rule 2 forbids.
-- **Should a long road or a large lake be named on every sheet that it crosses?** Here each feature has one label on the whole map, and its other sheets report it as `elsewhere`. To repeat a name, give the road as several features.
-- **Which of two equal priorities wins?** The one whose id comes first, byte by byte, so that the order of the file doesn't matter.
-- **May a label cover a road's line or a shore?** Here it may. Only other labels and their symbols are in its way.
-- **Should a name that only just fits be searched for exactly?** Here places are sampled, so an area with less than a quarter of a text height to spare, or a straight with less than two, can be called too small or too winding. An exact search would be slower, and would put such names right against the shore or the bend.
-- **May a name cross the line between two parts of an area that touch?** Here it may not, so a lake that's given as two tiles can be `area_too_small`. Where parts overlap, or a ring is given twice, the overlap is a hole. Merge such parts first.
-- **May a name run across the start of a road that's a closed loop?** Here it may not, so a loop that starts in the middle of its only straight can be `road_too_winding`. Start it at a corner.
-- **Should a line break in a label start a new line?** Here it's measured like any other character, so a font with a `default_width` sets the label on one line.
+- **Should a blocked repeat name its own feature when a more important label is in the same place too?** `by` gives only the most important label in the way of each place. Here the feature's own id is added whenever one of its names is in the way of any place, even if that name is never the most important.
 
 ## Rules that must always hold
 1. No two labels overlap, whether they're on one sheet or on two.
@@ -16,8 +9,17 @@
 3. A label that crosses a sheet edge is on every sheet that it touches, with exactly the same position and shape, whichever sheets were asked for before, or none. Ties and long chains of conflicts make no difference.
 4. Nothing goes missing silently. Every feature on a sheet either has its label there, or is listed with a true reason.
 5. A label belongs to its feature: it's beside its point, along its road or wholly inside its area. Its text is never cut by the outer edge of the map.
+6. Every sheet that a repeating feature is on has its whole name, or a true reason why not. No two of its names are closer than `apart`, on one sheet or on two.
+7. A repeat obeys every rule that other labels do, and no sheet edge cuts it. A sheet that's made alone is exactly what it is when it's made with the others.
 
 ## Other rules
+- Of two equal priorities, the id that comes first wins, byte by byte, so the order of the file doesn't matter.
+- A town's dot is placed or left off together with its name, so no name is printed over a dot that's drawn.
+- A label may cover a road's line or a shore. Only other labels and their symbols are in its way.
+- Places are sampled, so an area with less than a quarter of a text height to spare, or a straight with less than two, can be called too small or too winding.
+- A name doesn't cross the line between two parts of an area that touch, so a lake that's given as two tiles can be `area_too_small`. Where parts overlap, or a ring is given twice, the overlap is a hole.
+- A name doesn't run across the start of a road that's a closed loop, so a loop that starts in the middle of its only straight can be `road_too_winding`.
+- A line break in a label is measured like any other character, and doesn't start a new line.
 - A character of width 0, such as a combining accent, stays with the letter before it. There's no kerning or shaping, and text runs from left to right in the order given.
 - A point's label is tried at the upper right, lower right, upper left, lower left, right, left, top and bottom, in that order. A point outside the map gets no label. Its symbol may cross the map's edge.
 - A label is on a sheet if some of its area is, so one that only reaches the edge isn't. A feature that's exactly on an edge is on both sheets.
@@ -27,3 +29,13 @@
 - Places along a road are one text height apart, or further on a long road, so that there are about 128. If fewer than 8 of those fit, places are tried around each bend too, a text height or an eighth of the name apart, whichever is more. If none fits, the reason given is that of the middle one.
 - If a label doesn't fit the part of its road or area that's on the map, the whole feature is tried. The reason is `off_map` if it fits only across or beyond the edge, however far away, and otherwise it's the one that the feature would get on a map with no edges.
 - An area's label is level. Places with the most room come first, and all those on one line before those on two, which break at the space that makes the text narrowest. Rows are tried a quarter of the text's height apart, or further in a large area, so that there are about 64. If fewer than 8 of those have room, rows a quarter of the text's height apart are tried around each corner of the shore too. A row's 8 widest stretches are tried, at places a quarter of the name apart, or further so that there are about 16. Room may still be missed where the label only just fits, or where it's between places at which rings cross.
+
+## Repeats
+- Only a road or an area may have `repeat`, and only on a grid of at most 100,000 sheets. Its priority can't be above the feature's. A `null` is refused, for `repeat` or for either of its keys.
+- Each sheet that the feature is on, even just at an edge, tries for one repeat, unless it holds the whole of the first name. A first name that's `blocked` has repeats. One that's left off for another reason has none, and is listed as if it didn't repeat.
+- A repeat has the places that its name would have if the sheet were the whole map, in the map's own coordinates. So if none is found on the part that's on the sheet, the whole feature is tried, and the places that are on the sheet are kept.
+- At equal priority, all first names come before all repeats. Repeats go by id, then row, then column.
+- `apart` is measured as the gap is, and the greater of the two applies. Other features' labels need only the gap.
+- A sheet whose repeat isn't placed lists the feature once, in the repeat's order and with the repeat's reason, even if part of the first name shows there. A repeating feature is never `elsewhere`.
+- `by` gives each id once, from the most important label to the least.
+- The whole map has every repeat. It lists a feature only if it has no name at all, with its first name's reason.
