@@ -4,6 +4,8 @@ import ./features { Feature }
 import ./fonts { Font, Length }
 import ./grids { Grid }
 
+const max_sheets_with_repeats = 100_000
+
 pub data Atlas {
   grid: Grid,
   gap: Length = 0,  // the least space between two labels
@@ -11,14 +13,38 @@ pub data Atlas {
   features: List<Feature>,
 }
 
-pub type AtlasError = duplicate_id(Text) | unknown_font(id: Text, font: Text)
+pub type AtlasError =
+  | duplicate_id(Text)
+  | unknown_font(id: Text, font: Text)
+  | repeat_on_point(id: Text)
+  | repeat_priority_too_high(id: Text)
+  | too_many_sheets_to_repeat(id: Text)
 
 AtlasError is Shown {
   fn text(self) -> Text {
     match self {
       :duplicate_id(id) => "two features have the id \"{id}\""
       :unknown_font(id, font) => "feature \"{id}\": there's no font \"{font}\""
+      :repeat_on_point(id) => "feature \"{id}\": only a road or an area can repeat"
+      :repeat_priority_too_high(id) =>
+        "feature \"{id}\": a repeat's priority can't be higher than the feature's"
+      :too_many_sheets_to_repeat(id) => {
+        limit = max_sheets_with_repeats.with_commas()
+        "feature \"{id}\": a name can't repeat on a grid of more than {limit} sheets"
+      }
     }
+  }
+}
+
+fn check_repeat(feature: Feature, grid: Grid) fails AtlasError {
+  repeat = feature.repeat else return
+  if feature.site is :point(_, _) { fail :repeat_on_point(feature.id) }
+  if repeat.priority is some(priority) and priority > feature.priority {
+    fail :repeat_priority_too_high(feature.id)
+  }
+
+  if grid.columns > max_sheets_with_repeats / grid.rows {
+    fail :too_many_sheets_to_repeat(feature.id)
   }
 }
 
@@ -78,6 +104,7 @@ pub fn ranked_entries(atlas: Atlas) -> List<Entry> fails AtlasError {
 
     if not ids.add(feature.id) { fail :duplicate_id(feature.id) }
     font = fonts.get(feature.font) else fail :unknown_font(feature.id, feature.font)
+    check_repeat(feature, atlas.grid)
     entries.push(Entry(feature, font))
   }
 

@@ -55,10 +55,17 @@ internal proof fn site_that_shows_is_near(site: Site, frame: Rect, bounds: Rect)
   claim if site.shows_in(frame) and site.is_within(bounds) { bounds.meets(frame) }
 }
 
+// Asks for a road's or an area's name on each sheet that it's on.
+pub data Repeat {
+  apart: Length = 0,      // the least space between any two of the feature's names
+  priority: Int? = none,  // It's the feature's own by default, and can't be higher.
+}
+
 pub data Feature {
   id: Text,
   label: Text,
   priority: Int,  // A higher number is more important.
   font: Text,
   site: Site,
+  repeat: Repeat? = none,
 }

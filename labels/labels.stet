@@ -23,6 +23,7 @@ pub type Font = fonts.Font
 pub type Length = fonts.Length
 pub type Height = fonts.Height
 pub type Feature = features.Feature
+pub type Repeat = features.Repeat
 pub type Site = features.Site
 pub type Line = features.Line
 pub type Ring = features.Ring

@@ -117,6 +117,22 @@ test "an atlas with a repeated id or a missing font is refused" {
   expect Placer(strip([Feature { ..town("a", 1, 0, 0), font: "x" }])) fails :unknown_font("a", "x")
 }
 
+test "repeats are refused by the number of sheets, however they're laid out" {
+  lake = Feature { ..named("a", :area([band(0, 100)])), repeat: Repeat {} }
+  (columns, rows, is_accepted) = each(
+    (250, 400, true),
+    (1, 100_000, true),
+    (11, 9091, false),
+    (max_coordinate, max_coordinate, false),
+  )
+  grid = Grid { columns, rows, sheet_width: 1, sheet_height: 1 }
+  if is_accepted {
+    expect Placer(Atlas { ..strip([lake]), grid }) succeeds
+  } else {
+    expect Placer(Atlas { ..strip([lake]), grid }) fails :too_many_sheets_to_repeat("a")
+  }
+}
+
 test "there's no sheet outside the grid" {
   var placer = Placer(strip([]))
   expect placer.sheet(11, 1) is none

@@ -1,6 +1,8 @@
 // Reads a feature file, which is JSON. README.md describes it.
 import json { Json }
-import labels { Atlas, Coordinate, Extent, Feature, Font, Grid, Height, Length, Site, Vertex }
+import labels {
+  Atlas, Coordinate, Extent, Feature, Font, Grid, Height, Length, Repeat, Site, Vertex,
+}
 
 pub data InvalidFile { message: Text }
 
@@ -30,7 +32,12 @@ data FileFeature is Json {
   radius: Length?,
   road: Line?,
   area: Rings?,
+  repeat: FileRepeat??,  // This tells a null, which is refused, from a missing key.
 }
+
+data FileRepeat { apart: Length = 0, priority: Int? }
+
+FileRepeat is Json { null_is_none = false }
 
 pub fn parse(source: [u8]) -> Atlas fails InvalidFile {
   file = json.decode_strict<File>(source) catch e { fail InvalidFile { message: "{e}" } }
@@ -44,6 +51,7 @@ pub fn parse(source: [u8]) -> Atlas fails InvalidFile {
     priority: feature.priority,
     font: feature.font,
     site: site_of(feature),
+    repeat: repeat_of(feature),
   })
 
   Atlas { grid: grid_of(file.grid), gap: file.gap, fonts, features }
@@ -82,6 +90,12 @@ fn site_of(feature: FileFeature) -> Site {
       message: "feature \"{feature.id}\": give one of point, road and area, and a radius only for a point",
     }
   }
+}
+
+fn repeat_of(feature: FileFeature) -> Repeat? {
+  given = try feature.repeat
+  repeat = given else fail InvalidFile { message: "feature \"{feature.id}\": repeat can't be null" }
+  Repeat { apart: repeat.apart, priority: repeat.priority }
 }
 
 fn vertices(pairs: [Pair]) -> List<Vertex> { pairs.map(((x, y)) => Vertex { x, y }) }

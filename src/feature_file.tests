@@ -45,6 +45,24 @@ test "a mistake is refused, with its place" {
     == `feature "r": give one of point, road and area, and a radius only for a point`
 }
 
+fn repeat_read_from(given: Str) -> Repeat? {
+  parse(sample.replace(`"road"`, `"repeat": ` + given + `, "road"`)).features[1].repeat
+}
+
+test "a repeat is read, and each of its keys is optional" {
+  expect parse(sample).features[1].repeat is none
+  expect repeat_read_from(`{}`) == Repeat { apart: 0, priority: none }
+  expect repeat_read_from(`{"apart": 1000000, "priority": -4}`)
+    == Repeat { apart: 1_000_000, priority: -4 }
+}
+
+test "anything else as a repeat is refused" {
+  expect repeat_read_from(each("null", "true", "0", "[]", `"yes"`)) fails InvalidFile { .. }
+  expect repeat_read_from(
+    "\{\"{each("apart", "priority")}\": {each("null", "1.5", `"1"`)}}"
+  ) fails InvalidFile { .. }
+}
+
 test "a damaged file is refused or placed, and never panics or hangs" (position: u16, byte: u8?) {
   var source = copy sample.bytes
   index = Int(position) % source.size

@@ -126,3 +126,47 @@ test "a preview rings the towns that were dropped, and not one that's labeled ne
     expect run_command("preview - 1,1", input: moved).stdout.count("stroke-width='0.5'") == 1
   })
 }
+
+// A row of sheets that are 10,000 by 8,000, with a font that's 400 high and 200 wide.
+fn county(columns: Int, features: [Text]) -> Text {
+  """
+    \{"grid": \{"columns": {columns}, "rows": 1, "sheet_width": 10000, "sheet_height": 8000},
+     "fonts": \{"f": \{"height": 400, "default_width": 200}}, "features": [{features.join(", ")}]}
+    """
+}
+
+fn mill_lane(from: Int, to: Int, repeat: Str = "\{}") -> Text {
+  """
+    \{"id": "r", "label": "Mill Lane", "priority": 5, "font": "f",
+     "road": [[{from}, 4000], [{to}, 4000]], "repeat": {repeat}}
+    """
+}
+
+fn ely(priority: Int) -> Text {
+  """
+    \{"id": "v", "label": "Ely", "priority": {priority}, "font": "f", "point": [4500, 4200]}
+    """
+}
+
+fn first_sheet_of(columns: Int, feature: Str) -> CommandResult {
+  run_command("place - 1,1", input: county(columns, [feature]))
+}
+
+test "a repeat that isn't allowed is refused, with what's wrong" with scenarios {
+  with_tool(() => {
+    expect first_sheet_of(3, ely(3).replace(`"point"`, `"repeat": {}, "point"`))
+      == refused(`feature "v": only a road or an area can repeat`)
+    expect first_sheet_of(3, mill_lane(0, 30_000, `{"priority": 6}`))
+      == refused(`feature "r": a repeat's priority can't be higher than the feature's`)
+    for repeat in [`{"apart": -1}`, `{"apart": 1000001}`] {
+      expect first_sheet_of(3, mill_lane(0, 30_000, repeat))
+        == refused(`"features[0].repeat.apart": must be 0 to 1000000`)
+    }
+
+    expect first_sheet_of(3, mill_lane(0, 30_000, `{"every": 2}`))
+      == refused(`"features[0].repeat": line 3: the name at column 49 isn't allowed here`)
+    expect first_sheet_of(100_001, mill_lane(0, 30_000))
+      == refused(`feature "r": a name can't repeat on a grid of more than 100,000 sheets`)
+    expect first_sheet_of(100_000, mill_lane(0, 30_000, `{"priority": 5}`)).exit_code == 0
+  })
+}
