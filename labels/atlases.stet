@@ -105,7 +105,7 @@ pub fn ranked_entries(atlas: Atlas) -> List<Entry> fails AtlasError {
     if not ids.add(feature.id) { fail :duplicate_id(feature.id) }
     font = fonts.get(feature.font) else fail :unknown_font(feature.id, feature.font)
     check_repeat(feature, atlas.grid)
-    entries.push(Entry(feature, font))
+    entries.push(Entry(copy feature, font))
   }
 
   entries.sort_with((a, b) => outranks(a.feature, b.feature))

@@ -1,4 +1,4 @@
-// A feature together with its font, which is all that its label's positions depend on.
+// One name of a feature, with all that its positions depend on.
 import ./areas
 import ./features { Feature, Site, points_of }
 import ./fonts { Font, Unprintable }
@@ -8,20 +8,39 @@ import ./points
 import ./roads
 import ./shapes { Misfit, Shape }
 
-pub type Entry { pub readonly feature: Feature, pub readonly font: Frozen<Font>, trace: Trace }
+pub type Entry {
+  pub readonly feature: Frozen<Feature>,
+  pub readonly font: Frozen<Font>,
+  pub readonly sheet: Rect?,  // A repeat has the frame of its sheet, and a first name has none.
+  trace: Trace,
+}
   claim identical(@trace, trace_of(@feature.site)) and @trace.is_of(@feature.site)
 
 // A site in a form that's quick to ask about, since every sheet that it's near will ask.
 type Trace =
   | point(at: Point, radius: Int)
-  | road(line: List<Point>, outline: Frozen<Outline>)
+  | road(line: Frozen<List<Point>>, outline: Frozen<Outline>)
   | area(Frozen<Outline>)
 
+// Makes the feature's first name.
 pub fn Entry.new(take feature: Feature, take font: Frozen<Font>) -> Entry {
-  claim identical(result.feature, old feature) and identical(result.font, old font)
+  claim identical(result.feature, Frozen.of(old feature)) and identical(result.font, old font)
+  claim result.sheet is none
 
   trace = trace_of(feature.site)
-  Entry { feature, font, trace }
+  Entry { feature: Frozen.of(feature), font, sheet: none, trace }
+}
+
+pub fn Entry.repeats_on(self, frames: [Rect]) -> List<Entry> {
+  frames.map(frame => Entry { ..self, sheet: frame })
+}
+
+pub fn Entry.priority(self) -> Int {
+  if @sheet is not none and @feature.repeat is some(repeat) and repeat.priority is some(given) {
+    given
+  } else {
+    @feature.priority
+  }
 }
 
 pub type Positions = found(List<Shape>) | misfit(Misfit)
@@ -85,7 +104,7 @@ fn trace_of(site: Site) -> Trace {
     :road(vertices) => {
       line = points_of(vertices)
       outline = Frozen.of(Outline.along(line))
-      :road(line, outline)
+      :road(Frozen.of(line), outline)
     }
     :area(rings) => :area(Frozen.of(Outline(rings.map(ring => points_of(ring)))))
   }

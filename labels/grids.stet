@@ -28,6 +28,16 @@ pub fn Grid.region(self) -> Rect {
   Rect { left: 0, top: 0, right: @columns * @sheet_width, bottom: @rows * @sheet_height }
 }
 
+// Returns the part of the map that a block shows, whose sides are measured in sheets.
+internal fn Grid.frame_around(self, block: Rect) -> Rect {
+  Rect {
+    left: block.left * @sheet_width,
+    top: block.top * @sheet_height,
+    right: block.right * @sheet_width,
+    bottom: block.bottom * @sheet_height,
+  }
+}
+
 // Returns the part of the map that a sheet shows, or none if there's no such sheet.
 pub fn Grid.frame(self, column: Int, row: Int) -> Rect? {
   if not (1 <= column <= @columns and 1 <= row <= @rows) { return none }
