@@ -8,6 +8,7 @@
 part proofs/contest
 
 import ./entries { Entry, Positions }
+import ./families { Family, families_of }
 import ./geometry { Rect, are_near }
 import ./shapes { Misfit, Shape }
 import ./space_index { SpaceIndex }
@@ -19,6 +20,7 @@ pub type Verdict =
   | placed(shape: Shape, blockers: List<Int>)
   | blocked(blockers: List<Int>)
   | misfit(Misfit)
+  | needless  // It's a repeat that its first name doesn't call for.
 
 pub type Contest {
   pub readonly entries: List<Entry>,  // These three lists are by rank.
@@ -33,12 +35,16 @@ pub type Contest {
 
   // Every label's reach, whatever its verdict.
   reach_index: SpaceIndex,
+
+  families: Map<Text, Family>,
 }
   claim @reaches.size == @entries.size and @verdicts.size == @entries.size
   claim @spaces.size() == @entries.size and @reach_index.size() == @entries.size
   claim every rank, reach in @reaches { @reach_index.rect_of(rank) == reach }
   claim every rank, entry in @entries { @reaches[rank] == entry.reach() }
-  claim every rank, entry in @entries { entry.feature.site.is_within(@reaches[rank]) }
+  claim every rank, entry in @entries {
+    if entry.sheet is none { entry.feature.site.is_within(@reaches[rank]) }
+  }
   claim every rank, verdict in @verdicts { @spaces.rect_of(rank) == space(verdict, @reaches[rank]) }
   claim every verdict in @verdicts {
     if verdict is :placed(shape, _) { shape.has_text_within(@region) }
@@ -62,7 +68,8 @@ pub fn Contest.new(take entries: List<Entry>, region: Rect, gap: Size) -> Contes
   reaches = entries.map(entry => entry.reach())
   verdicts = List.filled(entries.size, Verdict.undecided)
   reach_index = SpaceIndex(reaches)
-  Contest { entries, reaches, verdicts, region, gap, spaces: reach_index, reach_index }
+  families = families_of(entries)
+  Contest { entries, reaches, verdicts, region, gap, spaces: reach_index, reach_index, families }
 }
 
 // Returns, in order, the ranks whose reaches meet the rectangle.
@@ -76,6 +83,23 @@ pub fn Contest.ranks_near(self, rect: Rect) -> List<Int> {
 
 // Gives this label a verdict, unless it has one.
 pub fn Contest.decide(edit self, rank: Int) {
+  require 0 <= rank < @entries.size
+  claim @verdicts[rank] is not :undecided
+  claim continues(self, old self)
+
+  @work_out(@first_name_of(rank))
+  @work_out(rank)
+}
+
+// Returns the rank of the feature's first name, which has to be decided before its repeats.
+fn Contest.first_name_of(self, rank: Int) -> Int {
+  entry = @entries[rank]
+  if entry.sheet is none { return rank }
+  family = @families.get(entry.feature.id) else panic("a feature that repeats has no family")
+  family.ranks[0]
+}
+
+fn Contest.work_out(edit self, rank: Int) {
   require 0 <= rank < @entries.size
   claim @verdicts[rank] is not :undecided
   claim continues(self, old self)
@@ -106,14 +130,16 @@ pub fn Contest.decide(edit self, rank: Int) {
     var attempt = popped
     if @advance(edit attempt) is some(rival) {
       waiting.push(attempt)
-      if @begin(rival) is some(next) { waiting.push(next) }
+      first = @first_name_of(rival)
+      awaited = if @verdicts[first] is :undecided { first } else { rival }
+      if @begin(awaited) is some(next) { waiting.push(next) }
     } else {
       @record(attempt.rank, verdict_of(attempt))
     }
   }
 }
 
-// Starts on a label, or gives it its verdict at once if it has no positions.
+// Starts on a label, or gives it its verdict at once if it's needless or has no positions.
 fn Contest.begin(edit self, rank: Int) -> Attempt? {
   proved require 0 <= rank < @entries.size and @verdicts[rank] is :undecided
   claim if result is some(attempt) {
@@ -123,6 +149,12 @@ fn Contest.begin(edit self, rank: Int) -> Attempt? {
       and @entries[rank].positions(@region) == :found(attempt.shapes)
   } else {
     settles(self, old self, rank)
+  }
+
+  if @entries[rank].sheet is some(frame)
+      and not calls_for_repeat(@verdicts[@first_name_of(rank)], frame) {
+    @record(rank, :needless)
+    return none
   }
 
   match take @entries[rank].positions(@region) {
@@ -138,6 +170,16 @@ fn Contest.begin(edit self, rank: Int) -> Attempt? {
       @record(rank, :misfit(misfit))
       none
     }
+  }
+}
+
+// Whether a sheet tries for a repeat, given what became of the first name.
+fn calls_for_repeat(first: Verdict, frame: Rect) -> Bool {
+  match first {
+    :placed(shape, _) => not frame.covers(shape.bounds)
+    :blocked(_) => true
+    :misfit(_) => false
+    :undecided | :needless => panic("a repeat was begun before its first name was decided")
   }
 }
 
@@ -206,6 +248,6 @@ fn space(verdict: Verdict, reach: Rect) -> Rect? {
   match verdict {
     :undecided => reach
     :placed(shape, _) => shape.bounds
-    :blocked(_) | :misfit(_) => none
+    :blocked(_) | :misfit(_) | :needless => none
   }
 }

@@ -45,9 +45,15 @@ pub fn Entry.priority(self) -> Int {
 
 pub type Positions = found(List<Shape>) | misfit(Misfit)
 
-// Returns a rectangle that covers the feature and every position of its label. It's much quicker to
-// work out than the positions are.
+// Returns a rectangle that covers every position of the name. It's much quicker to work out than
+// the positions are.
 pub fn Entry.reach(self) -> Rect {
+  claim if @sheet is none { @feature.site.is_within(result) }
+
+  if @sheet is some(frame) { @feature_reach().cut_to(frame) } else { @feature_reach() }
+}
+
+fn Entry.feature_reach(self) -> Rect {
   claim @feature.site.is_within(result)
 
   // Text that can't be printed takes no space, and `positions` says why.
@@ -60,10 +66,15 @@ pub fn Entry.reach(self) -> Rect {
 }
 
 // Returns the label's positions on a map that covers `region`, best first. They mustn't depend on
-// any sheet or any other feature, or neighboring sheets could disagree.
+// which sheet is being made, or on any other feature, or neighboring sheets could disagree.
 pub fn Entry.positions(self, region: Rect) -> Positions {
   claim if result is :found(found) {
     not found.is_empty() and every shape in found { shape.has_text_within(region) }
+  }
+
+  if @sheet is some(frame) {
+    if not region.covers(frame) { panic("a repeat's sheet isn't on the map") }
+    return :found(@shapes(frame) catch _ { return :misfit(:no_room_on_sheet) })
   }
 
   shapes = @shapes(region) catch e {

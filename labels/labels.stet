@@ -7,10 +7,12 @@ part proofs/labels
 
 import ./atlases
 import ./contest { Contest, contests_agree, continues, labels_are_clear, start_alike }
+import ./entries { Entry }
 import ./features { site_that_shows_is_near }
 import ./fonts
 import ./geometry
 import ./grids
+import ./repeats
 import ./shapes
 
 pub const max_coordinate = features.max_coordinate
@@ -39,13 +41,13 @@ pub type Cell = geometry.Cell
 pub type Point = geometry.Point
 pub type Rect = geometry.Rect
 
-// Both lists go from the most important feature to the least. Coordinates are the map's, and a
+// Both lists go from the most important name to the least. Coordinates are the map's, and a
 // label that crosses the frame is given whole.
 pub data Sheet { frame: Rect, labels: List<Label>, left_off: List<LeftOff> }
 
-pub data Label { id: Text, shape: Shape }
+pub data Label { id: Text, shape: Shape, is_repeat: Bool = false }
 
-// A feature that's on the sheet, though its label isn't.
+// A feature that's on the sheet, though its label isn't, or whose repeat there couldn't be placed.
 pub data LeftOff { id: Text, reason: Reason }
 
 pub type Reason =
@@ -56,7 +58,7 @@ pub type Reason =
 // Remembers what it has decided, which makes later sheets quicker and never changes them.
 pub type Placer { pub readonly grid: Grid, contest: Contest }
   claim @grid.is_block(@contest.region, 0, 0, @grid.columns, @grid.rows)
-  claim atlases.is_ranked(@contest.entries)
+  claim repeats.is_lined_up(@contest.entries)
 
 pub fn Placer.new(atlas: Atlas) -> Placer fails AtlasError {
   claim if succeeds {
@@ -73,7 +75,7 @@ pub fn Placer.new(atlas: Atlas) -> Placer fails AtlasError {
     every entry in result.contest.entries { atlases.is_from(entry, atlas) }
   }
 
-  entries = atlases.ranked_entries(atlas)
+  entries = repeats.with_repeats(atlases.ranked_entries(atlas), atlas.grid)
   Placer { grid: atlas.grid, contest: Contest(entries, atlas.grid.region(), atlas.gap) }
 }
 
@@ -87,75 +89,98 @@ pub fn Placer.sheet(edit self, column: Int, row: Int) -> Sheet? {
       and accounts_for_features(sheet, @contest)
   }
 
-  sheet_in(edit @contest, try @grid.frame(column, row))
+  frame = try @grid.frame(column, row)
+  near = decide_near(edit @contest, frame)
+  listed = near.filter(rank => is_left_off_sheet(@contest, rank, frame))
+  Sheet { frame, labels: labels_in(@contest, near, frame), left_off: reasons_for(@contest, listed) }
 }
 
-// Returns all the sheets laid together.
+// Returns all the sheets laid together. It only lists the features that have no name at all.
 pub fn Placer.whole_map(edit self) -> Sheet {
   claim continues(@contest, old @contest)
   claim result.frame == @contest.region and is_on_map(result, @contest.region)
   claim accounts_for_features(result, @contest)
 
-  sheet_in(edit @contest, @grid.region())
+  frame = @grid.region()
+  near = decide_near(edit @contest, frame)
+  labels = labels_in(@contest, near, frame)
+  repeated = Set.of(labels.filter_map(label => if label.is_repeat { label.id } else { none }))
+  listed = near.filter(rank => {
+    entry = @contest.entries[rank]
+    entry.sheet is none and is_missing(@contest, rank, frame) and not repeated.has(entry.feature.id)
+  })
+
+  Sheet { frame, labels, left_off: reasons_for(@contest, listed) }
 }
 
-fn sheet_in(edit contest: Contest, frame: Rect) -> Sheet {
-  require frame.left < frame.right and frame.top < frame.bottom
-  claim continues(contest, old contest) and result.frame == frame
-
-  // The sheet has decided every label that could touch it, and has just those that do.
+// Decides every label that could touch the frame, and returns their ranks in order.
+fn decide_near(edit contest: Contest, frame: Rect) -> List<Int> {
+  claim continues(contest, old contest)
+  claim every rank in result { contest.has_decided(rank) }
   claim every rank, reach in contest.reaches {
-    if reach.meets(frame) { contest.has_decided(rank) }
+    if reach.meets(frame) { result.has(rank) }
   }
 
-  claim every label in result.labels {
-    label.shape.overlaps(frame)
-      and any rank in 0..contest.entries.size { is_label_of(contest, rank, label) }
-  }
-
-  claim every rank, entry in contest.entries {
-    if contest.shape_of(rank) is some(shape) and shape.overlaps(frame) {
-      result.labels.has(Label { id: entry.feature.id, shape })
-    }
-  }
-
-  claim accounts_for_features(result, contest)
-
-  var labels = List<Label>(), left_off = List<LeftOff>()
   near = contest.ranks_near(frame)
   for at, rank in near {
     invariant every done in near[..at] { contest.has_decided(done) }
 
-    invariant every done in near[..at] {
-      entry = contest.entries[done]
-      if contest.shape_of(done) is some(shape) and shape.overlaps(frame) {
-        labels.has(Label { id: entry.feature.id, shape })
-      } else {
-        not entry.feature.site.shows_in(frame) or mentions(labels, left_off, entry.feature.id)
-      }
-    }
-
-    invariant every listed in left_off {
-      any done in 0..contest.entries.size { is_true_of(contest, done, listed, frame) }
-    }
-
     contest.decide(rank)
+  }
 
-    entry = contest.entries[rank]
-    if contest.verdicts[rank] is :placed(shape, _) and shape.touches(frame) {
-      labels.push(Label { id: entry.feature.id, shape })
-    } else if entry.lies_on(frame) {
-      left_off.push(LeftOff { id: entry.feature.id, reason: reason_for(contest, rank) })
+  near
+}
+
+// Returns just those of the labels that touch the frame.
+fn labels_in(contest: Contest, ranks: [Int], frame: Rect) -> List<Label> {
+  require frame.left < frame.right and frame.top < frame.bottom
+  claim every label in result {
+    label.shape.overlaps(frame)
+      and any rank in 0..contest.entries.size { is_label_of(contest, rank, label) }
+  }
+
+  claim every rank in ranks {
+    if contest.shape_of(rank) is some(shape) and shape.overlaps(frame) {
+      result.has(label_for(contest.entries[rank], shape))
     }
   }
 
-  prove every rank, entry in contest.entries {
-    if entry.feature.site.shows_in(frame) { near.has(rank) }
-  } by {
-    site_that_shows_is_near(entry.feature.site, frame, contest.reaches[rank])
+  var labels = List<Label>()
+  for rank in ranks {
+    if contest.verdicts[rank] is :placed(shape, _) and shape.touches(frame) {
+      labels.push(label_for(contest.entries[rank], shape))
+    }
   }
 
-  Sheet { frame, labels, left_off }
+  labels
+}
+
+fn label_for(entry: Entry, take shape: Shape) -> Label {
+  Label { id: entry.feature.id, shape, is_repeat: entry.sheet is not none }
+}
+
+// Whether the feature is in the frame, while this name of it isn't.
+fn is_missing(contest: Contest, rank: Int, frame: Rect) -> Bool {
+  if contest.verdicts[rank] is :placed(shape, _) and shape.touches(frame) { return false }
+  contest.entries[rank].lies_on(frame)
+}
+
+// A sheet that tried for a repeat says what became of that, and not of the first name.
+fn is_left_off_sheet(contest: Contest, rank: Int, frame: Rect) -> Bool {
+  entry = contest.entries[rank]
+  if entry.sheet is some(own) {
+    return own == frame and contest.verdicts[rank] is :blocked(_) | :misfit(_)
+  }
+
+  has_repeats = entry.feature.repeat is not none and contest.verdicts[rank] is not :misfit(_)
+  not has_repeats and is_missing(contest, rank, frame)
+}
+
+fn reasons_for(contest: Contest, ranks: [Int]) -> List<LeftOff> {
+  ranks.map(rank => LeftOff {
+    id: contest.entries[rank].feature.id,
+    reason: reason_for(contest, rank),
+  })
 }
 
 fn reason_for(contest: Contest, rank: Int) -> Reason {
@@ -168,9 +193,11 @@ fn reason_for(contest: Contest, rank: Int) -> Reason {
       ranks.dedup()
       prove every blocker in blockers { ranks.has(blocker) }
       prove every kept in ranks { blockers.has(kept) and 0 <= kept < rank }
-      :blocked(ranks.map(blocker => contest.entries[blocker].feature.id))
+
+      // Several names of one feature may be in the way.
+      :blocked(Set.of(ranks.map(blocker => contest.entries[blocker].feature.id)).keys())
     }
     :misfit(misfit) => :misfit(misfit)
-    :undecided => panic("a label has no verdict after it was decided")
+    :undecided | :needless => panic("a label that wasn't tried is listed as left off")
   }
 }

@@ -3,6 +3,27 @@ import ./entries { Entry }
 import ./geometry { Rect }
 import ./grids { Grid }
 
+// Higher priorities come first. Of equal ones, first names go by id, and then repeats go by id, row
+// and column. An id belongs to one feature, and every name of it but the earliest is a repeat.
+pub spec fn is_lined_up(entries: [Entry]) -> Bool {
+  every rank, b in entries {
+    every a in entries[..rank] {
+      a.priority() >= b.priority()
+        and (if a.priority() == b.priority() { tie_is_in_order(a, b) })
+        and if a.feature.id == b.feature.id {
+          identical(a.feature, b.feature) and b.sheet is not none
+        }
+    }
+  }
+}
+
+spec fn tie_is_in_order(a: Entry, b: Entry) -> Bool {
+  theirs = b.sheet else return a.sheet is none and a.feature.id < b.feature.id
+  mine = a.sheet else return true
+  if a.feature.id != b.feature.id { return a.feature.id < b.feature.id }
+  mine.top < theirs.top or (mine.top == theirs.top and mine.left <= theirs.left)
+}
+
 // Adds a repeat for each sheet that a repeating feature is on. Whether that sheet needs it depends
 // on where the first name goes, which the contest decides later. `firsts` are ranked already.
 pub fn with_repeats(take firsts: List<Entry>, grid: Grid) -> List<Entry> {

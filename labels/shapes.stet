@@ -17,6 +17,7 @@ pub type Misfit =
   | road_too_short
   | road_too_winding
   | area_too_small
+  | no_room_on_sheet  // It's a repeat, and doesn't fit within its sheet.
 
 internal fn Shape.new(take pieces: List<Piece>) -> Shape {
   require not pieces.is_empty()

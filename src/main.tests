@@ -1,4 +1,5 @@
 // These tests run the real main on a simulated machine.
+import json { Json }
 import server/scenarios { CommandResult, run_command }
 
 const two_sheets: Str = embed "../test/two_sheets.json"
@@ -168,5 +169,69 @@ test "a repeat that isn't allowed is refused, with what's wrong" with scenarios 
     expect first_sheet_of(100_001, mill_lane(0, 30_000))
       == refused(`feature "r": a name can't repeat on a grid of more than 100,000 sheets`)
     expect first_sheet_of(100_000, mill_lane(0, 30_000, `{"priority": 5}`)).exit_code == 0
+  })
+}
+
+data LeftOffRecord is Json { id: Text, reason: Text, by: List<Text>? }
+
+// Returns a line for each sheet, with each label's first corner and each reason. A repeat has a +.
+fn summary(columns: Int, features: [Text], sheets: Str = "") -> List<Text> {
+  printed = run_command("place - {sheets}", input: county(columns, features)).stdout
+  printed.lines().map(line => {
+    sheet = json.parse(line)
+    var words = List<Text>()
+    for label in sheet.at("labels").items() {
+      mark = if label.at("repeat").opt_bool() == true { "+" } else { "" }
+      corner = label.at("pieces").item(0).at("corner")
+      words.push("{label.at("id").text()}{mark}@{corner.item(0).int()},{corner.item(1).int()}")
+    }
+
+    for listed in sheet.at("left_off").items() {
+      LeftOffRecord { id, reason, by } = listed.decode<LeftOffRecord>()
+      words.push(if by is some(ids) { "{id}:{reason}({ids.join(",")})" } else { "{id}:{reason}" })
+    }
+
+    words.join(" ")
+  })
+}
+
+test "a road that repeats is named on each of its sheets" with scenarios {
+  with_tool(() => {
+    road = mill_lane(0, 30_000)
+    expect summary(3, [road]) == ["r+@4100,3800", "r@14100,3800", "r+@24100,3800"]
+    expect summary(3, [road.replace(`, "repeat": {}`, "")])
+      == ["r:elsewhere", "r@14100,3800", "r:elsewhere"]
+    expect summary(2, [mill_lane(0, 20_000)])
+      == ["r@9100,3800 r+@4100,3800", "r@9100,3800 r+@14100,3800"]
+
+    expect first_sheet_of(3, road).stdout.contains(`[{"id":"r","repeat":true,"pieces":[`)
+    expect not run_command("place - 2,1", input: county(3, [road])).stdout.contains("repeat")
+    expect run_command("preview -", input: county(3, [road])).stdout.count(">M</text>") == 3
+    expect run_command("preview - 3,1", input: county(3, [road])).stdout.contains(" 4100 3800)")
+  })
+}
+
+test "a repeat competes at its own priority, and after a first name that ties" with scenarios {
+  with_tool(() => {
+    road = mill_lane(0, 30_000)
+    expect summary(3, [road, ely(3)], "1,1") == ["r+@4100,3800 v@4567,4200"]
+    expect summary(3, [road, ely(5)], "1,1") == ["v@4567,3800 r+@5300,3800"]
+    expect summary(3, [mill_lane(0, 30_000, `{"priority": 1}`), ely(3)], "1,1")
+      == ["v@4567,3800 r+@5300,3800"]
+  })
+}
+
+test "a sheet may have no room for a repeat, and a name that fits nowhere has none" with scenarios {
+  with_tool(() => {
+    expect summary(3, [mill_lane(0, 11_000)]) == ["r@4600,3800", "r:no_room_on_sheet", ""]
+    expect summary(3, [mill_lane(9500, 10_500)]) == ["r:road_too_short", "r:road_too_short", ""]
+  })
+}
+
+test "a lake that repeats is named on each of its sheets" with scenarios {
+  with_tool(() => {
+    lake = `{"id": "a", "label": "Black Mere", "priority": 5, "font": "f", "repeat": {},`
+      + `"area": [[[1000, 1000], [29000, 1000], [29000, 7000], [1000, 7000]]]}`
+    expect summary(3, [lake]) == ["a+@4500,3800", "a@14000,3800", "a+@23500,3800"]
   })
 }

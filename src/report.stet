@@ -10,7 +10,7 @@ data SheetRecord is Json {
   left_off: List<LeftOffRecord>,
 }
 
-data LabelRecord is Json { id: Text, pieces: List<PieceRecord> }
+data LabelRecord is Json { id: Text, repeat: Bool?, pieces: List<PieceRecord> }
 
 // A piece with no text is a point's symbol.
 data PieceRecord is Json { text: Text?, corner: [Int; 2], along: [Int; 2], down: [Int; 2] }
@@ -35,7 +35,11 @@ pub fn line(column: Int, row: Int, sheet: Sheet) -> Text {
 }
 
 fn label_record(label: Label) -> LabelRecord {
-  LabelRecord { id: label.id, pieces: label.shape.pieces.map(piece => piece_record(piece)) }
+  LabelRecord {
+    id: label.id,
+    repeat: if label.is_repeat { true } else { none },
+    pieces: label.shape.pieces.map(piece => piece_record(piece)),
+  }
 }
 
 fn piece_record(piece: Piece) -> PieceRecord {
@@ -72,4 +76,5 @@ table misfit_name(misfit: Misfit) -> Str {
   :road_too_short       => "road_too_short"
   :road_too_winding     => "road_too_winding"
   :area_too_small       => "area_too_small"
+  :no_room_on_sheet     => "no_room_on_sheet"
 }

@@ -20,6 +20,7 @@ spec fn follows_rule(
     (:blocked(blockers), :found(shapes)) =>
       blockers.size == shapes.size and are_blocked(verdicts, gap, rank, shapes, blockers)
     (:misfit(given), :misfit(found)) => given == found
+    (:needless, _) => true
     else => false
   }
 }
@@ -45,7 +46,7 @@ spec fn is_clear(verdicts: [Verdict], reaches: [Rect], gap: Int, below: Int, sha
     match verdicts[rank] {
       :undecided => not are_near(shape.bounds, reaches[rank], gap)
       :placed(other, _) => not shape.collides(other, gap)
-      :blocked(_) | :misfit(_) => true
+      :blocked(_) | :misfit(_) | :needless => true
     }
   }
 }

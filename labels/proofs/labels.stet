@@ -2,7 +2,7 @@
 part of labels
 
 spec fn is_label_of(contest: Contest, rank: Int, label: Label) -> Bool {
-  contest.shape_of(rank) == label.shape and contest.entries[rank].feature.id == label.id
+  contest.shape_of(rank) is some(shape) and label == label_for(contest.entries[rank], shape)
 }
 
 // The edge of the map cuts no label's text.
