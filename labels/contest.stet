@@ -36,6 +36,7 @@ pub type Contest {
   // Every label's reach, whatever its verdict.
   reach_index: SpaceIndex,
 
+  // The same spaces again, for each feature that repeats.
   families: Map<Text, Family>,
 }
   claim @reaches.size == @entries.size and @verdicts.size == @entries.size
@@ -68,7 +69,7 @@ pub fn Contest.new(take entries: List<Entry>, region: Rect, gap: Size) -> Contes
   reaches = entries.map(entry => entry.reach())
   verdicts = List.filled(entries.size, Verdict.undecided)
   reach_index = SpaceIndex(reaches)
-  families = families_of(entries)
+  families = families_of(entries, reaches)
   Contest { entries, reaches, verdicts, region, gap, spaces: reach_index, reach_index, families }
 }
 
@@ -93,10 +94,11 @@ pub fn Contest.decide(edit self, rank: Int) {
 
 // Returns the rank of the feature's first name, which has to be decided before its repeats.
 fn Contest.first_name_of(self, rank: Int) -> Int {
-  entry = @entries[rank]
-  if entry.sheet is none { return rank }
-  family = @families.get(entry.feature.id) else panic("a feature that repeats has no family")
-  family.ranks[0]
+  if @entries[rank].sheet is none { rank } else { @family_of(rank).ranks[0] }
+}
+
+fn Contest.family_of(self, rank: Int) -> read Family {
+  @families.get(@entries[rank].feature.id) else panic("a feature that repeats has no family")
 }
 
 fn Contest.work_out(edit self, rank: Int) {
@@ -197,12 +199,14 @@ fn Contest.advance(self, edit attempt: Attempt) -> Int? {
 
   while not is_finished(attempt) {
     shape = attempt.shapes[attempt.blockers.size]
-    rival = @spaces.first_meeting(shape.bounds.grown(@gap), attempt.checked, attempt.rank)
+    nearest = @spaces.first_meeting(shape.bounds.grown(@gap), attempt.checked, attempt.rank)
+    rival = @own_name_near(attempt.rank, shape.bounds, attempt.checked, nearest)
     if rival == attempt.rank {
       attempt.checked = rival
     } else if @verdicts[rival] is :undecided {
       return rival
-    } else if @verdicts[rival] is :placed(other, _) and shape.clashes(other, @gap) {
+    } else if @verdicts[rival] is :placed(other, _)
+        and shape.clashes(other, @entries[attempt.rank].gap_to(@entries[rival], @gap)) {
       attempt.blockers.push(rival)
       attempt.checked = 0
     } else {
@@ -211,6 +215,13 @@ fn Contest.advance(self, edit attempt: Attempt) -> Int? {
   }
 
   none
+}
+
+// Returns the lowest rank in `from..below` that names the same feature as `rank` does, and may be
+// too close to `rect`. Returns `below` if there's none.
+fn Contest.own_name_near(self, rank: Int, rect: Rect, from: Int, below: Int) -> Int {
+  repeat = @entries[rank].feature.repeat else return below
+  @family_of(rank).first_meeting(rect.grown(max(@gap, repeat.apart)), from, below)
 }
 
 fn is_finished(attempt: Attempt) -> Bool {
@@ -240,7 +251,9 @@ fn Contest.record(edit self, rank: Int, take verdict: Verdict) {
   proved require if verdict is :blocked(blockers) { not blockers.is_empty() }
   claim settles(self, old self, rank)
 
-  @spaces.put(rank, space(verdict, @reaches[rank]))
+  taken = space(verdict, @reaches[rank])
+  @spaces.put(rank, taken)
+  if edit @families.get(@entries[rank].feature.id) is some(family) { family.put(rank, taken) }
   @verdicts[rank] = verdict
 }
 

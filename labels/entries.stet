@@ -43,6 +43,15 @@ pub fn Entry.priority(self) -> Int {
   }
 }
 
+// Returns the least space between this name and another.
+pub fn Entry.gap_to(self, other: Entry, gap: Size) -> Size {
+  if @feature.repeat is some(repeat) and @feature.id == other.feature.id {
+    max(gap, repeat.apart)
+  } else {
+    gap
+  }
+}
+
 pub type Positions = found(List<Shape>) | misfit(Misfit)
 
 // Returns a rectangle that covers every position of the name. It's much quicker to work out than

@@ -221,6 +221,24 @@ test "a repeat competes at its own priority, and after a first name that ties" w
   })
 }
 
+test "repeats keep apart from a first name that's cut, or are blocked by it" with scenarios {
+  with_tool(() => {
+    expect summary(2, [mill_lane(0, 20_000, `{"apart": 6000}`)])
+      == ["r@9100,3800 r+@1300,3800", "r@9100,3800 r+@16900,3800"]
+    expect summary(2, [mill_lane(0, 20_000, `{"apart": 8000}`)])
+      == ["r@9100,3800 r:blocked(r)", "r@9100,3800 r:blocked(r)"]
+  })
+}
+
+test "repeats keep apart from each other, even on a sheet that's made alone" with scenarios {
+  with_tool(() => {
+    road = mill_lane(0, 50_000, `{"apart": 9000}`)
+    expect summary(5, [road])
+      == ["r+@4100,3800", "r:blocked(r)", "r@24100,3800", "r+@34900,3800", "r+@45700,3800"]
+    expect summary(5, [road], "5,1") == ["r+@45700,3800"]
+  })
+}
+
 test "a sheet may have no room for a repeat, and a name that fits nowhere has none" with scenarios {
   with_tool(() => {
     expect summary(3, [mill_lane(0, 11_000)]) == ["r@4600,3800", "r:no_room_on_sheet", ""]
