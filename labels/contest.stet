@@ -14,11 +14,12 @@ import ./shapes { Misfit, Shape }
 import ./space_index { SpaceIndex }
 
 // A label's rank is its place in the order of importance, from 0. `blockers` has a rank for each
-// position that was refused: that of the most important label in its way.
+// position that was refused: that of the most important label in its way. `own_name` is the most
+// important of the feature's own names that's in the way of any position.
 pub type Verdict =
   | undecided
   | placed(shape: Shape, blockers: List<Int>)
-  | blocked(blockers: List<Int>)
+  | blocked(blockers: List<Int>, own_name: Int?)
   | misfit(Misfit)
   | needless  // It's a repeat that its first name doesn't call for.
 
@@ -51,7 +52,7 @@ pub type Contest {
     if verdict is :placed(shape, _) { shape.has_text_within(@region) }
   }
   claim every verdict in @verdicts {
-    if verdict is :blocked(blockers) { not blockers.is_empty() }
+    if verdict is :blocked(blockers, _) { not blockers.is_empty() }
   }
   claim every rank, verdict in @verdicts {
     verdict is :undecided
@@ -60,7 +61,13 @@ pub type Contest {
 
 // A label that's partway through its positions. The one being tried is `shapes[blockers.size]`, and
 // it's known to be clear of every rank below `checked`.
-data Attempt { rank: Int, shapes: List<Shape>, blockers: List<Int>, checked: Int }
+data Attempt {
+  rank: Int,
+  shapes: List<Shape>,
+  blockers: List<Int>,
+  checked: Int,
+  own_name: Int? = none,
+}
 
 // `entries` go from the most important to the least.
 pub fn Contest.new(take entries: List<Entry>, region: Rect, gap: Size) -> Contest {
@@ -179,7 +186,7 @@ fn Contest.begin(edit self, rank: Int) -> Attempt? {
 fn calls_for_repeat(first: Verdict, frame: Rect) -> Bool {
   match first {
     :placed(shape, _) => not frame.covers(shape.bounds)
-    :blocked(_) => true
+    :blocked(_, _) => true
     :misfit(_) => false
     :undecided | :needless => panic("a repeat was begun before its first name was decided")
   }
@@ -205,8 +212,7 @@ fn Contest.advance(self, edit attempt: Attempt) -> Int? {
       attempt.checked = rival
     } else if @verdicts[rival] is :undecided {
       return rival
-    } else if @verdicts[rival] is :placed(other, _)
-        and shape.clashes(other, @entries[attempt.rank].gap_to(@entries[rival], @gap)) {
+    } else if @is_in_the_way(rival, attempt.rank, shape) {
       attempt.blockers.push(rival)
       attempt.checked = 0
     } else {
@@ -214,7 +220,29 @@ fn Contest.advance(self, edit attempt: Attempt) -> Int? {
     }
   }
 
-  none
+  if attempt.blockers.size < attempt.shapes.size { return none }
+  attempt.own_name = @own_name_in_the_way(attempt.rank, attempt.shapes)
+  if attempt.own_name is some(own) and @verdicts[own] is :undecided { own } else { none }
+}
+
+fn Contest.is_in_the_way(self, rival: Int, rank: Int, shape: Shape) -> Bool {
+  @verdicts[rival] is :placed(other, _)
+    and shape.clashes(other, @entries[rank].gap_to(@entries[rival], @gap))
+}
+
+// Returns the most important of the feature's own names that's in the way of any of the shapes, or
+// that's undecided and may be.
+fn Contest.own_name_in_the_way(self, rank: Int, shapes: [Shape]) -> Int? {
+  var from = 0
+  loop {
+    own = @own_name_near(rank, @reaches[rank], from, rank)
+    if own == rank { return none }
+    if @verdicts[own] is :undecided or shapes.any(shape => @is_in_the_way(own, rank, shape)) {
+      return own
+    }
+
+    from = own + 1
+  }
 }
 
 // Returns the lowest rank in `from..below` that names the same feature as `rank` does, and may be
@@ -229,11 +257,11 @@ fn is_finished(attempt: Attempt) -> Bool {
 }
 
 fn verdict_of(take attempt: Attempt) -> Verdict {
-  Attempt { shapes, blockers, .. } = take attempt
+  Attempt { shapes, blockers, own_name, .. } = take attempt
   if shapes.get(blockers.size) is some(shape) {
     :placed(shape, blockers)
   } else {
-    :blocked(blockers)
+    :blocked(blockers, own_name)
   }
 }
 
@@ -248,7 +276,7 @@ fn Contest.record(edit self, rank: Int, take verdict: Verdict) {
     @entries[rank].positions(@region),
   )
   proved require if verdict is :placed(shape, _) { shape.has_text_within(@region) }
-  proved require if verdict is :blocked(blockers) { not blockers.is_empty() }
+  proved require if verdict is :blocked(blockers, _) { not blockers.is_empty() }
   claim settles(self, old self, rank)
 
   taken = space(verdict, @reaches[rank])
@@ -261,6 +289,6 @@ fn space(verdict: Verdict, reach: Rect) -> Rect? {
   match verdict {
     :undecided => reach
     :placed(shape, _) => shape.bounds
-    :blocked(_) | :misfit(_) | :needless => none
+    :blocked(_, _) | :misfit(_) | :needless => none
   }
 }

@@ -169,7 +169,7 @@ fn is_missing(contest: Contest, rank: Int, frame: Rect) -> Bool {
 fn is_left_off_sheet(contest: Contest, rank: Int, frame: Rect) -> Bool {
   entry = contest.entries[rank]
   if entry.sheet is some(own) {
-    return own == frame and contest.verdicts[rank] is :blocked(_) | :misfit(_)
+    return own == frame and contest.verdicts[rank] is :blocked(_, _) | :misfit(_)
   }
 
   has_repeats = entry.feature.repeat is not none and contest.verdicts[rank] is not :misfit(_)
@@ -188,11 +188,11 @@ fn reason_for(contest: Contest, rank: Int) -> Reason {
 
   match contest.verdicts[rank] {
     :placed(_, _) => :elsewhere
-    :blocked(blockers) => {
-      var ranks = blockers.sorted()
+    :blocked(blockers, own_name) => {
+      var ranks = copy blockers
+      if own_name is some(own) { ranks.push(own) }
+      ranks.sort()
       ranks.dedup()
-      prove every blocker in blockers { ranks.has(blocker) }
-      prove every kept in ranks { blockers.has(kept) and 0 <= kept < rank }
 
       // Several names of one feature may be in the way.
       :blocked(Set.of(ranks.map(blocker => contest.entries[blocker].feature.id)).keys())

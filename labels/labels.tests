@@ -117,6 +117,39 @@ test "an atlas with a repeated id or a missing font is refused" {
   expect Placer(strip([Feature { ..town("a", 1, 0, 0), font: "x" }])) fails :unknown_font("a", "x")
 }
 
+fn repeating_road(id: Str, from: Int, to: Int, apart: Length = 0) -> Feature {
+  Feature { ..named(id, :road(vertices([(from, 6), (to, 6)]))), repeat: Repeat { apart } }
+}
+
+// The first name is from 145 to 175. The repeat's one place is from 65 to 95, under the town's
+// name.
+test "a blocked repeat names its own feature if that's in its way too, and only then" {
+  town = town("t", 9, 58, 6)
+  expect sheet_alone(strip([town, repeating_road("r", 60, 260, 51)]), 1).left_off
+    == [LeftOff { id: "r", reason: :blocked(["t", "r"]) }]
+  expect sheet_alone(strip([town, repeating_road("r", 60, 260, 50)]), 1).left_off
+    == [LeftOff { id: "r", reason: :blocked(["t"]) }]
+}
+
+test "a label that's blocked by two names of one feature gives its id once" {
+  lane = Feature { ..named("lane", :road(vertices([(40, 6), (125, 6)]))), priority: -1 }
+  sheet = sheet_alone(strip([repeating_road("r", 0, 200), lane]), 1)
+  expect lefts(sheet) == "r@85 r@35"
+  expect sheet.left_off == [LeftOff { id: "lane", reason: :blocked(["r"]) }]
+}
+
+// The first name's places start at 67, 79 and 91, and the repeats' at 64 and 100.
+test "a blocked first name has repeats, and the whole map only lists it if they all fail" {
+  road = repeating_road("r", 58, 130)
+  blocked = LeftOff { id: "r", reason: :blocked(["t"]) }
+  var placer = Placer(strip([town("t", 9, 93, 6), road]))
+  expect lefts(placer.whole_map()) == "t@95 r@64" and placer.whole_map().left_off == []
+  expect placer.sheet(1, 1)?.left_off == [] and placer.sheet(2, 1)?.left_off == [blocked]
+
+  placer = Placer(strip([town("t", 9, 91, 6), road]))
+  expect lefts(placer.whole_map()) == "t@93" and placer.whole_map().left_off == [blocked]
+}
+
 test "repeats are refused by the number of sheets, however they're laid out" {
   lake = Feature { ..named("a", :area([band(0, 100)])), repeat: Repeat {} }
   (columns, rows, is_accepted) = each(

@@ -17,7 +17,7 @@ spec fn follows_rule(
       and reaches[rank].covers(shape.bounds)
       and are_blocked(verdicts, gap, rank, shapes, blockers)
       and is_clear(verdicts, reaches, gap, rank, shape)
-    (:blocked(blockers), :found(shapes)) =>
+    (:blocked(blockers, _), :found(shapes)) =>
       blockers.size == shapes.size and are_blocked(verdicts, gap, rank, shapes, blockers)
     (:misfit(given), :misfit(found)) => given == found
     (:needless, _) => true
@@ -46,14 +46,14 @@ spec fn is_clear(verdicts: [Verdict], reaches: [Rect], gap: Int, below: Int, sha
     match verdicts[rank] {
       :undecided => not are_near(shape.bounds, reaches[rank], gap)
       :placed(other, _) => not shape.collides(other, gap)
-      :blocked(_) | :misfit(_) | :needless => true
+      :blocked(_, _) | :misfit(_) | :needless => true
     }
   }
 }
 
 // What an attempt has found so far is true.
 spec fn is_sound(contest: Contest, attempt: Attempt) -> Bool {
-  Attempt { rank, shapes, blockers, checked } = attempt
+  Attempt { rank, shapes, blockers, checked, .. } = attempt
   0 <= checked <= rank < contest.verdicts.size
     and contest.verdicts[rank] is :undecided
     and not shapes.is_empty()

@@ -31,13 +31,15 @@ spec fn explains(contest: Contest, rank: Int, reason: Reason) -> Bool {
   entries = contest.entries
   0 <= rank < entries.size and match (contest.verdicts[rank], reason) {
     (:placed(_, _), :elsewhere) => true
-    (:blocked(blockers), :blocked(by)) => {
+    (:blocked(blockers, own_name), :blocked(by)) => {
       not by.is_empty()
         and (every blocker in blockers {
           0 <= blocker < rank and by.has(entries[blocker].feature.id)
         })
+        and (if own_name is not none { by.has(entries[rank].feature.id) })
         and every id in by {
-          any blocker in blockers { 0 <= blocker < rank and entries[blocker].feature.id == id }
+          (own_name is not none and id == entries[rank].feature.id)
+            or any blocker in blockers { 0 <= blocker < rank and entries[blocker].feature.id == id }
         }
     }
     (:misfit(found), :misfit(given)) => given == found
