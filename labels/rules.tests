@@ -1,9 +1,11 @@
 // Tries the rules of NOTES.md through the public interface, on crowded maps with many ties.
 import random
-import ./labels { Atlas, Cell, Feature, Font, Grid, Label, Placer, Rect, Sheet, Site, Vertex }
+import ./labels {
+  Atlas, Cell, Feature, Font, Grid, Label, LeftOff, Placer, Rect, Sheet, Site, Vertex,
+}
 import ./plain_geometry
-import ./plain_placer { Outcome, map_of, plain_points }
-import ./sample_maps { extreme_atlas, random_atlas }
+import ./plain_placer { Name, Outcome, frames_of, is_on, is_whole_in, map_of, plain_points }
+import ./sample_maps { extreme_atlas, extreme_repeating_atlas, random_atlas, repeating_atlas }
 
 fn whole_map(atlas: Atlas) -> Sheet {
   var placer = Placer(atlas)
@@ -24,9 +26,13 @@ fn feature_of(atlas: Atlas, id: Str) -> Feature {
 
 fn priority_of(atlas: Atlas, id: Str) -> Int { feature_of(atlas, id).priority }
 
+fn any_atlas(edit rng: random.Rng) -> Atlas {
+  if each(false, true) { repeating_atlas(edit rng) } else { random_atlas(edit rng) }
+}
+
 test "no two labels overlap" (seed: u32) {
   var rng = random.new(seed)
-  labels = whole_map(random_atlas(edit rng)).labels
+  labels = whole_map(any_atlas(edit rng)).labels
   for i, label in labels {
     for other in labels[..i] {
       expect not other.shape.pieces.any(piece => covers_some_of(label, piece.cell))
@@ -38,7 +44,8 @@ test "every kind of label takes its first free position, as a plain placer's doe
   var rng = random.new(seed)
   atlas = random_atlas(edit rng)
   all = whole_map(atlas)
-  for id, expected in plain_placer.outcomes(atlas) {
+  for name in plain_placer.outcomes(atlas) {
+    id = name.feature.id
     outcome: Outcome = if all.labels.first_where(it => it.id == id) is some(label) {
       :placed(label.shape)
     } else if all.left_off.first_where(it => it.id == id)?.reason is some(:blocked(by)) {
@@ -47,7 +54,7 @@ test "every kind of label takes its first free position, as a plain placer's doe
       :no_position
     }
 
-    expect outcome == expected
+    expect outcome == name.outcome
   }
 }
 
@@ -63,7 +70,7 @@ test "taking the less important features away changes nothing for the rest" (see
 
 test "a sheet is its part of the whole map, alone or after others, in any file order" (seed: u32) {
   var rng = random.new(seed)
-  atlas = random_atlas(edit rng)
+  atlas = any_atlas(edit rng)
   all = whole_map(atlas)
   var shuffled = copy atlas, order = [(1, 1), (2, 1), (3, 1), (1, 2), (2, 2), (3, 2)]
   rng.shuffle(edit shuffled.features)
@@ -75,18 +82,6 @@ test "a sheet is its part of the whole map, alone or after others, in any file o
     sheet = alone.sheet(column, row) else panic("no such sheet")
     expect sheet.labels == all.labels.filter(label => shows_in(label, sheet.frame))
     expect in_turn.sheet(column, row) == sheet
-  }
-}
-
-fn is_on(feature: Feature, frame: Rect) -> Bool {
-  page = plain_geometry.box(frame)
-  match feature.site {
-    :point(at, _) => frame.left <= at.x <= frame.right and frame.top <= at.y <= frame.bottom
-    :road(line) => plain_geometry.line_meets(plain_points(line), page)
-    :area(given) => {
-      rings = given.map(ring => plain_points(ring))
-      plain_geometry.shore_meets(rings, page) or plain_geometry.is_inside(page[0], rings)
-    }
   }
 }
 
@@ -122,6 +117,102 @@ test "each feature on a sheet is there once, with its label or a true reason" (s
       check_left_off(placer.sheet(column, row) else panic("no such sheet"), atlas, placed)
     }
   }
+}
+
+fn all_sheets(atlas: Atlas) -> List<Sheet> {
+  var placer = Placer(atlas)
+  frames_of(atlas).map(frame => {
+    placer.sheet(frame.right / frame.width(), frame.bottom / frame.height())
+      else panic("no such sheet")
+  })
+}
+
+fn labels_of(names: [Name]) -> List<Label> {
+  names.filter_map(name => {
+    :placed(shape) = name.outcome else return none
+    Label { id: name.feature.id, shape, is_repeat: name.sheet is not none }
+  })
+}
+
+// `whole` is where a first name's reason for having no position comes from, which is tested below.
+fn listing_of(name: Name, whole: Sheet) -> LeftOff {
+  id = name.feature.id
+  match name.outcome {
+    :placed(_) => LeftOff { id, reason: :elsewhere }
+    :blocked(by) => LeftOff { id, reason: :blocked(by) }
+    :no_position if name.sheet is not none => LeftOff { id, reason: :misfit(:no_room_on_sheet) }
+    :no_position => whole.left_off.first_where(it => it.id == id) else panic("it isn't listed")
+  }
+}
+
+test "with repeats, every sheet and the whole map are what a plain placer makes" (seed: u32) {
+  var rng = random.new(seed)
+  atlas = repeating_atlas(edit rng)
+  (names, all) = (plain_placer.outcomes(atlas), whole_map(atlas))
+  expect all.labels == labels_of(names)
+  unnamed = names.filter(name => {
+    name.sheet is none
+      and is_on(name.feature, all.frame)
+      and not all.labels.any(label => label.id == name.feature.id)
+  })
+
+  expect all.left_off == unnamed.map(name => listing_of(name, all))
+
+  for sheet in all_sheets(atlas) {
+    expect sheet.labels == all.labels.filter(label => shows_in(label, sheet.frame))
+    listed = names.filter(name => {
+      if name.sheet is some(frame) {
+        return frame == sheet.frame and name.outcome is not :placed(_)
+      }
+
+      is_on(name.feature, sheet.frame)
+        and not sheet.labels.any(label => label.id == name.feature.id)
+        and (name.feature.repeat is none or name.outcome is :no_position)
+    })
+
+    expect sheet.left_off == listed.map(name => listing_of(name, all))
+  }
+}
+
+test "each sheet that a repeating feature is on has one whole name, or else one reason" (
+  seed: u32,
+) {
+  var rng = random.new(seed)
+  atlas = repeating_atlas(edit rng)
+  for sheet in all_sheets(atlas) {
+    expect sheet.labels.all(label => not label.is_repeat or is_whole_in(label.shape, sheet.frame))
+    for feature in atlas.features {
+      if feature.repeat is none or not is_on(feature, sheet.frame) { continue }
+      whole = sheet.labels.count(it => it.id == feature.id and is_whole_in(it.shape, sheet.frame))
+      reasons = sheet.left_off.filter(it => it.id == feature.id).map(it => it.reason)
+      expect whole + reasons.size == 1 and not reasons.has(:elsewhere)
+    }
+  }
+}
+
+test "no two names of a feature are closer than it asks, or than the gap" (seed: u32) {
+  var rng = random.new(seed)
+  atlas = repeating_atlas(edit rng)
+  labels = whole_map(atlas).labels
+  for i, label in labels {
+    repeat = feature_of(atlas, label.id).repeat else continue
+    for other in labels[..i].filter(it => it.id == label.id) {
+      expect not plain_placer.are_closer_than(
+        label.shape,
+        other.shape,
+        max(repeat.apart, atlas.gap),
+      )
+    }
+  }
+}
+
+test "repeats change nothing for a first name that's at least as important" (seed: u32) {
+  var rng = random.new(seed)
+  atlas = repeating_atlas(edit rng)
+  top = atlas.features.filter_map(it => (try it.repeat).priority else it.priority).max() else return
+  plain = Atlas { ..atlas, features: atlas.features.map(it => Feature { ..it, repeat: none }) }
+  expect whole_map(atlas).labels.filter(it => not it.is_repeat and priority_of(atlas, it.id) >= top)
+    == whole_map(plain).labels.filter(it => priority_of(atlas, it.id) >= top)
 }
 
 // Returns the atlas with just this feature, in the middle of a map so large that no edge is near.
@@ -189,7 +280,7 @@ fn has_size_of(text: Str, cell: Cell, font: Font) -> Bool {
 
 test "a label is its feature's text, in its font, at its feature and on the map" (seed: u32) {
   var rng = random.new(seed)
-  atlas = random_atlas(edit rng)
+  atlas = any_atlas(edit rng)
   map = map_of(atlas)
   for label in whole_map(atlas).labels {
     feature = feature_of(atlas, label.id)
@@ -220,8 +311,8 @@ test "at the limits of every number, placing doesn't panic, and labels keep thei
   seed: u32,
 ) {
   var rng = random.new(seed)
-  for _ in 0..5 {
-    atlas = extreme_atlas(edit rng)
+  for round in 0..7 {
+    atlas = if round < 5 { extreme_atlas(edit rng) } else { extreme_repeating_atlas(edit rng) }
     font = atlas.fonts.get("plain") else panic("no such font")
     for label in whole_map(atlas).labels {
       expect label.shape.pieces.all(

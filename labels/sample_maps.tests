@@ -1,6 +1,6 @@
 // Makes small, crowded maps with many ties, and features that run over the edges.
 import random
-import ./labels { Atlas, Feature, Font, Grid, Site, Vertex, max_coordinate }
+import ./labels { Atlas, Feature, Font, Grid, Repeat, Site, Vertex, max_coordinate }
 
 const grid = Grid { columns: 3, rows: 2, sheet_width: 60, sheet_height: 50 }
 
@@ -74,6 +74,25 @@ pub fn random_atlas(edit rng: random.Rng) -> Atlas {
   Atlas { grid, gap: rng.below(3), fonts, features }
 }
 
+// Most of its roads and areas repeat, and some of them run across the map.
+pub fn repeating_atlas(edit rng: random.Rng) -> Atlas {
+  var atlas = random_atlas(edit rng)
+  atlas.features.truncate(12)
+  for edit feature in atlas.features {
+    if rng.chance(0.2) {
+      feature.site = :road([anywhere(edit rng), anywhere(edit rng)])
+    }
+
+    if feature.site is :point(_, _) or rng.chance(0.2) { continue }
+    feature.repeat = Repeat {
+      apart: rng.below([1, 10, 60, 200][rng.below(4)]),
+      priority: if rng.chance(0.5) { feature.priority - rng.below(3) } else { none },
+    }
+  }
+
+  atlas
+}
+
 // Returns a number that's tiny, at the limit or of any order of magnitude in between.
 fn any_size(edit rng: random.Rng, limit: Int) -> Int {
   match rng.below(4) {
@@ -122,4 +141,22 @@ pub fn extreme_atlas(edit rng: random.Rng) -> Atlas {
       site: sites[i],
     }),
   }
+}
+
+// Returns such a map cut into four sheets, on which the road and the area repeat.
+pub fn extreme_repeating_atlas(edit rng: random.Rng) -> Atlas {
+  var atlas = extreme_atlas(edit rng)
+  (width, height) = (atlas.grid.sheet_width, atlas.grid.sheet_height)
+  atlas.grid = Grid {
+    columns: 2,
+    rows: 2,
+    sheet_width: width.ceil_div(2),
+    sheet_height: height.ceil_div(2),
+  }
+
+  for edit feature in atlas.features[1..] {
+    feature.repeat = Repeat { apart: any_size(edit rng, 1_000_000), priority: Int.min_value() }
+  }
+
+  atlas
 }
