@@ -22,13 +22,13 @@ pub fn positions(outline: Outline, text: Str, font: Font, region: Rect) -> List<
     not result.is_empty() and every shape in result { shape.has_text_within(region) }
   }
 
-  whole = TextLine { text, width: font.measure(text) }
+  layouts = layouts_of(text, font)
   if not outline.meets(region) { fail Misfit.off_map }
 
   // The map's edge may be to blame, so the area is only too small if no part of it has room.
-  var shapes = positions_in(outline, whole, font, region)
+  var shapes = positions_in(outline, outline, layouts, font, region)
   if shapes.is_empty() and not region.covers(outline.bounds) {
-    shapes = positions_in(outline, whole, font, outline.bounds)
+    shapes = positions_in(outline, outline, layouts, font, outline.bounds)
   }
 
   if shapes.is_empty() { fail Misfit.area_too_small }
@@ -37,14 +37,56 @@ pub fn positions(outline: Outline, text: Str, font: Font, region: Rect) -> List<
   shapes
 }
 
-// Returns the positions on one line, and then those on two.
-fn positions_in(outline: Outline, whole: TextLine, font: Font, region: Rect) -> List<Shape> {
-  var shapes = blocks(outline, [whole], font.height, region)
-  if wrapped(whole.text, font) is some(lines) {
-    shapes.append(blocks(outline, lines, font.height, region))
+// What's worked out once for an area that's named on many sheets. `boxes` has the places that each
+// layout gets when the whole area is tried.
+pub type Survey { outline: Frozen<Outline>, boxes: List<List<Rect>> }
+
+pub fn Survey.new(take outline: Frozen<Outline>, text: Str, font: Font) -> Survey {
+  boxes = layouts_of(text, font)
+    .map(lines => boxes_in(outline, outline, lines, font.height, outline.bounds))
+  Survey { outline, boxes }
+}
+
+// Returns what `positions` does for a sheet that the area is on, or nothing where that would fail.
+// It only looks at the shore near the sheet.
+pub fn Survey.positions(self, text: Str, font: Font, frame: Rect) -> List<Shape> {
+  claim if succeeds {
+    every shape in result { shape.has_text_within(frame) }
   }
 
+  layouts = layouts_of(text, font)
+  var shapes = positions_in(@outline, @outline.cut_to(frame), layouts, font, frame)
+  if shapes.is_empty() {
+    for i, lines in layouts {
+      boxes = @boxes[i].filter(box => frame.covers(box))
+      shapes.append(roomiest_first(boxes, @outline, lines, font.height, @outline.bounds))
+    }
+  }
+
+  shapes.retain(shape => frame.covers(shape.bounds))
   shapes
+}
+
+// Returns the positions of each layout in turn. `near` is the outline, or the outline cut to the
+// region.
+fn positions_in(
+  outline: Outline,
+  near: Outline,
+  layouts: [List<TextLine>],
+  font: Font,
+  region: Rect,
+) -> List<Shape> {
+  layouts.flat_map(lines => {
+    boxes = boxes_in(outline, near, lines, font.height, region)
+    roomiest_first(boxes, near, lines, font.height, region)
+  })
+}
+
+// Returns the text on one line, and then on two if it can be broken.
+fn layouts_of(text: Str, font: Font) -> List<List<TextLine>> {
+  var layouts: List<List<TextLine>> = [[TextLine { text, width: font.measure(text) }]]
+  if wrapped(text, font) is some(lines) { layouts.push(lines.list()) }
+  layouts
 }
 
 // Breaks text at the space that makes it narrowest. Returns none if no space has text on both
@@ -69,21 +111,38 @@ fn wrapped(text: Str, font: Font) -> [TextLine; 2]? {
 
 fn widest(lines: [TextLine]) -> Int { lines.map(line => line.width).max() else panic("no lines") }
 
-// Returns the positions of these lines, centered one above the other.
-fn blocks(outline: Outline, lines: [TextLine], line_height: Int, region: Rect) -> List<Shape> {
+// Returns the places where these lines fit, one above the other.
+fn boxes_in(
+  outline: Outline,
+  near: Outline,
+  lines: [TextLine],
+  line_height: Int,
+  region: Rect,
+) -> List<Rect> {
   (width, height) = (widest(lines), lines.size * line_height)
   visible = outline.bounds.cut_to(region)
   fine_step = line_height.ceil_div(4)
   row_step = max(fine_step, visible.height() / rows_per_area)
   rows = outward(visible.top, visible.bottom - height, row_step)
-  var boxes = boxes_on(rows, outline, width, height, visible)
+  var boxes = boxes_on(rows, near, width, height, visible)
 
   // Rows that are far apart can miss most of the room, as in a small lake with a long outlet.
   if row_step > fine_step and Set.of(boxes.map(box => box.top)).size < enough_rows {
-    closer = rows_with_room(outline, width, height, fine_step, visible)
-    boxes.append(boxes_on(closer, outline, width, height, visible))
+    worth_trying = rows_worth_trying(outline, height, fine_step, visible)
+    closer = rows_with_room(worth_trying, near, width, height, visible)
+    boxes.append(boxes_on(closer, near, width, height, visible))
   }
 
+  boxes
+}
+
+fn roomiest_first(
+  boxes: [Rect],
+  outline: Outline,
+  lines: [TextLine],
+  line_height: Int,
+  region: Rect,
+) -> List<Shape> {
   // The sort is stable, so of those that are equally roomy the most central comes first.
   var ranked = boxes.map(box => (room_around(box, outline, region), box))
   ranked.sort_by(((room, _)) => -room)
@@ -106,17 +165,16 @@ fn boxes_on(rows: [Int], outline: Outline, width: Int, height: Int, visible: Rec
   boxes
 }
 
-// Returns the tops of some rows where a box fits, from the middle outward, if it fits on any at a
-// multiple of `step`.
+// Returns some of the rows where a box fits, from the middle outward, if it fits on any.
 fn rows_with_room(
+  rows: [Int],
   outline: Outline,
   width: Int,
   height: Int,
-  step: Int,
   visible: Rect,
 ) -> List<Int> {
   var found = List<Int>()
-  for batch in rows_worth_trying(outline, height, step, visible).chunks(rows_per_batch) {
+  for batch in rows.chunks(rows_per_batch) {
     nearby = outline.cut_to_band(batch[0], batch[batch.size - 1] + height)
     found.append(
       batch.filter(top => not roomy_spans(nearby, top, width, height, visible).is_empty())

@@ -186,3 +186,47 @@ test "wherever an area has room to spare, one of the positions is there" (seed: 
     }
   }
 }
+
+// The sheet's rows are at 1, 6, 11 and so on, and miss the lake. The whole area has one at 10.
+test "a survey keeps a place that's only found when the whole area is tried" {
+  lake = Frozen.of(Outline([box(0, 10, 40, 30), box(90, -2, 91, 42)]))
+  font = Font { height: 20, default_width: 10 }
+  frame = Rect { left: 0, top: 0, right: 50, bottom: 50 }
+  shapes = Survey(lake, "Tarn", font).positions("Tarn", font, frame)
+  expect shapes.map(shape => shape.bounds.top) == [10]
+  expect shapes == positions(lake, "Tarn", font, frame)
+}
+
+test "a survey gives a sheet the positions that it would have as the whole map" (seed: u32) {
+  var rng = random.new(seed), rings = List<List<Point>>()
+  size = [60, 200, 2000][rng.below(3)]
+  for _ in 0..rng.between(1, 3) {
+    (x, y) = (rng.below(size), rng.below(size))
+    var ring = List<Point>()
+    for _ in 0..rng.between(3, 7) { ring.push(Point { x: rng.below(size), y: rng.below(size) }) }
+    rings.push(
+      if rng.chance(0.5) {
+        ring
+      } else {
+        box(x, y, x + rng.between(10, 60), y + rng.between(8, 18))
+      }
+    )
+  }
+
+  (outline, font) = (Outline(rings), Font { height: 8, default_width: 5 })
+  survey = Survey(Frozen.of(outline), "a bc", font)
+  for _ in 0..6 {
+    (left, top) = (rng.below(size) - size / 4, rng.below(size) - size / 4)
+    frame = Rect {
+      left,
+      top,
+      right: left + rng.between(1, size),
+      bottom: top + rng.between(1, size),
+    }
+
+    if outline.meets(frame) {
+      expect survey.positions("a bc", font, frame)
+        == (positions(outline, "a bc", font, frame) catch _ { [] })
+    }
+  }
+}

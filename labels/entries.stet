@@ -8,11 +8,16 @@ import ./points
 import ./roads
 import ./shapes { Misfit, Shape }
 
+// A small feature is on at most this many sheets, and there may be too many of those to survey
+// each.
+const sheets_at_a_corner = 4
+
 pub type Entry {
   pub readonly feature: Frozen<Feature>,
   pub readonly font: Frozen<Font>,
   pub readonly sheet: Rect?,  // A repeat has the frame of its sheet, and a first name has none.
   trace: Trace,
+  survey: Survey? = none,
 }
   claim identical(@trace, trace_of(@feature.site)) and @trace.is_of(@feature.site)
 
@@ -21,6 +26,9 @@ type Trace =
   | point(at: Point, radius: Int)
   | road(line: Frozen<List<Point>>, outline: Frozen<Outline>)
   | area(Frozen<Outline>)
+
+// What the repeats of a large feature share, so that they needn't each go over all of it.
+type Survey = area(Frozen<areas.Survey>)
 
 // Makes the feature's first name.
 pub fn Entry.new(take feature: Feature, take font: Frozen<Font>) -> Entry {
@@ -32,7 +40,18 @@ pub fn Entry.new(take feature: Feature, take font: Frozen<Font>) -> Entry {
 }
 
 pub fn Entry.repeats_on(self, frames: [Rect]) -> List<Entry> {
-  frames.map(frame => Entry { ..self, sheet: frame })
+  survey = if frames.size > sheets_at_a_corner { @surveyed() } else { none }
+  frames.map(frame => Entry { ..self, sheet: frame, survey })
+}
+
+fn Entry.surveyed(self) -> Survey? {
+  match @trace {
+    :point(_, _) | :road(_, _) => none
+
+    // Text that can't be printed has no repeats.
+    :area(outline) =>
+      :area(Frozen.of(areas.Survey(outline, @feature.label, @font) catch _ { return none }))
+  }
 }
 
 pub fn Entry.priority(self) -> Int {
@@ -83,7 +102,8 @@ pub fn Entry.positions(self, region: Rect) -> Positions {
 
   if @sheet is some(frame) {
     if not region.covers(frame) { panic("a repeat's sheet isn't on the map") }
-    return :found(@shapes(frame) catch _ { return :misfit(:no_room_on_sheet) })
+    found = @shapes_on_sheet(frame) catch _ { [] }
+    return if found.is_empty() { :misfit(:no_room_on_sheet) } else { :found(found) }
   }
 
   shapes = @shapes(region) catch e {
@@ -95,6 +115,13 @@ pub fn Entry.positions(self, region: Rect) -> Positions {
   }
 
   :found(shapes)
+}
+
+fn Entry.shapes_on_sheet(self, frame: Rect) -> List<Shape> {
+  match @survey {
+    some(:area(survey)) => survey.positions(@feature.label, @font, frame)
+    none => @shapes(frame)
+  }
 }
 
 fn Entry.shapes(self, region: Rect) -> List<Shape> {

@@ -155,11 +155,44 @@ pub fn Outline.cut_to_band(self, top: Int, bottom: Int) -> Outline {
   Outline.of_edges(@edges_near(Rect { ..@bounds, top, bottom }), @bounds)
 }
 
+// Returns an outline that has the same spans and the same shore inside the rectangle. The rest of
+// the shore is replaced by walls just beyond the rectangle's sides.
+pub fn Outline.cut_to(self, rect: Rect) -> Outline {
+  // A stretch of shore that's all to the left only matters by whether a row crosses it an odd
+  // number of times, and that only depends on its ends.
+  var ends = List<Int>()
+  for edge in @edges_near(Rect { ..@bounds, left: rect.left, right: rect.left }) {
+    for end in [edge.upper, edge.lower] {
+      if end.x < rect.left { ends.push(end.y) }
+    }
+  }
+
+  // A long, slanting edge may have bounds that meet the rectangle, and still pass to one side of
+  // it.
+  var edges = List<Edge>()
+  for edge in @edges_near(rect) {
+    if rect.grown(1).meets_segment(edge.upper, edge.lower) {
+      edges.push(edge)
+    } else if edge.x_at(max(edge.upper.y, rect.top), :floor) < rect.left {
+      ends.extend([edge.upper.y, edge.lower.y])
+    }
+  }
+
+  ends.sort()
+  for pair in ends.chunks(2) {
+    (top, bottom) = (max(pair[0], rect.top), min(pair[1], rect.bottom))
+    if top < bottom { edges.push(Edge.upright(rect.left - 1, top, bottom)) }
+  }
+
+  edges.push(Edge.upright(rect.right + 1, rect.top, rect.bottom))
+  Outline.of_edges(edges, @bounds)
+}
+
 // Returns, from the top down, each y at which the part of the area that's in the rectangle may have
 // a corner. It leaves out places where edges cross each other.
 pub fn Outline.bends(self, rect: Rect) -> List<Int> {
   var bends: List<Int> = [rect.top, rect.bottom]
-  for edge in @edges {
+  for edge in @edges_near(Rect { ..@bounds, top: rect.top, bottom: rect.bottom }) {
     bends.extend([edge.upper.y, edge.lower.y])
     for x in [rect.left, rect.right] {
       if edge.y_at(x) is some(y) { bends.push(y) }
@@ -174,6 +207,10 @@ pub fn Outline.bends(self, rect: Rect) -> List<Int> {
 
 fn Edge.between(a: Point, b: Point) -> Edge {
   if a.y <= b.y { Edge { upper: a, lower: b } } else { Edge { upper: b, lower: a } }
+}
+
+fn Edge.upright(x: Int, top: Int, bottom: Int) -> Edge {
+  Edge { upper: Point { x, y: top }, lower: Point { x, y: bottom } }
 }
 
 fn Edge.bounds(self) -> Rect { Rect.at(@upper).joined(Rect.at(@lower)) }
@@ -198,8 +235,6 @@ fn Edge.span_within(self, top: Int, bottom: Int) -> Span {
   }
 
   (from, to) = (max(@upper.y, top), min(@lower.y, bottom))
-  Span {
-    left: min(@x_at(from, :floor), @x_at(to, :floor)),
-    right: max(@x_at(from, :ceiling), @x_at(to, :ceiling)),
-  }
+  (leftmost, rightmost) = if @upper.x <= @lower.x { (from, to) } else { (to, from) }
+  Span { left: @x_at(leftmost, :floor), right: @x_at(rightmost, :ceiling) }
 }

@@ -74,3 +74,33 @@ test "all of a span is inside, even if rings cross themselves and each other" (s
     }
   }
 }
+
+fn spans_within(outline: Outline, rect: Rect, top: Int, bottom: Int) -> List<Span> {
+  outline.spans(top, bottom)
+    .map(span => Span { left: max(span.left, rect.left), right: min(span.right, rect.right) })
+    .filter(span => span.left < span.right)
+}
+
+// The points are on a coarse lattice, so that many are exactly on the rectangle's sides.
+test "an outline that's cut to a rectangle has the same spans there" (seed: u32) {
+  var rng = random.new(seed), rings = List<List<Point>>()
+  for _ in 0..rng.between(1, 3) {
+    var ring = List<Point>()
+    for _ in 0..rng.between(3, 9) {
+      ring.push(Point { x: rng.below(9) * 4, y: rng.below(9) * 2 })
+    }
+
+    rings.push(ring)
+  }
+
+  whole = Outline(rings)
+  for _ in 0..10 {
+    (left, top) = (rng.between(-2, 32), rng.between(-2, 16))
+    rect = Rect { left, top, right: left + rng.between(1, 12), bottom: top + rng.between(1, 6) }
+    part = whole.cut_to(rect)
+    for y in rect.top..rect.bottom {
+      bottom = rng.between(y + 1, rect.bottom)
+      expect spans_within(part, rect, y, bottom) == spans_within(whole, rect, y, bottom)
+    }
+  }
+}
