@@ -28,7 +28,7 @@ type Trace =
   | area(Frozen<Outline>)
 
 // What the repeats of a large feature share, so that they needn't each go over all of it.
-type Survey = area(Frozen<areas.Survey>)
+type Survey = road(Frozen<roads.Survey>) | area(Frozen<areas.Survey>)
 
 // Makes the feature's first name.
 pub fn Entry.new(take feature: Feature, take font: Frozen<Font>) -> Entry {
@@ -46,7 +46,8 @@ pub fn Entry.repeats_on(self, frames: [Rect]) -> List<Entry> {
 
 fn Entry.surveyed(self) -> Survey? {
   match @trace {
-    :point(_, _) | :road(_, _) => none
+    :point(_, _) => none
+    :road(line, outline) => :road(Frozen.of(roads.Survey(line, outline)))
 
     // Text that can't be printed has no repeats.
     :area(outline) =>
@@ -119,6 +120,7 @@ pub fn Entry.positions(self, region: Rect) -> Positions {
 
 fn Entry.shapes_on_sheet(self, frame: Rect) -> List<Shape> {
   match @survey {
+    some(:road(survey)) => survey.positions(@feature.label, @font, frame)
     some(:area(survey)) => survey.positions(@feature.label, @font, frame)
     none => @shapes(frame)
   }

@@ -43,7 +43,8 @@ pub fn Outline.new(rings: [List<Point>]) -> Outline {
   Outline.of_edges(edges, bounds)
 }
 
-// A road's outline isn't closed, so it has no inside. Only ask it what it `crosses`.
+// A road's outline isn't closed, so it has no inside. Only ask it where it runs. Its edges are in
+// the road's order.
 pub fn Outline.along(road: [Point]) -> Outline {
   claim every i in 1..road.size { has_edge(result.edges, road[i - 1], road[i]) }
 
@@ -90,6 +91,13 @@ fn Outline.edges_near(self, rect: Rect) -> List<Edge> {
   }
 
   near
+}
+
+// Returns a range of indexes that has every edge whose bounds meet the rectangle, unless none does.
+pub fn Outline.range_near(self, rect: Rect) -> (Int, Int)? {
+  first = try @runs.find_where(run => run.meets(rect))
+  last = try @runs.find_last_where(run => run.meets(rect))
+  (first * edges_per_run, min((last + 1) * edges_per_run, @edges.size))
 }
 
 // Whether any edge is in the rectangle or on its edge.

@@ -1,6 +1,7 @@
 // Positions along a road. Each letter is centered on the road, and turned to follow it.
 import ./fonts { Font, Letter }
 import ./geometry { Cell, Point, Rect }
+import ./outlines { Outline }
 import ./shapes { Misfit, Piece, Shape }
 import ./tracks { Track, Vector }
 
@@ -19,6 +20,10 @@ pub fn reach(road: [Point], width: Int, height: Int) -> Rect {
 
 data Name { letters: List<Letter>, width: F64, height: F64 }
 
+fn Name.new(text: Str, font: Font) -> Name {
+  Name { width: F64(font.measure(text)), letters: font.letters(text), height: F64(font.height) }
+}
+
 data Candidate { shape: Shape, cost: F64 }
 
 // The places that fit so far, and the reason to give if none does.
@@ -30,11 +35,10 @@ spec fn Search.is_within(self, region: Rect) -> Bool {
 
 // Returns the positions that are on the map, preferring those that are straight and central.
 pub fn positions(road: [Point], text: Str, font: Font, region: Rect) -> List<Shape> {
-  width = F64(font.measure(text))
+  name = Name(text, font)
   stretches = tracks.within(road, region)
   if stretches.is_empty() { fail Misfit.off_map }
 
-  name = Name { letters: font.letters(text), width, height: F64(font.height) }
   positions_on(stretches, name, region) catch misfit {
     // The map's edge may be to blame, so the road is only at fault if no part of it will do.
     bounds = Rect.around(road)
@@ -43,8 +47,39 @@ pub fn positions(road: [Point], text: Str, font: Font, region: Rect) -> List<Sha
   }
 }
 
-// Fails with `off_map` if the letters fit somewhere, but only by leaving the region.
-fn positions_on(stretches: [Track], name: Name, region: Rect) -> List<Shape> {
+// What's worked out once for a road that's named on many sheets.
+pub type Survey { road: Frozen<List<Point>>, outline: Frozen<Outline>, whole: List<Track> }
+
+pub fn Survey.new(take road: Frozen<List<Point>>, take outline: Frozen<Outline>) -> Survey {
+  whole = tracks.within(road, outline.bounds)
+  Survey { road, outline, whole }
+}
+
+// Returns what `positions` does for a sheet, and fails when it does, though maybe for another
+// reason. It only sets letters near the sheet.
+pub fn Survey.positions(self, text: Str, font: Font, frame: Rect) -> List<Shape> {
+  name = Name(text, font)
+  (from, to) = @outline.range_near(frame) else fail Misfit.off_map
+  stretches = tracks.within(@road[from..=to], frame)
+  if stretches.is_empty() { fail Misfit.off_map }
+
+  positions_on(stretches, name, frame) catch misfit {
+    if misfit is :off_map { fail misfit }
+
+    // A place that's tried for a bend starts within 1.5 widths and 4.5 heights of it.
+    near = frame.grown(2 * font.measure(text) + 8 * font.height)
+    positions_on(@whole, name, frame, near)
+  }
+}
+
+// Fails with `off_map` if the letters fit somewhere, but only by leaving the region. With
+// `bends_in`, closer places are only tried around the bends in that rectangle.
+fn positions_on(
+  stretches: [Track],
+  name: Name,
+  region: Rect,
+  bends_in: Rect? = none,
+) -> List<Shape> {
   claim if succeeds {
     not result.is_empty() and every shape in result { shape.has_text_within(region) }
   }
@@ -65,7 +100,8 @@ fn positions_on(stretches: [Track], name: Name, region: Rect) -> List<Shape> {
     for track in stretches {
       invariant search.is_within(region)
 
-      search.try_places(track, offsets_near_bends(track, width, fine_step), name, region)
+      bends = if bends_in is some(rect) { track.distances_in(rect) } else { track.distances }
+      search.try_places(track, offsets_near_bends(track, bends, width, fine_step), name, region)
     }
   }
 
@@ -103,11 +139,11 @@ fn offsets(limit: F64, step: F64) -> List<F64> {
 
 // Returns the multiples of `step` that put the name on a bend or just clear of one. Further from
 // the bends, the road is no straighter.
-fn offsets_near_bends(track: Track, width: F64, step: F64) -> List<F64> {
+fn offsets_near_bends(track: Track, bends: [F64], width: F64, step: F64) -> List<F64> {
   limit = (track.length() - width) / 2.0
   steps = (width / 2.0 / step).ceil().to_int() else panic("a name is only a few steps wide")
   var offsets = List<F64>()
-  for distance in track.distances {
+  for distance in bends {
     nearest = ((distance - track.length() / 2.0) / step).round()
     for i in -(steps + 2)..=(steps + 2) {
       offset = (nearest + F64(i)) * step

@@ -251,3 +251,49 @@ test "the smallest letters are in reach, in any direction" {
     }
   }
 }
+
+fn check_survey(road: [Point], font: Font, frames: [Rect]) {
+  survey = Survey(Frozen.of(copy road), Frozen.of(Outline.along(road)))
+  for frame in frames {
+    expect (survey.positions("A 12", font, frame) catch _ { [] })
+      == (positions(road, "A 12", font, frame) catch _ { [] })
+  }
+}
+
+// Sheets are hardly larger than the name, so that many only get a place when the whole road is
+// tried.
+test "a survey gives a sheet the positions that it would have as the whole map" (seed: u32) {
+  var rng = random.new(seed), road: List<Point> = [Point { x: 0, y: 0 }]
+  for i in 0..[3, 30, 600][rng.below(3)] {
+    stride = if rng.chance(0.1) { 60 } else { 8 }
+    road.push(Point {
+      x: road[i].x + rng.between(-stride / 2, stride),
+      y: road[i].y + rng.between(-stride, stride) / 2,
+    })
+  }
+
+  var frames = List<Rect>()
+  for _ in 0..8 {
+    near = road[rng.below(road.size)]
+    (left, top) = (near.x - rng.below(40), near.y - rng.below(30))
+    frames.push(Rect {
+      left,
+      top,
+      right: left + rng.between(20, 90),
+      bottom: top + rng.between(10, 60),
+    })
+  }
+
+  check_survey(road, Font { height: 6, default_width: 5 }, frames)
+}
+
+// The straight is only just long enough, and sheets of different widths try different places on it.
+test "a survey keeps a place that's only found when the whole road is tried" {
+  var road: List<Point> = [Point { x: 0, y: 500 }]
+  add_hairpins(edit road, 300, 100)
+  road.push(Point { x: 30_260, y: 500 })
+  add_hairpins(edit road, 300, 100)
+  frames =
+    List.filled_by(20, i => Rect { left: 29_900, top: 0, right: 30_300 + 10 * i, bottom: 1000 })
+  check_survey(road, Font { height: 100, default_width: 60 }, frames)
+}

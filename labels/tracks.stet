@@ -39,6 +39,17 @@ pub fn Track.point_at(self, distance: F64) -> Vector {
   between(@points[next - 1], @points[next], (distance - before) / (after - before))
 }
 
+// Returns how far along the track each of its points in the rectangle is.
+pub fn Track.distances_in(self, rect: Rect) -> List<F64> {
+  (left, top, right, bottom) = (F64(rect.left), F64(rect.top), F64(rect.right), F64(rect.bottom))
+  var distances = List<F64>()
+  for i, point in @points {
+    if left <= point.x <= right and top <= point.y <= bottom { distances.push(@distances[i]) }
+  }
+
+  distances
+}
+
 fn Track.extend_to(edit self, point: Vector) {
   distance = @length() + point.minus(@points[@points.size - 1]).length()
   if distance > @length() {
