@@ -5,6 +5,7 @@ import json
 import math
 import os
 import random
+import resource
 import subprocess
 from collections import defaultdict
 from xml.etree import ElementTree
@@ -128,6 +129,54 @@ def long_river():
     assert all(5000 <= x < 8100 and 100 * pool[0] <= y <= 100 * pool[-1] for x, y in corners(piece))
 
 
+def cpu_seconds():
+    usage = resource.getrusage(resource.RUSAGE_CHILDREN)
+    return usage.ru_utime + usage.ru_stime
+
+
+def check_repeats(sheets):
+    for sheet in sheets:
+        left, top, right, bottom = sheet["frame"]
+        whole = [
+            label
+            for label in sheet["labels"]
+            if all(left <= x <= right and top <= y <= bottom for piece in label["pieces"] for x, y in corners(piece))
+        ]
+        assert all(label in whole for label in sheet["labels"] if "repeat" in label)
+        assert len(whole) + len(sheet["left_off"]) == 1, sheet
+
+
+# Its ragged shore is on each of the outer sheets. On some of those, it leaves no room for the name.
+def repeated_sea():
+    count, size, far = 200_000, 10_000, 200_000
+    along = range(0, far, far * 4 // count)
+    depths = [int(4900 + 4900 * math.sin(at / 30_000)) + rng.randrange(100) for at in along]
+    north = [[size + at * 9 // 10, depth] for at, depth in zip(along, depths)]
+    east = [[far - y, x] for x, y in north]
+    shore = north + east + [[far - x, far - y] for x, y in north + east]
+    save([feature(0, 0, "North Sea", area=[shore], repeat={})], columns=20, rows=20, sheet_width=size, sheet_height=size)
+
+    before = cpu_seconds()
+    sheets = place()
+    assert cpu_seconds() - before < 60
+    check_repeats(sheets)
+    assert all(sheet["labels"] for sheet in sheets if 1 < sheet["column"] < 20 and 1 < sheet["row"] < 20)
+    assert {left["reason"] for sheet in sheets for left in sheet["left_off"]} == {"no_room_on_sheet"}
+    assert place("20,7") == [sheets[6 * 20 + 19]]
+
+
+# Each repeat is pushed along by the one before it, so the last sheet depends on all the others.
+def most_sheets():
+    columns, width, apart = 100_000, 3000, 2600
+    road = [[0, 150], [columns * width, 150]]
+    save([feature(0, 0, "A12", road=road, repeat={"apart": apart})], columns=columns, rows=1, sheet_width=width, sheet_height=300)
+    sheets = place()
+    check_repeats(sheets)
+    starts = sorted({label["pieces"][0]["corner"][0] for sheet in sheets for label in sheet["labels"]})
+    assert len(starts) > columns / 2 and all(b - a >= 3 * 170 + apart for a, b in zip(starts, starts[1:]))
+    assert place(f"{columns},1") == sheets[-1:]
+
+
 def largest_numbers():
     far, top = 10**12, 2**63 - 1
     features = [
@@ -152,6 +201,8 @@ crowded_map()
 long_chain()
 one_pile()
 long_river()
+repeated_sea()
+most_sheets()
 largest_numbers()
 if os.path.exists("/dev/full"):
     lost_output()
