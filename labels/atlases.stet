@@ -53,14 +53,22 @@ pub fn outranks(a: Feature, b: Feature) -> Bool {
   a.priority > b.priority or (a.priority == b.priority and a.id < b.id)
 }
 
-// Higher priorities come first, and equal ones go by id. No id is repeated.
+// Higher priorities come first, and equal ones go by id. No id is repeated. They're all first
+// names, and none is outranked by its own repeats.
 pub spec fn is_ranked(entries: [Entry]) -> Bool {
   every rank, entry in entries {
-    every earlier in entries[..rank] {
+    is_first_name(entry) and every earlier in entries[..rank] {
       (a, b) = (earlier.feature, entry.feature)
       a.id != b.id and a.priority >= b.priority and if a.priority == b.priority { a.id < b.id }
     }
   }
+}
+
+spec fn is_first_name(entry: Entry) -> Bool {
+  entry.sheet is none
+    and if entry.feature.repeat is some(repeat) and repeat.priority is some(priority) {
+      priority <= entry.feature.priority
+    }
 }
 
 // The entry is one of the atlas's features, with the font that it names.
@@ -97,7 +105,10 @@ pub fn ranked_entries(atlas: Atlas) -> List<Entry> fails AtlasError {
   for at, feature in atlas.features {
     invariant entries.size == at
     invariant every i in 0..at { identical(entries[i].feature, atlas.features[i]) }
-    invariant every entry in entries { ids.has(entry.feature.id) and is_from(entry, atlas) }
+    invariant every entry in entries {
+      ids.has(entry.feature.id) and is_from(entry, atlas) and is_first_name(entry)
+    }
+
     invariant every i, entry in entries {
       every earlier in entries[..i] { earlier.feature.id != entry.feature.id }
     }

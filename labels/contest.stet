@@ -7,8 +7,8 @@
 // way are decided, and those in their way, however far that leads. Every verdict is kept.
 part proofs/contest
 
-import ./entries { Entry, Positions }
-import ./families { Family, families_of }
+import ./entries { Entry, Positions, are_kin, least_space }
+import ./families { Family, are_names_of, families_of }
 import ./geometry { Rect, are_near }
 import ./shapes { Misfit, Shape }
 import ./space_index { SpaceIndex }
@@ -44,9 +44,7 @@ pub type Contest {
   claim @spaces.size() == @entries.size and @reach_index.size() == @entries.size
   claim every rank, reach in @reaches { @reach_index.rect_of(rank) == reach }
   claim every rank, entry in @entries { @reaches[rank] == entry.reach() }
-  claim every rank, entry in @entries {
-    if entry.sheet is none { entry.feature.site.is_within(@reaches[rank]) }
-  }
+  claim every rank, entry in @entries { entry.is_reached_by(@reaches[rank]) }
   claim every rank, verdict in @verdicts { @spaces.rect_of(rank) == space(verdict, @reaches[rank]) }
   claim every verdict in @verdicts {
     if verdict is :placed(shape, _) { shape.has_text_within(@region) }
@@ -56,7 +54,22 @@ pub type Contest {
   }
   claim every rank, verdict in @verdicts {
     verdict is :undecided
-      or follows_rule(@verdicts, @reaches, @gap, rank, verdict, @entries[rank].positions(@region))
+      or follows_rule(
+        @entries,
+        @verdicts,
+        @reaches,
+        @gap,
+        rank,
+        verdict,
+        @entries[rank].positions(@region),
+      )
+  }
+  claim every rank, verdict in @verdicts {
+    verdict is :undecided or is_tried(@entries, @verdicts, rank) == (verdict is not :needless)
+  }
+  claim every id, family in @families { are_names_of(family.ranks, id, @entries) }
+  claim every _, family in @families {
+    every i, rank in family.ranks { family.space_at(i) == space(@verdicts[rank], @reaches[rank]) }
   }
 
 // A label that's partway through its positions. The one being tried is `shapes[blockers.size]`, and
@@ -101,6 +114,9 @@ pub fn Contest.decide(edit self, rank: Int) {
 
 // Returns the rank of the feature's first name, which has to be decided before its repeats.
 fn Contest.first_name_of(self, rank: Int) -> Int {
+  claim 0 <= result <= rank
+  claim if @entries[rank].sheet is not none { result == first_rank(@entries, rank) }
+
   if @entries[rank].sheet is none { rank } else { @family_of(rank).ranks[0] }
 }
 
@@ -202,6 +218,9 @@ fn Contest.advance(self, edit attempt: Attempt) -> Int? {
     0 <= rival < attempt.rank and @verdicts[rival] is :undecided
   } else {
     is_finished(attempt)
+      and if attempt.blockers.size == attempt.shapes.size and attempt.own_name is some(own) {
+        is_own_blocker(@entries, @verdicts, @gap, attempt.rank, attempt.shapes, own)
+      }
   }
 
   while not is_finished(attempt) {
@@ -233,8 +252,16 @@ fn Contest.is_in_the_way(self, rival: Int, rank: Int, shape: Shape) -> Bool {
 // Returns the most important of the feature's own names that's in the way of any of the shapes, or
 // that's undecided and may be.
 fn Contest.own_name_in_the_way(self, rank: Int, shapes: [Shape]) -> Int? {
+  claim if result is some(own) {
+    0 <= own < rank
+      and (@verdicts[own] is :undecided
+        or is_own_blocker(@entries, @verdicts, @gap, rank, shapes, own))
+  }
+
   var from = 0
   loop {
+    invariant from >= 0
+
     own = @own_name_near(rank, @reaches[rank], from, rank)
     if own == rank { return none }
     if @verdicts[own] is :undecided or shapes.any(shape => @is_in_the_way(own, rank, shape)) {
@@ -248,6 +275,18 @@ fn Contest.own_name_in_the_way(self, rank: Int, shapes: [Shape]) -> Int? {
 // Returns the lowest rank in `from..below` that names the same feature as `rank` does, and may be
 // too close to `rect`. Returns `below` if there's none.
 fn Contest.own_name_near(self, rank: Int, rect: Rect, from: Int, below: Int) -> Int {
+  claim result == below
+    or (from <= result < below
+      and 0 <= result < @entries.size
+      and are_kin(@entries[rank], @entries[result]))
+  claim every other, entry in @entries {
+    if from <= other < result
+        and are_kin(@entries[rank], entry)
+        and space(@verdicts[other], @reaches[other]) is some(held) {
+      not are_near(rect, held, least_space(@entries[rank], entry, @gap))
+    }
+  }
+
   repeat = @entries[rank].feature.repeat else return below
   @family_of(rank).first_meeting(rect.grown(max(@gap, repeat.apart)), from, below)
 }
@@ -267,7 +306,9 @@ fn verdict_of(take attempt: Attempt) -> Verdict {
 
 fn Contest.record(edit self, rank: Int, take verdict: Verdict) {
   proved require 0 <= rank < @entries.size and @verdicts[rank] is :undecided
+  proved require is_tried(@entries, @verdicts, rank) == (verdict is not :needless)
   proved require follows_rule(
+    @entries,
     @verdicts,
     @reaches,
     @gap,
@@ -281,7 +322,11 @@ fn Contest.record(edit self, rank: Int, take verdict: Verdict) {
 
   taken = space(verdict, @reaches[rank])
   @spaces.put(rank, taken)
-  if edit @families.get(@entries[rank].feature.id) is some(family) { family.put(rank, taken) }
+  feature = @entries[rank].feature
+  if feature.repeat is not none and edit @families.get(feature.id) is some(family) {
+    family.put(rank, taken)
+  }
+
   @verdicts[rank] = verdict
 }
 

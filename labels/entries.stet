@@ -20,6 +20,7 @@ pub type Entry {
   survey: Survey? = none,
 }
   claim identical(@trace, trace_of(@feature.site)) and @trace.is_of(@feature.site)
+  claim if @sheet is none { @survey is none } else { @feature.repeat is not none }
 
 // A site in a form that's quick to ask about, since every sheet that it's near will ask.
 type Trace =
@@ -40,6 +41,14 @@ pub fn Entry.new(take feature: Feature, take font: Frozen<Font>) -> Entry {
 }
 
 pub fn Entry.repeats_on(self, frames: [Rect]) -> List<Entry> {
+  require @feature.repeat is not none
+  claim result.size == frames.size
+  claim every i, repeat in result {
+    repeat.sheet == frames[i]
+      and identical(repeat.feature, @feature)
+      and identical(repeat.font, @font)
+  }
+
   survey = if frames.size > sheets_at_a_corner { @surveyed() } else { none }
   frames.map(frame => Entry { ..self, sheet: frame, survey })
 }
@@ -63,13 +72,27 @@ pub fn Entry.priority(self) -> Int {
   }
 }
 
-// Returns the least space between this name and another.
-pub fn Entry.gap_to(self, other: Entry, gap: Size) -> Size {
-  if @feature.repeat is some(repeat) and @feature.id == other.feature.id {
-    max(gap, repeat.apart)
+// They're two names of a feature that repeats.
+pub spec fn are_kin(a: Entry, b: Entry) -> Bool {
+  a.feature.repeat is not none and b.feature.repeat is not none and a.feature.id == b.feature.id
+}
+
+// Every name needs the gap, and those of one feature need `apart` too.
+pub spec fn least_space(a: Entry, b: Entry, gap: Int) -> Int {
+  if are_kin(a, b) and a.feature.repeat is some(repeat) and repeat.apart > gap {
+    repeat.apart
   } else {
     gap
   }
+}
+
+// Returns the least space between this name and another.
+pub fn Entry.gap_to(self, other: Entry, gap: Size) -> Size {
+  claim result == least_space(self, other, gap)
+
+  repeat = @feature.repeat else return gap
+  is_own = other.feature.repeat is not none and other.feature.id == @feature.id
+  if is_own { max(gap, repeat.apart) } else { gap }
 }
 
 pub type Positions = found(List<Shape>) | misfit(Misfit)
@@ -77,9 +100,16 @@ pub type Positions = found(List<Shape>) | misfit(Misfit)
 // Returns a rectangle that covers every position of the name. It's much quicker to work out than
 // the positions are.
 pub fn Entry.reach(self) -> Rect {
-  claim if @sheet is none { @feature.site.is_within(result) }
+  claim @is_reached_by(result)
 
   if @sheet is some(frame) { @feature_reach().cut_to(frame) } else { @feature_reach() }
+}
+
+// A first name's reach covers its feature, and a repeat's is a part of its sheet.
+pub spec fn Entry.is_reached_by(self, reach: Rect) -> Bool {
+  frame = @sheet else return @feature.site.is_within(reach)
+  frame.covers(reach)
+    and if frame.left <= frame.right and frame.top <= frame.bottom { reach.meets(frame) }
 }
 
 fn Entry.feature_reach(self) -> Rect {
@@ -119,6 +149,10 @@ pub fn Entry.positions(self, region: Rect) -> Positions {
 }
 
 fn Entry.shapes_on_sheet(self, frame: Rect) -> List<Shape> {
+  claim if succeeds {
+    every shape in result { shape.has_text_within(frame) }
+  }
+
   match @survey {
     some(:road(survey)) => survey.positions(@feature.label, @font, frame)
     some(:area(survey)) => survey.positions(@feature.label, @font, frame)

@@ -24,12 +24,29 @@ internal spec fn Grid.is_block(
     and rect.bottom == bottom * @sheet_height
 }
 
+// The frame is that of one of the block's sheets.
+internal spec fn Grid.has_sheet(self, block: Rect, frame: Rect) -> Bool {
+  any column in block.left..block.right {
+    any row in block.top..block.bottom { @is_block(frame, column, row, column + 1, row + 1) }
+  }
+}
+
+// Returns the block of all the sheets.
+internal fn Grid.all_sheets(self) -> Rect {
+  Rect { left: 0, top: 0, right: @columns, bottom: @rows }
+}
+
 pub fn Grid.region(self) -> Rect {
   Rect { left: 0, top: 0, right: @columns * @sheet_width, bottom: @rows * @sheet_height }
 }
 
 // Returns the part of the map that a block shows, whose sides are measured in sheets.
 internal fn Grid.frame_around(self, block: Rect) -> Rect {
+  claim @is_block(result, block.left, block.top, block.right, block.bottom)
+  claim every frame: Rect {
+    if @has_sheet(block, frame) { result.covers(frame) }
+  }
+
   Rect {
     left: block.left * @sheet_width,
     top: block.top * @sheet_height,

@@ -6,8 +6,8 @@ pub module
 part proofs/labels
 
 import ./atlases
-import ./contest { Contest, contests_agree, continues, labels_are_clear, start_alike }
-import ./entries { Entry }
+import ./contest { Contest, contests_agree, continues, first_rank, labels_are_clear, start_alike }
+import ./entries { Entry, least_space }
 import ./features { site_that_shows_is_near }
 import ./fonts
 import ./geometry
@@ -59,6 +59,7 @@ pub type Reason =
 pub type Placer { pub readonly grid: Grid, contest: Contest }
   claim @grid.is_block(@contest.region, 0, 0, @grid.columns, @grid.rows)
   claim repeats.is_lined_up(@contest.entries)
+  claim repeats.has_all_repeats(@contest.entries, @grid)
 
 pub fn Placer.new(atlas: Atlas) -> Placer fails AtlasError {
   claim if succeeds {
@@ -67,12 +68,21 @@ pub fn Placer.new(atlas: Atlas) -> Placer fails AtlasError {
 
   claim if succeeds {
     every feature in atlas.features {
-      any entry in result.contest.entries { identical(entry.feature, feature) }
+      any entry in result.contest.entries {
+        entry.sheet is none and identical(entry.feature, feature)
+      }
     }
   }
 
   claim if succeeds {
     every entry in result.contest.entries { atlases.is_from(entry, atlas) }
+  }
+
+  claim if succeeds {
+    identical(
+      result.contest.entries,
+      repeats.with_repeats(atlases.ranked_entries(atlas), atlas.grid),
+    )
   }
 
   entries = repeats.with_repeats(atlases.ranked_entries(atlas), atlas.grid)
@@ -87,39 +97,108 @@ pub fn Placer.sheet(edit self, column: Int, row: Int) -> Sheet? {
     @grid.is_block(sheet.frame, column - 1, row - 1, column, row)
       and is_on_map(sheet, @contest.region)
       and accounts_for_features(sheet, @contest)
+      and accounts_for_repeats(sheet, @contest)
+      and has_labels_of(sheet, @contest)
   }
 
   frame = try @grid.frame(column, row)
+  prove @grid.is_block(frame, column - 1, row - 1, column, row)
+  prove @grid.has_sheet(@grid.all_sheets(), frame)
   near = decide_near(edit @contest, frame)
-  listed = near.filter(rank => is_left_off_sheet(@contest, rank, frame))
-  Sheet { frame, labels: labels_in(@contest, near, frame), left_off: reasons_for(@contest, listed) }
+  sheet_of(@contest, near, frame)
 }
 
 // Returns all the sheets laid together. It only lists the features that have no name at all.
 pub fn Placer.whole_map(edit self) -> Sheet {
   claim continues(@contest, old @contest)
   claim result.frame == @contest.region and is_on_map(result, @contest.region)
-  claim accounts_for_features(result, @contest)
+  claim accounts_for_features(result, @contest) and has_labels_of(result, @contest)
 
   frame = @grid.region()
   near = decide_near(edit @contest, frame)
-  labels = labels_in(@contest, near, frame)
-  repeated = Set.of(labels.filter_map(label => if label.is_repeat { label.id } else { none }))
+  whole_map_of(@contest, near, frame)
+}
+
+fn sheet_of(contest: Contest, near: [Int], frame: Rect) -> Sheet {
+  require frame.left < frame.right and frame.top < frame.bottom
+  proved require are_decided_near(contest, near, frame)
+  proved require repeats.is_lined_up(contest.entries)
+  proved require every first in contest.entries {
+    if first.sheet is none
+        and first.feature.repeat is not none
+        and first.feature.site.shows_in(frame) {
+      any repeat in contest.entries {
+        repeat.sheet == frame and identical(repeat.feature, first.feature)
+      }
+    }
+  }
+
+  claim result.frame == frame and has_labels_of(result, contest)
+  claim accounts_for_features(result, contest) and accounts_for_repeats(result, contest)
+
+  listed = near.filter(rank => is_left_off_sheet(contest, rank, frame))
+  sheet = Sheet {
+    frame,
+    labels: labels_in(contest, near, frame),
+    left_off: reasons_for(contest, listed),
+  }
+
+  prove lists_what_it_should(sheet, contest, near)
+  prove every rank, entry in contest.entries {
+    if entry.sheet == frame and entry.feature.site.shows_in(frame) {
+      names_or_lists(sheet, entry.feature.id)
+    }
+  } by {
+    repeat_is_accounted_for(sheet, contest, near, rank)
+  }
+
+  prove every rank, entry in contest.entries {
+    if entry.sheet is none and entry.feature.repeat is none and entry.feature.site.shows_in(frame) {
+      mentions(sheet.labels, sheet.left_off, entry.feature.id)
+    }
+  } by {
+    site_that_shows_is_near(entry.feature.site, frame, contest.reaches[rank])
+  }
+
+  prove accounts_for_repeats(sheet, contest)
+  sheet
+}
+
+fn whole_map_of(contest: Contest, near: [Int], frame: Rect) -> Sheet {
+  require frame.left < frame.right and frame.top < frame.bottom
+  proved require are_decided_near(contest, near, frame)
+  claim result.frame == frame and has_labels_of(result, contest)
+  claim accounts_for_features(result, contest)
+
+  labels = labels_in(contest, near, frame)
+  repeated = Set.of(labels.filter(label => label.is_repeat).map(label => label.id))
   listed = near.filter(rank => {
-    entry = @contest.entries[rank]
-    entry.sheet is none and is_missing(@contest, rank, frame) and not repeated.has(entry.feature.id)
+    entry = contest.entries[rank]
+    entry.sheet is none and is_missing(contest, rank, frame) and not repeated.has(entry.feature.id)
   })
 
-  Sheet { frame, labels, left_off: reasons_for(@contest, listed) }
+  left_off = reasons_for(contest, listed)
+  prove every id in repeated {
+    any label in labels { label.id == id }
+  }
+
+  prove every rank, entry in contest.entries {
+    if entry.sheet is none and entry.feature.site.shows_in(frame) {
+      mentions(labels, left_off, entry.feature.id)
+    }
+  } by {
+    site_that_shows_is_near(entry.feature.site, frame, contest.reaches[rank])
+    prove near.has(rank)
+    prove listed.has(rank) or repeated.has(entry.feature.id) or shows(contest, rank, frame)
+  }
+
+  Sheet { frame, labels, left_off }
 }
 
 // Decides every label that could touch the frame, and returns their ranks in order.
 fn decide_near(edit contest: Contest, frame: Rect) -> List<Int> {
   claim continues(contest, old contest)
-  claim every rank in result { contest.has_decided(rank) }
-  claim every rank, reach in contest.reaches {
-    if reach.meets(frame) { result.has(rank) }
-  }
+  claim are_decided_near(contest, result, frame)
 
   near = contest.ranks_near(frame)
   for at, rank in near {
@@ -146,7 +225,18 @@ fn labels_in(contest: Contest, ranks: [Int], frame: Rect) -> List<Label> {
   }
 
   var labels = List<Label>()
-  for rank in ranks {
+  for at, rank in ranks {
+    invariant every label in labels {
+      label.shape.overlaps(frame)
+        and any done in 0..contest.entries.size { is_label_of(contest, done, label) }
+    }
+
+    invariant every done in ranks[..at] {
+      if contest.shape_of(done) is some(shape) and shape.overlaps(frame) {
+        labels.has(label_for(contest.entries[done], shape))
+      }
+    }
+
     if contest.verdicts[rank] is :placed(shape, _) and shape.touches(frame) {
       labels.push(label_for(contest.entries[rank], shape))
     }
@@ -161,12 +251,25 @@ fn label_for(entry: Entry, take shape: Shape) -> Label {
 
 // Whether the feature is in the frame, while this name of it isn't.
 fn is_missing(contest: Contest, rank: Int, frame: Rect) -> Bool {
+  require frame.left < frame.right and frame.top < frame.bottom
+  claim if shows(contest, rank, frame) {
+    not result
+  } else if contest.entries[rank].feature.site.shows_in(frame) {
+    result
+  }
+
   if contest.verdicts[rank] is :placed(shape, _) and shape.touches(frame) { return false }
   contest.entries[rank].lies_on(frame)
 }
 
 // A sheet that tried for a repeat says what became of that, and not of the first name.
 fn is_left_off_sheet(contest: Contest, rank: Int, frame: Rect) -> Bool {
+  claim if result {
+    may_be_listed(contest, rank, frame)
+  } else {
+    not must_be_listed(contest, rank, frame)
+  }
+
   entry = contest.entries[rank]
   if entry.sheet is some(own) {
     return own == frame and contest.verdicts[rank] is :blocked(_, _) | :misfit(_)
@@ -177,6 +280,10 @@ fn is_left_off_sheet(contest: Contest, rank: Int, frame: Rect) -> Bool {
 }
 
 fn reasons_for(contest: Contest, ranks: [Int]) -> List<LeftOff> {
+  claim result.size == ranks.size and every i, rank in ranks {
+    explains(contest, rank, result[i].reason) and result[i].id == contest.entries[rank].feature.id
+  }
+
   ranks.map(rank => LeftOff {
     id: contest.entries[rank].feature.id,
     reason: reason_for(contest, rank),
@@ -193,11 +300,33 @@ fn reason_for(contest: Contest, rank: Int) -> Reason {
       if own_name is some(own) { ranks.push(own) }
       ranks.sort()
       ranks.dedup()
+      prove every blocker in blockers { ranks.has(blocker) }
+      prove if own_name is some(own) { ranks.has(own) }
+      prove every kept in ranks {
+        (blockers.has(kept) or own_name == kept) and 0 <= kept < rank
+      }
 
-      // Several names of one feature may be in the way.
-      :blocked(Set.of(ranks.map(blocker => contest.entries[blocker].feature.id)).keys())
+      ids = ranks.map(blocker => contest.entries[blocker].feature.id)
+      prove every kept in ranks { ids.has(contest.entries[kept].feature.id) }
+      prove every id in ids {
+        any kept in ranks { contest.entries[kept].feature.id == id }
+      }
+
+      prove if own_name is some(own) {
+        contest.entries[own].feature.id == contest.entries[rank].feature.id
+      }
+
+      :blocked(each_once(ids))
     }
     :misfit(misfit) => :misfit(misfit)
     :undecided | :needless => panic("a label that wasn't tried is listed as left off")
   }
+}
+
+// Several names of one feature may be in a label's way.
+fn each_once(ids: [Text]) -> List<Text> {
+  claim (every id in ids { result.has(id) }) and every id in result { ids.has(id) }
+  claim every i, id in result { not result[..i].has(id) }
+
+  Set.of(ids).keys()
 }

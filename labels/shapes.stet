@@ -7,7 +7,7 @@ pub type Mark = text(Text) | symbol
 pub data Piece { mark: Mark, cell: Cell }
 
 pub type Shape { pub readonly pieces: List<Piece>, pub readonly bounds: Rect }
-  claim every piece in @pieces { is_within(piece.cell, @bounds) }
+  claim not @pieces.is_empty() and every piece in @pieces { is_within(piece.cell, @bounds) }
 
 // Why a label has no position, even on a map with no other labels.
 pub type Misfit =
@@ -47,6 +47,20 @@ internal proof fn colliding_shapes_are_near(a: Shape, b: Shape, gap: Int) {
   claim if a.collides(b, gap) { are_near(a.bounds, b.bounds, gap) }
 }
 
+internal proof fn wider_gap_collides_too(a: Shape, b: Shape, gap: Int, wider: Int) {
+  claim if gap <= wider and a.collides(b, gap) { a.collides(b, wider) }
+
+  prove every mine in a.pieces {
+    every theirs in b.pieces {
+      if gap <= wider and collide(mine.cell, theirs.cell, gap) {
+        collide(mine.cell, theirs.cell, wider)
+      }
+    }
+  } by {
+    geometry.wider_gap_collides(mine.cell, theirs.cell, gap, wider)
+  }
+}
+
 internal proof fn colliding_is_mutual(a: Shape, b: Shape, gap: Int) {
   about a.collides(b, gap)
   claim a.collides(b, gap) == b.collides(a, gap)
@@ -75,6 +89,12 @@ internal proof fn overlapping_shape_is_near(shape: Shape, rect: Rect) {
   claim if shape.overlaps(rect) and rect.left <= rect.right and rect.top <= rect.bottom {
     shape.bounds.meets(rect)
   }
+}
+
+internal proof fn covered_shape_overlaps(shape: Shape, rect: Rect) {
+  claim if rect.covers(shape.bounds) { shape.overlaps(rect) }
+
+  geometry.cell_within_overlaps(shape.pieces[0].cell, rect)
 }
 
 // Some point inside the label would be printed on a sheet with this frame.

@@ -3,6 +3,7 @@ part of contest
 
 // A label takes its first position that no more important label is in the way of.
 spec fn follows_rule(
+  entries: [Entry],
   verdicts: [Verdict],
   reaches: [Rect],
   gap: Int,
@@ -15,40 +16,104 @@ spec fn follows_rule(
     (:placed(shape, blockers), :found(shapes)) => blockers.size < shapes.size
       and shape == shapes[blockers.size]
       and reaches[rank].covers(shape.bounds)
-      and are_blocked(verdicts, gap, rank, shapes, blockers)
-      and is_clear(verdicts, reaches, gap, rank, shape)
-    (:blocked(blockers, _), :found(shapes)) =>
-      blockers.size == shapes.size and are_blocked(verdicts, gap, rank, shapes, blockers)
+      and are_blocked(entries, verdicts, gap, rank, shapes, blockers)
+      and is_clear(entries, verdicts, reaches, gap, rank, rank, shape)
+    (:blocked(blockers, own_name), :found(shapes)) => blockers.size == shapes.size
+      and are_blocked(entries, verdicts, gap, rank, shapes, blockers)
+      and if own_name is some(own) { is_own_blocker(entries, verdicts, gap, rank, shapes, own) }
     (:misfit(given), :misfit(found)) => given == found
-    (:needless, _) => true
+    (:needless, _) => true  // `is_tried` says when.
     else => false
+  }
+}
+
+// The rank of the most important name of the same feature.
+pub spec fn first_rank(entries: [Entry], rank: Int) -> Int {
+  opaque
+
+  claim if 0 <= rank < entries.size and entries[rank].feature.repeat is not none {
+    0 <= result <= rank
+      and are_kin(entries[result], entries[rank])
+      and every earlier in 0..result { not are_kin(entries[earlier], entries[rank]) }
+  }
+
+  if not (0 <= rank < entries.size) { return rank }
+  entries.find_where(entry => are_kin(entry, entries[rank])) else rank
+}
+
+// A first name is always tried. A repeat is if its first name is blocked, or is placed and isn't
+// wholly on the repeat's sheet. It's none until that's known.
+pub spec fn is_tried(entries: [Entry], verdicts: [Verdict], rank: Int) -> Bool? {
+  if not (0 <= rank < entries.size and entries.size == verdicts.size) { return none }
+  frame = entries[rank].sheet else return true
+  first = first_rank(entries, rank)
+  if not (0 <= first < rank) { return none }
+  match verdicts[first] {
+    :undecided | :needless => none
+    :misfit(_) => false
+    :blocked(_, _) => true
+    :placed(shape, _) => not frame.covers(shape.bounds)
   }
 }
 
 // Each of the first shapes collides with its blocker, which is placed and more important.
 spec fn are_blocked(
+  entries: [Entry],
   verdicts: [Verdict],
   gap: Int,
   rank: Int,
   shapes: [Shape],
   blockers: [Int],
 ) -> Bool {
-  blockers.size <= shapes.size and rank <= verdicts.size and every i, blocker in blockers {
-    0 <= blocker < rank
-      and verdicts[blocker] is :placed(other, _)
-      and shapes[i].collides(other, gap)
-  }
+  blockers.size <= shapes.size
+    and 0 <= rank < verdicts.size
+    and entries.size == verdicts.size
+    and every i, blocker in blockers {
+      0 <= blocker < rank
+        and verdicts[blocker] is :placed(other, _)
+        and shapes[i].collides(other, least_space(entries[rank], entries[blocker], gap))
+    }
 }
 
-// No rank below `below` collides with the shape, or can once it's decided.
-spec fn is_clear(verdicts: [Verdict], reaches: [Rect], gap: Int, below: Int, shape: Shape) -> Bool {
-  below <= verdicts.size and below <= reaches.size and every rank in 0..below {
-    match verdicts[rank] {
-      :undecided => not are_near(shape.bounds, reaches[rank], gap)
-      :placed(other, _) => not shape.collides(other, gap)
-      :blocked(_, _) | :misfit(_) | :needless => true
+// `own` is a more important name of the same feature, and collides with one of the shapes.
+spec fn is_own_blocker(
+  entries: [Entry],
+  verdicts: [Verdict],
+  gap: Int,
+  rank: Int,
+  shapes: [Shape],
+  own: Int,
+) -> Bool {
+  0 <= own < rank < verdicts.size
+    and entries.size == verdicts.size
+    and are_kin(entries[rank], entries[own])
+    and verdicts[own] is :placed(other, _)
+    and any shape in shapes {
+      shape.collides(other, least_space(entries[rank], entries[own], gap))
     }
-  }
+}
+
+// No rank below `below` collides with this shape of `rank`, or can once it's decided.
+spec fn is_clear(
+  entries: [Entry],
+  verdicts: [Verdict],
+  reaches: [Rect],
+  gap: Int,
+  rank: Int,
+  below: Int,
+  shape: Shape,
+) -> Bool {
+  0 <= below <= rank < verdicts.size
+    and reaches.size == verdicts.size
+    and entries.size == verdicts.size
+    and every rival in 0..below {
+      needed = least_space(entries[rank], entries[rival], gap)
+      match verdicts[rival] {
+        :undecided => not are_near(shape.bounds, reaches[rival], needed)
+        :placed(other, _) => not shape.collides(other, needed)
+        :blocked(_, _) | :misfit(_) | :needless => true
+      }
+    }
 }
 
 // What an attempt has found so far is true.
@@ -56,13 +121,22 @@ spec fn is_sound(contest: Contest, attempt: Attempt) -> Bool {
   Attempt { rank, shapes, blockers, checked, .. } = attempt
   0 <= checked <= rank < contest.verdicts.size
     and contest.verdicts[rank] is :undecided
+    and is_tried(contest.entries, contest.verdicts, rank) == true
     and not shapes.is_empty()
     and (every shape in shapes {
       contest.reaches[rank].covers(shape.bounds) and shape.has_text_within(contest.region)
     })
-    and are_blocked(contest.verdicts, contest.gap, rank, shapes, blockers)
+    and are_blocked(contest.entries, contest.verdicts, contest.gap, rank, shapes, blockers)
     and (blockers.size == shapes.size
-      or is_clear(contest.verdicts, contest.reaches, contest.gap, checked, shapes[blockers.size]))
+      or is_clear(
+        contest.entries,
+        contest.verdicts,
+        contest.reaches,
+        contest.gap,
+        rank,
+        checked,
+        shapes[blockers.size],
+      ))
 }
 
 // No verdict has changed, and each new label is within its reach.
@@ -114,35 +188,42 @@ pub spec fn start_alike(a: Contest, b: Contest, count: Int) -> Bool {
     and every rank in 0..count { identical(a.entries[rank], b.entries[rank]) }
 }
 
+pub spec fn end_alike(a: Contest, b: Contest, rank: Int) -> Bool {
+  if a.has_decided(rank) and b.has_decided(rank) {
+    a.shape_of(rank) == b.shape_of(rank)
+      and (a.verdicts[rank] is :blocked(_, _)) == (b.verdicts[rank] is :blocked(_, _))
+  }
+}
+
 // Whether and where a label is placed depends on the more important labels and nothing else.
 pub proof fn contests_agree(a: Contest, b: Contest, rank: Int) {
-  claim if start_alike(a, b, rank + 1) and a.has_decided(rank) and b.has_decided(rank) {
-    a.shape_of(rank) == b.shape_of(rank)
-  }
+  claim if start_alike(a, b, rank + 1) { end_alike(a, b, rank) }
 
   decreases rank
 
   if not (start_alike(a, b, rank + 1) and a.has_decided(rank) and b.has_decided(rank)) { return }
-  prove every earlier in 0..rank {
-    if a.has_decided(earlier) and b.has_decided(earlier) {
-      a.shape_of(earlier) == b.shape_of(earlier)
-    }
-  } by {
-    contests_agree(a, b, earlier)
-  }
-
+  prove every earlier in 0..rank { end_alike(a, b, earlier) } by { contests_agree(a, b, earlier) }
+  both_try_or_neither(a, b, rank)
+  if a.verdicts[rank] is :needless { return }
   tries_no_further(a, b, rank)
   tries_no_further(b, a, rank)
+}
+
+proof fn both_try_or_neither(a: Contest, b: Contest, rank: Int) {
+  require start_alike(a, b, rank + 1), a.has_decided(rank), b.has_decided(rank)
+  require every earlier in 0..rank { end_alike(a, b, earlier) }
+  claim (a.verdicts[rank] is :needless) == (b.verdicts[rank] is :needless)
+
+  if a.entries[rank].sheet is none { return }
+  prove first_rank(a.entries, rank) == first_rank(b.entries, rank)
+  prove end_alike(a, b, first_rank(a.entries, rank))
 }
 
 // What's clear in one contest can't be blocked in the other.
 proof fn tries_no_further(a: Contest, b: Contest, rank: Int) {
   require start_alike(a, b, rank + 1), a.has_decided(rank), b.has_decided(rank)
-  require every earlier in 0..rank {
-    if a.has_decided(earlier) and b.has_decided(earlier) {
-      a.shape_of(earlier) == b.shape_of(earlier)
-    }
-  }
+  require every earlier in 0..rank { end_alike(a, b, earlier) }
+  require b.verdicts[rank] is not :needless
 
   claim if a.verdicts[rank] is :placed(_, mine) {
     b.verdicts[rank] is :placed(_, theirs) and theirs.size <= mine.size
@@ -155,7 +236,7 @@ pub proof fn labels_are_clear(a: Contest, earlier: Int, b: Contest, later: Int) 
       and start_alike(a, b, earlier + 1)
       and a.shape_of(earlier) is some(first)
       and b.shape_of(later) is some(second) {
-    not second.collides(first, b.gap)
+    not second.collides(first, least_space(b.entries[later], b.entries[earlier], b.gap))
   }
 
   contests_agree(a, b, earlier)

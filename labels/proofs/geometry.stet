@@ -29,6 +29,23 @@ internal spec fn collide(a: Cell, b: Cell, gap: Int) -> Bool {
     or are_apart_on(a, b, -b.down.y, b.down.x, gap))
 }
 
+internal proof fn wider_gap_collides(a: Cell, b: Cell, gap: Int, wider: Int) {
+  claim if gap <= wider and collide(a, b, gap) { collide(a, b, wider) }
+
+  narrower_gap_is_apart(a, b, 1, 0, gap, wider)
+  narrower_gap_is_apart(a, b, 0, 1, gap, wider)
+  narrower_gap_is_apart(a, b, -a.along.y, a.along.x, gap, wider)
+  narrower_gap_is_apart(a, b, -a.down.y, a.down.x, gap, wider)
+  narrower_gap_is_apart(a, b, -b.along.y, b.along.x, gap, wider)
+  narrower_gap_is_apart(a, b, -b.down.y, b.down.x, gap, wider)
+}
+
+proof fn narrower_gap_is_apart(a: Cell, b: Cell, x: Int, y: Int, gap: Int, wider: Int) {
+  claim if gap <= wider and are_apart_on(a, b, x, y, wider) { are_apart_on(a, b, x, y, gap) }
+
+  scaled(gap, 0, wider, max(x, -x) + max(y, -y))
+}
+
 internal spec fn is_within(cell: Cell, rect: Rect) -> Bool {
   rect.left <= lowest(cell, 1, 0)
     and highest(cell, 1, 0) <= rect.right
@@ -232,6 +249,15 @@ internal proof fn cell_that_shows_overlaps(cell: Cell, rect: Rect) {
   }
 }
 
+internal proof fn cell_within_overlaps(cell: Cell, rect: Rect) {
+  claim if is_within(cell, rect) { cell.overlaps(rect) }
+
+  // Its center shows.
+  prove if is_within(cell, rect) { is_in(cell, Spot { along: 1, down: 1, of: 2 }, rect) }
+
+  cell_that_shows_overlaps(cell, rect)
+}
+
 // Measured along any axis, the point is strictly within the cell's extent, and within the
 // rectangle's.
 proof fn shared_on_axis(cell: Cell, spot: Spot, rect: Rect, x: Int, y: Int) {
@@ -278,6 +304,23 @@ spec fn passes_in(from: Point, to: Point, share: Share, rect: Rect) -> Bool {
 internal spec fn segment_shows_in(from: Point, to: Point, frame: Rect) -> Bool {
   opaque
   any share: Share { passes_in(from, to, share, frame) }
+}
+
+internal proof fn segment_shows_in_larger(from: Point, to: Point, frame: Rect, larger: Rect) {
+  claim if segment_shows_in(from, to, frame) and larger.covers(frame) {
+    segment_shows_in(from, to, larger)
+  }
+
+  prove every share: Share {
+    if passes_in(from, to, share, frame) and larger.covers(frame) {
+      passes_in(from, to, share, larger)
+    }
+  } by {
+    scaled(larger.left, 0, frame.left, share.of)
+    scaled(frame.right, 0, larger.right, share.of)
+    scaled(larger.top, 0, frame.top, share.of)
+    scaled(frame.bottom, 0, larger.bottom, share.of)
+  }
 }
 
 // The frame meets the segment's bounds, and isn't all on one side of its line.

@@ -5,6 +5,33 @@ spec fn is_label_of(contest: Contest, rank: Int, label: Label) -> Bool {
   contest.shape_of(rank) is some(shape) and label == label_for(contest.entries[rank], shape)
 }
 
+// `near` has every label that could touch the frame, and they're all decided.
+spec fn are_decided_near(contest: Contest, near: [Int], frame: Rect) -> Bool {
+  (every rank in near { contest.has_decided(rank) }) and every rank, reach in contest.reaches {
+    if reach.meets(frame) { near.has(rank) }
+  }
+}
+
+spec fn shows(contest: Contest, rank: Int, frame: Rect) -> Bool {
+  contest.shape_of(rank) is some(shape) and shape.overlaps(frame)
+}
+
+// The sheet has decided every label that could touch it, and has just those that do.
+spec fn has_labels_of(sheet: Sheet, contest: Contest) -> Bool {
+  (every rank, reach in contest.reaches {
+    if reach.meets(sheet.frame) { contest.has_decided(rank) }
+  })
+    and (every label in sheet.labels {
+      label.shape.overlaps(sheet.frame)
+        and any rank in 0..contest.entries.size { is_label_of(contest, rank, label) }
+    })
+    and every rank, entry in contest.entries {
+      if contest.shape_of(rank) is some(shape) and shape.overlaps(sheet.frame) {
+        sheet.labels.has(label_for(entry, shape))
+      }
+    }
+}
+
 // The edge of the map cuts no label's text.
 spec fn is_on_map(sheet: Sheet, region: Rect) -> Bool {
   every label in sheet.labels { label.shape.has_text_within(region) }
@@ -13,13 +40,96 @@ spec fn is_on_map(sheet: Sheet, region: Rect) -> Bool {
 // Each feature that's on the sheet has its label there or is listed, and every reason is true.
 spec fn accounts_for_features(sheet: Sheet, contest: Contest) -> Bool {
   (every entry in contest.entries {
-    if entry.feature.site.shows_in(sheet.frame) {
+    if entry.sheet is none and entry.feature.site.shows_in(sheet.frame) {
       mentions(sheet.labels, sheet.left_off, entry.feature.id)
     }
   })
     and every left_off in sheet.left_off {
       any rank in 0..contest.entries.size { is_true_of(contest, rank, left_off, sheet.frame) }
     }
+}
+
+// Each repeating feature that's on the sheet has its whole name there, or is listed.
+spec fn accounts_for_repeats(sheet: Sheet, contest: Contest) -> Bool {
+  every entry in contest.entries {
+    if entry.sheet is none
+        and entry.feature.repeat is not none
+        and entry.feature.site.shows_in(sheet.frame) {
+      names_or_lists(sheet, entry.feature.id)
+    }
+  }
+}
+
+spec fn names_or_lists(sheet: Sheet, id: Str) -> Bool {
+  (any label in sheet.labels { label.id == id and sheet.frame.covers(label.shape.bounds) })
+    or any listed in sheet.left_off { listed.id == id and listed.reason is not :elsewhere }
+}
+
+// The name isn't on the sheet, and isn't some other sheet's repeat.
+spec fn may_be_listed(contest: Contest, rank: Int, frame: Rect) -> Bool {
+  0 <= rank < contest.entries.size
+    and not shows(contest, rank, frame)
+    and if contest.entries[rank].sheet is some(own) { own == frame }
+}
+
+spec fn must_be_listed(contest: Contest, rank: Int, frame: Rect) -> Bool {
+  if not (0 <= rank < contest.entries.size) { return false }
+  (entry, verdict) = (contest.entries[rank], contest.verdicts[rank])
+  if entry.sheet is some(own) {
+    return own == frame and verdict is :blocked(_, _) | :misfit(_)
+  }
+
+  (entry.feature.repeat is none or verdict is :misfit(_))
+    and entry.feature.site.shows_in(frame)
+    and not shows(contest, rank, frame)
+}
+
+spec fn lists_what_it_should(sheet: Sheet, contest: Contest, near: [Int]) -> Bool {
+  every rank in near {
+    if must_be_listed(contest, rank, sheet.frame) {
+      any listed in sheet.left_off {
+        listed.id == contest.entries[rank].feature.id and explains(contest, rank, listed.reason)
+      }
+    }
+  }
+}
+
+// A sheet's repeat is placed or listed, or else it's needless, and then the first name is.
+proof fn repeat_is_accounted_for(sheet: Sheet, contest: Contest, near: [Int], rank: Int) {
+  require sheet.frame.left < sheet.frame.right and sheet.frame.top < sheet.frame.bottom
+  require repeats.is_lined_up(contest.entries), are_decided_near(contest, near, sheet.frame)
+  require has_labels_of(sheet, contest), lists_what_it_should(sheet, contest, near)
+  require 0 <= rank < contest.entries.size and contest.entries[rank].sheet == sheet.frame
+  require contest.entries[rank].feature.site.shows_in(sheet.frame)
+  claim names_or_lists(sheet, contest.entries[rank].feature.id)
+
+  spec frame = sheet.frame
+  prove contest.reaches[rank].meets(frame) and frame.covers(contest.reaches[rank])
+  prove near.has(rank) and contest.has_decided(rank)
+  if contest.verdicts[rank] is :placed(shape, _) {
+    shapes.covered_shape_overlaps(shape, frame)
+    prove sheet.labels.has(label_for(contest.entries[rank], shape))
+    return
+  }
+
+  if contest.verdicts[rank] is not :needless {
+    prove must_be_listed(contest, rank, frame)
+    return
+  }
+
+  spec first = first_rank(contest.entries, rank)
+  prove 0 <= first < rank and contest.has_decided(first)
+  prove first_rank(contest.entries, first) == first
+  prove contest.entries[first].sheet is none
+  prove identical(contest.entries[first].feature, contest.entries[rank].feature)
+  if contest.verdicts[first] is :placed(shape, _) {
+    shapes.covered_shape_overlaps(shape, frame)
+    prove sheet.labels.has(label_for(contest.entries[first], shape))
+    return
+  }
+
+  site_that_shows_is_near(contest.entries[first].feature.site, frame, contest.reaches[first])
+  prove near.has(first) and must_be_listed(contest, first, frame)
 }
 
 spec fn mentions(labels: [Label], left_off: [LeftOff], id: Str) -> Bool {
@@ -50,7 +160,7 @@ spec fn explains(contest: Contest, rank: Int, reason: Reason) -> Bool {
 spec fn is_true_of(contest: Contest, rank: Int, left_off: LeftOff, frame: Rect) -> Bool {
   explains(contest, rank, left_off.reason)
     and contest.entries[rank].feature.id == left_off.id
-    and not (contest.shape_of(rank) is some(shape) and shape.overlaps(frame))
+    and may_be_listed(contest, rank, frame)
 }
 
 spec fn have_same_map(a: Placer, b: Placer) -> Bool {
@@ -74,8 +184,48 @@ fn order_of_features_is_ignored(atlas: Atlas, reordered: Atlas) -> ProofOnly<Boo
   claim if succeeds { result }
 
   (a, b) = (Placer(atlas), Placer(reordered))
-  proof atlases.ranking_is_unique(a.contest.entries, b.contest.entries)
+  proof atlases.ranking_is_unique(atlases.ranked_entries(atlas), atlases.ranked_entries(reordered))
   proof_only(have_same_map(a, b))
+}
+
+spec fn keep_apart(a: Label, b: Label, entries: [Entry]) -> Bool {
+  every entry in entries {
+    if a.id == entry.feature.id
+        and b.id == entry.feature.id
+        and entry.feature.repeat is some(repeat) {
+      not a.shape.collides(b.shape, repeat.apart)
+    }
+  }
+}
+
+// The labels of two ranks have the gap between them, and `apart` if they're of one feature.
+proof fn ranks_keep_their_distance(a: Contest, i: Int, b: Contest, j: Int) {
+  require a.entries.size == b.entries.size, start_alike(a, b, a.entries.size)
+  require repeats.is_lined_up(a.entries)
+  require 0 <= i < a.entries.size, 0 <= j < a.entries.size
+  claim if i != j and a.shape_of(i) is some(mine) and b.shape_of(j) is some(theirs) {
+    not mine.collides(theirs, a.gap)
+      and keep_apart(label_for(a.entries[i], mine), label_for(b.entries[j], theirs), a.entries)
+  }
+
+  if i == j { return }
+  mine = a.shape_of(i) else return
+  theirs = b.shape_of(j) else return
+  labels_are_clear(a, i, b, j)
+  labels_are_clear(b, j, a, i)
+  spec needed = least_space(a.entries[i], a.entries[j], a.gap)
+  prove every entry in a.entries {
+    if entry.feature.id == a.entries[i].feature.id {
+      identical(entry.feature, a.entries[i].feature)
+    }
+  }
+
+  prove needed == least_space(a.entries[j], a.entries[i], a.gap)
+  prove not mine.collides(theirs, needed)
+  shapes.wider_gap_collides_too(mine, theirs, a.gap, needed)
+  if a.entries[i].feature.repeat is some(repeat) {
+    shapes.wider_gap_collides_too(mine, theirs, repeat.apart, needed)
+  }
 }
 
 type Request = sheet(column: Int, row: Int) | whole_map
@@ -121,6 +271,15 @@ fn sheets_line_up(
     }
   }
 
+  // Nor are two names of one feature closer than it asks.
+  claim if result is some((first, second)) {
+    every mine in first.labels {
+      every theirs in second.labels {
+        mine == theirs or keep_apart(mine, theirs, a.contest.entries)
+      }
+    }
+  }
+
   first = try a.answer(for_a)
   second = try b.answer(for_b)
   spec count = a.contest.entries.size
@@ -162,11 +321,15 @@ fn sheets_line_up(
     every j in 0..count {
       if i != j and a.contest.shape_of(i) is some(mine) and b.contest.shape_of(j) is some(theirs) {
         not mine.collides(theirs, a.contest.gap)
+          and keep_apart(
+            label_for(a.contest.entries[i], mine),
+            label_for(b.contest.entries[j], theirs),
+            a.contest.entries,
+          )
       }
     }
   } by {
-    labels_are_clear(a.contest, i, b.contest, j)
-    labels_are_clear(b.contest, j, a.contest, i)
+    ranks_keep_their_distance(a.contest, i, b.contest, j)
   }
 
   (first, second)
