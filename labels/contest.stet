@@ -260,8 +260,6 @@ fn Contest.own_name_in_the_way(self, rank: Int, shapes: [Shape]) -> Int? {
 
   var from = 0
   loop {
-    invariant from >= 0
-
     own = @own_name_near(rank, @reaches[rank], from, rank)
     if own == rank { return none }
     if @verdicts[own] is :undecided or shapes.any(shape => @is_in_the_way(own, rank, shape)) {

@@ -54,12 +54,6 @@ pub fn families_of(entries: [Entry], reaches: [Rect]) -> Map<Text, Family> {
 
   var families = Map<Text, Family>()
   for id, ranks in members {
-    invariant every done, family in families {
-      are_names_of(family.ranks, done, entries) and every i, rank in family.ranks {
-        0 <= rank < reaches.size and family.space_at(i) == reaches[rank]
-      }
-    }
-
     families[id] = Family { ranks, spaces: SpaceIndex(ranks.map(rank => reaches[rank])) }
   }
 

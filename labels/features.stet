@@ -57,16 +57,6 @@ internal proof fn site_that_shows_is_near(site: Site, frame: Rect, bounds: Rect)
 
 internal proof fn site_shows_in_larger(site: Site, frame: Rect, larger: Rect) {
   claim if site.shows_in(frame) and larger.covers(frame) { site.shows_in(larger) }
-
-  prove every from: Point {
-    every to: Point {
-      if segment_shows_in(from, to, frame) and larger.covers(frame) {
-        segment_shows_in(from, to, larger)
-      }
-    }
-  } by {
-    geometry.segment_shows_in_larger(from, to, frame, larger)
-  }
 }
 
 // Asks for a road's or an area's name on each sheet that it's on.

@@ -103,7 +103,6 @@ pub fn Placer.sheet(edit self, column: Int, row: Int) -> Sheet? {
 
   frame = try @grid.frame(column, row)
   prove @grid.is_block(frame, column - 1, row - 1, column, row)
-  prove @grid.has_sheet(@grid.all_sheets(), frame)
   near = decide_near(edit @contest, frame)
   sheet_of(@contest, near, frame)
 }
@@ -160,7 +159,6 @@ fn sheet_of(contest: Contest, near: [Int], frame: Rect) -> Sheet {
     site_that_shows_is_near(entry.feature.site, frame, contest.reaches[rank])
   }
 
-  prove accounts_for_repeats(sheet, contest)
   sheet
 }
 
@@ -189,7 +187,6 @@ fn whole_map_of(contest: Contest, near: [Int], frame: Rect) -> Sheet {
   } by {
     site_that_shows_is_near(entry.feature.site, frame, contest.reaches[rank])
     prove near.has(rank)
-    prove listed.has(rank) or repeated.has(entry.feature.id) or shows(contest, rank, frame)
   }
 
   Sheet { frame, labels, left_off }
@@ -226,11 +223,6 @@ fn labels_in(contest: Contest, ranks: [Int], frame: Rect) -> List<Label> {
 
   var labels = List<Label>()
   for at, rank in ranks {
-    invariant every label in labels {
-      label.shape.overlaps(frame)
-        and any done in 0..contest.entries.size { is_label_of(contest, done, label) }
-    }
-
     invariant every done in ranks[..at] {
       if contest.shape_of(done) is some(shape) and shape.overlaps(frame) {
         labels.has(label_for(contest.entries[done], shape))

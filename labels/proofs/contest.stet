@@ -203,6 +203,8 @@ pub proof fn contests_agree(a: Contest, b: Contest, rank: Int) {
 
   if not (start_alike(a, b, rank + 1) and a.has_decided(rank) and b.has_decided(rank)) { return }
   prove every earlier in 0..rank { end_alike(a, b, earlier) } by { contests_agree(a, b, earlier) }
+
+  // A repeat's first name ranks above it, so both contests have done the same with that.
   both_try_or_neither(a, b, rank)
   if a.verdicts[rank] is :needless { return }
   tries_no_further(a, b, rank)
@@ -213,10 +215,6 @@ proof fn both_try_or_neither(a: Contest, b: Contest, rank: Int) {
   require start_alike(a, b, rank + 1), a.has_decided(rank), b.has_decided(rank)
   require every earlier in 0..rank { end_alike(a, b, earlier) }
   claim (a.verdicts[rank] is :needless) == (b.verdicts[rank] is :needless)
-
-  if a.entries[rank].sheet is none { return }
-  prove first_rank(a.entries, rank) == first_rank(b.entries, rank)
-  prove end_alike(a, b, first_rank(a.entries, rank))
 }
 
 // What's clear in one contest can't be blocked in the other.

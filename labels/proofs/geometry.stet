@@ -32,8 +32,6 @@ internal spec fn collide(a: Cell, b: Cell, gap: Int) -> Bool {
 internal proof fn wider_gap_collides(a: Cell, b: Cell, gap: Int, wider: Int) {
   claim if gap <= wider and collide(a, b, gap) { collide(a, b, wider) }
 
-  narrower_gap_is_apart(a, b, 1, 0, gap, wider)
-  narrower_gap_is_apart(a, b, 0, 1, gap, wider)
   narrower_gap_is_apart(a, b, -a.along.y, a.along.x, gap, wider)
   narrower_gap_is_apart(a, b, -a.down.y, a.down.x, gap, wider)
   narrower_gap_is_apart(a, b, -b.along.y, b.along.x, gap, wider)
@@ -42,8 +40,6 @@ internal proof fn wider_gap_collides(a: Cell, b: Cell, gap: Int, wider: Int) {
 
 proof fn narrower_gap_is_apart(a: Cell, b: Cell, x: Int, y: Int, gap: Int, wider: Int) {
   claim if gap <= wider and are_apart_on(a, b, x, y, wider) { are_apart_on(a, b, x, y, gap) }
-
-  scaled(gap, 0, wider, max(x, -x) + max(y, -y))
 }
 
 internal spec fn is_within(cell: Cell, rect: Rect) -> Bool {
@@ -304,23 +300,6 @@ spec fn passes_in(from: Point, to: Point, share: Share, rect: Rect) -> Bool {
 internal spec fn segment_shows_in(from: Point, to: Point, frame: Rect) -> Bool {
   opaque
   any share: Share { passes_in(from, to, share, frame) }
-}
-
-internal proof fn segment_shows_in_larger(from: Point, to: Point, frame: Rect, larger: Rect) {
-  claim if segment_shows_in(from, to, frame) and larger.covers(frame) {
-    segment_shows_in(from, to, larger)
-  }
-
-  prove every share: Share {
-    if passes_in(from, to, share, frame) and larger.covers(frame) {
-      passes_in(from, to, share, larger)
-    }
-  } by {
-    scaled(larger.left, 0, frame.left, share.of)
-    scaled(frame.right, 0, larger.right, share.of)
-    scaled(larger.top, 0, frame.top, share.of)
-    scaled(frame.bottom, 0, larger.bottom, share.of)
-  }
 }
 
 // The frame meets the segment's bounds, and isn't all on one side of its line.

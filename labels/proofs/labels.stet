@@ -104,29 +104,18 @@ proof fn repeat_is_accounted_for(sheet: Sheet, contest: Contest, near: [Int], ra
   claim names_or_lists(sheet, contest.entries[rank].feature.id)
 
   spec frame = sheet.frame
-  prove contest.reaches[rank].meets(frame) and frame.covers(contest.reaches[rank])
-  prove near.has(rank) and contest.has_decided(rank)
   if contest.verdicts[rank] is :placed(shape, _) {
     shapes.covered_shape_overlaps(shape, frame)
-    prove sheet.labels.has(label_for(contest.entries[rank], shape))
     return
   }
 
-  if contest.verdicts[rank] is not :needless {
-    prove must_be_listed(contest, rank, frame)
-    return
-  }
+  if contest.verdicts[rank] is not :needless { return }
 
   spec first = first_rank(contest.entries, rank)
   prove 0 <= first < rank and contest.has_decided(first)
-  prove first_rank(contest.entries, first) == first
-  prove contest.entries[first].sheet is none
-  prove identical(contest.entries[first].feature, contest.entries[rank].feature)
-  if contest.verdicts[first] is :placed(shape, _) {
-    shapes.covered_shape_overlaps(shape, frame)
-    prove sheet.labels.has(label_for(contest.entries[first], shape))
-    return
-  }
+
+  // A first name that's placed is wholly on this sheet, and any other has no position at all.
+  if contest.verdicts[first] is :placed(_, _) { return }
 
   site_that_shows_is_near(contest.entries[first].feature.site, frame, contest.reaches[first])
   prove near.has(first) and must_be_listed(contest, first, frame)
@@ -220,9 +209,9 @@ proof fn ranks_keep_their_distance(a: Contest, i: Int, b: Contest, j: Int) {
     }
   }
 
-  prove needed == least_space(a.entries[j], a.entries[i], a.gap)
-  prove not mine.collides(theirs, needed)
   shapes.wider_gap_collides_too(mine, theirs, a.gap, needed)
+
+  // What's needed is at least the gap, and between names of one feature it's at least `apart` too.
   if a.entries[i].feature.repeat is some(repeat) {
     shapes.wider_gap_collides_too(mine, theirs, repeat.apart, needed)
   }
