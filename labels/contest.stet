@@ -82,6 +82,9 @@ data Attempt {
   own_name: Int? = none,
 }
 
+// A label that can't go on until a more important one is decided.
+type Waiting = unbegun(rank: Int) | begun(Attempt)
+
 // `entries` go from the most important to the least.
 pub fn Contest.new(take entries: List<Entry>, region: Rect, gap: Size) -> Contest {
   claim identical(result.entries, old entries) and result.region == region and result.gap == gap
@@ -108,8 +111,62 @@ pub fn Contest.decide(edit self, rank: Int) {
   claim @verdicts[rank] is not :undecided
   claim continues(self, old self)
 
-  @work_out(@first_name_of(rank))
-  @work_out(rank)
+  if @verdicts[rank] is not :undecided { return }
+
+  // Each label waits for the one after it. This isn't recursion, because a chain of conflicts can
+  // be as long as the map has labels.
+  var waiting: List<Waiting> = [:unbegun(rank)]
+  while waiting.pop() is some(popped) {
+    invariant continues(self, old self)
+    invariant if waiting.is_empty() {
+      @verdicts[rank] is not :undecided
+    } else {
+      waiting[0].rank() == rank
+    }
+
+    invariant every i, later in waiting {
+      every earlier in waiting[..i] { later.rank() < earlier.rank() }
+    }
+
+    invariant every held in waiting {
+      0 <= held.rank() <= rank and @verdicts[held.rank()] is :undecided
+    }
+
+    invariant every held in waiting {
+      if held is :begun(attempt) { is_sound(self, attempt) }
+    }
+
+    invariant every held in waiting {
+      if held is :begun(attempt) {
+        @entries[attempt.rank].positions(@region) == :found(attempt.shapes)
+      }
+    }
+
+    var attempt = match take popped {
+      :begun(begun) => begun
+      :unbegun(next) => {
+        first = @first_name_of(next)
+        if first != next and @verdicts[first] is :undecided {
+          waiting.push(:unbegun(next))
+          waiting.push(:unbegun(first))
+          continue
+        }
+
+        @begin(next) else continue
+      }
+    }
+
+    if @advance(edit attempt) is some(rival) {
+      // A feature's repeats can form a chain across every sheet, and all their positions wouldn't
+      // fit in memory. So one that waits for another starts again afterward.
+      is_own = @entries[attempt.rank].sheet is not none
+        and @entries[attempt.rank].feature.id == @entries[rival].feature.id
+      waiting.push(if is_own { :unbegun(attempt.rank) } else { :begun(attempt) })
+      waiting.push(:unbegun(rival))
+    } else {
+      @record(attempt.rank, verdict_of(attempt))
+    }
+  }
 }
 
 // Returns the rank of the feature's first name, which has to be decided before its repeats.
@@ -122,46 +179,6 @@ fn Contest.first_name_of(self, rank: Int) -> Int {
 
 fn Contest.family_of(self, rank: Int) -> read Family {
   @families.get(@entries[rank].feature.id) else panic("a feature that repeats has no family")
-}
-
-fn Contest.work_out(edit self, rank: Int) {
-  require 0 <= rank < @entries.size
-  claim @verdicts[rank] is not :undecided
-  claim continues(self, old self)
-
-  if @verdicts[rank] is not :undecided { return }
-
-  // Each attempt waits for the one after it. This isn't recursion, because a chain of conflicts can
-  // be as long as the map has labels.
-  var waiting = List<Attempt>()
-  if @begin(rank) is some(attempt) { waiting.push(attempt) }
-  while waiting.pop() is some(popped) {
-    invariant continues(self, old self)
-    invariant if waiting.is_empty() {
-      @verdicts[rank] is not :undecided
-    } else {
-      waiting[0].rank == rank
-    }
-
-    invariant every i, later in waiting {
-      every earlier in waiting[..i] { later.rank < earlier.rank }
-    }
-
-    invariant every held in waiting { is_sound(self, held) }
-    invariant every held in waiting {
-      @entries[held.rank].positions(@region) == :found(held.shapes)
-    }
-
-    var attempt = popped
-    if @advance(edit attempt) is some(rival) {
-      waiting.push(attempt)
-      first = @first_name_of(rival)
-      awaited = if @verdicts[first] is :undecided { first } else { rival }
-      if @begin(awaited) is some(next) { waiting.push(next) }
-    } else {
-      @record(attempt.rank, verdict_of(attempt))
-    }
-  }
 }
 
 // Starts on a label, or gives it its verdict at once if it's needless or has no positions.

@@ -177,6 +177,14 @@ def most_sheets():
     assert place(f"{columns},1") == sheets[-1:]
 
 
+# Made alone, the last sheet has to follow the lake's repeats back to its first name.
+def long_chain_of_repeats():
+    columns, size = 3000, 10_000
+    shore = [[0, 0], [columns * size, 0], [columns * size, size], [0, size]]
+    save([feature(0, 0, "Long Water", area=[shore], repeat={"apart": 9000})], columns=columns, rows=1, sheet_width=size, sheet_height=size)
+    assert place(f"{columns},1") == place()[-1:]
+
+
 def largest_numbers():
     far, top = 10**12, 2**63 - 1
     features = [
@@ -203,6 +211,7 @@ one_pile()
 long_river()
 repeated_sea()
 most_sheets()
+long_chain_of_repeats()
 largest_numbers()
 if os.path.exists("/dev/full"):
     lost_output()

@@ -139,6 +139,13 @@ spec fn is_sound(contest: Contest, attempt: Attempt) -> Bool {
       ))
 }
 
+spec fn Waiting.rank(self) -> Int {
+  match self {
+    :unbegun(rank) => rank
+    :begun(attempt) => attempt.rank
+  }
+}
+
 // No verdict has changed, and each new label is within its reach.
 spec fn extends(after: [Verdict], before: [Verdict], reaches: [Rect]) -> Bool {
   after.size == before.size and reaches.size == before.size and every rank, verdict in before {
