@@ -2,12 +2,14 @@
 
 A library, with a small command, that places the names of points, roads and areas on a map that's
 printed as a grid of sheets. Labels go by priority and never overlap. One that crosses an edge is
-identical on each sheet that it touches, even if the sheets are made separately.
+identical on each sheet that it touches, even if the sheets are made separately. A long road or a
+large lake can repeat its name on each of its sheets.
 
 The rule is that each label, from the most important down, takes its best position that's still
 free. To make one sheet, the library decides only the labels that could affect it, and follows a
 chain of conflicts as far as it goes. A file of a million mixed features takes a second or two for
-one sheet, and about 20 seconds for all 1,369 of them, in under 1 GB.
+one sheet, and about 20 seconds for all 1,369 of them, in about 1 GB. A sea with a shore of 200,000
+vertices takes about 6 seconds to name on 400 sheets, and longer if its edges are many sheets long.
 
 ## The command
 
@@ -30,7 +32,7 @@ The exit code is 2 for a mistake in the arguments or the file, and 3 if output w
   "features": [
     {"id": "t1", "label": "Ely", "priority": 9, "font": "plain", "point": [9700, 2000], "radius": 70},
     {"id": "r1", "label": "Mill Lane", "priority": 5, "font": "plain",
-     "road": [[1000, 6000], [4000, 5000], [8000, 5500]]},
+     "road": [[1000, 6000], [4000, 5000], [18000, 5500]], "repeat": {"apart": 3000, "priority": 2}},
     {"id": "a1", "label": "Black Mere", "priority": 7, "font": "plain",
      "area": [[[12000, 3000], [17000, 3500], [16000, 7000], [12500, 6000]]]}
   ]
@@ -46,13 +48,17 @@ The exit code is 2 for a mistake in the arguments or the file, and 3 if output w
 - `radius` keeps room for a point's symbol, and `gap` is the least space between labels. Both
   default to 0.
 - An area is a list of rings. A ring inside another is a hole, and one beside it is another part.
+- A road or an area with `repeat` tries for one more name on each sheet that it's on, unless the
+  whole of its first name is there. `apart`, from 0 to 10⁶, is the least space between any two of its
+  names, and defaults to 0. `priority` is that of the repeats. It defaults to the feature's own and
+  can't be higher, and a first name wins a tie. The grid may have up to 100,000 sheets.
 
 ### What `place` prints
 
 Each sheet has its `column`, `row`, `frame` (left, top, right, bottom), `labels` and `left_off`.
 A label is a list of straight pieces, in the map's coordinates: a line of text, one letter on a road,
 or, with no `text`, a point's symbol. `corner` is a piece's top left, and `along` and `down` are its
-sides.
+sides. A repeat has its feature's id and `"repeat": true`, and is wholly on its sheet.
 
     {"id":"t1","pieces":[{"text":"Ely","corner":[9837,1600],"along":[520,0],"down":[0,400]},…]}
 
@@ -60,12 +66,15 @@ sides.
 
 | Reason | Meaning |
 |-|-|
-| `blocked` | Each place where it fits is taken by a label that outranks it. `by` lists their ids. |
-| `elsewhere` | It's placed, on another sheet. |
+| `blocked` | Each place where it fits is taken by a label that outranks it. `by` lists their ids, once each. A repeat's own id is there if one of its feature's names is in the way. |
+| `elsewhere` | It's placed, on another sheet, and doesn't repeat. |
+| `no_room_on_sheet` | Its repeat has no place on this sheet. |
 | `off_map` | The label fits its feature, but only across or beyond the outer edge of the map. |
 | `road_too_short`, `road_too_winding`, `area_too_small` | It doesn't fit its own feature, on the map or beyond it. |
 | `unknown_character` | The font has no width for `character`. |
 | `no_text` | The label is blank. |
+
+A sheet whose repeat can't be placed lists the feature, even if part of its first name shows there.
 
 Reasons are about the places that were tried, which NOTES.md lists. Room between them can be missed,
 most often where a label only just fits.
@@ -100,24 +109,31 @@ fn main() {
 }
 ```
 
+To repeat a name, give its feature `repeat: Repeat { apart: 3000 }`, and read `label.is_repeat`.
+`placer.whole_map()` has every repeat, and only lists the features that have no name at all.
+
 ## What's proved, and what's tested
 
-These are proved of the library, for every call that returns. The whole map counts as a sheet too.
+These are proved of the library, for every call that returns. The whole map counts as a sheet too,
+and a repeat as a label.
 
 - **Sheets line up.** If two placers are made from one atlas, then whatever they were asked before, a
   label on one's sheet that has any point inside the other's frame is there too, with the same
   position and shape. Each sheet of the grid can be asked for, and the frames tile the map.
 - **Labels don't overlap.** No two labels, on the same sheet or different ones, overlap or come
-  closer than the gap.
+  closer than the gap. No two names of one feature are closer than its `apart`.
 - **Priority is respected.** A label takes the first of its positions that no label ranked above it
   is in the way of, and it's blocked only if each position fails the test for a clash with one of
-  those. Labels ranked below it make no difference. Ranks go by priority and then by id, so the
-  order of the features doesn't matter.
+  those. Labels ranked below it make no difference. Ranks go by priority, then first names before
+  repeats, and then by id, row and column, so the order of the features doesn't matter.
 - **Nothing goes missing silently.** If a feature's point, or any of its road or shore, is on a
   sheet, then the sheet has its label or lists it. `elsewhere` means that it's placed and isn't on
   this sheet. `blocked` names at least one label. Each is placed, outranks it and fails the test for
   a clash with one of its positions, and every position has one.
-- **The map's edge cuts no text.** A point's symbol may cross it.
+- **A repeating feature is named on each of its sheets.** A single sheet that any of its road or
+  shore is on has its whole name, or lists it with a reason other than `elsewhere`. A repeat is tried
+  just when the first name is blocked, or is placed and isn't wholly on that sheet.
+- **The map's edge cuts no text.** A point's symbol may cross it. No sheet edge cuts a repeat.
 
 Those rely on each position being inside the rectangle that was reserved for its label, which is
 checked on every call.
@@ -131,12 +147,18 @@ These are only tested:
   be left off as not fitting.
 - That the tests for a clash and for touching a sheet never say yes wrongly. It's only proved that
   they miss nothing.
-- That an area is listed on a sheet that's wholly inside it, and that no feature is listed twice, or
-  on a sheet that it isn't on.
+- That a repeat has the positions that its name would have if its sheet were the whole map, and the
+  priority that was asked for.
+- That an area is listed, or repeated, on a sheet that's wholly inside it. That no feature is listed
+  twice or repeated twice on a sheet, or on a sheet that it isn't on, or listed beside its whole name.
+- That `by` has a repeat's own id whenever one of its names is in the way, and that a sheet's
+  `left_off` is the same when it's made alone.
 - That the reasons other than `blocked` and `elsewhere` are true.
-- That a valid atlas is accepted, that placing ends and doesn't panic, and all of the command.
+- That a valid atlas is accepted and a wrong `repeat` refused, that placing ends and doesn't panic,
+  and all of the command.
 
 The tests compare the library with a plain placer and with separate geometry, on generated maps of
-points, roads, and areas with islands and several parts. The plain placer gets its positions from the
-same code, so those have tests of their own. test/large.py checks the built command, with up to
-200,000 features, and test/growth.py that its time goes by the size of the map.
+points, roads, and areas with islands and several parts, with and without repeats. The plain placer
+gets its positions from the same code, so those have tests of their own. test/large.py checks the
+built command, with up to 200,000 features and with repeats on up to 100,000 sheets, and
+test/growth.py that its time goes by the size of a map without repeats.
