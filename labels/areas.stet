@@ -39,27 +39,32 @@ pub fn positions(outline: Outline, text: Str, font: Font, region: Rect) -> List<
 
 // What's worked out once for an area that's named on many sheets. `boxes` has the places that each
 // layout gets when the whole area is tried.
-pub type Survey { outline: Frozen<Outline>, boxes: List<List<Rect>> }
+pub type Survey {
+  outline: Frozen<Outline>,
+  text: Text,
+  font: Frozen<Font>,
+  boxes: List<List<Rect>>,
+}
 
-pub fn Survey.new(take outline: Frozen<Outline>, text: Str, font: Font) -> Survey {
+pub fn Survey.new(take outline: Frozen<Outline>, text: Str, take font: Frozen<Font>) -> Survey {
   boxes = layouts_of(text, font)
     .map(lines => boxes_in(outline, outline, lines, font.height, outline.bounds))
-  Survey { outline, boxes }
+  Survey { outline, text, font, boxes }
 }
 
 // Returns what `positions` does for a sheet that the area is on, or nothing where that would fail.
 // It only looks at the shore near the sheet.
-pub fn Survey.positions(self, text: Str, font: Font, frame: Rect) -> List<Shape> {
+pub fn Survey.positions(self, frame: Rect) -> List<Shape> {
   claim if succeeds {
     every shape in result { shape.has_text_within(frame) }
   }
 
-  layouts = layouts_of(text, font)
-  var shapes = positions_in(@outline, @outline.cut_to(frame), layouts, font, frame)
+  layouts = layouts_of(@text, @font)
+  var shapes = positions_in(@outline, @outline.cut_to(frame), layouts, @font, frame)
   if shapes.is_empty() {
     for i, lines in layouts {
       boxes = @boxes[i].filter(box => frame.covers(box))
-      shapes.append(roomiest_first(boxes, @outline, lines, font.height, @outline.bounds))
+      shapes.append(roomiest_first(boxes, @outline, lines, @font.height, @outline.bounds))
     }
   }
 

@@ -192,7 +192,7 @@ test "a survey keeps a place that's only found when the whole area is tried" {
   lake = Frozen.of(Outline([box(0, 10, 40, 30), box(90, -2, 91, 42)]))
   font = Font { height: 20, default_width: 10 }
   frame = Rect { left: 0, top: 0, right: 50, bottom: 50 }
-  shapes = Survey(lake, "Tarn", font).positions("Tarn", font, frame)
+  shapes = Survey(lake, "Tarn", Frozen.of(font)).positions(frame)
   expect shapes.map(shape => shape.bounds.top) == [10]
   expect shapes == positions(lake, "Tarn", font, frame)
 }
@@ -214,7 +214,7 @@ test "a survey gives a sheet the positions that it would have as the whole map" 
   }
 
   (outline, font) = (Outline(rings), Font { height: 8, default_width: 5 })
-  survey = Survey(Frozen.of(outline), "a bc", font)
+  survey = Survey(Frozen.of(outline), "a bc", Frozen.of(font))
   for _ in 0..6 {
     (left, top) = (rng.below(size) - size / 4, rng.below(size) - size / 4)
     frame = Rect {
@@ -225,8 +225,7 @@ test "a survey gives a sheet the positions that it would have as the whole map" 
     }
 
     if outline.meets(frame) {
-      expect survey.positions("a bc", font, frame)
-        == (positions(outline, "a bc", font, frame) catch _ { [] })
+      expect survey.positions(frame) == (positions(outline, "a bc", font, frame) catch _ { [] })
     }
   }
 }

@@ -155,7 +155,7 @@ fn Entry.shapes_on_sheet(self, frame: Rect) -> List<Shape> {
 
   match @survey {
     some(:road(survey)) => survey.positions(@feature.label, @font, frame)
-    some(:area(survey)) => survey.positions(@feature.label, @font, frame)
+    some(:area(survey)) => survey.positions(frame)
     none => @shapes(frame)
   }
 }
