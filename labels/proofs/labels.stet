@@ -2,7 +2,9 @@
 part of labels
 
 spec fn is_label_of(contest: Contest, rank: Int, label: Label) -> Bool {
-  contest.shape_of(rank) is some(shape) and label == label_for(contest.entries[rank], shape)
+  contest.shape_of(rank) == label.shape
+    and contest.entries[rank].feature.id == label.id
+    and (contest.entries[rank].sheet is not none) == label.is_repeat
 }
 
 // `near` has every label that could touch the frame, and they're all decided.
