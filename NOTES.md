@@ -1,16 +1,18 @@
 # Notes
 
 ## Open questions
-- **Should a blocked repeat name its own feature when a more important label is in the same place too?** `by` gives only the most important label in the way of each place. Here the feature's own id is added whenever one of its names is in the way of any place, even if that name is never the most important.
+- **Should a name whose best clear place touches a full sheet move, or be left off?** Here it moves to its next clear place that touches no full sheet, as rule 2 asks, and is `sheet_full` only if it has none. So a long road's name can leave a crowded sheet, which lists it as `elsewhere`, and use some of a quieter sheet's limit.
 
 ## Rules that must always hold
 1. No two labels overlap, whether they're on one sheet or on two.
-2. No label is dropped, or even moved, for a less important one. If any of the positions that are tried for a label is free, it's placed.
+2. No label is dropped, or even moved, for a less important one. If any of the positions that are tried for a label is free, it's placed. A position is free if it's clear of the labels above it, and they haven't filled a sheet that it touches.
 3. A label that crosses a sheet edge is on every sheet that it touches, with exactly the same position and shape, whichever sheets were asked for before, or none. Ties and long chains of conflicts make no difference.
 4. Nothing goes missing silently. Every feature on a sheet either has its label there, or is listed with a true reason.
 5. A label belongs to its feature: it's beside its point, along its road or wholly inside its area. Its text is never cut by the outer edge of the map.
 6. Every sheet that a repeating feature is on has its whole name, or a true reason why not. No two of its names are closer than `apart`, on one sheet or on two.
 7. A repeat obeys every rule that other labels do, and no sheet edge cuts it. A sheet that's made alone is exactly what it is when it's made with the others.
+8. No sheet has more labels than `max_labels`.
+9. A `max_labels` that no sheet would exceed without it changes no answer.
 
 ## Other rules
 - Of two equal priorities, the id that comes first wins, byte by byte, so the order of the file doesn't matter.
@@ -32,10 +34,16 @@
 
 ## Repeats
 - Only a road or an area may have `repeat`, and only on a grid of at most 100,000 sheets. Its priority can't be above the feature's. A `null` is refused, for `repeat` or for either of its keys.
-- Each sheet that the feature is on, even just at an edge, tries for one repeat, unless it holds the whole of the first name. A first name that's `blocked` has repeats. One that's left off for another reason has none, and is listed as if it didn't repeat.
+- Each sheet that the feature is on, even just at an edge, tries for one repeat, unless it holds the whole of the first name. A first name that's `blocked` or `sheet_full` has repeats. One that's left off for another reason has none, and is listed as if it didn't repeat.
 - A repeat has the places that its name would have if the sheet were the whole map, in the map's own coordinates. So if none is found on the part that's on the sheet, the whole feature is tried, and the places that are on the sheet are kept.
 - At equal priority, all first names come before all repeats. Repeats go by id, then row, then column.
 - `apart` is measured as the gap is, and the greater of the two applies. Other features' labels need only the gap.
 - A sheet whose repeat isn't placed lists the feature once, in the repeat's order and with the repeat's reason, even if part of the first name shows there. A repeating feature is never `elsewhere`.
-- `by` gives each id once, from the most important label to the least.
+- `by` gives each id once, from the most important label to the least. It has a repeat's own id whenever one of its feature's names is in the way of any place, even if a more important label is there too.
 - The whole map has every repeat. It lists a feature only if it has no name at all, with its first name's reason.
+
+## The limit on a sheet's labels
+- `max_labels` is a whole number from 1 to 1,000,000, and `null` is refused. It's for each sheet of the grid, so the whole map may have more.
+- A name with its dot counts as one, and so does a repeat. A label that crosses an edge counts on every sheet that it's on, even if only its dot is there, and needs room on all of them. So a sheet with room to spare can list a name as `sheet_full`.
+- `sheet_full` is only for a name that has a place clear of the labels above it. One that doesn't fit keeps that reason, and one whose every place is taken is `blocked`, even on a full sheet.
+- A name that's left off uses none of the limit, and is in no other label's way.
