@@ -3,12 +3,14 @@ import ./entries { Entry }
 import ./features { Feature }
 import ./fonts { Font, Length }
 import ./grids { Grid }
+import ./limits { MaxLabels }
 
 const max_sheets_with_repeats = 100_000
 
 pub data Atlas {
   grid: Grid,
-  gap: Length = 0,  // the least space between two labels
+  gap: Length = 0,                // the least space between two labels
+  max_labels: MaxLabels? = none,  // the most labels that any one sheet may have
   fonts: Map<Text, Font>,
   features: List<Feature>,
 }

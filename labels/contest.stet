@@ -1,25 +1,29 @@
 // Decides which position each label gets.
 //
 // The rule is simple: going from the most important label to the least, each takes its first
-// position that's clear of those before it. No sheet comes into that, which is why sheets agree.
+// position that's clear of those before it, and touches no sheet that they've filled. Which sheet
+// is being made doesn't come into that, which is why sheets agree.
 //
 // The work is lazy, though. To decide one label, only the more important ones that might be in its
-// way are decided, and those in their way, however far that leads. Every verdict is kept.
+// way or fill its sheets are decided, and so on for those, however far that leads. Every verdict
+// is kept.
 part proofs/contest
 
 import ./entries { Entry, Positions, are_kin, least_space }
 import ./families { Family, are_names_of, families_of }
 import ./geometry { Rect, are_near }
+import ./limits { Limit, Question, Room, Tally }
 import ./shapes { Misfit, Shape }
 import ./space_index { SpaceIndex }
 
 // A label's rank is its place in the order of importance, from 0. `blockers` has a rank for each
-// position that was refused: that of the most important label in its way. `own_name` is the most
-// important of the feature's own names that's in the way of any position.
+// position: that of the most important label in its way. `own_name` is the most important of the
+// feature's own names that's in the way of any position.
 pub type Verdict =
   | undecided
-  | placed(shape: Shape, blockers: List<Int>)
+  | placed(shape: Shape, position: Int)
   | blocked(blockers: List<Int>, own_name: Int?)
+  | sheet_full  // It has clear positions, but each touches a sheet that's full.
   | misfit(Misfit)
   | needless  // It's a repeat that its first name doesn't call for.
 
@@ -29,6 +33,7 @@ pub type Contest {
   pub readonly verdicts: List<Verdict>,
   pub readonly region: Rect,
   pub readonly gap: Size,
+  pub readonly limit: Limit?,
 
   // The space that each label may still take: its reach until it's decided, and then its shape's
   // bounds, or nothing.
@@ -39,6 +44,9 @@ pub type Contest {
 
   // The same spaces again, for each feature that repeats.
   families: Map<Text, Family>,
+
+  // How far the labels in each frame have been counted. It stays empty if there's no limit.
+  tallies: Map<Rect, Tally> = Map(),
 }
   claim @reaches.size == @entries.size and @verdicts.size == @entries.size
   claim @spaces.size() == @entries.size and @reach_index.size() == @entries.size
@@ -72,11 +80,13 @@ pub type Contest {
     every i, rank in family.ranks { family.space_at(i) == space(@verdicts[rank], @reaches[rank]) }
   }
 
-// A label that's partway through its positions. The one being tried is `shapes[blockers.size]`, and
-// it's known to be clear of every rank below `checked`.
+// A label that's partway through its positions. The one being tried is `shapes[position]`, and it's
+// known to be clear of every rank below `checked`. Each one before it has added to `blockers`,
+// unless it was clear and touched a full sheet.
 data Attempt {
   rank: Int,
   shapes: List<Shape>,
+  position: Int,
   blockers: List<Int>,
   checked: Int,
   own_name: Int? = none,
@@ -86,14 +96,29 @@ data Attempt {
 type Waiting = unbegun(rank: Int) | begun(Attempt)
 
 // `entries` go from the most important to the least.
-pub fn Contest.new(take entries: List<Entry>, region: Rect, gap: Size) -> Contest {
+pub fn Contest.new(
+  take entries: List<Entry>,
+  region: Rect,
+  gap: Size,
+  limit: Limit? = none,
+) -> Contest {
   claim identical(result.entries, old entries) and result.region == region and result.gap == gap
 
   reaches = entries.map(entry => entry.reach())
   verdicts = List.filled(entries.size, Verdict.undecided)
   reach_index = SpaceIndex(reaches)
   families = families_of(entries, reaches)
-  Contest { entries, reaches, verdicts, region, gap, spaces: reach_index, reach_index, families }
+  Contest {
+    entries,
+    reaches,
+    verdicts,
+    region,
+    gap,
+    limit,
+    spaces: reach_index,
+    reach_index,
+    families,
+  }
 }
 
 // Returns, in order, the ranks whose reaches meet the rectangle.
@@ -206,7 +231,7 @@ fn Contest.begin(edit self, rank: Int) -> Attempt? {
         panic("a position is outside its label's reach")
       }
 
-      Attempt { rank, shapes, blockers: [], checked: 0 }
+      Attempt { rank, shapes, position: 0, blockers: [], checked: 0 }
     }
     :misfit(misfit) => {
       @record(rank, :misfit(misfit))
@@ -219,15 +244,15 @@ fn Contest.begin(edit self, rank: Int) -> Attempt? {
 fn calls_for_repeat(first: Verdict, frame: Rect) -> Bool {
   match first {
     :placed(shape, _) => not frame.covers(shape.bounds)
-    :blocked(_, _) => true
+    :blocked(_, _) | :sheet_full => true
     :misfit(_) => false
     :undecided | :needless => panic("a repeat was begun before its first name was decided")
   }
 }
 
-// Goes on until a position is clear or none is left. If it meets a more important label that has to
+// Goes on until a position is free or none is left. If it meets a more important label that has to
 // be decided first, it stops and returns that one's rank.
-fn Contest.advance(self, edit attempt: Attempt) -> Int? {
+fn Contest.advance(edit self, edit attempt: Attempt) -> Int? {
   proved require is_sound(self, attempt)
   claim is_sound(self, attempt)
   claim attempt.rank == old attempt.rank and identical(attempt.shapes, old attempt.shapes)
@@ -240,17 +265,22 @@ fn Contest.advance(self, edit attempt: Attempt) -> Int? {
       }
   }
 
-  while not is_finished(attempt) {
-    shape = attempt.shapes[attempt.blockers.size]
+  while attempt.position < attempt.shapes.size {
+    shape = attempt.shapes[attempt.position]
     nearest = @spaces.first_meeting(shape.bounds.grown(@gap), attempt.checked, attempt.rank)
     rival = @own_name_near(attempt.rank, shape.bounds, attempt.checked, nearest)
     if rival == attempt.rank {
       attempt.checked = rival
+      match @room_for(attempt.rank, shape) {
+        :enough => return none
+        :full => attempt.move_on()
+        :depends_on(other) => return other
+      }
     } else if @verdicts[rival] is :undecided {
       return rival
     } else if @is_in_the_way(rival, attempt.rank, shape) {
       attempt.blockers.push(rival)
-      attempt.checked = 0
+      attempt.move_on()
     } else {
       attempt.checked = rival + 1
     }
@@ -259,6 +289,16 @@ fn Contest.advance(self, edit attempt: Attempt) -> Int? {
   if attempt.blockers.size < attempt.shapes.size { return none }
   attempt.own_name = @own_name_in_the_way(attempt.rank, attempt.shapes)
   if attempt.own_name is some(own) and @verdicts[own] is :undecided { own } else { none }
+}
+
+fn Attempt.move_on(edit self) {
+  @position += 1
+  @checked = 0
+}
+
+fn Contest.room_for(edit self, rank: Int, shape: Shape) -> Room {
+  limit = @limit else return :enough
+  Question { limit, verdicts: @verdicts, spaces: @spaces, rank, shape }.room(edit @tallies)
 }
 
 fn Contest.is_in_the_way(self, rival: Int, rank: Int, shape: Shape) -> Bool {
@@ -306,14 +346,16 @@ fn Contest.own_name_near(self, rank: Int, rect: Rect, from: Int, below: Int) -> 
   @family_of(rank).first_meeting(rect.grown(max(@gap, repeat.apart)), from, below)
 }
 
-fn is_finished(attempt: Attempt) -> Bool {
-  attempt.blockers.size == attempt.shapes.size or attempt.checked == attempt.rank
+spec fn is_finished(attempt: Attempt) -> Bool {
+  attempt.position == attempt.shapes.size or attempt.checked == attempt.rank
 }
 
 fn verdict_of(take attempt: Attempt) -> Verdict {
-  Attempt { shapes, blockers, own_name, .. } = take attempt
-  if shapes.get(blockers.size) is some(shape) {
-    :placed(shape, blockers)
+  Attempt { shapes, position, blockers, own_name, .. } = take attempt
+  if shapes.get(position) is some(shape) {
+    :placed(shape, position)
+  } else if blockers.size < shapes.size {
+    :sheet_full
   } else {
     :blocked(blockers, own_name)
   }
@@ -349,6 +391,6 @@ fn space(verdict: Verdict, reach: Rect) -> Rect? {
   match verdict {
     :undecided => reach
     :placed(shape, _) => shape.bounds
-    :blocked(_, _) | :misfit(_) | :needless => none
+    :blocked(_, _) | :sheet_full | :misfit(_) | :needless => none
   }
 }

@@ -1,6 +1,7 @@
 import random
 import ./features { Feature, Vertex }
 import ./fonts { Font }
+import ./grids { Grid }
 
 fn town(x: Int, y: Int, label: Str = "Ely", radius: Int = 0) -> Entry {
   feature = Feature { id: "", label, priority: 0, font: "", site: :point(Vertex { x, y }, radius) }
@@ -24,9 +25,9 @@ fn plain_verdicts(entries: [Entry], region: Rect, gap: Size) -> List<Verdict> {
 
 fn first_clear(shapes: [Shape], earlier: [Verdict], gap: Size) -> Verdict {
   var blockers = List<Int>()
-  for shape in shapes {
+  for position, shape in shapes {
     blocker = earlier.find_where(it => it is :placed(other, _) and shape.clashes(other, gap))
-    blockers.push(blocker else return :placed(shape, blockers))
+    blockers.push(blocker else return :placed(shape, position))
   }
 
   :blocked(blockers, none)
@@ -74,4 +75,14 @@ test "labels that can't matter aren't decided" {
   var contest = Contest([town(900, 50), town(100, 50), town(110, 50), town(105, 50)], region, 0)
   contest.decide(2)
   expect contest.verdicts.map(verdict => verdict is :undecided) == [true, false, false, true]
+}
+
+test "a limit only has labels decided that could fill the sheet" {
+  grid = Grid { columns: 2, rows: 1, sheet_width: 1000, sheet_height: 100 }
+  towns = [town(1500, 50), town(100, 50), town(300, 50), town(500, 50), town(700, 50)].list()
+  (max_labels, decided) =
+    each((4, [false, false, false, false, true]), (2, [false, true, true, false, true]))
+  var contest = Contest(towns, grid.region(), 0, Limit { grid, max_labels })
+  contest.decide(4)
+  expect contest.verdicts.map(verdict => verdict is not :undecided) == decided
 }

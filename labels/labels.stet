@@ -12,6 +12,7 @@ import ./features { site_that_shows_is_near }
 import ./fonts
 import ./geometry
 import ./grids
+import ./limits { Limit }
 import ./repeats
 import ./shapes
 
@@ -19,6 +20,7 @@ pub const max_coordinate = features.max_coordinate
 
 pub type Atlas = atlases.Atlas
 pub type AtlasError = atlases.AtlasError
+pub type MaxLabels = limits.MaxLabels
 pub type Grid = grids.Grid
 pub type Extent = grids.Extent
 pub type Font = fonts.Font
@@ -52,7 +54,8 @@ pub data LeftOff { id: Text, reason: Reason }
 
 pub type Reason =
   | blocked(by: List<Text>)  // Each position is taken by one of these features' labels.
-  | elsewhere                // It's placed, but on another sheet.
+  | sheet_full  // It has positions that aren't taken, but each touches a sheet that's full.
+  | elsewhere  // It's placed, but on another sheet.
   | misfit(Misfit)
 
 // Remembers what it has decided, which makes later sheets quicker and never changes them.
@@ -86,7 +89,8 @@ pub fn Placer.new(atlas: Atlas) -> Placer fails AtlasError {
   }
 
   entries = repeats.with_repeats(atlases.ranked_entries(atlas), atlas.grid)
-  Placer { grid: atlas.grid, contest: Contest(entries, atlas.grid.region(), atlas.gap) }
+  limit = atlas.max_labels.map(max_labels => Limit { grid: atlas.grid, max_labels })
+  Placer { grid: atlas.grid, contest: Contest(entries, atlas.grid.region(), atlas.gap, limit) }
 }
 
 // Columns and rows count from 1. Returns none if the grid has no such sheet.
@@ -264,7 +268,7 @@ fn is_left_off_sheet(contest: Contest, rank: Int, frame: Rect) -> Bool {
 
   entry = contest.entries[rank]
   if entry.sheet is some(own) {
-    return own == frame and contest.verdicts[rank] is :blocked(_, _) | :misfit(_)
+    return own == frame and contest.verdicts[rank] is :blocked(_, _) | :sheet_full | :misfit(_)
   }
 
   has_repeats = entry.feature.repeat is not none and contest.verdicts[rank] is not :misfit(_)
@@ -310,6 +314,7 @@ fn reason_for(contest: Contest, rank: Int) -> Reason {
 
       :blocked(each_once(ids))
     }
+    :sheet_full => :sheet_full
     :misfit(misfit) => :misfit(misfit)
     :undecided | :needless => panic("a label that wasn't tried is listed as left off")
   }

@@ -166,6 +166,71 @@ test "repeats are refused by the number of sheets, however they're laid out" {
   }
 }
 
+fn limited(max_labels: MaxLabels, take features: List<Feature>) -> Atlas {
+  Atlas { ..strip(features), max_labels }
+}
+
+fn crowded_out(id: Str) -> LeftOff { LeftOff { id, reason: :sheet_full } }
+
+test "a label that crosses an edge counts on both sheets" {
+  atlas = limited(1, [town("a", 2, 90, 6), town("b", 1, 10, 6), town("c", 1, 160, 6)])
+  (first, second) = (sheet_alone(atlas, 1), sheet_alone(atlas, 2))
+  expect lefts(first) == "a@92" and first.left_off == [crowded_out("b")]
+  expect lefts(second) == "a@92" and second.left_off == [crowded_out("c")]
+}
+
+test "a label that would cross onto a full sheet moves, or is left off a sheet that has room" {
+  filler = town("a", 2, 160, 6)
+  expect lefts(sheet_alone(limited(1, [filler, town("b", 1, 90, 6)]), 1)) == "b@58"
+
+  dotted = Feature { ..town("b", 1, 99, 6), site: :point(Vertex { x: 99, y: 6 }, 2) }
+  sheet = sheet_alone(limited(1, [filler, dotted, town("c", 0, 60, 6)]), 1)
+  expect lefts(sheet) == "c@62" and sheet.left_off == [crowded_out("b")]
+}
+
+test "a label that only reaches an edge needs no room on the next sheet, and takes none" {
+  atlas = limited(1, [town("a", 1, 68, 6), town("b", each(0, 2), 160, 6)])
+  expect lefts(sheet_alone(atlas, 1)) == "a@70" and lefts(sheet_alone(atlas, 2)) == "b@162"
+}
+
+test "a road's name moves off a full sheet, and is kept before a lesser one" {
+  road = named("r", :road(vertices([(58, 6), (130, 6)])))
+  atlas = limited(1, [town("t", 9, 160, 6), road, town("u", -1, 10, 6)])
+  (first, second) = (sheet_alone(atlas, 1), sheet_alone(atlas, 2))
+  expect lefts(first) == "r@67" and first.left_off == [crowded_out("u")]
+  expect lefts(second) == "t@162" and second.left_off == [LeftOff { id: "r", reason: :elsewhere }]
+}
+
+// Every place of the first name crosses onto the second sheet.
+test "a first name that's left off for the limit still has repeats" {
+  var placer = Placer(limited(1, [town("t", 9, 160, 6), repeating_road("r", 69, 139)]))
+  sheet = placer.sheet(1, 1) else panic("no such sheet")
+  expect sheet.labels.map(label => label.is_repeat) == [true] and sheet.left_off == []
+  expect placer.sheet(2, 1)?.left_off == [crowded_out("r")] and placer.whole_map().left_off == []
+}
+
+// Each town is on an edge, so its dot takes all the room on two sheets.
+test "a full sheet eight sheets away decides whether a label is kept" {
+  chain = List.filled_by(9, i => named("t{i}", :point(Vertex { x: 900 - 100 * i, y: 6 }, 2)))
+  expect lefts(sheet_alone(limited(1, chain), 1)) == "t8@98"
+
+  sheet = sheet_alone(limited(1, [town("a", 0, 950, 6)].list() + chain), 1)
+  expect sheet.labels == [] and sheet.left_off == [crowded_out("t8")]
+}
+
+test "a label may cover a million million sheets" {
+  far = max_coordinate
+  atlas = Atlas {
+    grid: Grid { columns: far, rows: far, sheet_width: 1, sheet_height: 1 },
+    max_labels: each(1, 2, 1_000_000),
+    fonts: Map.of_pairs([("plain", Font { height: 1_000_000, default_width: 1_000_000 })]),
+    features: [town("a", 1, 5_000_000, 5_000_000), town("b", 0, 9_000_000, 5_000_000)],
+  }
+
+  var placer = Placer(atlas)
+  expect lefts(placer.whole_map()) == "a@5166667 b@9166667"
+}
+
 test "there's no sheet outside the grid" {
   var placer = Placer(strip([]))
   expect placer.sheet(11, 1) is none

@@ -1,13 +1,13 @@
 // A slow and obvious placer, for tests to judge the library by. It takes its positions straight
 // from the modules that make them, and shares nothing else with the library.
 import ./areas
-import ./labels { Atlas, Feature, Point, Rect, Shape, Vertex }
+import ./labels { Atlas, Cell, Feature, Point, Rect, Shape, Vertex }
 import ./outlines { Outline }
 import ./plain_geometry
 import ./points
 import ./roads
 
-pub type Outcome = placed(Shape) | blocked(by: List<Text>) | no_position
+pub type Outcome = placed(Shape) | blocked(by: List<Text>) | sheet_full | no_position
 
 // A feature's first name, or its repeat on one sheet.
 pub data Name { feature: Feature, sheet: Rect?, outcome: Outcome }
@@ -74,12 +74,34 @@ fn is_in_the_way(other: Name, feature: Feature, shape: Shape, gap: Int) -> Bool 
       and are_closer_than(shape, taken, feature.repeat?.apart else 0))
 }
 
-fn first_free(feature: Feature, shapes: [Shape], earlier: [Name], gap: Int) -> Outcome {
-  var blockers = Set<Int>()
+fn is_printed_on(shape: Shape, frame: Rect) -> Bool {
+  page = Cell.upright(frame.left, frame.top, frame.right - frame.left, frame.bottom - frame.top)
+  shape.pieces.any(piece => plain_geometry.overlap(piece.cell, page))
+}
+
+fn would_pass_limit(shape: Shape, earlier: [Name], atlas: Atlas) -> Bool {
+  max_labels = atlas.max_labels else return false
+  frames_of(atlas).any(frame => {
+    is_printed_on(shape, frame)
+      and earlier.count(it => it.outcome is :placed(other) and is_printed_on(other, frame))
+        >= max_labels
+  })
+}
+
+fn first_free(feature: Feature, shapes: [Shape], earlier: [Name], atlas: Atlas) -> Outcome {
+  gap = atlas.gap
+  var blockers = Set<Int>(), has_clear_place = false
   for shape in shapes {
-    blocker = earlier.find_where(other => is_in_the_way(other, feature, shape, gap))
-    blockers.add(blocker else return :placed(shape))
+    if earlier.find_where(other => is_in_the_way(other, feature, shape, gap)) is some(blocker) {
+      blockers.add(blocker)
+    } else if would_pass_limit(shape, earlier, atlas) {
+      has_clear_place = true
+    } else {
+      return :placed(shape)
+    }
   }
+
+  if has_clear_place { return :sheet_full }
 
   own_name = earlier.find_where(other => {
     other.feature.id == feature.id
@@ -98,7 +120,7 @@ fn needs_repeat(feature: Feature, frame: Rect, earlier: [Name]) -> Bool {
   first = earlier.first_where(it => it.feature.id == feature.id) else panic("no first name")
   is_on(feature, frame) and match first.outcome {
     :placed(shape) => not is_whole_in(shape, frame)
-    :blocked(_) => true
+    :blocked(_) | :sheet_full => true
     :no_position => false
   }
 }
@@ -124,7 +146,7 @@ pub fn outcomes(atlas: Atlas) -> List<Name> {
     outcome: Outcome = if shapes.is_empty() {
       :no_position
     } else {
-      first_free(feature, shapes, names, atlas.gap)
+      first_free(feature, shapes, names, atlas)
     }
 
     names.push(Name { feature, sheet, outcome })

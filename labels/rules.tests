@@ -5,7 +5,9 @@ import ./labels {
 }
 import ./plain_geometry
 import ./plain_placer { Name, Outcome, frames_of, is_on, is_whole_in, map_of, plain_points }
-import ./sample_maps { extreme_atlas, extreme_repeating_atlas, random_atlas, repeating_atlas }
+import ./sample_maps {
+  extreme_atlas, extreme_repeating_atlas, limited_atlas, random_atlas, repeating_atlas,
+}
 
 fn whole_map(atlas: Atlas) -> Sheet {
   var placer = Placer(atlas)
@@ -27,7 +29,11 @@ fn feature_of(atlas: Atlas, id: Str) -> Feature {
 fn priority_of(atlas: Atlas, id: Str) -> Int { feature_of(atlas, id).priority }
 
 fn any_atlas(edit rng: random.Rng) -> Atlas {
-  if each(false, true) { repeating_atlas(edit rng) } else { random_atlas(edit rng) }
+  match each(0..3) {
+    0 => random_atlas(edit rng)
+    1 => repeating_atlas(edit rng)
+    else => limited_atlas(edit rng)
+  }
 }
 
 test "no two labels overlap" (seed: u32) {
@@ -60,7 +66,7 @@ test "every kind of label takes its first free position, as a plain placer's doe
 
 test "taking the less important features away changes nothing for the rest" (seed: u32) {
   var rng = random.new(seed)
-  atlas = random_atlas(edit rng)
+  atlas = Atlas { ..random_atlas(edit rng), max_labels: each(none, some(2)) }
   least = rng.between(1, 2)
   all = whole_map(atlas)
   rest = whole_map(Atlas { ..atlas, features: atlas.features.filter(it => it.priority >= least) })
@@ -72,12 +78,13 @@ test "a sheet is its part of the whole map, alone or after others, in any file o
   var rng = random.new(seed)
   atlas = any_atlas(edit rng)
   all = whole_map(atlas)
-  var shuffled = copy atlas, order = [(1, 1), (2, 1), (3, 1), (1, 2), (2, 2), (3, 2)]
+  var shuffled = copy atlas, order = frames_of(atlas)
   rng.shuffle(edit shuffled.features)
   rng.shuffle(edit order)
 
   var in_turn = Placer(shuffled)
-  for (column, row) in order {
+  for frame in order {
+    (column, row) = (frame.right / frame.width(), frame.bottom / frame.height())
     var alone = Placer(atlas)
     sheet = alone.sheet(column, row) else panic("no such sheet")
     expect sheet.labels == all.labels.filter(label => shows_in(label, sheet.frame))
@@ -140,14 +147,13 @@ fn listing_of(name: Name, whole: Sheet) -> LeftOff {
   match name.outcome {
     :placed(_) => LeftOff { id, reason: :elsewhere }
     :blocked(by) => LeftOff { id, reason: :blocked(by) }
+    :sheet_full => LeftOff { id, reason: :sheet_full }
     :no_position if name.sheet is not none => LeftOff { id, reason: :misfit(:no_room_on_sheet) }
     :no_position => whole.left_off.first_where(it => it.id == id) else panic("it isn't listed")
   }
 }
 
-test "with repeats, every sheet and the whole map are what a plain placer makes" (seed: u32) {
-  var rng = random.new(seed)
-  atlas = repeating_atlas(edit rng)
+fn check_against_plain_placer(atlas: Atlas) {
   (names, all) = (plain_placer.outcomes(atlas), whole_map(atlas))
   expect all.labels == labels_of(names)
   unnamed = names.filter(name => {
@@ -174,11 +180,37 @@ test "with repeats, every sheet and the whole map are what a plain placer makes"
   }
 }
 
+test "with repeats, every sheet and the whole map are what a plain placer makes" (seed: u32) {
+  var rng = random.new(seed)
+  check_against_plain_placer(repeating_atlas(edit rng))
+}
+
+test "with a limit, every sheet and the whole map are what a plain placer makes" (seed: u32) {
+  var rng = random.new(seed)
+  check_against_plain_placer(limited_atlas(edit rng))
+}
+
+test "no sheet has more labels than the limit" (seed: u32) {
+  var rng = random.new(seed)
+  atlas = limited_atlas(edit rng)
+  max_labels = atlas.max_labels else panic("it has a limit")
+  expect all_sheets(atlas).all(sheet => sheet.labels.size <= max_labels)
+}
+
+test "a limit that the fullest sheet just meets changes nothing" (seed: u32) {
+  var rng = random.new(seed)
+  atlas = Atlas { ..limited_atlas(edit rng), max_labels: none }
+  sheets = all_sheets(atlas)
+  fullest = sheets.map(sheet => sheet.labels.size).max() else panic("there are sheets")
+  limited = Atlas { ..atlas, max_labels: max(fullest, 1) }
+  expect all_sheets(limited) == sheets and whole_map(limited) == whole_map(atlas)
+}
+
 test "each sheet that a repeating feature is on has one whole name, or else one reason" (
   seed: u32,
 ) {
   var rng = random.new(seed)
-  atlas = repeating_atlas(edit rng)
+  atlas = Atlas { ..repeating_atlas(edit rng), max_labels: each(none, some(2)) }
   for sheet in all_sheets(atlas) {
     expect sheet.labels.all(label => not label.is_repeat or is_whole_in(label.shape, sheet.frame))
     for feature in atlas.features {

@@ -93,6 +93,18 @@ pub fn repeating_atlas(edit rng: random.Rng) -> Atlas {
   atlas
 }
 
+// Its limit thins some of its sheets. They may be so small that one label covers several.
+pub fn limited_atlas(edit rng: random.Rng) -> Atlas {
+  var atlas = if rng.chance(0.5) { repeating_atlas(edit rng) } else { random_atlas(edit rng) }
+  atlas.max_labels = rng.between(1, 5)
+  if rng.chance(0.3) {
+    atlas.grid = Grid { columns: 12, rows: 5, sheet_width: 15, sheet_height: 20 }
+    atlas.max_labels = rng.between(1, 3)
+  }
+
+  atlas
+}
+
 // Returns a number that's tiny, at the limit or of any order of magnitude in between.
 fn any_size(edit rng: random.Rng, limit: Int) -> Int {
   match rng.below(4) {

@@ -60,6 +60,7 @@ fn left_off_record(left_off: LeftOff) -> LeftOffRecord {
   id = left_off.id
   match left_off.reason {
     :blocked(by) => LeftOffRecord { id, reason: "blocked", by }
+    :sheet_full => LeftOffRecord { id, reason: "sheet_full" }
     :elsewhere => LeftOffRecord { id, reason: "elsewhere" }
     :misfit(misfit) => LeftOffRecord {
       id,

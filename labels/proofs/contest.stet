@@ -13,10 +13,9 @@ spec fn follows_rule(
 ) -> Bool {
   if not (0 <= rank < verdicts.size and reaches.size == verdicts.size) { return false }
   match (verdict, positions) {
-    (:placed(shape, blockers), :found(shapes)) => blockers.size < shapes.size
-      and shape == shapes[blockers.size]
+    (:placed(shape, position), :found(shapes)) => 0 <= position < shapes.size
+      and shape == shapes[position]
       and reaches[rank].covers(shape.bounds)
-      and are_blocked(entries, verdicts, gap, rank, shapes, blockers)
       and is_clear(entries, verdicts, reaches, gap, rank, rank, shape)
     (:blocked(blockers, own_name), :found(shapes)) => blockers.size == shapes.size
       and are_blocked(entries, verdicts, gap, rank, shapes, blockers)
@@ -51,7 +50,7 @@ pub spec fn is_tried(entries: [Entry], verdicts: [Verdict], rank: Int) -> Bool? 
   match verdicts[first] {
     :undecided | :needless => none
     :misfit(_) => false
-    :blocked(_, _) => true
+    :blocked(_, _) | :sheet_full => true
     :placed(shape, _) => not frame.covers(shape.bounds)
   }
 }
@@ -111,7 +110,7 @@ spec fn is_clear(
       match verdicts[rival] {
         :undecided => not are_near(shape.bounds, reaches[rival], needed)
         :placed(other, _) => not shape.collides(other, needed)
-        :blocked(_, _) | :misfit(_) | :needless => true
+        :blocked(_, _) | :sheet_full | :misfit(_) | :needless => true
       }
     }
 }
@@ -231,7 +230,7 @@ proof fn tries_no_further(a: Contest, b: Contest, rank: Int) {
   require b.verdicts[rank] is not :needless
 
   claim if a.verdicts[rank] is :placed(_, mine) {
-    b.verdicts[rank] is :placed(_, theirs) and theirs.size <= mine.size
+    b.verdicts[rank] is :placed(_, theirs) and theirs <= mine
   }
 }
 

@@ -78,7 +78,7 @@ spec fn must_be_listed(contest: Contest, rank: Int, frame: Rect) -> Bool {
   if not (0 <= rank < contest.entries.size) { return false }
   (entry, verdict) = (contest.entries[rank], contest.verdicts[rank])
   if entry.sheet is some(own) {
-    return own == frame and verdict is :blocked(_, _) | :misfit(_)
+    return own == frame and verdict is :blocked(_, _) | :sheet_full | :misfit(_)
   }
 
   (entry.feature.repeat is none or verdict is :misfit(_))
@@ -143,6 +143,7 @@ spec fn explains(contest: Contest, rank: Int, reason: Reason) -> Bool {
             or any blocker in blockers { 0 <= blocker < rank and entries[blocker].feature.id == id }
         }
     }
+    (:sheet_full, :sheet_full) => true
     (:misfit(found), :misfit(given)) => given == found
     else => false
   }

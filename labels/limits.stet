@@ -1,0 +1,84 @@
+// Says whether the sheets that a position touches have room for one more label.
+//
+// That depends on the more important labels of those sheets, which may not be decided yet. As
+// elsewhere, only those that could make a difference are asked for.
+import ./contest { Verdict }
+import ./geometry { Rect }
+import ./grids { Grid }
+import ./shapes { Shape }
+import ./space_index { SpaceIndex }
+
+pub type MaxLabels = Int where 1 <= it <= 1_000_000
+
+pub data Limit { grid: Grid, max_labels: MaxLabels }
+
+pub type Room =
+  | enough
+  | full
+  | depends_on(rival: Int)  // This more important label has to be decided first.
+
+// Counts the labels on a sheet, or on a block of sheets, from the most important down. `near` has
+// the rank of each that may be there, in order. The first `seen` of those are decided, and `count`
+// of them are there. It stops at the limit.
+pub type Tally { near: List<Int>, seen: Int = 0, count: Int = 0 }
+
+// One position of a label, and the contest as it stands.
+pub data Question {
+  limit: Limit,
+  verdicts: [Verdict],
+  spaces: read SpaceIndex,
+  rank: Int,
+  shape: read Shape,
+}
+
+// `tallies` keeps the counting that's been done, by the frame that it's for.
+pub fn Question.room(self, edit tallies: Map<Rect, Tally>) -> Room {
+  @room_in(@limit.grid.all_sheets(), edit tallies)
+}
+
+// The block is measured in sheets. A label can cover far too many to ask about each, so it's
+// halved, and a small block is passed over if all its sheets together don't reach the limit.
+fn Question.room_in(self, block: Rect, edit tallies: Map<Rect, Tally>) -> Room {
+  frame = @limit.grid.frame_around(block)
+  bounds = @shape.bounds
+  if not bounds.meets(frame) { return :enough }
+
+  // A side that's one sheet long can't be halved.
+  across = if block.width() > 1 { frame.width() } else { 0 }
+  down = if block.height() > 1 { frame.height() } else { 0 }
+  if max(across, down) <= max(bounds.width(), bounds.height()) {
+    if not @shape.touches(frame) { return :enough }
+    room = @count_in(frame, edit tallies)
+    if room is not :full or (block.width() == 1 and block.height() == 1) { return room }
+  }
+
+  (first, second) = if across >= down {
+    middle = block.left + block.width() / 2
+    (Rect { ..block, right: middle }, Rect { ..block, left: middle })
+  } else {
+    middle = block.top + block.height() / 2
+    (Rect { ..block, bottom: middle }, Rect { ..block, top: middle })
+  }
+
+  room = @room_in(first, edit tallies)
+  if room is :enough { @room_in(second, edit tallies) } else { room }
+}
+
+// Says whether the more important labels in the frame reach the limit.
+fn Question.count_in(self, frame: Rect, edit tallies: Map<Rect, Tally>) -> Room {
+  // A label that only reaches the edge isn't on the sheet.
+  edit tally =
+    tallies.get_or_insert_by(frame, () => Tally { near: @spaces.all_meeting(frame.grown(-1)) })
+
+  // `last` fills the frame, if all that aren't yet seen turn out to be in it.
+  max_labels = @limit.max_labels
+  while tally.near.get(tally.seen + max_labels - tally.count - 1) is some(last) and last < @rank {
+    if tally.count == max_labels { return :full }
+    next = tally.near[tally.seen]
+    if @verdicts[next] is :undecided { return :depends_on(next) }
+    if @verdicts[next] is :placed(shape, _) and shape.touches(frame) { tally.count += 1 }
+    tally.seen += 1
+  }
+
+  :enough
+}
