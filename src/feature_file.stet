@@ -1,17 +1,20 @@
 // Reads a feature file, which is JSON. README.md describes it.
 import json { Json }
 import labels {
-  Atlas, Coordinate, Extent, Feature, Font, Grid, Height, Length, Repeat, Site, Vertex,
+  Atlas, Coordinate, Extent, Feature, Font, Grid, Height, Length, MaxLabels, Repeat, Site, Vertex,
 }
 
 pub data InvalidFile { message: Text }
 
-data File is Json {
+data File {
   grid: FileGrid,
   gap: Length = 0,
+  max_labels: MaxLabels?,
   fonts: Map<Text, FileFont>,
   features: List<FileFeature>,
 }
+
+File is Json { null_is_none = false }
 
 data FileGrid is Json { columns: Extent, rows: Extent, sheet_width: Extent, sheet_height: Extent }
 
@@ -54,7 +57,7 @@ pub fn parse(source: [u8]) -> Atlas fails InvalidFile {
     repeat: repeat_of(feature),
   })
 
-  Atlas { grid: grid_of(file.grid), gap: file.gap, fonts, features }
+  Atlas { grid: grid_of(file.grid), gap: file.gap, max_labels: file.max_labels, fonts, features }
 }
 
 fn grid_of(grid: FileGrid) -> Grid {

@@ -63,6 +63,17 @@ test "anything else as a repeat is refused" {
   ) fails InvalidFile { .. }
 }
 
+test "a limit is read, and there's none without the key" {
+  expect parse(sample).max_labels is none
+  given = each(1, 1_000_000)
+  expect parse(sample.replace(`"gap": 1`, "\"max_labels\": {given}")).max_labels == given
+}
+
+test "a null still means no default width, and no radius" {
+  expect refusal(`"default_width": 6`, `"default_width": null`) == "accepted"
+  expect refusal(`"radius": 2`, `"radius": null`) == "accepted"
+}
+
 test "a damaged file is refused or placed, and never panics or hangs" (position: u16, byte: u8?) {
   var source = copy sample.bytes
   index = Int(position) % source.size

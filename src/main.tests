@@ -129,9 +129,10 @@ test "a preview rings the towns that were dropped, and not one that's labeled ne
 }
 
 // A row of sheets that are 10,000 by 8,000, with a font that's 400 high and 200 wide.
-fn county(columns: Int, features: [Text]) -> Text {
+fn county(columns: Int, features: [Text], max_labels: Str? = none) -> Text {
+  limit = if max_labels is some(given) { "\"max_labels\": {given}," } else { "" }
   """
-    \{"grid": \{"columns": {columns}, "rows": 1, "sheet_width": 10000, "sheet_height": 8000},
+    \{"grid": \{"columns": {columns}, "rows": 1, "sheet_width": 10000, "sheet_height": 8000}, {limit}
      "fonts": \{"f": \{"height": 400, "default_width": 200}}, "features": [{features.join(", ")}]}
     """
 }
@@ -175,8 +176,13 @@ test "a repeat that isn't allowed is refused, with what's wrong" with scenarios 
 data LeftOffRecord is Json { id: Text, reason: Text, by: List<Text>? }
 
 // Returns a line for each sheet, with each label's first corner and each reason. A repeat has a +.
-fn summary(columns: Int, features: [Text], sheets: Str = "") -> List<Text> {
-  printed = run_command("place - {sheets}", input: county(columns, features)).stdout
+fn summary(
+  columns: Int,
+  features: [Text],
+  sheets: Str = "",
+  max_labels: Str? = none,
+) -> List<Text> {
+  printed = run_command("place - {sheets}", input: county(columns, features, max_labels)).stdout
   printed.lines().map(line => {
     sheet = json.parse(line)
     var words = List<Text>()
@@ -251,5 +257,92 @@ test "a lake that repeats is named on each of its sheets" with scenarios {
     lake = `{"id": "a", "label": "Black Mere", "priority": 5, "font": "f", "repeat": {},`
       + `"area": [[[1000, 1000], [29000, 1000], [29000, 7000], [1000, 7000]]]}`
     expect summary(3, [lake]) == ["a+@4500,3800", "a@14000,3800", "a+@23500,3800"]
+  })
+}
+
+fn town(id: Str, label: Str, priority: Int, x: Int, y: Int = 1000) -> Text {
+  """
+    \{"id": "{id}", "label": "{label}", "priority": {priority}, "font": "f",
+     "point": [{x}, {y}], "radius": 50}
+    """
+}
+
+fn three_towns() -> List<Text> {
+  [town("a", "Ely", 9, 1000), town("b", "Bath", 7, 4000), town("c", "Wells", 5, 7000)]
+}
+
+const thinned_sheet = `{"column":1,"row":1,"frame":[0,0,10000,8000],"labels":[`
+  + `{"id":"a","pieces":[{"text":"Ely","corner":[1117,600],"along":[600,0],"down":[0,400]},`
+  + `{"corner":[950,950],"along":[100,0],"down":[0,100]}]},`
+  + `{"id":"b","pieces":[{"text":"Bath","corner":[4117,600],"along":[800,0],"down":[0,400]},`
+  + `{"corner":[3950,950],"along":[100,0],"down":[0,100]}]}],`
+  + `"left_off":[{"id":"c","reason":"sheet_full"}]}`
+  + "\n"
+
+const ring_for_wells =
+  "<g fill='none' stroke='#d0604c'><circle cx='7000' cy='1000' r='50' stroke-width='20'/>\n</g>"
+
+test "a limit keeps a sheet's most important names, and a preview rings the rest" with scenarios {
+  with_tool(() => {
+    file = county(1, three_towns(), "2")
+    expect run_command("place -", input: file) == CommandResult { stdout: thinned_sheet }
+    expect run_command("preview - 1,1", input: file).stdout.contains(ring_for_wells)
+
+    all = "a@1117,600 b@4117,600 c@7117,600"
+    expect summary(1, three_towns(), max_labels: "3") == [all]
+    expect summary(1, three_towns()) == [all]
+  })
+}
+
+test "under a limit, a tie goes by id and not by the order of the file" with scenarios {
+  with_tool(() => {
+    tied = [town("c", "Wells", 5, 7000), town("b", "Bath", 5, 4000), town("a", "Ely", 5, 1000)]
+    expect run_command("place -", input: county(1, tied, "2")).stdout == thinned_sheet
+  })
+}
+
+test "the limit is for each sheet, so the whole map may have more" with scenarios {
+  with_tool(() => {
+    towns = three_towns() + [town("d", "Rye", 1, 15_000, 4000)]
+    file = county(2, towns, "2")
+    expect run_command("place - 1,1", input: file).stdout == thinned_sheet
+    expect summary(2, towns, "2,1", "2") == ["d@15117,3600"]
+
+    picture = run_command("preview -", input: file).stdout
+    expect picture.count("<text") == 3 and picture.contains(ring_for_wells)
+  })
+}
+
+test "on a full sheet, a name that's blocked or blank keeps its reason" with scenarios {
+  with_tool(() => {
+    towns = three_towns()
+      + [town("e", "Ash", 8, 1000), town("f", "Ash", 2, 1000), town("g", "", 1, 1000, 5000)]
+    expect summary(1, towns, max_labels: "2")
+      == ["a@1117,600 b@4117,600 e:blocked(a) c:sheet_full f:blocked(a) g:no_text"]
+  })
+}
+
+test "a repeat counts toward the limit, and can be left off for it" with scenarios {
+  with_tool(() => {
+    for (repeat, first_sheet_has) in [
+      (`{}`, "a@1117,600 r+@4100,3800 b:sheet_full"),
+      (`{"priority": 1}`, "a@1117,600 b@4117,600 r:sheet_full"),
+    ] {
+      road = mill_lane(0, 30_000, repeat).replace(`"priority": 5`, `"priority": 8`)
+      expect summary(3, three_towns()[..2] + [road], max_labels: "2")
+        == [first_sheet_has, "r@14100,3800", "r+@24100,3800"]
+    }
+  })
+}
+
+test "a limit is a whole number from 1 to 1,000,000" with scenarios {
+  with_tool(() => {
+    for given in ["0", "-1", "1000001", "2.5", `"2"`, "null", "true", "[2]", "1e30"] {
+      ended = run_command("place -", input: county(1, three_towns(), given))
+      expect ended.exit_code == 2 and ended.stdout == "" and ended.stderr.contains("max_labels")
+    }
+
+    expect summary(1, three_towns(), max_labels: "1") == ["a@1117,600 b:sheet_full c:sheet_full"]
+    expect summary(1, three_towns(), max_labels: "1000000") == summary(1, three_towns())
   })
 }
