@@ -127,7 +127,7 @@ pub fn Contest.ranks_near(self, rect: Rect) -> List<Int> {
     if reach.meets(rect) { result.has(rank) }
   }
 
-  @reach_index.all_meeting(rect)
+  @reach_index.all_meeting(rect, @entries.size)
 }
 
 // Gives this label a verdict, unless it has one.

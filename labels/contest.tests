@@ -77,6 +77,36 @@ test "labels that can't matter aren't decided" {
   expect contest.verdicts.map(verdict => verdict is :undecided) == [true, false, false, true]
 }
 
+// These sheets have enough labels for their tallies to be kept, and asked about out of order.
+test "under a limit, verdicts are the same in any order, and the sheets fill up to it" (seed: u32) {
+  var rng = random.new(seed), entries = List<Entry>()
+  for _ in 0..120 {
+    entries.push(town(rng.below(600), rng.below(400), "xxx", rng.below(3)))
+  }
+
+  grid = Grid { columns: 2, rows: 2, sheet_width: 300, sheet_height: 200 }
+  limit = Limit { grid, max_labels: rng.between(5, 35) }
+  var in_order = Contest(entries, grid.region(), 0, limit)
+  for rank in 0..entries.size { in_order.decide(rank) }
+
+  var order = List.filled_by(entries.size, rank => rank)
+  rng.shuffle(edit order)
+  var shuffled = Contest(entries, grid.region(), 0, limit)
+  for rank in order { shuffled.decide(rank) }
+  expect shuffled.verdicts == in_order.verdicts
+
+  for (column, row) in [(1, 1), (2, 1), (1, 2), (2, 2)] {
+    frame = grid.frame(column, row) else panic("no such sheet")
+    count = in_order.verdicts.count(it => it is :placed(shape, _) and shape.touches(frame))
+    expect count <= limit.max_labels
+    for rank, verdict in in_order.verdicts {
+      if verdict is :sheet_full and frame.covers(in_order.reaches[rank]) {
+        expect count == limit.max_labels
+      }
+    }
+  }
+}
+
 test "a limit only has labels decided that could fill the sheet" {
   grid = Grid { columns: 2, rows: 1, sheet_width: 1000, sheet_height: 100 }
   towns = [town(1500, 50), town(100, 50), town(300, 50), town(500, 50), town(700, 50)].list()

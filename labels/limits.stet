@@ -8,6 +8,8 @@ import ./grids { Grid }
 import ./shapes { Shape }
 import ./space_index { SpaceIndex }
 
+const quick_to_count = 8
+
 pub type MaxLabels = Int where 1 <= it <= 1_000_000
 
 pub data Limit { grid: Grid, max_labels: MaxLabels }
@@ -66,10 +68,27 @@ fn Question.room_in(self, block: Rect, edit tallies: Map<Rect, Tally>) -> Room {
 
 // Says whether the more important labels in the frame reach the limit.
 fn Question.count_in(self, frame: Rect, edit tallies: Map<Rect, Tally>) -> Room {
-  // A label that only reaches the edge isn't on the sheet.
-  edit tally =
-    tallies.get_or_insert_by(frame, () => Tally { near: @spaces.all_meeting(frame.grown(-1)) })
+  if edit tallies.get(frame) is some(kept) { return @count_on(frame, edit kept) }
 
+  // Where sheets are tiny, two labels that lie side by side can have millions of frames between
+  // them. So a tally is only kept if it would be slow to make again.
+  var tally = @new_tally(frame, @rank)
+  if tally.near.size <= quick_to_count { return @count_on(frame, edit tally) }
+
+  tally = @new_tally(frame, @verdicts.size)
+  room = @count_on(frame, edit tally)
+  tallies[frame] = tally
+  room
+}
+
+// The tally can answer for ranks up to `below`.
+fn Question.new_tally(self, frame: Rect, below: Int) -> Tally {
+  // A label that only reaches the edge isn't in the frame.
+  Tally { near: @spaces.all_meeting(frame.grown(-1), below) }
+}
+
+// Counts only as far as it takes to answer.
+fn Question.count_on(self, frame: Rect, edit tally: Tally) -> Room {
   // `last` fills the frame, if all that aren't yet seen turn out to be in it.
   max_labels = @limit.max_labels
   while tally.near.get(tally.seen + max_labels - tally.count - 1) is some(last) and last < @rank {

@@ -150,9 +150,9 @@ fn SpaceIndex.search(self, at: Int, rect: Rect, from: Int, below: Int) -> Int {
   @search(second, rect, from, @search(first, rect, from, below))
 }
 
-// Returns, in order, the ranks whose rectangles meet `rect`.
-pub fn SpaceIndex.all_meeting(self, rect: Rect) -> List<Int> {
-  claim every rank in 0..@size() {
+// Returns, in order, the ranks under `below` whose rectangles meet `rect`.
+pub fn SpaceIndex.all_meeting(self, rect: Rect, below: Int) -> List<Int> {
+  claim every rank in 0..below {
     if @rect_of(rank) is some(held) and held.meets(rect) { result.has(rank) }
   }
 
@@ -161,19 +161,19 @@ pub fn SpaceIndex.all_meeting(self, rect: Rect) -> List<Int> {
   }
 
   var ranks = List<Int>()
-  if not @leaf_of.is_empty() { @gather(1, rect, edit ranks) }
+  if not @leaf_of.is_empty() { @gather(1, rect, below, edit ranks) }
   ranks.sort()
   ranks
 }
 
-fn SpaceIndex.gather(self, at: Int, rect: Rect, edit ranks: List<Int>) {
+fn SpaceIndex.gather(self, at: Int, rect: Rect, below: Int, edit ranks: List<Int>) {
   require 1 <= at < @nodes.size
   claim terminates
   decreases @nodes.size - at
   claim every rank in old ranks { ranks.has(rank) }
   claim every leaf in @leaf_of.size..@nodes.size {
     if is_under(leaf, at) and @nodes[leaf] is some(found) and found.rect.meets(rect) {
-      ranks.has(found.lowest)
+      found.lowest >= below or ranks.has(found.lowest)
     }
   }
 
@@ -188,10 +188,10 @@ fn SpaceIndex.gather(self, at: Int, rect: Rect, edit ranks: List<Int>) {
   }
 
   node = @nodes[at] else return
-  if not node.rect.meets(rect) { return }
+  if node.lowest >= below or not node.rect.meets(rect) { return }
   if at >= @leaf_of.size { return ranks.push(node.lowest) }
-  @gather(2 * at, rect, edit ranks)
-  @gather(2 * at + 1, rect, edit ranks)
+  @gather(2 * at, rect, below, edit ranks)
+  @gather(2 * at + 1, rect, below, edit ranks)
 }
 
 spec fn is_under(node: Int, top: Int) -> Bool {

@@ -8,7 +8,7 @@ fn random_rect(edit rng: random.Rng) -> Rect {
 
 test "an empty index finds nothing" {
   expect SpaceIndex([]).first_meeting(Rect { left: 0, top: 0, right: 1, bottom: 1 }, 0, 0) == 0
-  expect SpaceIndex([]).all_meeting(Rect { left: 0, top: 0, right: 1, bottom: 1 }) == []
+  expect SpaceIndex([]).all_meeting(Rect { left: 0, top: 0, right: 1, bottom: 1 }, 0) == []
 }
 
 test "a search agrees with looking through a list, as rectangles come and go" (seed: u32) {
@@ -24,9 +24,11 @@ test "a search agrees with looking through a list, as rectangles come and go" (s
     below = rng.between(from, count)
     expected = model[from..below].find_where(held => held is some(rect) and rect.meets(query))
     expect index.first_meeting(query, from, below) == from + (expected else (below - from))
-    expect index.all_meeting(query) == List
+    meeting = List
       .filled_by(count, rank => rank)
       .filter(rank => model[rank] is some(rect) and rect.meets(query))
+    expect index.all_meeting(query, count) == meeting
+    expect index.all_meeting(query, below) == meeting.filter(rank => rank < below)
 
     rank = rng.below(count)
     model[rank] = if rng.chance(0.5) { random_rect(edit rng) } else { none }

@@ -13,10 +13,11 @@ from xml.etree import ElementTree
 rng = random.Random(1)
 
 
-def save(features, **grid):
+def save(features, max_labels=None, **grid):
     fonts = {"f": {"height": 300, "default_width": 170}}
+    limit = {"max_labels": max_labels} if max_labels else {}
     with open("map.json", "w") as file:
-        file.write(json.dumps({"grid": grid, "fonts": fonts, "features": features}))
+        file.write(json.dumps({"grid": grid, **limit, "fonts": fonts, "features": features}))
 
 
 def run(command, *sheets):
@@ -66,11 +67,11 @@ def squares_under(outline, size):
     return itertools.product(range(min(xs) // size, max(xs) // size + 1), range(min(ys) // size, max(ys) // size + 1))
 
 
-def crowded_map():
+def crowded_map(max_labels=None):
     count, size = 40_000, 30_000
     names = ["Ely", "Wells", "Long Water", "St Just \x00\uffff<"]
     features = [feature(i, rng.randrange(3), rng.choice(names), **random_site(8 * size)) for i in range(count)]
-    save(features, columns=8, rows=8, sheet_width=size, sheet_height=size)
+    save(features, max_labels, columns=8, rows=8, sheet_width=size, sheet_height=size)
     sheets = place()
     for column, row in [(1, 1), (4, 5), (5, 5), (8, 8)]:
         assert place(f"{column},{row}") == [sheets[(row - 1) * 8 + column - 1]]
@@ -80,7 +81,11 @@ def crowded_map():
         for label in sheet["labels"]:
             assert labels.setdefault(label["id"], label) == label
             shown_on[label["id"]].add((sheet["column"] - 1, sheet["row"] - 1))
-    assert len(labels) > count / 2 and sum(len(on) > 1 for on in shown_on.values()) > 500
+    crossing = sum(len(on) > 1 for on in shown_on.values())
+    if max_labels:
+        assert {len(sheet["labels"]) for sheet in sheets} == {max_labels} and crossing > 200
+    else:
+        assert len(labels) > count / 2 and crossing > 500
     assert len(labels.keys() | {left["id"] for sheet in sheets for left in sheet["left_off"]}) == count
 
     nearby = defaultdict(list)
@@ -185,6 +190,36 @@ def long_chain_of_repeats():
     assert place(f"{columns},1") == place()[-1:]
 
 
+# Counting a sheet's labels afresh for each new one would take far too long.
+def large_limit():
+    count, limit = 200_000, 150_000
+    towns = [feature(i, 0, "Ely", point=[1000 * (i % 500 + 1), 1000 * (i // 500 + 1)]) for i in range(count)]
+    save(towns, limit, columns=1, rows=1, sheet_width=10**6, sheet_height=10**6)
+    before = cpu_seconds()
+    [sheet] = place()
+    assert cpu_seconds() - before < 20
+    assert [label["id"] for label in sheet["labels"]] == [town["id"] for town in towns[:limit]]
+    assert sheet["left_off"] == [{"id": town["id"], "reason": "sheet_full"} for town in towns[limit:]]
+
+
+# Each dot is on an edge and fills two sheets, so every other town is kept, from the far end.
+def long_chain_of_full_sheets():
+    for count, kept in [(50_001, 1), (50_000, 0)]:
+        towns = [feature(i, 0, "Ely", point=[10_000 * (count - i), 500], radius=40) for i in range(count)]
+        save(towns, 1, columns=count + 1, rows=1, sheet_width=10_000, sheet_height=1000)
+        [sheet] = place("1,1")
+        assert (len(sheet["labels"]), len(sheet["left_off"])) == (kept, 1 - kept)
+
+
+# Four names lie side by side, and each covers 255,000 sheets that it shares with no other.
+def pile_on_tiny_sheets():
+    towns = [feature(i, 0, "Wells", point=[5001, 5001]) for i in range(100_000)]
+    save(towns, 1, columns=10**12, rows=10**12, sheet_width=1, sheet_height=1)
+    before = cpu_seconds()
+    assert run("preview").count(b"<text") == 4
+    assert cpu_seconds() - before < 5
+
+
 def largest_numbers():
     far, top = 10**12, 2**63 - 1
     features = [
@@ -206,12 +241,16 @@ def lost_output():
 
 
 crowded_map()
+crowded_map(max_labels=200)
 long_chain()
 one_pile()
 long_river()
 repeated_sea()
 most_sheets()
 long_chain_of_repeats()
+large_limit()
+long_chain_of_full_sheets()
+pile_on_tiny_sheets()
 largest_numbers()
 if os.path.exists("/dev/full"):
     lost_output()
