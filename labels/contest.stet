@@ -12,9 +12,11 @@ part proofs/contest
 import ./entries { Entry, Positions, are_kin, least_space }
 import ./families { Family, are_names_of, families_of }
 import ./geometry { Rect, are_near }
-import ./limits { Limit, Question, Room, Tally }
+import ./limits {
+  Limit, Question, Room, Tally, has_room, is_on, least_on, may_be_on, most_on, touches_full_sheet,
+}
 import ./shapes { Misfit, Shape }
-import ./space_index { SpaceIndex }
+import ./space_index { SpaceIndex, are_rising }
 
 // A label's rank is its place in the order of importance, from 0. `blockers` has a rank for each
 // position: that of the most important label in its way. `own_name` is the most important of the
@@ -67,6 +69,7 @@ pub type Contest {
         @verdicts,
         @reaches,
         @gap,
+        @limit,
         rank,
         verdict,
         @entries[rank].positions(@region),
@@ -79,6 +82,7 @@ pub type Contest {
   claim every _, family in @families {
     every i, rank in family.ranks { family.space_at(i) == space(@verdicts[rank], @reaches[rank]) }
   }
+  claim limits.are_true(@tallies, @limit, @verdicts, @reaches)
 
 // A label that's partway through its positions. The one being tried is `shapes[position]`, and it's
 // known to be clear of every rank below `checked`. Each one before it has added to `blockers`,
@@ -103,6 +107,7 @@ pub fn Contest.new(
   limit: Limit? = none,
 ) -> Contest {
   claim identical(result.entries, old entries) and result.region == region and result.gap == gap
+  claim result.limit == limit
 
   reaches = entries.map(entry => entry.reach())
   verdicts = List.filled(entries.size, Verdict.undecided)
@@ -123,7 +128,7 @@ pub fn Contest.new(
 
 // Returns, in order, the ranks whose reaches meet the rectangle.
 pub fn Contest.ranks_near(self, rect: Rect) -> List<Int> {
-  claim every rank, reach in @reaches {
+  claim are_rising(result) and every rank, reach in @reaches {
     if reach.meets(rect) { result.has(rank) }
   }
 
@@ -215,7 +220,7 @@ fn Contest.begin(edit self, rank: Int) -> Attempt? {
       and is_sound(self, attempt)
       and @entries[rank].positions(@region) == :found(attempt.shapes)
   } else {
-    settles(self, old self, rank)
+    settles(self, old self, rank) and refusals_last(self, old self)
   }
 
   if @entries[rank].sheet is some(frame)
@@ -254,18 +259,20 @@ fn calls_for_repeat(first: Verdict, frame: Rect) -> Bool {
 // be decided first, it stops and returns that one's rank.
 fn Contest.advance(edit self, edit attempt: Attempt) -> Int? {
   proved require is_sound(self, attempt)
-  claim is_sound(self, attempt)
+  claim only_counts(self, old self) and is_sound(self, attempt)
   claim attempt.rank == old attempt.rank and identical(attempt.shapes, old attempt.shapes)
   claim if result is some(rival) {
     0 <= rival < attempt.rank and @verdicts[rival] is :undecided
   } else {
-    is_finished(attempt)
+    is_finished(self, attempt)
       and if attempt.blockers.size == attempt.shapes.size and attempt.own_name is some(own) {
         is_own_blocker(@entries, @verdicts, @gap, attempt.rank, attempt.shapes, own)
       }
   }
 
   while attempt.position < attempt.shapes.size {
+    invariant only_counts(self, old self) and is_sound(self, attempt)
+
     shape = attempt.shapes[attempt.position]
     nearest = @spaces.first_meeting(shape.bounds.grown(@gap), attempt.checked, attempt.rank)
     rival = @own_name_near(attempt.rank, shape.bounds, attempt.checked, nearest)
@@ -297,8 +304,18 @@ fn Attempt.move_on(edit self) {
 }
 
 fn Contest.room_for(edit self, rank: Int, shape: Shape) -> Room {
+  proved require 0 <= rank < @entries.size
+  claim only_counts(self, old self)
+  claim match result {
+    :enough => has_room(@limit, @verdicts, @reaches, rank, shape)
+    :full => touches_full_sheet(@limit, @verdicts, rank, shape)
+    :depends_on(rival) => 0 <= rival < rank and @verdicts[rival] is :undecided
+  }
+
   limit = @limit else return :enough
-  Question { limit, verdicts: @verdicts, spaces: @spaces, rank, shape }.room(edit @tallies)
+  Question { limit, verdicts: @verdicts, reaches: @reaches, spaces: @spaces, rank, shape }.room(
+    edit @tallies
+  )
 }
 
 fn Contest.is_in_the_way(self, rival: Int, rank: Int, shape: Shape) -> Bool {
@@ -346,10 +363,6 @@ fn Contest.own_name_near(self, rank: Int, rect: Rect, from: Int, below: Int) -> 
   @family_of(rank).first_meeting(rect.grown(max(@gap, repeat.apart)), from, below)
 }
 
-spec fn is_finished(attempt: Attempt) -> Bool {
-  attempt.position == attempt.shapes.size or attempt.checked == attempt.rank
-}
-
 fn verdict_of(take attempt: Attempt) -> Verdict {
   Attempt { shapes, position, blockers, own_name, .. } = take attempt
   if shapes.get(position) is some(shape) {
@@ -369,6 +382,7 @@ fn Contest.record(edit self, rank: Int, take verdict: Verdict) {
     @verdicts,
     @reaches,
     @gap,
+    @limit,
     rank,
     verdict,
     @entries[rank].positions(@region),
@@ -376,6 +390,7 @@ fn Contest.record(edit self, rank: Int, take verdict: Verdict) {
   proved require if verdict is :placed(shape, _) { shape.has_text_within(@region) }
   proved require if verdict is :blocked(blockers, _) { not blockers.is_empty() }
   claim settles(self, old self, rank)
+  claim refusals_last(self, old self)
 
   taken = space(verdict, @reaches[rank])
   @spaces.put(rank, taken)
@@ -384,7 +399,10 @@ fn Contest.record(edit self, rank: Int, take verdict: Verdict) {
     family.put(rank, taken)
   }
 
+  spec before = @verdicts
   @verdicts[rank] = verdict
+  proof limits.tallies_last(@tallies, @limit, @verdicts, before, @reaches)
+  proof findings_last(@entries, @verdicts, before, @reaches, @gap, @limit)
 }
 
 fn space(verdict: Verdict, reach: Rect) -> Rect? {

@@ -2,17 +2,11 @@
 // get an index of their own, and a search among them skips all the other labels in between.
 import ./entries { Entry }
 import ./geometry { Rect }
-import ./space_index { SpaceIndex }
+import ./space_index { SpaceIndex, are_rising }
 
 // The ranks are in order, so they begin with the first name's. `spaces` goes by position in them.
 pub type Family { pub readonly ranks: List<Int>, spaces: SpaceIndex }
   claim @spaces.size() == @ranks.size and are_rising(@ranks)
-
-spec fn are_rising(ranks: [Int]) -> Bool {
-  every i, rank in ranks {
-    every earlier in 0..i { ranks[earlier] < rank }
-  }
-}
 
 pub spec fn Family.space_at(self, position: Int) -> Rect? { @spaces.rect_of(position) }
 

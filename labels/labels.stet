@@ -6,15 +6,18 @@ pub module
 part proofs/labels
 
 import ./atlases
-import ./contest { Contest, contests_agree, continues, first_rank, labels_are_clear, start_alike }
+import ./contest {
+  Contest, contests_agree, continues, first_rank, labels_are_clear, limit_is_kept, start_alike,
+}
 import ./entries { Entry, least_space }
 import ./features { site_that_shows_is_near }
 import ./fonts
 import ./geometry
 import ./grids
-import ./limits { Limit }
+import ./limits { Limit, end_of, is_count, least_on, lists_all }
 import ./repeats
 import ./shapes
+import ./space_index { are_rising }
 
 pub const max_coordinate = features.max_coordinate
 
@@ -61,12 +64,15 @@ pub type Reason =
 // Remembers what it has decided, which makes later sheets quicker and never changes them.
 pub type Placer { pub readonly grid: Grid, contest: Contest }
   claim @grid.is_block(@contest.region, 0, 0, @grid.columns, @grid.rows)
+  claim if @contest.limit is some(limit) { limit.grid == @grid }
   claim repeats.is_lined_up(@contest.entries)
   claim repeats.has_all_repeats(@contest.entries, @grid)
 
 pub fn Placer.new(atlas: Atlas) -> Placer fails AtlasError {
   claim if succeeds {
-    result.grid == atlas.grid and result.contest.gap == atlas.gap
+    result.grid == atlas.grid
+      and result.contest.gap == atlas.gap
+      and result.contest.limit?.max_labels == atlas.max_labels
   }
 
   claim if succeeds {
@@ -103,11 +109,21 @@ pub fn Placer.sheet(edit self, column: Int, row: Int) -> Sheet? {
       and accounts_for_features(sheet, @contest)
       and accounts_for_repeats(sheet, @contest)
       and has_labels_of(sheet, @contest)
+      and is_count_of(sheet.labels.size, @contest, sheet.frame)
+  }
+
+  claim if result is some(sheet) and @contest.limit is some(limit) {
+    sheet.labels.size <= limit.max_labels
   }
 
   frame = try @grid.frame(column, row)
   prove @grid.is_block(frame, column - 1, row - 1, column, row)
   near = decide_near(edit @contest, frame)
+  proof if @contest.limit is some(limit) {
+    prove limit.is_sheet(frame)
+    limit_is_kept(@contest, limit, frame, @contest.entries.size)
+  }
+
   sheet_of(@contest, near, frame)
 }
 
@@ -138,6 +154,7 @@ fn sheet_of(contest: Contest, near: [Int], frame: Rect) -> Sheet {
 
   claim result.frame == frame and has_labels_of(result, contest)
   claim accounts_for_features(result, contest) and accounts_for_repeats(result, contest)
+  claim is_count_of(result.labels.size, contest, frame)
 
   listed = near.filter(rank => is_left_off_sheet(contest, rank, frame))
   sheet = Sheet {
@@ -214,6 +231,8 @@ fn decide_near(edit contest: Contest, frame: Rect) -> List<Int> {
 // Returns just those of the labels that touch the frame.
 fn labels_in(contest: Contest, ranks: [Int], frame: Rect) -> List<Label> {
   require frame.left < frame.right and frame.top < frame.bottom
+  proved require are_decided_near(contest, ranks, frame)
+  claim is_count_of(result.size, contest, frame)
   claim every label in result {
     label.shape.overlaps(frame)
       and any rank in 0..contest.entries.size { is_label_of(contest, rank, label) }
@@ -225,19 +244,27 @@ fn labels_in(contest: Contest, ranks: [Int], frame: Rect) -> List<Label> {
     }
   }
 
+  spec (verdicts, reaches) = (contest.verdicts, contest.reaches)
+  prove lists_all(ranks, verdicts, reaches, frame, verdicts.size)
   var labels = List<Label>()
   for at, rank in ranks {
+    invariant is_count(labels.size, verdicts, reaches, frame, end_of(ranks, at))
     invariant every done in ranks[..at] {
       if contest.shape_of(done) is some(shape) and shape.overlaps(frame) {
         labels.has(label_for(contest.entries[done], shape))
       }
     }
 
+    proof limits.count_goes_on(ranks, verdicts, reaches, frame, at, labels.size)
     if contest.verdicts[rank] is :placed(shape, _) and shape.touches(frame) {
       labels.push(label_for(contest.entries[rank], shape))
     }
   }
 
+  proof limits.only_listed_ranks_count(
+    ranks, verdicts, reaches, frame, ranks.size, ranks.size, verdicts.size,
+  )
+  proof limits.counts_rise(verdicts, reaches, frame, end_of(ranks, ranks.size), verdicts.size)
   labels
 }
 

@@ -2,11 +2,13 @@
 //
 // That depends on the more important labels of those sheets, which may not be decided yet. As
 // elsewhere, only those that could make a difference are asked for.
-import ./contest { Verdict }
-import ./geometry { Rect }
+part proofs/limits
+
+import ./contest { Verdict, extends }
+import ./geometry { Rect, are_near }
 import ./grids { Grid }
 import ./shapes { Shape }
-import ./space_index { SpaceIndex }
+import ./space_index { SpaceIndex, are_rising }
 
 const quick_to_count = 8
 
@@ -28,6 +30,7 @@ pub type Tally { near: List<Int>, seen: Int = 0, count: Int = 0 }
 pub data Question {
   limit: Limit,
   verdicts: [Verdict],
+  reaches: [Rect],  // Only the claims need these.
   spaces: read SpaceIndex,
   rank: Int,
   shape: read Shape,
@@ -35,13 +38,49 @@ pub data Question {
 
 // `tallies` keeps the counting that's been done, by the frame that it's for.
 pub fn Question.room(self, edit tallies: Map<Rect, Tally>) -> Room {
+  proved require @is_well_put() and @can_trust(tallies)
+  claim @can_trust(tallies)
+  claim match result {
+    :enough => has_room(@limit, @verdicts, @reaches, @rank, @shape)
+    :full => touches_full_sheet(@limit, @verdicts, @rank, @shape)
+    :depends_on(rival) => @can_wait_for(rival)
+  }
+
   @room_in(@limit.grid.all_sheets(), edit tallies)
 }
 
 // The block is measured in sheets. A label can cover far too many to ask about each, so it's
 // halved, and a small block is passed over if all its sheets together don't reach the limit.
 fn Question.room_in(self, block: Rect, edit tallies: Map<Rect, Tally>) -> Room {
+  proved require @is_well_put() and @can_trust(tallies)
+  proved require has_area(block) and @limit.grid.all_sheets().covers(block)
+  claim @can_trust(tallies)
+  claim match result {
+    :enough => every sheet: Rect {
+      if @limit.grid.has_sheet(block, sheet) { @has_room_on(sheet) }
+    }
+    :full => touches_full_sheet(@limit, @verdicts, @rank, @shape)
+    :depends_on(rival) => @can_wait_for(rival)
+  }
+
   frame = @limit.grid.frame_around(block)
+  prove has_area(frame)
+  prove if not @shape.overlaps(frame) or @is_right_for(frame, :enough) {
+    every sheet: Rect {
+      if @limit.grid.has_sheet(block, sheet) { @has_room_on(sheet) }
+    }
+  } by {
+    prove every sheet: Rect {
+      if @limit.grid.has_sheet(block, sheet) { @has_room_on(sheet) }
+    } by {
+      if @limit.grid.has_sheet(block, sheet) { room_in_part(self, frame, sheet) }
+    }
+  }
+
+  prove if block.right == block.left + 1 and block.bottom == block.top + 1 {
+    @limit.is_sheet(frame)
+  }
+
   bounds = @shape.bounds
   if not bounds.meets(frame) { return :enough }
 
@@ -68,6 +107,9 @@ fn Question.room_in(self, block: Rect, edit tallies: Map<Rect, Tally>) -> Room {
 
 // Says whether the more important labels in the frame reach the limit.
 fn Question.count_in(self, frame: Rect, edit tallies: Map<Rect, Tally>) -> Room {
+  proved require @is_well_put() and @can_trust(tallies) and has_area(frame)
+  claim @can_trust(tallies) and @is_right_for(frame, result)
+
   if edit tallies.get(frame) is some(kept) { return @count_on(frame, edit kept) }
 
   // Where sheets are tiny, two labels that lie side by side can have millions of frames between
@@ -83,20 +125,40 @@ fn Question.count_in(self, frame: Rect, edit tallies: Map<Rect, Tally>) -> Room 
 
 // The tally can answer for ranks up to `below`.
 fn Question.new_tally(self, frame: Rect, below: Int) -> Tally {
+  proved require @is_well_put() and has_area(frame)
+  claim result.is_true(@limit.max_labels, @verdicts, @reaches, frame, below)
+
   // A label that only reaches the edge isn't in the frame.
   Tally { near: @spaces.all_meeting(frame.grown(-1), below) }
 }
 
 // Counts only as far as it takes to answer.
 fn Question.count_on(self, frame: Rect, edit tally: Tally) -> Room {
+  proved require @is_well_put()
+  proved require tally.is_true(@limit.max_labels, @verdicts, @reaches, frame, @rank)
+  claim tally.is_true(@limit.max_labels, @verdicts, @reaches, frame, @rank)
+  claim tally.near == old tally.near and @is_right_for(frame, result)
+
   // `last` fills the frame, if all that aren't yet seen turn out to be in it.
   max_labels = @limit.max_labels
   while tally.near.get(tally.seen + max_labels - tally.count - 1) is some(last) and last < @rank {
+    invariant tally.is_true(max_labels, @verdicts, @reaches, frame, @rank)
+    invariant tally.near == old tally.near
+
+    proof counts_rise(@verdicts, @reaches, frame, end_of(tally.near, tally.seen), @rank)
     if tally.count == max_labels { return :full }
     next = tally.near[tally.seen]
     if @verdicts[next] is :undecided { return :depends_on(next) }
+    proof count_goes_on(tally.near, @verdicts, @reaches, frame, tally.seen, tally.count)
     if @verdicts[next] is :placed(shape, _) and shape.touches(frame) { tally.count += 1 }
     tally.seen += 1
+  }
+
+  proof if tally.count == max_labels {
+    counts_rise(@verdicts, @reaches, frame, @rank, end_of(tally.near, tally.seen) - 1)
+  } else {
+    spec end = tally.seen + max_labels - tally.count - 1
+    only_listed_ranks_count(tally.near, @verdicts, @reaches, frame, tally.seen, end, @rank)
   }
 
   :enough

@@ -87,7 +87,18 @@ internal spec fn Shape.overlaps(self, rect: Rect) -> Bool {
 internal proof fn overlapping_shape_is_near(shape: Shape, rect: Rect) {
   about shape.overlaps(rect)
   claim if shape.overlaps(rect) and rect.left <= rect.right and rect.top <= rect.bottom {
-    shape.bounds.meets(rect)
+    shape.bounds.meets(rect) and are_near(shape.bounds, rect, -1)
+  }
+}
+
+internal proof fn shape_overlaps_larger(shape: Shape, rect: Rect, larger: Rect) {
+  require rect.left <= rect.right, rect.top <= rect.bottom, larger.covers(rect)
+  claim if shape.overlaps(rect) { shape.overlaps(larger) }
+
+  prove every piece in shape.pieces {
+    if piece.cell.overlaps(rect) { piece.cell.overlaps(larger) }
+  } by {
+    geometry.cell_overlaps_larger(piece.cell, rect, larger)
   }
 }
 

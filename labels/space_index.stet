@@ -18,6 +18,9 @@ pub type SpaceIndex { nodes: List<Node?>, leaf_of: List<Int> }
   claim every rank, leaf in @leaf_of {
     if @nodes[leaf] is some(node) { node.lowest == rank }
   }
+  claim every leaf in @leaf_of.size..@nodes.size {
+    if @nodes[leaf] is some(node) { @leaf_of.get(node.lowest) == leaf }
+  }
   claim every at in 2..@nodes.size { stands_for(@nodes[at / 2], @nodes[at]) }
 
 spec fn stands_for(above: Node?, below: Node?) -> Bool {
@@ -150,8 +153,15 @@ fn SpaceIndex.search(self, at: Int, rect: Rect, from: Int, below: Int) -> Int {
   @search(second, rect, from, @search(first, rect, from, below))
 }
 
+pub spec fn are_rising(ranks: [Int]) -> Bool {
+  every i, rank in ranks {
+    every earlier in 0..i { ranks[earlier] < rank }
+  }
+}
+
 // Returns, in order, the ranks under `below` whose rectangles meet `rect`.
 pub fn SpaceIndex.all_meeting(self, rect: Rect, below: Int) -> List<Int> {
+  claim are_rising(result)
   claim every rank in 0..below {
     if @rect_of(rank) is some(held) and held.meets(rect) { result.has(rank) }
   }
@@ -171,6 +181,11 @@ fn SpaceIndex.gather(self, at: Int, rect: Rect, below: Int, edit ranks: List<Int
   claim terminates
   decreases @nodes.size - at
   claim every rank in old ranks { ranks.has(rank) }
+
+  // No rank is gathered twice.
+  proved require are_distinct(ranks) and every rank in ranks { not @has_under(rank, at) }
+  claim are_distinct(ranks)
+    and every rank in ranks { (old ranks).has(rank) or @has_under(rank, at) }
   claim every leaf in @leaf_of.size..@nodes.size {
     if is_under(leaf, at) and @nodes[leaf] is some(found) and found.rect.meets(rect) {
       found.lowest >= below or ranks.has(found.lowest)
@@ -190,12 +205,35 @@ fn SpaceIndex.gather(self, at: Int, rect: Rect, below: Int, edit ranks: List<Int
   node = @nodes[at] else return
   if node.lowest >= below or not node.rect.meets(rect) { return }
   if at >= @leaf_of.size { return ranks.push(node.lowest) }
+  prove every leaf in @leaf_of {
+    Int(is_under(leaf, 2 * at)) + Int(is_under(leaf, 2 * at + 1)) <= Int(is_under(leaf, at))
+  } by {
+    under_one_child(leaf, at)
+  }
+
   @gather(2 * at, rect, below, edit ranks)
   @gather(2 * at + 1, rect, below, edit ranks)
 }
 
 spec fn is_under(node: Int, top: Int) -> Bool {
   node == top or (node > top >= 1 and is_under(node / 2, top))
+}
+
+spec fn SpaceIndex.has_under(self, rank: Int, top: Int) -> Bool {
+  0 <= rank < @size() and is_under(@leaf_of[rank], top)
+}
+
+spec fn are_distinct(ranks: [Int]) -> Bool {
+  every i, rank in ranks {
+    every earlier in 0..i { ranks[earlier] != rank }
+  }
+}
+
+proof fn under_one_child(node: Int, top: Int) {
+  require top >= 1
+  claim Int(is_under(node, 2 * top)) + Int(is_under(node, 2 * top + 1)) <= Int(is_under(node, top))
+
+  if node > 2 * top + 1 { under_one_child(node / 2, top) }
 }
 
 proof fn under_root(node: Int) {

@@ -180,6 +180,25 @@ internal spec fn Cell.overlaps(self, rect: Rect) -> Bool {
     or is_outside_on(self, rect, -@down.y, @down.x))
 }
 
+internal proof fn cell_overlaps_larger(cell: Cell, rect: Rect, larger: Rect) {
+  require rect.left <= rect.right, rect.top <= rect.bottom, larger.covers(rect)
+  claim if cell.overlaps(rect) { cell.overlaps(larger) }
+
+  larger_spans_more(rect, larger, -cell.along.y, cell.along.x)
+  larger_spans_more(rect, larger, -cell.down.y, cell.down.x)
+}
+
+proof fn larger_spans_more(rect: Rect, larger: Rect, x: Int, y: Int) {
+  require rect.left <= rect.right, rect.top <= rect.bottom, larger.covers(rect)
+  claim lowest_in(larger, x, y) <= lowest_in(rect, x, y)
+  claim highest_in(rect, x, y) <= highest_in(larger, x, y)
+
+  times_range(x, rect.left, larger.left, larger.right, 1)
+  times_range(x, rect.right, larger.left, larger.right, 1)
+  times_range(y, rect.top, larger.top, larger.bottom, 1)
+  times_range(y, rect.bottom, larger.top, larger.bottom, 1)
+}
+
 proof fn colliding_with_page_is_overlapping(cell: Cell, page: Cell, rect: Rect) {
   require rect.left < rect.right and rect.top < rect.bottom
   require page.corner.x == rect.left and page.corner.y == rect.top

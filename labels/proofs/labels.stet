@@ -7,11 +7,18 @@ spec fn is_label_of(contest: Contest, rank: Int, label: Label) -> Bool {
     and (contest.entries[rank].sheet is not none) == label.is_repeat
 }
 
-// `near` has every label that could touch the frame, and they're all decided.
+// `near` has every label that could touch the frame, in order, and they're all decided.
 spec fn are_decided_near(contest: Contest, near: [Int], frame: Rect) -> Bool {
-  (every rank in near { contest.has_decided(rank) }) and every rank, reach in contest.reaches {
-    if reach.meets(frame) { near.has(rank) }
-  }
+  are_rising(near)
+    and (every rank in near { contest.has_decided(rank) })
+    and every rank, reach in contest.reaches {
+      if reach.meets(frame) { near.has(rank) }
+    }
+}
+
+// The frame has this many of the contest's labels, whatever is decided later.
+spec fn is_count_of(count: Int, contest: Contest, frame: Rect) -> Bool {
+  is_count(count, contest.verdicts, contest.reaches, frame, contest.entries.size)
 }
 
 spec fn shows(contest: Contest, rank: Int, frame: Rect) -> Bool {
