@@ -125,6 +125,25 @@ pub fn ranked_entries(atlas: Atlas) -> List<Entry> fails AtlasError {
   entries
 }
 
+// A first name is fixed by its feature and the fonts.
+pub proof fn entries_are_shared(a: [Entry], of_a: Atlas, b: [Entry], of_b: Atlas) {
+  require identical(of_a.fonts, of_b.fonts), is_permutation(of_a.features, of_b.features)
+  require every entry in a { entry.sheet is none and is_from(entry, of_a) }
+  require every entry in b { entry.sheet is none and is_from(entry, of_b) }
+  require every feature in of_b.features {
+    any entry in b { identical(entry.feature, feature) }
+  }
+
+  claim every entry in a {
+    any other in b { identical(entry, other) }
+  }
+
+  // The search is slow without this halfway point.
+  prove every entry in a {
+    any other in b { identical(entry.feature, other.feature) }
+  }
+}
+
 // The same entries can be ranked in only one way.
 pub proof fn ranking_is_unique(a: [Entry], b: [Entry]) {
   require is_ranked(a), is_ranked(b)

@@ -183,7 +183,12 @@ fn order_of_features_is_ignored(atlas: Atlas, reordered: Atlas) -> ProofOnly<Boo
   claim if succeeds { result }
 
   (a, b) = (Placer(atlas), Placer(reordered))
-  proof atlases.ranking_is_unique(atlases.ranked_entries(atlas), atlases.ranked_entries(reordered))
+  (mine, theirs) = (atlases.ranked_entries(atlas), atlases.ranked_entries(reordered))
+
+  // Without these two, only the longer search finds the proof.
+  proof atlases.entries_are_shared(mine, atlas, theirs, reordered)
+  proof atlases.entries_are_shared(theirs, reordered, mine, atlas)
+  proof atlases.ranking_is_unique(mine, theirs)
   proof_only(have_same_map(a, b))
 }
 
