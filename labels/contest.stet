@@ -12,9 +12,7 @@ part proofs/contest
 import ./entries { Entry, Positions, are_kin, least_space }
 import ./families { Family, are_names_of, families_of }
 import ./geometry { Rect, are_near }
-import ./limits {
-  Limit, Question, Room, Tally, has_room, is_on, least_on, may_be_on, most_on, touches_full_sheet,
-}
+import ./limits { Limit, Question, Room, Tally, has_room, least_on, most_on, touches_full_sheet }
 import ./shapes { Misfit, Shape }
 import ./space_index { SpaceIndex, are_rising }
 
@@ -220,7 +218,7 @@ fn Contest.begin(edit self, rank: Int) -> Attempt? {
       and is_sound(self, attempt)
       and @entries[rank].positions(@region) == :found(attempt.shapes)
   } else {
-    settles(self, old self, rank) and refusals_last(self, old self)
+    settles(self, old self, rank) and keeps_findings_of(self, old self)
   }
 
   if @entries[rank].sheet is some(frame)
@@ -390,7 +388,7 @@ fn Contest.record(edit self, rank: Int, take verdict: Verdict) {
   proved require if verdict is :placed(shape, _) { shape.has_text_within(@region) }
   proved require if verdict is :blocked(blockers, _) { not blockers.is_empty() }
   claim settles(self, old self, rank)
-  claim refusals_last(self, old self)
+  claim keeps_findings_of(self, old self)
 
   taken = space(verdict, @reaches[rank])
   @spaces.put(rank, taken)

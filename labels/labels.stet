@@ -120,7 +120,6 @@ pub fn Placer.sheet(edit self, column: Int, row: Int) -> Sheet? {
   prove @grid.is_block(frame, column - 1, row - 1, column, row)
   near = decide_near(edit @contest, frame)
   proof if @contest.limit is some(limit) {
-    prove limit.is_sheet(frame)
     limit_is_kept(@contest, limit, frame, @contest.entries.size)
   }
 
@@ -248,6 +247,7 @@ fn labels_in(contest: Contest, ranks: [Int], frame: Rect) -> List<Label> {
   prove lists_all(ranks, verdicts, reaches, frame, verdicts.size)
   var labels = List<Label>()
   for at, rank in ranks {
+    // `labels` has those seen so far that touch the frame, and no more.
     invariant is_count(labels.size, verdicts, reaches, frame, end_of(ranks, at))
     invariant every done in ranks[..at] {
       if contest.shape_of(done) is some(shape) and shape.overlaps(frame) {

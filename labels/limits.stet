@@ -143,9 +143,7 @@ fn Question.count_on(self, frame: Rect, edit tally: Tally) -> Room {
   max_labels = @limit.max_labels
   while tally.near.get(tally.seen + max_labels - tally.count - 1) is some(last) and last < @rank {
     invariant tally.is_true(max_labels, @verdicts, @reaches, frame, @rank)
-    invariant tally.near == old tally.near
 
-    proof counts_rise(@verdicts, @reaches, frame, end_of(tally.near, tally.seen), @rank)
     if tally.count == max_labels { return :full }
     next = tally.near[tally.seen]
     if @verdicts[next] is :undecided { return :depends_on(next) }
@@ -154,6 +152,7 @@ fn Question.count_on(self, frame: Rect, edit tally: Tally) -> Room {
     tally.seen += 1
   }
 
+  // Either this label outranks the one that fills the frame, or too few are left above it.
   proof if tally.count == max_labels {
     counts_rise(@verdicts, @reaches, frame, @rank, end_of(tally.near, tally.seen) - 1)
   } else {

@@ -50,7 +50,7 @@ pub spec fn first_rank(entries: [Entry], rank: Int) -> Int {
   entries.find_where(entry => are_kin(entry, entries[rank])) else rank
 }
 
-// A first name is always tried. A repeat is if its first name is blocked or crowded out, or is
+// A first name is always tried. A repeat is if its first name is `blocked` or `sheet_full`, or is
 // placed and isn't wholly on the repeat's sheet. It's none until that's known.
 pub spec fn is_tried(entries: [Entry], verdicts: [Verdict], rank: Int) -> Bool? {
   if not (0 <= rank < entries.size and entries.size == verdicts.size) { return none }
@@ -251,7 +251,7 @@ spec fn keeps_findings(
     }
 }
 
-spec fn refusals_last(after: Contest, before: Contest) -> Bool {
+spec fn keeps_findings_of(after: Contest, before: Contest) -> Bool {
   keeps_findings(
     after.entries, after.verdicts, before.verdicts, after.reaches, after.gap, after.limit,
   )
@@ -267,17 +267,6 @@ proof fn findings_last(
 ) {
   require extends(after, before, reaches)
   claim keeps_findings(entries, after, before, reaches, gap, limit)
-
-  prove every rank: Int, shape: Shape {
-    (if has_room(limit, before, reaches, rank, shape) {
-      has_room(limit, after, reaches, rank, shape)
-    })
-      and if touches_full_sheet(limit, before, rank, shape) {
-        touches_full_sheet(limit, after, rank, shape)
-      }
-  } by {
-    limits.room_lasts(limit, after, before, reaches, rank, shape)
-  }
 }
 
 // It's the same contest, with just this rank newly decided.
@@ -360,7 +349,6 @@ proof fn agree_on_room(a: Contest, b: Contest, rank: Int, shape: Shape) {
 
   if a.shape_of(rank) != shape { return }
   limit = a.limit else return
-  prove has_room(a.limit, a.verdicts, a.reaches, rank, shape)
   prove every frame: Rect {
     if limit.is_sheet(frame) {
       least_on(b.verdicts, frame, rank) <= most_on(a.verdicts, a.reaches, frame, rank)
@@ -378,11 +366,6 @@ proof fn counts_agree(a: Contest, b: Contest, frame: Rect, below: Int) {
 
   if below <= 0 { return }
   counts_agree(a, b, frame, below - 1)
-  shape = b.shape_of(below - 1) else return
-  prove end_alike(a, b, below - 1) and a.reaches[below - 1].covers(shape.bounds)
-  prove if is_on(b.verdicts, below - 1, frame) {
-    may_be_on(a.verdicts, a.reaches, below - 1, frame)
-  }
 }
 
 proof fn verdicts_agree(a: Contest, b: Contest, rank: Int) {
@@ -439,8 +422,6 @@ pub proof fn limit_is_kept(contest: Contest, limit: Limit, frame: Rect, below: I
 
   if below <= 0 { return }
   limit_is_kept(contest, limit, frame, below - 1)
-  shape = contest.shape_of(below - 1) else return
-  prove has_room(contest.limit, contest.verdicts, contest.reaches, below - 1, shape)
 }
 
 // No sheet of the contest can have more labels than this limit allows.
@@ -483,8 +464,6 @@ pub proof fn loose_limit_changes_nothing(
         limits.counts_rise(plain.verdicts, plain.reaches, frame, rank + 1, plain.entries.size)
       }
     }
-
-    prove not touches_full_sheet(limited.limit, limited.verdicts, rank, shape)
   }
 
   verdicts_agree(plain, limited, rank)

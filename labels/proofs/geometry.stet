@@ -192,11 +192,6 @@ proof fn larger_spans_more(rect: Rect, larger: Rect, x: Int, y: Int) {
   require rect.left <= rect.right, rect.top <= rect.bottom, larger.covers(rect)
   claim lowest_in(larger, x, y) <= lowest_in(rect, x, y)
   claim highest_in(rect, x, y) <= highest_in(larger, x, y)
-
-  times_range(x, rect.left, larger.left, larger.right, 1)
-  times_range(x, rect.right, larger.left, larger.right, 1)
-  times_range(y, rect.top, larger.top, larger.bottom, 1)
-  times_range(y, rect.bottom, larger.top, larger.bottom, 1)
 }
 
 proof fn colliding_with_page_is_overlapping(cell: Cell, page: Cell, rect: Rect) {

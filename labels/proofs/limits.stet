@@ -222,6 +222,7 @@ pub proof fn only_listed_ranks_count(
 
   if below <= 0 { return }
   if below <= end_of(near, seen) {
+    // Every rank above `below` has been seen.
     counts_rise(verdicts, reaches, frame, below, end_of(near, seen))
   } else if near.find(below - 1) is some(at) {
     only_listed_ranks_count(near, verdicts, reaches, frame, seen, at, below - 1)
@@ -252,6 +253,7 @@ pub proof fn count_goes_on(
     near[seen] + 1,
   )
 
+  // No rank between two listed ones changes either count.
   only_listed_ranks_count(near, verdicts, reaches, frame, seen, seen, near[seen])
   counts_rise(verdicts, reaches, frame, end_of(near, seen), near[seen])
 }
@@ -271,33 +273,6 @@ proof fn counts_narrow(
   if below > 0 { counts_narrow(after, before, reaches, frame, below - 1) }
 }
 
-pub proof fn room_lasts(
-  limit: Limit?,
-  after: [Verdict],
-  before: [Verdict],
-  reaches: [Rect],
-  rank: Int,
-  shape: Shape,
-) {
-  require extends(after, before, reaches)
-  claim if has_room(limit, before, reaches, rank, shape) {
-    has_room(limit, after, reaches, rank, shape)
-  }
-
-  claim if touches_full_sheet(limit, before, rank, shape) {
-    touches_full_sheet(limit, after, rank, shape)
-  }
-
-  prove every frame: Rect {
-    if has_area(frame) {
-      least_on(before, frame, rank) <= least_on(after, frame, rank)
-        and most_on(after, reaches, frame, rank) <= most_on(before, reaches, frame, rank)
-    }
-  } by {
-    if has_area(frame) { counts_narrow(after, before, reaches, frame, rank) }
-  }
-}
-
 pub proof fn tallies_last(
   tallies: Map<Rect, Tally>,
   limit: Limit?,
@@ -312,8 +287,6 @@ pub proof fn tallies_last(
   prove every frame, tally in tallies {
     tally.is_true(given.max_labels, after, reaches, frame, after.size)
   } by {
-    prove tally.is_true(given.max_labels, before, reaches, frame, before.size)
     counts_narrow(after, before, reaches, frame, end_of(tally.near, tally.seen))
-    counts_narrow(after, before, reaches, frame, end_of(tally.near, tally.seen) - 1)
   }
 }
