@@ -3,13 +3,14 @@
 A library, with a small command, that places the names of points, roads and areas on a map that's
 printed as a grid of sheets. Labels go by priority and never overlap. One that crosses an edge is
 identical on each sheet that it touches, even if the sheets are made separately. A long road or a
-large lake can repeat its name on each of its sheets.
+large lake can repeat its name on each of its sheets, and a limit can thin the crowded ones.
 
 The rule is that each label, from the most important down, takes its best position that's still
 free. To make one sheet, the library decides only the labels that could affect it, and follows a
 chain of conflicts as far as it goes. A file of a million mixed features takes a second or two for
 one sheet, and about 20 seconds for all 1,369 of them, in about 1 GB. A sea with a shore of 200,000
 vertices takes about 6 seconds to name on 400 sheets, and longer if its edges are many sheets long.
+A limit that drops most of the names makes a whole map take up to about 60% longer.
 
 ## The command
 
@@ -28,6 +29,7 @@ The exit code is 2 for a mistake in the arguments or the file, and 3 if output w
 {
   "grid": {"columns": 2, "rows": 1, "sheet_width": 10000, "sheet_height": 8000},
   "gap": 40,
+  "max_labels": 60,
   "fonts": {"plain": {"height": 400, "widths": {"il ": 100, "mM": 320}, "default_width": 210}},
   "features": [
     {"id": "t1", "label": "Ely", "priority": 9, "font": "plain", "point": [9700, 2000], "radius": 70},
@@ -47,6 +49,10 @@ The exit code is 2 for a mistake in the arguments or the file, and 3 if output w
 - Each key of `widths` lists the characters of that width, and `default_width` covers the rest.
 - `radius` keeps room for a point's symbol, and `gap` is the least space between labels. Both
   default to 0.
+- `max_labels`, from 1 to 1,000,000, is the most labels that any one sheet has. Without it there's no
+  limit. Labels go in their usual order, so the most important are kept. A name with its dot counts as
+  one, and so does a repeat. One that crosses an edge counts on each sheet that it touches. A name
+  passes over a place that touches a full sheet, and takes its next one. The whole map may have more.
 - An area is a list of rings. A ring inside another is a hole, and one beside it is another part.
 - A road or an area with `repeat` tries for one more name on each sheet that it's on, unless the
   whole of its first name is there. `apart`, from 0 to 10⁶, is the least space between any two of its
@@ -67,6 +73,7 @@ sides. A repeat has its feature's id and `"repeat": true`, and is wholly on its 
 | Reason | Meaning |
 |-|-|
 | `blocked` | Each place where it fits is taken by a label that outranks it. `by` lists their ids, once each. A repeat's own id is there if one of its feature's names is in the way. |
+| `sheet_full` | It has places that are clear of the labels that outrank it, but each touches a sheet that already has `max_labels` of those. That may be a neighboring sheet. |
 | `elsewhere` | It's placed, on another sheet, and doesn't repeat. |
 | `no_room_on_sheet` | Its repeat has no place on this sheet. |
 | `off_map` | The label fits its feature, but only across or beyond the outer edge of the map. |
@@ -111,6 +118,8 @@ fn main() {
 
 To repeat a name, give its feature `repeat: Repeat { apart: 3000 }`, and read `label.is_repeat`.
 `placer.whole_map()` has every repeat, and only lists the features that have no name at all.
+To limit each sheet, give the atlas `max_labels: 60`. A name that's lost to it has the reason
+`:sheet_full`.
 
 ## What's proved, and what's tested
 
@@ -123,16 +132,21 @@ and a repeat as a label.
 - **Labels don't overlap.** No two labels, on the same sheet or different ones, overlap or come
   closer than the gap. No two names of one feature are closer than its `apart`.
 - **Priority is respected.** A label takes the first of its positions that no label ranked above it
-  is in the way of, and it's blocked only if each position fails the test for a clash with one of
-  those. Labels ranked below it make no difference. Ranks go by priority, then first names before
-  repeats, and then by id, row and column, so the order of the features doesn't matter.
+  is in the way of, and that touches no sheet that those have filled. It's blocked only if each
+  position fails the test for a clash with one of them. Labels ranked below it make no difference.
+  Ranks go by priority, then first names before repeats, and then by id, row and column, so the order
+  of the features doesn't matter.
+- **No sheet of the grid has more labels than `max_labels`.** The whole map may. A name is
+  `sheet_full` only if it has a position that's clear of the labels above it, and each such position
+  touches a sheet that they've filled. A limit that no sheet would exceed without it moves, drops and
+  adds no label.
 - **Nothing goes missing silently.** If a feature's point, or any of its road or shore, is on a
   sheet, then the sheet has its label or lists it. `elsewhere` means that it's placed and isn't on
   this sheet. `blocked` names at least one label. Each is placed, outranks it and fails the test for
   a clash with one of its positions, and every position has one.
 - **A repeating feature is named on each of its sheets.** A single sheet that any of its road or
   shore is on has its whole name, or lists it with a reason other than `elsewhere`. A repeat is tried
-  just when the first name is blocked, or is placed and isn't wholly on that sheet.
+  just when the first name is `blocked` or `sheet_full`, or is placed and isn't wholly on that sheet.
 - **The map's edge cuts no text.** A point's symbol may cross it. No sheet edge cuts a repeat.
 
 Those rely on each position being inside the rectangle that was reserved for its label, which is
@@ -153,12 +167,13 @@ These are only tested:
   twice or repeated twice on a sheet, or on a sheet that it isn't on, or listed beside its whole name.
 - That `by` has a repeat's own id whenever one of its names is in the way, and that a sheet's
   `left_off` is the same when it's made alone.
-- That the reasons other than `blocked` and `elsewhere` are true.
+- That a limit that no sheet would exceed leaves `left_off` exactly as it was.
+- That the reasons other than `blocked`, `sheet_full` and `elsewhere` are true.
 - That a valid atlas is accepted and a wrong `repeat` refused, that placing ends and doesn't panic,
   and all of the command.
 
 The tests compare the library with a plain placer and with separate geometry, on generated maps of
-points, roads, and areas with islands and several parts, with and without repeats. The plain placer
-gets its positions from the same code, so those have tests of their own. test/large.py checks the
-built command, with up to 200,000 features and with repeats on up to 100,000 sheets, and
-test/growth.py that its time goes by the size of a map without repeats.
+points, roads, and areas with islands and several parts, with and without repeats and limits. The
+plain placer gets its positions from the same code, so those have tests of their own. test/large.py
+checks the built command, with up to 200,000 features, with repeats on up to 100,000 sheets and with
+limits, and test/growth.py that its time goes by the size of a map without repeats or a limit.
