@@ -123,31 +123,34 @@ To limit each sheet, give the atlas `max_labels: 60`. A name that's lost to it h
 
 ## What's proved, and what's tested
 
-These are proved of the library, for every call that returns. The whole map counts as a sheet too,
-and a repeat as a label.
+These are proved of the library, for every call that returns. A repeat counts as a label. The whole
+map counts as a sheet, except that it has no limit. A label's positions are the places that are
+tried for it.
 
-- **Sheets line up.** If two placers are made from one atlas, then whatever they were asked before, a
-  label on one's sheet that has any point inside the other's frame is there too, with the same
-  position and shape. Each sheet of the grid can be asked for, and the frames tile the map.
+- **Sheets line up.** A label that reaches onto another sheet is on that one too, with the same
+  position and shape. That holds even if the sheets are made separately from the same atlas, and
+  whatever was asked for before. Every sheet of the grid can be made, and together they tile the map.
 - **Labels don't overlap.** No two labels, on the same sheet or different ones, overlap or come
   closer than the gap. No two names of one feature are closer than its `apart`.
-- **Priority is respected.** A label takes the first of its positions that no label ranked above it
-  is in the way of, and that touches no sheet that those have filled. It's blocked only if each
-  position fails the test for a clash with one of them. Labels ranked below it make no difference.
+- **Priority is respected.** A label takes its first position that's clear of the labels ranked above
+  it, and that touches no sheet that they've filled. Labels ranked below it make no difference.
   Ranks go by priority, then first names before repeats, and then by id, row and column, so the order
   of the features doesn't matter.
-- **No sheet of the grid has more labels than `max_labels`.** The whole map may. A name is
-  `sheet_full` only if it has a position that's clear of the labels above it, and each such position
-  touches a sheet that they've filled. A limit that no sheet would exceed without it moves, drops and
-  adds no label.
+- **No sheet has more labels than `max_labels`.** A limit that no sheet would exceed anyway moves,
+  drops and adds no label.
 - **Nothing goes missing silently.** If a feature's point, or any of its road or shore, is on a
-  sheet, then the sheet has its label or lists it. `elsewhere` means that it's placed and isn't on
-  this sheet. `blocked` names at least one label. Each is placed, outranks it and fails the test for
-  a clash with one of its positions, and every position has one.
-- **A repeating feature is named on each of its sheets.** A single sheet that any of its road or
-  shore is on has its whole name, or lists it with a reason other than `elsewhere`. A repeat is tried
-  just when the first name is `blocked` or `sheet_full`, or is placed and isn't wholly on that sheet.
-- **The map's edge cuts no text.** A point's symbol may cross it. No sheet edge cuts a repeat.
+  sheet, then the sheet has its label or lists it in `left_off`.
+- **Three of the reasons are true.**
+  - `elsewhere`: the label is placed, and isn't on this sheet.
+  - `blocked`: each of its positions is taken by a label that outranks it and is named in `by`.
+    `by` isn't empty, and names nothing that isn't in the way.
+  - `sheet_full`: it has positions that are clear of the labels above it, but each of those touches
+    a sheet that they've filled.
+- **A repeating feature is named or listed on each of its sheets.** Each single sheet that its road
+  or shore is on has its whole name, or lists it with a reason other than `elsewhere`. The sheet
+  tries for a repeat just when the first name is `blocked`, is `sheet_full`, or is placed but isn't
+  wholly on that sheet.
+- **The map's edge cuts no text.** A point's symbol may cross it.
 
 Those rely on each position being inside the rectangle that was reserved for its label, which is
 checked on every call.
@@ -159,16 +162,19 @@ These are only tested:
   angles and don't overlap each other.
 - That a road or an area with room for its name gets a position. The proofs would allow any label to
   be left off as not fitting.
-- That the tests for a clash and for touching a sheet never say yes wrongly. It's only proved that
-  they miss nothing.
+- That a label is never taken to clash with another, or to touch a sheet, when it doesn't. It's only
+  proved that no real clash or touch is missed.
+- That no sheet edge cuts a repeat. It's proved to stay inside the frame that it's given, but not
+  that this frame is a single sheet's.
 - That a repeat has the positions that its name would have if its sheet were the whole map, and the
   priority that was asked for.
-- That an area is listed, or repeated, on a sheet that's wholly inside it. That no feature is listed
-  twice or repeated twice on a sheet, or on a sheet that it isn't on, or listed beside its whole name.
-- That `by` has a repeat's own id whenever one of its names is in the way, and that a sheet's
-  `left_off` is the same when it's made alone.
-- That a limit that no sheet would exceed leaves `left_off` exactly as it was.
-- That the reasons other than `blocked`, `sheet_full` and `elsewhere` are true.
+- That an area is listed, or repeated, on a sheet that's wholly inside it.
+- That a sheet lists or repeats a feature at most once, and only if the feature is on it. That it
+  doesn't list a feature whose whole name it has.
+- That `by` has a repeat's own id whenever one of its names is in the way.
+- That `left_off` is exactly the same when a sheet is made alone, and under a limit that no sheet
+  would exceed.
+- That the other reasons are true.
 - That a valid atlas is accepted and a wrong `repeat` refused, that placing ends and doesn't panic,
   and all of the command.
 
