@@ -82,3 +82,74 @@ These all follow NOTES.md, but could hurt a user. Sheets are 10,000 wide and 8,0
 README.md said that no sheet edge cuts a repeat. The claims keep a repeat inside the frame that it
 was given, but don't say that this is one sheet's. A copy that also gave repeats to pairs of sheets
 proved all 208 claims, and printed a repeat across an edge. The committed program never did.
+
+## 2027-01-06, a second look
+
+Three more bugs: a misspelled road name, a slow limit and a stray character in previews. The code
+hasn't changed since the review above, whose bugs weren't tried again.
+
+### What was tried
+
+- The order of the letters on about 130,000 roads that overshoot, jitter, wander, climb in steps or
+  go out and back, with narrow letters and tiny fonts.
+- The library from another project, added as README.md says. Its example works. On 1,000 generated
+  maps with extreme priorities, placers that were copied midway agreed with the command, and
+  `whole_map` with the sheets. Reversing and closing rings, and doubling a road's vertices, changed
+  no answer.
+- Invisible, right-to-left and padded names, a byte order mark, other encodings, and odd numbers.
+- Time on parcels, contours, islands, 200,000 points on one spot, 500 routes on one road, a small
+  map of a long coast, and a sea on 100,000 sheets.
+
+### Bugs, worst first
+
+Unless it says otherwise, each input has one sheet that's 10,000 wide and 8,000 high, no gap, and a
+font that's 400 high with every character 200 wide.
+
+**1. A road's name can be printed with two letters swapped, and no warning.**
+
+- Input: the font also has `"widths": {"Iil": 100}`. The road "Ilford Road" goes through
+  (1000, 4000), (4200, 4000), (4050, 4000) and (9000, 4000). So it's straight, with a small
+  overshoot, as where two surveyed lines were joined.
+- Right answer: "Ilford Road", since NOTES.md says that a road's letters read from left to right.
+  The name is 2,000 wide, and fits on either side of the overshoot.
+- What it did: it put "l" at x = 4050, "I" at 4150 and "f" at 4250, which reads "lIford Road".
+- It's rare. With the road font of demo/valley.json and a random overshoot of 10 to 400, that name
+  was swapped on 29 roads of 10,000, "Jim Lane" on 15, "I-95" on 8 and "Lime Street" on 2.
+
+**2. A limit makes a map of areas take up to seven times as long.**
+
+- Input: 80 columns and 67 rows of sheets, each 40,000 wide and 30,000 high. For each i below
+  100,000, the area with the id `a` and then i is a square of side 8,000, whose top left corner is
+  (8000 (i mod 400), 8000 floor(i / 400)). All are "Lot 12", of one priority. Run `place`.
+- Right answer: about 35 s at most. It takes 21 s without a limit, and README.md says that one that
+  drops most of the names adds "up to about 60%".
+- What it did: it took 73 s with `"max_labels": 10`, and 149 s with 2. A map of 10,000 long roads
+  went from 13 s to 27 s with a limit of 1.
+
+**3. A preview draws an invisible direction mark as a replacement character.**
+
+- Input: the font also has `"widths": {"\u200e": 0}`. A point at (1000, 1000) has the label
+  `"Ely\u200e"`. Names that were pasted from web pages often end in this mark. Run `preview`.
+- Right answer: it shows "Ely". The mark is valid in SVG, and the font gives it no width.
+- What it did: the SVG's text is "Ely" and then U+FFFD, all squeezed into the width of three
+  letters. U+200F in a Hebrew name is replaced too. `place` keeps the text as it was given.
+
+### For the owner to decide
+
+None of these breaks a rule in NOTES.md, but each could hurt a user.
+
+- **A Hebrew road name comes out backward.** "הרצל" on a level road has its first letter at the
+  left, while a point's name is one piece that a viewer can set properly. README.md doesn't warn of
+  it.
+- **A lake can be `blocked` with more than a text height to spare.** "Windermere" is the rectangle
+  from (1000, 1000) to (3990, 1500), and "Ely" at (850, 1450) outranks it. Ely's name ends at
+  x = 1517, which leaves 2,473 for a name that's 2,000 wide.
+- **Trailing spaces count as part of a name.** If it's padded to 30 characters, as from a table with
+  fixed columns, "Ely" at (9000, 1000) with radius 50 starts at x = 2883, far from its dot. A padded
+  "Mill Lane" is `road_too_short` on a straight of 5,000.
+- **One sheet of a sea with four vertices can take minutes.** "North Sea" covers 400 by 250 sheets
+  of 40,000 by 30,000, and repeats with `apart` 100,000. Sheet 400,250 alone took 255 s and 1.5 GB.
+  Sheet 1,1 took 0.2 s, and without `apart`, sheet 400,250 took 0.3 s.
+- **Four sheets of a long coast take four times as long as six.** A repeating "North Sea" is a
+  circle of radius 10,000,000 around (-9930000, 30000), with a million vertices. On sheets of 40,000
+  by 30,000, a grid of 2 by 2 took 83 s, and one of 2 columns and 3 rows took 20 s.
