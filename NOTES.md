@@ -1,7 +1,7 @@
 # Notes
 
 ## Open questions
-- **Should a name whose best clear place touches a full sheet move, or be left off?** Here it moves to its next clear place that touches no full sheet, as rule 2 asks, and is `sheet_full` only if it has none. So a long road's name can leave a crowded sheet, which lists it as `elsewhere`, and use some of a quieter sheet's limit.
+None.
 
 ## Rules that must always hold
 1. No two labels overlap, whether they're on one sheet or on two.
@@ -45,5 +45,6 @@
 ## The limit on a sheet's labels
 - `max_labels` is a whole number from 1 to 1,000,000, and `null` is refused. It's for each sheet of the grid, so the whole map may have more.
 - A name with its dot counts as one, and so does a repeat. A label that crosses an edge counts on every sheet that it's on, even if only its dot is there, and needs room on all of them. So a sheet with room to spare can list a name as `sheet_full`.
+- A name whose best clear place touches a full sheet moves to its next clear place that has room. So a long road's name can leave a crowded sheet, which lists it as `elsewhere`, and use some of a quieter sheet's limit.
 - `sheet_full` is only for a name that has a place clear of the labels above it. One that doesn't fit keeps that reason, and one whose every place is taken is `blocked`, even on a full sheet.
 - A name that's left off uses none of the limit, and is in no other label's way.
