@@ -346,3 +346,38 @@ test "a limit is a whole number from 1 to 1,000,000" with scenarios {
     expect summary(1, three_towns(), max_labels: "1000000") == summary(1, three_towns())
   })
 }
+
+fn road_through(label: Str, vertices: [(Int, Int)]) -> Text {
+  pairs = vertices.map(((x, y)) => "[{x}, {y}]").join(", ")
+  """
+    \{"id": "r", "label": "{label}", "priority": 5, "font": "f", "road": [{pairs}]}
+    """
+}
+
+data PieceRecord is Json { text: Text?, corner: [Int; 2], along: [Int; 2], down: [Int; 2] }
+
+// Returns the pieces of all the labels on a map of one sheet.
+fn pieces_of(file: Str) -> List<PieceRecord> {
+  sheet = json.parse(run_command("place -", input: file).stdout)
+  var pieces = List<PieceRecord>()
+  for label in sheet.at("labels").items() {
+    pieces.append(label.at("pieces").decode<List<PieceRecord>>())
+  }
+
+  pieces
+}
+
+test "a road with a small overshoot has its letters in order" with scenarios {
+  with_tool(() => {
+    eastward = [(1000, 4000), (4200, 4000), (4050, 4000), (9000, 4000)].list()
+    for vertices in [eastward, eastward.reversed()] {
+      file = county(1, [road_through("Ilford Road", vertices)])
+      pieces = pieces_of(file.replace(`"height"`, `"widths": {"Iil": 100}, "height"`))
+      expect pieces.filter_map(it => it.text).join("") == "Ilford Road"
+      expect pieces.all(it => it.along[1] == 0)
+      for i in 1..pieces.size {
+        expect pieces[i].corner[0] >= pieces[i - 1].corner[0] + pieces[i - 1].along[0]
+      }
+    }
+  })
+}
