@@ -10,6 +10,8 @@ pub fn Point.minus(self, other: Point) -> Point { Point { x: @x - other.x, y: @y
 // Positive if b points clockwise of a on the page, and 0 if they're parallel.
 pub fn cross(a: Point, b: Point) -> i128 { i128(a.x) * i128(b.y) - i128(a.y) * i128(b.x) }
 
+fn dot_product(a: Point, b: Point) -> i128 { i128(a.x) * i128(b.x) + i128(a.y) * i128(b.y) }
+
 // An upright rectangle, which includes its edges.
 pub data Rect { left: Int, top: Int, right: Int, bottom: Int }
 
@@ -103,6 +105,16 @@ pub fn Cell.bounds(self) -> Rect {
     right: @corner.x + max(@along.x, 0) + max(@down.x, 0),
     bottom: @corner.y + max(@along.y, 0) + max(@down.y, 0),
   }
+}
+
+// Whether this cell's center is past the other's, in the direction that each of them reads.
+internal fn Cell.is_ahead_of(self, other: Cell) -> Bool {
+  step = @doubled_center().minus(other.doubled_center())
+  dot_product(step, @along) > 0 and dot_product(step, other.along) > 0
+}
+
+fn Cell.doubled_center(self) -> Point {
+  Point { x: 2 * @corner.x + @along.x + @down.x, y: 2 * @corner.y + @along.y + @down.y }
 }
 
 // Whether the cells overlap, or would if one were moved by up to `gap` across and up to `gap` down.

@@ -21,6 +21,12 @@ pub fn center(cell: Cell) -> Spot {
   Spot { x: (ends[0].x + ends[2].x) / 2.0, y: (ends[0].y + ends[2].y) / 2.0 }
 }
 
+// Returns how far `spot` is past the cell's center, in the direction that the cell's text reads.
+pub fn distance_ahead(spot: Spot, cell: Cell) -> F64 {
+  (from, angle) = (center(cell), F64(cell.along.y).atan2(F64(cell.along.x)))
+  (spot.x - from.x) * angle.cos() + (spot.y - from.y) * angle.sin()
+}
+
 // Returns the rectangle's corners, clockwise on the page, each moved in by `inset`.
 pub fn box(rect: Rect, inset: F64 = 0.0) -> List<Spot> {
   (left, right) = (F64(rect.left) + inset, F64(rect.right) - inset)

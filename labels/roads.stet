@@ -24,6 +24,15 @@ fn Name.new(text: Str, font: Font) -> Name {
   Name { width: F64(font.measure(text)), letters: font.letters(text), height: F64(font.height) }
 }
 
+// Whether each letter lies ahead of the one before it, as they're printed.
+fn is_in_order(shape: Shape) -> Bool {
+  for i in 1..shape.pieces.size {
+    if not shape.pieces[i].cell.is_ahead_of(shape.pieces[i - 1].cell) { return false }
+  }
+
+  true
+}
+
 data Candidate { shape: Shape, cost: F64 }
 
 // The places that fit so far, and the reason to give if none does.
@@ -35,6 +44,10 @@ spec fn Search.is_within(self, region: Rect) -> Bool {
 
 // Returns the positions that are on the map, preferring those that are straight and central.
 pub fn positions(road: [Point], text: Str, font: Font, region: Rect) -> List<Shape> {
+  claim if succeeds {
+    every shape in result { is_in_order(shape) }
+  }
+
   name = Name(text, font)
   stretches = tracks.within(road, region)
   if stretches.is_empty() { fail Misfit.off_map }
@@ -58,6 +71,10 @@ pub fn Survey.new(take road: Frozen<List<Point>>, take outline: Frozen<Outline>)
 // Returns what `positions` does for a sheet, and fails when it does, though maybe for another
 // reason. It only sets letters near the sheet.
 pub fn Survey.positions(self, text: Str, font: Font, frame: Rect) -> List<Shape> {
+  claim if succeeds {
+    every shape in result { is_in_order(shape) }
+  }
+
   name = Name(text, font)
   (from, to) = @outline.range_near(frame) else fail Misfit.off_map
   stretches = tracks.within(@road[from..=to], frame)

@@ -215,6 +215,34 @@ test "on a curling road, no letter turns too sharply or is upside down" (seed: u
   }
 }
 
+fn check_order(shape: Shape) {
+  for i in 1..shape.pieces.size {
+    (last, next) = (shape.pieces[i - 1].cell, shape.pieces[i].cell)
+    expect plain_geometry.distance_ahead(plain_geometry.center(next), last) > 0.0
+    expect plain_geometry.distance_ahead(plain_geometry.center(last), next) < 0.0
+  }
+}
+
+test "on a road that keeps doubling back, each letter is ahead of the one before" (seed: u32) {
+  var rng = random.new(seed)
+  (height, angle) = (rng.between(8, 400), rng.float() * 6.3)
+  widths: Map<Char, fonts.Length> = Map.of_pairs([('i', height / 8), ('l', height / 4)])
+  heading = Vector { x: angle.cos(), y: angle.sin() }
+  var at = Vector { x: 0.0, y: 0.0 }, road: List<Point> = [at.rounded()]
+  for i in 0..21 {
+    ahead = rng.float() * if i % 2 == 0 { 6.0 } else { -0.6 }
+    aside = if rng.chance(0.8) { 0.0 } else { rng.float() - 0.5 }
+    at = at.plus(heading.times(ahead).plus(heading.turned().times(aside)).times(F64(height)))
+    road.push(at.rounded())
+  }
+
+  font = Font { height, widths, default_width: height / 2 }
+  for text in ["ill", "lid", "Hill", "illicit"] {
+    shapes = positions(road, text, font, region.grown(100_000)) catch :road_too_winding { continue }
+    for shape in shapes { check_order(shape) }
+  }
+}
+
 test "letters are on the road and the map, in reach, in order and apart" (seed: u32) {
   var rng = random.new(seed)
   height = if rng.chance(0.3) { rng.between(1, 4) } else { 100 }
@@ -230,6 +258,7 @@ test "letters are on the road and the map, in reach, in order and apart" (seed: 
   for shape in shapes {
     expect region.covers(shape.bounds) and reach(road, 4 * width, height).covers(shape.bounds)
     expect shape.pieces.map(piece => piece.mark) == [:text("a"), :text("b"), :text("c"), :text("d")]
+    check_order(shape)
     for i, piece in shape.pieces {
       expect plain_geometry.distance_to_line(plain_geometry.center(piece.cell), road) < 1.5
       expect (Vector.of(piece.cell.along).length() - F64(width)).abs() < 1.0
