@@ -13,6 +13,7 @@ None.
 7. A repeat obeys every rule that other labels do, and no sheet edge cuts it. A sheet that's made alone is exactly what it is when it's made with the others.
 8. No sheet has more labels than `max_labels`.
 9. A `max_labels` that no sheet would exceed without it changes no answer.
+10. A road's name, or its repeat, is always printed with its letters in order.
 
 ## Other rules
 - Of two equal priorities, the id that comes first wins, byte by byte, so the order of the file doesn't matter.
@@ -28,6 +29,7 @@ None.
 - The gap is measured across and down, so labels that meet corner to corner are kept up to 1.4 times as far apart.
 - A more important label takes its best position even if another would have left room for a lesser one.
 - A road's letters are centered on it, and read from left to right or upward. They turn by at most 35° from one to the next, are never more than 110° from level, and spread on a bend so as not to overlap. Straight and central places come first. A name whose spread letters would run past one end of its road may start at the other end instead.
+- A letter is in order if its center is ahead of the one before it, in the direction that each of the two reads. A place where one isn't counts as too winding, and the name takes its next place.
 - Places along a road are one text height apart, or further on a long road, so that there are about 128. If fewer than 8 of those fit, places are tried around each bend too, a text height or an eighth of the name apart, whichever is more. If none fits, the reason given is that of the middle one.
 - If a label doesn't fit the part of its road or area that's on the map, the whole feature is tried. The reason is `off_map` if it fits only across or beyond the edge, however far away, and otherwise it's the one that the feature would get on a map with no edges.
 - An area's label is level. Places with the most room come first, and all those on one line before those on two, which break at the space that makes the text narrowest. Rows are tried a quarter of the text's height apart, or further in a large area, so that there are about 64. If fewer than 8 of those have room, rows a quarter of the text's height apart are tried around each corner of the shore too. A row's 8 widest stretches are tried, at places a quarter of the name apart, or further so that there are about 16. Room may still be missed where the label only just fits, or where it's between places at which rings cross.

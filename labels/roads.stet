@@ -38,8 +38,12 @@ data Candidate { shape: Shape, cost: F64 }
 // The places that fit so far, and the reason to give if none does.
 data Search { candidates: List<Candidate> = [], reason: Misfit? = none }
 
-spec fn Search.is_within(self, region: Rect) -> Bool {
-  every candidate in @candidates { candidate.shape.has_text_within(region) }
+spec fn fits(shape: Shape, region: Rect) -> Bool {
+  shape.has_text_within(region) and is_in_order(shape)
+}
+
+spec fn Search.is_sound(self, region: Rect) -> Bool {
+  every candidate in @candidates { fits(candidate.shape, region) }
 }
 
 // Returns the positions that are on the map, preferring those that are straight and central.
@@ -98,7 +102,7 @@ fn positions_on(
   bends_in: Rect? = none,
 ) -> List<Shape> {
   claim if succeeds {
-    not result.is_empty() and every shape in result { shape.has_text_within(region) }
+    not result.is_empty() and every shape in result { fits(shape, region) }
   }
 
   Name { width, height, .. } = name
@@ -115,7 +119,7 @@ fn positions_on(
   fine_step = max(width / steps_per_name, height)
   if search.candidates.size < enough_places and step > fine_step {
     for track in stretches {
-      invariant search.is_within(region)
+      invariant search.is_sound(region)
 
       bends = if bends_in is some(rect) { track.distances_in(rect) } else { track.distances }
       search.try_places(track, offsets_near_bends(track, bends, width, fine_step), name, region)
@@ -129,7 +133,7 @@ fn positions_on(
 
 // Each offset is from the middle of the track to the middle of the name.
 fn Search.try_places(edit self, track: Track, offsets: [F64], name: Name, region: Rect) {
-  claim if (old self).is_within(region) { @is_within(region) }
+  claim if (old self).is_sound(region) { @is_sound(region) }
 
   for offset in offsets {
     middle = track.length() / 2.0 + offset
@@ -174,7 +178,7 @@ fn offsets_near_bends(track: Track, bends: [F64], width: F64, step: F64) -> List
 
 // Sets the letters around `middle`. Returns their shape, and about how many radians they turn by.
 fn lay_out(track: Track, middle: F64, name: Name, region: Rect) -> (Shape, F64) {
-  claim if succeeds { result.0.has_text_within(region) }
+  claim if succeeds { fits(result.0, region) }
 
   Name { letters, width, height } = name
 
@@ -189,6 +193,8 @@ fn lay_out(track: Track, middle: F64, name: Name, region: Rect) -> (Shape, F64) 
     set_letters(track, near_end, way, letters, height)
   }
 
+  // Headings pass over a small overshoot, but the letters' centers follow it backward.
+  if not is_in_order(shape) { fail Misfit.road_too_winding }
   if not region.covers(shape.bounds) { fail Misfit.off_map }
   (shape, bend)
 }
