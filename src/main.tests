@@ -381,3 +381,27 @@ test "a road with a small overshoot has its letters in order" with scenarios {
     }
   })
 }
+
+test "a name that's padded with spaces is placed as if it weren't" with scenarios {
+  with_tool(() => {
+    features = [
+      town("a", "Ely".pad_end(30), 5, 9000),
+      road_through("Mill Lane".pad_end(30), [(1000, 4000), (6000, 4000)]),
+    ]
+    expect summary(1, features) == ["a@9117,600 r@2600,3800"]
+    pieces = pieces_of(county(1, features))
+    expect pieces[0].along == [600, 0]
+    expect pieces.filter_map(it => it.text) == ["Ely", "M", "i", "l", "l", " ", "L", "a", "n", "e"]
+  })
+}
+
+test "an area's padded name breaks where it would, and only spaces are no text" with scenarios {
+  with_tool(() => {
+    lake = `{"id": "a", "label": "  Black Mere   ", "priority": 5, "font": "f",`
+      + `"area": [[[1000, 1000], [2400, 1000], [2400, 3000], [1000, 3000]]]}`
+    pieces = pieces_of(county(1, [lake]))
+    expect pieces.filter_map(it => it.text) == ["Black", "Mere"]
+    expect pieces.map(it => it.corner) == [[1200, 1500], [1300, 1900]]
+    expect summary(1, [lake.replace("  Black Mere", "")]) == ["a:no_text"]
+  })
+}
