@@ -235,3 +235,11 @@ test "there's no sheet outside the grid" {
   var placer = Placer(strip([]))
   expect placer.sheet(11, 1) is none
 }
+
+test "a name keeps the spaces inside it, and any other blank at its ends" {
+  label = each("E  y", "\tEly\n", "\u{a0}Ely\u{3000}", "\r Ely \t")
+  var atlas = strip([town("a", 1, 10, 6, label)])
+  atlas.fonts["plain"] = Font { height: 12, default_width: 10 }
+  expect sheet_alone(atlas, 1).labels[0].shape.pieces
+    == [Piece { mark: :text(label), cell: Cell.upright(12, 0, 10 * label.char_count(), 12) }]
+}

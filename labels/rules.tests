@@ -247,6 +247,22 @@ test "repeats change nothing for a first name that's at least as important" (see
     == whole_map(plain).labels.filter(it => priority_of(atlas, it.id) >= top)
 }
 
+// A font needn't have a width for a space that isn't inside a name.
+test "spaces around names change no answer" (seed: u32) {
+  var rng = random.new(seed), atlas = any_atlas(edit rng)
+  if rng.chance(0.5) {
+    widths = Map.of("ElyA1Wes".char_list(), char => (char, labels.Length(6)))
+    atlas.fonts["plain"] = Font { height: 10, widths }
+  }
+
+  var padded = copy atlas
+  for edit feature in padded.features {
+    feature.label = " ".repeat(rng.below(3)) + feature.label + " ".repeat(rng.below(20))
+  }
+
+  expect all_sheets(padded) == all_sheets(atlas) and whole_map(padded) == whole_map(atlas)
+}
+
 // Returns the atlas with just this feature, in the middle of a map so large that no edge is near.
 fn without_edges(feature: Feature, atlas: Atlas) -> Atlas {
   site: Site = match feature.site {
