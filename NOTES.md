@@ -14,6 +14,7 @@ None.
 8. No sheet has more labels than `max_labels`.
 9. A `max_labels` that no sheet would exceed without it changes no answer.
 10. A road's name, or its repeat, is always printed with its letters in order.
+11. Spaces (U+0020) around a name never change an answer.
 
 ## Other rules
 - Of two equal priorities, the id that comes first wins, byte by byte, so the order of the file doesn't matter.

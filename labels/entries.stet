@@ -60,7 +60,7 @@ fn Entry.surveyed(self) -> Survey? {
 
     // Text that can't be printed has no repeats.
     :area(outline) =>
-      :area(Frozen.of(areas.Survey(outline, @feature.label, @font) catch _ { return none }))
+      :area(Frozen.of(areas.Survey(outline, @feature.name(), @font) catch _ { return none }))
   }
 }
 
@@ -116,7 +116,7 @@ fn Entry.feature_reach(self) -> Rect {
   claim @feature.site.is_within(result)
 
   // Text that can't be printed takes no space, and `positions` says why.
-  width = @font.measure(@feature.label) catch _ { 0 }
+  width = @font.measure(@feature.name()) catch _ { 0 }
   match @trace {
     :point(at, radius) => points.reach(at, radius, width, @font.height)
     :road(line, _) => roads.reach(line, width, @font.height)
@@ -154,7 +154,7 @@ fn Entry.shapes_on_sheet(self, frame: Rect) -> List<Shape> {
   }
 
   match @survey {
-    some(:road(survey)) => survey.positions(@feature.label, @font, frame)
+    some(:road(survey)) => survey.positions(@feature.name(), @font, frame)
     some(:area(survey)) => survey.positions(frame)
     none => @shapes(frame)
   }
@@ -162,9 +162,9 @@ fn Entry.shapes_on_sheet(self, frame: Rect) -> List<Shape> {
 
 fn Entry.shapes(self, region: Rect) -> List<Shape> {
   match @trace {
-    :point(at, radius) => points.positions(at, radius, @feature.label, @font, region)
-    :road(line, _) => roads.positions(line, @feature.label, @font, region)
-    :area(outline) => areas.positions(outline, @feature.label, @font, region)
+    :point(at, radius) => points.positions(at, radius, @feature.name(), @font, region)
+    :road(line, _) => roads.positions(line, @feature.name(), @font, region)
+    :area(outline) => areas.positions(outline, @feature.name(), @font, region)
   }
 }
 

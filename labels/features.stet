@@ -67,9 +67,12 @@ pub data Repeat {
 
 pub data Feature {
   id: Text,
-  label: Text,
+  label: Text,    // Spaces at its start and end are ignored.
   priority: Int,  // A higher number is more important.
   font: Text,
   site: Site,
   repeat: Repeat? = none,
 }
+
+// Returns the text that's measured and printed.
+internal fn Feature.name(self) -> Str { @label.trim_chars(" ") }

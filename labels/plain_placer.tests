@@ -55,7 +55,7 @@ pub fn is_whole_in(shape: Shape, frame: Rect) -> Bool {
 
 fn positions_of(feature: Feature, atlas: Atlas, map: Rect) -> List<Shape> {
   font = atlas.fonts.get(feature.font) else panic("no such font")
-  text = feature.label
+  text = feature.label.trim_chars(" ")
   match feature.site {
     :point(at, radius) => points.positions(Point { x: at.x, y: at.y }, radius, text, font, map)
     :road(line) => roads.positions(plain_points(line), text, font, map)
