@@ -36,7 +36,7 @@ def last_sheet(name):
     alone, peak = place(f"{sheet['column']},{sheet['row']}")
     print(f"{name}: {peak:.0f} MB alone, and {whole:.0f} MB for all the sheets")
     assert alone == sheet
-    if peak >= 100:
+    if peak >= min(100, 4 * whole):
         too_large.append(name)
     return sheet
 
@@ -59,7 +59,40 @@ def roads_side_by_side():
     ]
 
 
+def lake_across(column):
+    left, right = WIDTH * column, WIDTH * (column + 1)
+    return {"area": [[[left, 0], [right + 100, 0], [right + 100, 8000], [left, 8000]]]}
+
+
+# Each link reaches onto the next sheet, so it might fill that one.
+def chains_of_each_kind():
+    links = {
+        "lakes": lambda i: [lake_across(i)],
+        "long names": lambda i: [{**road_across(i), "label": "n" * 40}],
+        "roads and lakes": lambda i: [lake_across(i) if i % 2 else road_across(i)],
+        "roads that first wait for a town": lambda i: [
+            road_across(i),
+            {"point": [WIDTH * i + 30_000, 4000], "label": "", "priority": 1},
+        ],
+    }
+    for name, link in links.items():
+        save([site for i in range(1000) for site in link(i)], 1000, 1, 8000, max_labels=1)
+        last_sheet(name)
+
+
+# Each road's first name is in the first column, and its repeat is beside the last road's repeat.
+def chain_of_repeats():
+    roads = [[[0, 1000 + 1500 * i], [110_000, 1000 + 1500 * i]] for i in range(800)]
+    save([{"road": road, "repeat": {}} for road in roads], 2, 30, 40_000)
+    assert all("repeat" in label for label in last_sheet("repeats of many roads")["labels"])
+
+    save([{"road": [[0, 4000], [1000 * WIDTH, 4000]], "repeat": {"apart": 40_000}}], 1000, 1, 8000)
+    last_sheet("repeats of one road")
+
+
 too_large = []
 roads_end_to_end()
 roads_side_by_side()
+chains_of_each_kind()
+chain_of_repeats()
 assert not too_large, f"one sheet takes too much memory for {too_large}"
