@@ -15,6 +15,7 @@ None.
 9. A `max_labels` that no sheet would exceed without it changes no answer.
 10. A road's name, or its repeat, is always printed with its letters in order.
 11. Spaces (U+0020) around a name never change an answer.
+12. One sheet needs memory on the order of the whole map's, however long its chains of conflicts, with or without `max_labels`.
 
 ## Other rules
 - Of two equal priorities, the id that comes first wins, byte by byte, so the order of the file doesn't matter.

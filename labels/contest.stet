@@ -16,6 +16,8 @@ import ./limits { Limit, Question, Room, Tally, has_room, least_on, most_on, tou
 import ./shapes { Misfit, Shape }
 import ./space_index { SpaceIndex, are_rising }
 
+const least_depth_kept = 16  // In a chain of conflicts up to this long, no work is done twice.
+
 // A label's rank is its place in the order of importance, from 0. `blockers` has a rank for each
 // position: that of the most important label in its way. `own_name` is the most important of the
 // feature's own names that's in the way of any position.
@@ -144,6 +146,12 @@ pub fn Contest.decide(edit self, rank: Int) {
   // Each label waits for the one after it. This isn't recursion, because a chain of conflicts can
   // be as long as the map has labels.
   var waiting: List<Waiting> = [:unbegun(rank)]
+
+  // A long chain's positions wouldn't fit in memory, so only its last few labels keep theirs. So
+  // that no label is begun more than twice, those that have restarted keep theirs too. Each of
+  // those saw `depth_kept` others decided meanwhile, so a square root keeps both kinds few.
+  depth_kept = max(least_depth_kept, @entries.size.isqrt() / 2)
+  var restarted = Set<Int>()
   while waiting.pop() is some(popped) {
     invariant continues(self, old self)
     invariant if waiting.is_empty() {
@@ -170,6 +178,11 @@ pub fn Contest.decide(edit self, rank: Int) {
       }
     }
 
+    far_back = waiting.size - depth_kept
+    if waiting.get(far_back) is some(:begun(held)) and restarted.add(held.rank) {
+      waiting[far_back] = :unbegun(held.rank)
+    }
+
     var attempt = match take popped {
       :begun(begun) => begun
       :unbegun(next) => {
@@ -185,11 +198,7 @@ pub fn Contest.decide(edit self, rank: Int) {
     }
 
     if @advance(edit attempt) is some(rival) {
-      // A feature's repeats can form a chain across every sheet, and all their positions wouldn't
-      // fit in memory. So one that waits for another starts again afterward.
-      is_own = @entries[attempt.rank].sheet is not none
-        and @entries[attempt.rank].feature.id == @entries[rival].feature.id
-      waiting.push(if is_own { :unbegun(attempt.rank) } else { :begun(attempt) })
+      waiting.push(:begun(attempt))
       waiting.push(:unbegun(rival))
     } else {
       @record(attempt.rank, verdict_of(attempt))
