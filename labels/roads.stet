@@ -199,23 +199,49 @@ fn lay_out(track: Track, middle: F64, name: Name, region: Rect) -> (Shape, F64) 
   (shape, bend)
 }
 
+// The letters that are set so far. `extents[i]` covers `pieces[i]` and all before it.
+data Setting { pieces: List<Piece> = [], extents: List<Rect> = [] }
+
+fn Setting.new(letter_count: Size) -> Setting {
+  var setting = Setting {}
+  setting.pieces.reserve(letter_count)
+  setting.extents.reserve(letter_count)
+  setting
+}
+
+fn Setting.add(edit self, text: Str, cell: Cell) {
+  @pieces.push(Piece { mark: :text(text), cell })
+  bounds = cell.bounds()
+  @extents.push(if @extents.last() is some(last) { last.joined(bounds) } else { bounds })
+}
+
+fn Setting.clashes(self, cell: Cell) -> Bool {
+  bounds = cell.bounds()
+  for i, piece in reverse @pieces {
+    if not @extents[i].meets(bounds) { break }
+    if piece.cell.clashes(cell, 0) { return true }
+  }
+
+  false
+}
+
 fn set_letters(track: Track, from: F64, way: F64, letters: [Letter], height: F64) -> (Shape, F64) {
-  var pieces = List<Piece>(), start = from
+  var setting = Setting(letters.size), start = from
   var last_heading: Vector? = none, bend = 0.0
   for letter in letters {
-    (cell, heading, end) = set_letter(track, start, way, F64(letter.width), height, pieces)
+    (cell, heading, end) = set_letter(track, start, way, F64(letter.width), height, setting)
     if heading.x < furthest_over { fail Misfit.road_too_winding }
     if last_heading is some(last) {
       if heading.dot(last) < sharpest_turn { fail Misfit.road_too_winding }
       bend += heading.minus(last).length()
     }
 
-    pieces.push(Piece { mark: :text(letter.text), cell })
+    setting.add(letter.text, cell)
     last_heading = heading
     start = end
   }
 
-  (Shape(pieces), bend)
+  (Shape(setting.pieces), bend)
 }
 
 // Sets a letter from `start`, or a little further on if it would run into one that's already set,
@@ -226,7 +252,7 @@ fn set_letter(
   way: F64,
   width: F64,
   height: F64,
-  earlier: [Piece],
+  earlier: Setting,
 ) -> (Cell, Vector, F64) {
   var spacing = 0.0
   while spacing <= max(height / 2.0, 2.0) {
@@ -236,7 +262,7 @@ fn set_letter(
     middle = end - way * width / 2.0
     heading = heading_at(track, middle, way * max(width, height))
     cell = cell_at(track.point_at(middle), heading.times(width), heading.turned().times(height))
-    if not earlier.any(piece => piece.cell.clashes(cell, 0)) { return (cell, heading, end) }
+    if not earlier.clashes(cell) { return (cell, heading, end) }
     spacing = wider(spacing, height)
   }
 
