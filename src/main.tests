@@ -405,3 +405,17 @@ test "an area's padded name breaks where it would, and only spaces are no text" 
     expect summary(1, [lake.replace("  Black Mere", "")]) == ["a:no_text"]
   })
 }
+
+test "a long name is placed on a winding road's one straight" with scenarios {
+  with_tool(() => {
+    zigzag = List.filled_by(81, i => (12_800 + 600 * i, 1000 + 2400 * (i % 2)))
+    road = road_through(
+      "Avenida Presidente Juscelino Kubitschek de Oliveira",
+      [(1000, 6300), (1600, 1000)].list() + zigzag,
+    )
+    pieces = pieces_of(county(1, [road]).replace(`"sheet_width": 10000`, `"sheet_width": 100000`))
+    expect pieces.size == 51
+    expect pieces.all(it => it.along == [200, 0] and it.corner[1] == 800)
+    expect pieces.all(it => 1600 <= it.corner[0] <= 12_600)
+  })
+}
