@@ -94,6 +94,92 @@ test "each of a road's few straights has a place, however long the rest of it is
   for straight in straights { expect shapes.any(shape => straight.covers(shape.bounds)) }
 }
 
+// A winding road near (0, 0), with straights that have just two text heights to spare.
+data TightFit { text: Text, font: Font, road: List<Point>, straights: List<List<Point>> }
+
+fn tight_fit(edit rng: random.Rng, letter_count: Int, straight_count: Int) -> TightFit {
+  height = if rng.chance(0.5) { rng.between(12, 40) } else { rng.between(40, 2000) }
+  widths: Map<Char, fonts.Length> = Map.of_pairs([('i', height / 6), ('W', height)])
+  font = Font { height, widths, default_width: height / 2 }
+  var text = ""
+  for _ in 0..letter_count { text.add(["i", "n", "W"][rng.below(3)]) }
+
+  // Rounding a slanting straight's ends can shorten it by up to 2.
+  angle = if rng.chance(0.3) { 0.0 } else { rng.float() * 6.3 }
+  length = font.measure(text) + 2 * height + if angle == 0.0 { 0 } else { 2 }
+  var level: List<Point> = [Point { x: 0, y: 0 }], ends = List<(Int, Int)>()
+  for _ in 0..straight_count {
+    add_hairpins(edit level, rng.below(3) * rng.between(50, 100), 2 * height)
+    (first, legs) = (level.size - 1, rng.between(1, min(letter_count, 12)))
+    for leg in 1..=legs {
+      level.push(Point { x: level[first].x + length * leg / legs, y: 0 })
+    }
+
+    ends.push((first, first + legs))
+    add_hairpins(edit level, rng.between(200, 300), 2 * height)
+  }
+
+  heading = Vector { x: angle.cos(), y: angle.sin() }
+  road = level.map(it => heading.times(F64(it.x)).plus(heading.turned().times(F64(it.y))).rounded())
+  straights = ends.map(((first, last)) => copy road[first..=last])
+  TightFit { text, font, road: if rng.chance(0.5) { road } else { road.reversed() }, straights }
+}
+
+const wide_region = region.grown(100_000_000)
+
+test "a straight with two text heights to spare gives a place, for any name" (seed: u32) {
+  var rng = random.new(seed)
+  letter_count = rng.between(1, 40) * each(1, 20)
+  TightFit { text, font, road, .. } = tight_fit(edit rng, letter_count, 1)
+  shape = positions(road, text, font, wide_region)[0]
+  check_order(shape)
+  expect reach(road, font.measure(text), font.height).covers(shape.bounds)
+  expect shape.pieces.map(piece => piece.mark)
+    == text.char_list().map(char => shapes.Mark.text("{char}"))
+  for i, piece in shape.pieces {
+    expect plain_geometry.distance_to_line(plain_geometry.center(piece.cell), road) < 1.5
+    expect (Vector.of(piece.cell.along).length() - F64(font.measure(text[i..=i]))).abs() < 1.0
+    expect (Vector.of(piece.cell.down).length() - F64(font.height)).abs() < 1.0
+    expect shape.pieces[..i].last_items(3)
+      .all(it => not plain_geometry.overlap(piece.cell, it.cell))
+  }
+}
+
+fn lies_along(shape: Shape, line: [Point]) -> Bool {
+  shape.pieces.all(
+    it => plain_geometry.distance_to_line(plain_geometry.center(it.cell), line) < 1.5
+  )
+}
+
+test "a long name has a place on each of a road's few straights" (seed: u32) {
+  var rng = random.new(seed)
+  letter_count = rng.between(100, 200)
+  TightFit { text, font, road, straights } = tight_fit(edit rng, letter_count, 3)
+  shapes = positions(road, text, font, wide_region)
+  for straight in straights { expect shapes.any(shape => lies_along(shape, straight)) }
+}
+
+test "a repeat has a place on such a straight, and one beyond the map isn't winding" (seed: u32) {
+  var rng = random.new(seed)
+  letter_count = rng.between(20, 200)
+  TightFit { text, font, road, straights } = tight_fit(edit rng, letter_count, 1)
+  frame = Rect.around(straights[0]).grown(rng.between(1, 100) * font.height)
+  survey = Survey(Frozen.of(copy road), Frozen.of(Outline.along(road)))
+  expect survey.positions(text, font, frame) == positions(road, text, font, frame)
+
+  far_end = road.first_where(it => not frame.covers(Rect.at(it))) else panic("the road is longer")
+  expect positions(road, text, font, Rect.at(far_end).grown(font.height)) fails Misfit.off_map
+}
+
+// The letters would cross the map's top edge on the first five heights of the straight.
+test "a straight that slants in from the map's edge has a place where it's clear of that" {
+  var road: List<Point> = [Point { x: 0, y: 0 }, Point { x: 20_600, y: 2060 }]
+  add_hairpins(edit road, each(1000..1020), 100)
+  map = Rect { left: 0, top: 0, right: 1_000_000, bottom: 10_000 }
+  font = Font { height: 100, default_width: 100 }
+  expect positions(each(road, road.reversed()), "W".repeat(200), font, map) succeeds
+}
+
 test "a road that's mostly beyond the map is labeled on it" {
   expect along([(9000, 500), (1_000_000_000_000, 500)])[0].bounds.left == 9290
 }
