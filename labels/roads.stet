@@ -3,7 +3,8 @@ import ./fonts { Font, Letter }
 import ./geometry { Cell, Point, Rect }
 import ./outlines { Outline }
 import ./shapes { Misfit, Piece, Shape }
-import ./tracks { Track, Vector }
+import ./straights
+import ./tracks { Straight, Track, Vector }
 
 const sharpest_turn = 0.82    // The cosine of 35°, between one letter and the next.
 const furthest_over = -0.34   // The cosine of 110°. A letter that's turned further is upside down.
@@ -11,6 +12,7 @@ const tries_per_road = 128.0  // Places along a very long road are spread out to
 const enough_places = 8       // If fewer of those fit, closer places are tried.
 const steps_per_name = 8.0    // Those are this many to a name's width, or a text's height apart.
 const rounding_overlap = 3.0  // Rounding can't push two letters further into each other than this.
+const spare_heights = 2.0     // A straight with this many text heights to spare always has a place.
 
 // Returns the space that any label of this width may take.
 pub fn reach(road: [Point], width: Int, height: Int) -> Rect {
@@ -22,6 +24,13 @@ data Name { letters: List<Letter>, width: F64, height: F64 }
 
 fn Name.new(text: Str, font: Font) -> Name {
   Name { width: F64(font.measure(text)), letters: font.letters(text), height: F64(font.height) }
+}
+
+// Whether even the closer places are too far apart to find each straight that has room.
+fn Name.is_long(self) -> Bool { @width / steps_per_name > spare_heights * @height }
+
+fn Name.straights_on(self, track: Track) -> List<Straight> {
+  track.straights(@width + spare_heights * @height, @height / 10.0)
 }
 
 // Whether each letter lies ahead of the one before it, as they're printed.
@@ -36,7 +45,18 @@ fn is_in_order(shape: Shape) -> Bool {
 data Candidate { shape: Shape, cost: F64 }
 
 // The places that fit so far, and the reason to give if none does.
-data Search { candidates: List<Candidate> = [], reason: Misfit? = none }
+data Search {
+  candidates: List<Candidate> = [],
+  reason: Misfit? = none,
+  is_sparse: Bool = false,  // Few of the places that were spread along the road fit.
+}
+
+fn Search.refuse(edit self, misfit: Misfit) {
+  if @reason is none or misfit is :off_map { @reason = misfit }
+}
+
+// Whether the name has fitted nowhere, not even by leaving the region.
+fn Search.blames_road(self) -> Bool { @candidates.is_empty() and @reason is not some(:off_map) }
 
 spec fn fits(shape: Shape, region: Rect) -> Bool {
   shape.has_text_within(region) and is_in_order(shape)
@@ -56,12 +76,18 @@ pub fn positions(road: [Point], text: Str, font: Font, region: Rect) -> List<Sha
   stretches = tracks.within(road, region)
   if stretches.is_empty() { fail Misfit.off_map }
 
-  positions_on(stretches, name, region) catch misfit {
-    // The map's edge may be to blame, so the road is only at fault if no part of it will do.
-    bounds = Rect.around(road)
-    if misfit is :off_map or region.covers(bounds) { fail misfit }
-    positions_on(tracks.within(road, bounds), name, region)
+  var search = sample(stretches, name, region)
+
+  // The map's edge may be to blame, so the road is only at fault if no part of it will do.
+  if search.blames_road() and not region.covers(Rect.around(road)) {
+    whole = tracks.within(road, Rect.around(road))
+    search = sample(whole, name, region)
+    if search.blames_road() and whole.any(track => not name.straights_on(track).is_empty()) {
+      search.refuse(:off_map)
+    }
   }
+
+  search.finish(stretches, name, region)
 }
 
 // What's worked out once for a road that's named on many sheets.
@@ -84,26 +110,20 @@ pub fn Survey.positions(self, text: Str, font: Font, frame: Rect) -> List<Shape>
   stretches = tracks.within(@road[from..=to], frame)
   if stretches.is_empty() { fail Misfit.off_map }
 
-  positions_on(stretches, name, frame) catch misfit {
-    if misfit is :off_map { fail misfit }
-
+  var search = sample(stretches, name, frame)
+  if search.blames_road() {
     // A place that's tried for a bend starts within 1.5 widths and 4.5 heights of it.
     near = frame.grown(2 * font.measure(text) + 8 * font.height)
-    positions_on(@whole, name, frame, near)
+    search = sample(@whole, name, frame, near)
   }
+
+  search.finish(stretches, name, frame)
 }
 
-// Fails with `off_map` if the letters fit somewhere, but only by leaving the region. With
-// `bends_in`, closer places are only tried around the bends in that rectangle.
-fn positions_on(
-  stretches: [Track],
-  name: Name,
-  region: Rect,
-  bends_in: Rect? = none,
-) -> List<Shape> {
-  claim if succeeds {
-    not result.is_empty() and every shape in result { fits(shape, region) }
-  }
+// Tries evenly spaced places. With `bends_in`, closer places are only tried around the bends in
+// that rectangle.
+fn sample(stretches: [Track], name: Name, region: Rect, bends_in: Rect? = none) -> Search {
+  claim result.is_sound(region)
 
   Name { width, height, .. } = name
   var length = 0.0
@@ -117,7 +137,8 @@ fn positions_on(
 
   // Places that are far apart can miss what straights there are, as on a long mountain road.
   fine_step = max(width / steps_per_name, height)
-  if search.candidates.size < enough_places and step > fine_step {
+  search.is_sparse = search.candidates.size < enough_places
+  if search.is_sparse and step > fine_step {
     for track in stretches {
       invariant search.is_sound(region)
 
@@ -126,7 +147,27 @@ fn positions_on(
     }
   }
 
-  Search { candidates, reason } = take search
+  search
+}
+
+// Adds the straights that the samples may have missed, and returns the positions, best first. Fails
+// with `off_map` if the letters fit somewhere, but only by leaving the region.
+fn Search.finish(take self, stretches: [Track], name: Name, region: Rect) -> List<Shape> {
+  proved require @is_sound(region)
+  claim if succeeds {
+    not result.is_empty() and every shape in result { fits(shape, region) }
+  }
+
+  // A shorter name is sampled on each straight, but maybe so near a bend that it doesn't fit.
+  if @candidates.is_empty() or (@is_sparse and name.is_long()) {
+    for track in stretches {
+      invariant @is_sound(region)
+
+      @try_straights(track, name, region)
+    }
+  }
+
+  Search { candidates, reason, .. } = take self
   if candidates.is_empty() { fail reason else Misfit.road_too_short }
   candidates.sorted_by(candidate => candidate.cost).map(candidate => candidate.shape)
 }
@@ -138,11 +179,24 @@ fn Search.try_places(edit self, track: Track, offsets: [F64], name: Name, region
   for offset in offsets {
     middle = track.length() / 2.0 + offset
     (shape, bend) = lay_out(track, middle, name, region) catch misfit {
-      if @reason is none or misfit is :off_map { @reason = misfit }
+      @refuse(misfit)
       continue
     }
 
     @candidates.push(Candidate { shape, cost: bend + offset.abs() / track.length() })
+  }
+}
+
+fn Search.try_straights(edit self, track: Track, name: Name, region: Rect) {
+  claim if (old self).is_sound(region) { @is_sound(region) }
+
+  for straight in name.straights_on(track) {
+    shape = lay_on_straight(straight, name, region) catch misfit {
+      @refuse(misfit)
+      continue
+    }
+
+    @candidates.push(Candidate { shape, cost: straight.offset / track.length() })
   }
 }
 
@@ -176,15 +230,38 @@ fn offsets_near_bends(track: Track, bends: [F64], width: F64, step: F64) -> List
   offsets
 }
 
+// Text reads from left to right, or else upward, whichever way the road was drawn. Returns 1 if
+// that's with the direction, and -1 if it's against it.
+fn reading_way(direction: Vector) -> F64 {
+  if direction.x > 0.0 or (direction.x == 0.0 and direction.y < 0.0) { 1.0 } else { -1.0 }
+}
+
+fn check_fit(shape: Shape, region: Rect) {
+  claim if succeeds { fits(shape, region) }
+
+  // Headings pass over a small overshoot, but the letters' centers follow it backward.
+  if not is_in_order(shape) { fail Misfit.road_too_winding }
+  if not region.covers(shape.bounds) { fail Misfit.off_map }
+}
+
+fn lay_on_straight(straight: Straight, name: Name, region: Rect) -> Shape {
+  claim if succeeds { fits(result, region) }
+
+  heading = straight.heading.times(reading_way(straight.heading))
+  start = straight.center.minus(heading.times(name.width / 2.0))
+  shape = straights.set_letters(start, heading, name.letters, name.height)
+  check_fit(shape, region)
+  shape
+}
+
 // Sets the letters around `middle`. Returns their shape, and about how many radians they turn by.
 fn lay_out(track: Track, middle: F64, name: Name, region: Rect) -> (Shape, F64) {
   claim if succeeds { fits(result.0, region) }
 
   Name { letters, width, height } = name
 
-  // Text reads from left to right, or else upward, whichever way the road was drawn.
   chord = track.point_at(middle + width / 2.0).minus(track.point_at(middle - width / 2.0))
-  way = if chord.x > 0.0 or (chord.x == 0.0 and chord.y < 0.0) { 1.0 } else { -1.0 }
+  way = reading_way(chord)
 
   // Letters that spread may run past the road's far end, while there's road left behind them.
   (start, near_end) = (middle - way * width / 2.0, if way > 0.0 { 0.0 } else { track.length() })
@@ -193,9 +270,7 @@ fn lay_out(track: Track, middle: F64, name: Name, region: Rect) -> (Shape, F64) 
     set_letters(track, near_end, way, letters, height)
   }
 
-  // Headings pass over a small overshoot, but the letters' centers follow it backward.
-  if not is_in_order(shape) { fail Misfit.road_too_winding }
-  if not region.covers(shape.bounds) { fail Misfit.off_map }
+  check_fit(shape, region)
   (shape, bend)
 }
 

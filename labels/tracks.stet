@@ -2,6 +2,8 @@
 // same way on every machine.
 import ./geometry { Point, Rect }
 
+const rounding_wobble = 1.5  // Rounding leaves the vertices of a straight this near to one line.
+
 pub data Vector { x: F64, y: F64 }
 
 pub fn Vector.of(point: Point) -> Vector { Vector { x: F64(point.x), y: F64(point.y) } }
@@ -48,6 +50,54 @@ pub fn Track.distances_in(self, rect: Rect) -> List<F64> {
   }
 
   distances
+}
+
+// `heading` has a length of 1, and `offset` is how far `center` is from the middle of the track.
+pub data Straight { center: Vector, heading: Vector, offset: F64 }
+
+// Returns straights of this length that start or end at a vertex, with one at each end of any
+// longer straight. The ends of each may be up to `slack` closer than that, as its vertices are
+// rounded.
+pub fn Track.straights(self, length: F64, slack: F64) -> List<Straight> {
+  ahead = @straights_ahead(length, slack)
+  if ahead.is_empty() { ahead } else { ahead + @reversed().straights_ahead(length, slack) }
+}
+
+fn Track.straights_ahead(self, length: F64, slack: F64) -> List<Straight> {
+  var straights = List<Straight>(), skip_to = 0.0
+  for first, start in @distances {
+    if start < skip_to { continue }
+    chord = @point_at(start + length).minus(@points[first])
+    shortfall = length - slack - chord.length()
+    if shortfall > 0.0 {
+      skip_to = start + shortfall / 2.0  // A chord grows no faster than its two ends move.
+      continue
+    }
+
+    heading = chord.times(1.0 / chord.length())
+    if @keeps_to(heading, first, start + length) {
+      middle = start + length / 2.0
+      center = @points[first].plus(chord.times(0.5))
+      straights.push(Straight { center, heading, offset: (middle - @length() / 2.0).abs() })
+      skip_to = middle
+    }
+  }
+
+  straights
+}
+
+// Whether the track stays on one line, from the vertex `first` to the distance `end`.
+fn Track.keeps_to(self, heading: Vector, first: Int, end: F64) -> Bool {
+  @points[first..@distances.partition_point(passed => passed < end)].all(
+    point => point.minus(@points[first]).dot(heading.turned()).abs() <= rounding_wobble
+  )
+}
+
+fn Track.reversed(self) -> Track {
+  Track {
+    points: @points.reversed(),
+    distances: @distances.reversed().map(passed => @length() - passed),
+  }
 }
 
 fn Track.extend_to(edit self, point: Vector) {
