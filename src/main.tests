@@ -419,3 +419,22 @@ test "a long name is placed on a winding road's one straight" with scenarios {
     expect pieces.all(it => 1600 <= it.corner[0] <= 12_600)
   })
 }
+
+test "a preview keeps a direction mark, and replaces what XML can't hold" with scenarios {
+  with_tool(() => {
+    for (code, shown) in [
+      ("200e", "\u{200e}"),
+      ("200f", "\u{200f}"),
+      ("061c", "\u{61c}"),
+      ("202a", "\u{202a}"),
+      ("2066", "\u{2066}"),
+      ("0001", "\u{fffd}"),
+      ("ffff", "\u{fffd}"),
+    ] {
+      escape = `\u` + code
+      file = county(1, [town("a", "Ely{escape}", 5, 1000)])
+        .replace(`"height"`, "\"widths\": \{\"{escape}\": 0}, \"height\"")
+      expect run_command("preview -", input: file).stdout.contains(">Ely{shown}</text>")
+    }
+  })
+}
