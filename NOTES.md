@@ -26,6 +26,7 @@
 - A name doesn't cross the line between two parts of an area that touch, so a lake that's given as two tiles can be `area_too_small`. Where parts overlap, or a ring is given twice, the overlap is a hole.
 - A name doesn't run across the start of a road that's a closed loop, so a loop that starts in the middle of its only straight can be `road_too_winding`.
 - A line break in a label is measured like any other character, and doesn't start a new line.
+- A preview gives each piece the text that `place` does, except that control characters (U+0000 to U+001F and U+007F to U+009F), U+2028, U+2029, U+FFFE and U+FFFF become U+FFFD.
 - A character of width 0, such as a combining accent, stays with the letter before it. There's no kerning or shaping, and text runs from left to right in the order given.
 - A point's label is tried at the upper right, lower right, upper left, lower left, right, left, top and bottom, in that order. A point outside the map gets no label. Its symbol may cross the map's edge.
 - A label is on a sheet if some of its area is, so one that only reaches the edge isn't. A feature that's exactly on an edge is on both sheets.

@@ -2,7 +2,6 @@
 // ones.
 import labels { Atlas, Cell, Feature, Grid, Piece, Point, Rect, Sheet, Vertex }
 import markup
-import printf
 
 const longer_side_pixels = 1400
 
@@ -72,10 +71,21 @@ fn drawn(piece: Piece, frame: Rect) -> Html {
       // In the text's own coordinates, the cell is 100 high.
       width = 100.0 * length(along) / length(down)
       matrix = "{shrunk(along, width)} {shrunk(down, 100.0)} {x} {y}"
-      shown = printf.replace_control_chars(text)
+      shown = without_controls(text)
       "<text transform='matrix({matrix})' y='78' textLength='{width.to_fixed(2)}' lengthAdjust='spacingAndGlyphs'>{shown}</text>\n"
     }
   }
+}
+
+// Replaces control characters and line separators. `Html.xml` replaces the rest that XML forbids.
+fn without_controls(text: Str) -> Text {
+  var shown = ""
+  for char in text.chars {
+    is_control = Int(char) is 0..=0x1f | 0x7f..=0x9f | 0x2028 | 0x2029
+    shown.push_char(if is_control { '\u{fffd}' } else { char })
+  }
+
+  shown
 }
 
 fn length(side: Point) -> F64 { F64(side.x).hypot(F64(side.y)) }
