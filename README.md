@@ -10,7 +10,9 @@ free. To make one sheet, the library decides only the labels that could affect i
 chain of conflicts as far as it goes. A file of a million mixed features takes a second or two for
 one sheet, and about 20 seconds for all 1,369 of them, in about 1 GB. A sea with a shore of 200,000
 vertices takes about 6 seconds to name on 400 sheets, and longer if its edges are many sheets long.
-A limit that drops most of the names makes a whole map take up to about 60% longer.
+A limit that drops most of the names can make a whole map take several times as long, if it's mostly
+areas. One sheet needs memory on the order of the whole map's. To keep to that at the end of a long
+chain, it works out the positions of some labels twice.
 
 ## The command
 
@@ -154,15 +156,17 @@ tried for it.
 - **The map's edge cuts no text.** A point's symbol may cross it.
 
 Those rely on each position being inside the rectangle that was reserved for its label, which is
-checked on every call.
+checked on every call. So is the rule that **each letter of a road's name lies ahead of the one
+before it**: it's proved that no position on a road, for a first name or a repeat, skips that check.
 
 These are only tested:
 
 - Which positions a label has, and their order. That they're beside the point, along the road or
   wholly inside the area, with the right text and size, and that a road's letters keep to their
-  angles and don't overlap each other.
-- That a road or an area with room for its name gets a position. The proofs would allow any label to
-  be left off as not fitting.
+  angles and don't overlap each other. That the check of their order is itself right.
+- That a road or an area with room for its name gets a position, as on a straight with two text
+  heights to spare. The proofs would allow any label to be left off as not fitting.
+- That spaces around a name change no answer.
 - That a label is never taken to clash with another, or to touch a sheet, when it doesn't. It's only
   proved that no real clash or touch is missed.
 - That no sheet edge cuts a repeat. It's proved to stay inside the frame that it's given, but not
@@ -184,3 +188,5 @@ points, roads, and areas with islands and several parts, with and without repeat
 plain placer gets its positions from the same code, so those have tests of their own. test/large.py
 checks the built command, with up to 200,000 features, with repeats on up to 100,000 sheets and with
 limits, and test/growth.py that its time goes by the size of a map without repeats or a limit.
+test/memory.py checks the memory of one sheet at the end of a chain, and test/preview_text.py a
+preview's text for every character.
