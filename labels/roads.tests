@@ -180,6 +180,16 @@ test "a straight that slants in from the map's edge has a place where it's clear
   expect positions(each(road, road.reversed()), "W".repeat(200), font, map) succeeds
 }
 
+test "a long name is placed on a slanting straight that has hundreds of vertices" {
+  // It's 3,150 from end to end, so it has 2.5 text heights to spare.
+  straight = List.filled_by(631, i => Point { x: 1000 + 48 * i / 10, y: 1000 + 14 * i / 10 })
+  var road = copy straight
+  add_hairpins(edit road, 300, 40)
+  font = Font { height: 20, default_width: 20 }
+  shape = positions(each(road, road.reversed()), "W".repeat(155), font, region)[0]
+  expect shape.pieces.size == 155 and lies_along(shape, straight)
+}
+
 test "a road that's mostly beyond the map is labeled on it" {
   expect along([(9000, 500), (1_000_000_000_000, 500)])[0].bounds.left == 9290
 }
