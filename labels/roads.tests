@@ -110,7 +110,8 @@ fn tight_fit(edit rng: random.Rng, letter_count: Int, straight_count: Int) -> Ti
   var level: List<Point> = [Point { x: 0, y: 0 }], ends = List<(Int, Int)>()
   for _ in 0..straight_count {
     add_hairpins(edit level, rng.below(3) * rng.between(50, 100), 2 * height)
-    (first, legs) = (level.size - 1, rng.between(1, min(letter_count, 12)))
+    most_legs = if rng.chance(0.5) { min(letter_count, 12) } else { min(length / 2, 1000) }
+    (first, legs) = (level.size - 1, rng.between(1, most_legs))
     for leg in 1..=legs {
       level.push(Point { x: level[first].x + length * leg / legs, y: 0 })
     }
