@@ -16,7 +16,7 @@
 10. A road's name, or its repeat, is always printed with its letters in order.
 11. Spaces (U+0020) around a name never change an answer.
 12. One sheet needs memory on the order of the whole map's, however long its chains of conflicts, with or without `max_labels`.
-13. A straight with two text heights or more to spare always gives its road a place, however long the name.
+13. A straight with two text heights or more to spare always gives its road a place, however long the name. The one exception is a slant, for letters so small that whole units can't follow it: about 1 wide, in a font up to about 3 high.
 
 ## Other rules
 - Of two equal priorities, the id that comes first wins, byte by byte, so the order of the file doesn't matter.
@@ -35,7 +35,7 @@
 - A road's letters are centered on it, and read from left to right or upward. They turn by at most 35° from one to the next, are never more than 110° from level, and spread on a bend so as not to overlap. Straight and central places come first. A name whose spread letters would run past one end of its road may start at the other end instead.
 - A letter is in order if its center is ahead of the one before it, in the direction that each of the two reads. A place where one isn't counts as too winding, and the name takes its next place.
 - Places along a road are one text height apart, or further on a long road, so that there are about 128. If fewer than 8 of those fit, places are tried around each bend too, a text height or an eighth of the name apart, whichever is more. If none fits, the reason given is that of the middle one.
-- A place is also tried one text height from each end of each straight that has two to spare: for any name if nothing else fits, and for one more than 16 text heights wide if fewer than 8 of the 128 do. Its letters are set edge to edge. A straight may have many vertices, if they're within 1.5 units of one line. Letters that are only about one unit high and wide may be too small to follow a slant.
+- A place is also tried one text height from each end of each straight that has two to spare: for any name if nothing else fits, and for one more than 16 text heights wide if fewer than 8 of the 128 do. Its letters are set edge to edge. A straight is measured from end to end. It may have any number of vertices that were rounded to whole units, but may not turn back.
 - If a label doesn't fit the part of its road or area that's on the map, the whole feature is tried. The reason is `off_map` if it fits only across or beyond the edge, however far away, and otherwise it's the one that the feature would get on a map with no edges.
 - An area's label is level. Places with the most room come first, and all those on one line before those on two, which break at the space that makes the text narrowest. Rows are tried a quarter of the text's height apart, or further in a large area, so that there are about 64. If fewer than 8 of those have room, rows a quarter of the text's height apart are tried around each corner of the shore too. A row's 8 widest stretches are tried, at places a quarter of the name apart, or further so that there are about 16. Room may still be missed where the label only just fits, or where it's between places at which rings cross.
 

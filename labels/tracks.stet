@@ -55,9 +55,8 @@ pub fn Track.distances_in(self, rect: Rect) -> List<F64> {
 // `heading` has a length of 1, and `offset` is how far `center` is from the middle of the track.
 pub data Straight { center: Vector, heading: Vector, offset: F64 }
 
-// Returns straights of this length that start or end at a vertex, with one at each end of any
-// longer straight. The ends of each may be up to `slack` closer than that, as its vertices are
-// rounded.
+// Returns straights that are this long from end to end, or up to `slack` shorter. Each starts or
+// ends at a vertex, and there's one at each end of any longer straight.
 pub fn Track.straights(self, length: F64, slack: F64) -> List<Straight> {
   ahead = @straights_ahead(length, slack)
   if ahead.is_empty() { ahead } else { ahead + @reversed().straights_ahead(length, slack) }
@@ -67,16 +66,17 @@ fn Track.straights_ahead(self, length: F64, slack: F64) -> List<Straight> {
   var straights = List<Straight>(), skip_to = 0.0
   for first, start in @distances {
     if start < skip_to { continue }
-    chord = @point_at(start + length).minus(@points[first])
-    shortfall = length - slack - chord.length()
-    if shortfall > 0.0 {
-      skip_to = start + shortfall / 2.0  // A chord grows no faster than its two ends move.
+    excess = @detour(first, start + length) - slack
+    if excess > 0.0 {
+      skip_to = start + excess / 3.0  // A detour can't shrink three times as fast as its ends move.
       continue
     }
 
+    end = @end_of_chord(first, length, slack) else continue
+    chord = @chord(first, end)
     heading = chord.times(1.0 / chord.length())
-    if @keeps_to(heading, first, start + length) {
-      middle = start + length / 2.0
+    if @keeps_to(heading, first, end) {
+      middle = (start + end) / 2.0
       center = @points[first].plus(chord.times(0.5))
       straights.push(Straight { center, heading, offset: (middle - @length() / 2.0).abs() })
       skip_to = middle
@@ -86,11 +86,38 @@ fn Track.straights_ahead(self, length: F64, slack: F64) -> List<Straight> {
   straights
 }
 
-// Whether the track stays on one line, from the vertex `first` to the distance `end`.
+// Here and below, the track is followed from the vertex `first` to the distance `end`.
+fn Track.chord(self, first: Int, end: F64) -> Vector { @point_at(end).minus(@points[first]) }
+
+// Returns how much longer the track is than the way across and then down. Rounding can turn a
+// slanting straight into steps, but they make no detour.
+fn Track.detour(self, first: Int, end: F64) -> F64 {
+  chord = @chord(first, end)
+  end - @distances[first] - chord.x.abs() - chord.y.abs()
+}
+
+// Returns the `end` whose chord has this length, unless the track makes a detour or ends before it.
+fn Track.end_of_chord(self, first: Int, length: F64, slack: F64) -> F64? {
+  var run = length
+  loop {
+    end = @distances[first] + run
+    if @detour(first, end) > slack { return none }
+    shortfall = length - @chord(first, end).length()
+    if shortfall <= slack { return end }
+    run += shortfall  // On a very long road, adding it to `end` could change nothing.
+  }
+}
+
+// Whether the track stays on one line, and never turns back along it.
 fn Track.keeps_to(self, heading: Vector, first: Int, end: F64) -> Bool {
-  @points[first..@distances.partition_point(passed => passed < end)].all(
-    point => point.minus(@points[first]).dot(heading.turned()).abs() <= rounding_wobble
-  )
+  for i in (first + 1)..@distances.partition_point(passed => passed < end) {
+    aside = @points[i].minus(@points[first]).dot(heading.turned()).abs()
+    if aside > rounding_wobble or @points[i].minus(@points[i - 1]).dot(heading) < 0.0 {
+      return false
+    }
+  }
+
+  true
 }
 
 fn Track.reversed(self) -> Track {
