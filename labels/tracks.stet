@@ -66,9 +66,10 @@ fn Track.straights_ahead(self, length: F64, slack: F64) -> List<Straight> {
   var straights = List<Straight>(), skip_to = 0.0
   for first, start in @distances {
     if start < skip_to { continue }
-    excess = @detour(first, start + length) - slack
+    if start + length - slack > @length() { break }
+    excess = max(@detour(first, start + length) - slack, @bow(first, length) - rounding_wobble)
     if excess > 0.0 {
-      skip_to = start + excess / 3.0  // A detour can't shrink three times as fast as its ends move.
+      skip_to = start + excess / 3.0  // Neither falls over 3 times as fast as `start` grows.
       continue
     }
 
@@ -86,7 +87,7 @@ fn Track.straights_ahead(self, length: F64, slack: F64) -> List<Straight> {
   straights
 }
 
-// Here and below, the track is followed from the vertex `first` to the distance `end`.
+// Here and below, the track is followed from the vertex `first`, and `end` is a distance along it.
 fn Track.chord(self, first: Int, end: F64) -> Vector { @point_at(end).minus(@points[first]) }
 
 // Returns how much longer the track is than the way across and then down. Rounding can turn a
@@ -94,6 +95,12 @@ fn Track.chord(self, first: Int, end: F64) -> Vector { @point_at(end).minus(@poi
 fn Track.detour(self, first: Int, end: F64) -> F64 {
   chord = @chord(first, end)
   end - @distances[first] - chord.x.abs() - chord.y.abs()
+}
+
+// Returns no more than how far the middle of this length of track is from its chord.
+fn Track.bow(self, first: Int, length: F64) -> F64 {
+  start = @distances[first]
+  @chord(first, start + length / 2.0).dot(@chord(first, start + length).turned()).abs() / length
 }
 
 // Returns the `end` whose chord has this length, unless the track makes a detour or ends before it.
