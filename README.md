@@ -47,7 +47,8 @@ The exit code is 2 for a mistake in the arguments or the file, and 3 if output w
   millimeter on paper, since turned letters are rounded to it. Coordinates go up to ±10¹², and
   character sizes, radii and the gap up to 10⁶.
 - (0, 0) is the top left of sheet 1,1, and y grows downward. Features may run beyond the map.
-- Ids are unique. A higher priority is more important, and a tie goes to the id that sorts first.
+- Ids are unique. A higher priority is more important, and a tie goes to the id that sorts first,
+  byte by byte.
 - Spaces (U+0020) at the start or end of a `label` are no part of the name, here or in the library.
 - Each key of `widths` lists the characters of that width, and `default_width` covers the rest.
 - `radius` keeps room for a point's symbol, and `gap` is the least space between labels. Both
