@@ -1,6 +1,7 @@
 // These tests run the real main on a simulated machine.
 import json { Json }
 import server/scenarios { CommandResult, run_command }
+import ./sample_files { County, Feature, Font, box, lake, road, town }
 
 const two_sheets: Str = embed "../test/two_sheets.json"
 const four_sheets: Str = embed "../test/four_sheets.json"
@@ -8,6 +9,85 @@ const four_sheets: Str = embed "../test/four_sheets.json"
 fn with_tool(scene: fn()) {
   scenarios.run(main, autostart: false, files: [("map.json", two_sheets)], scene)
 }
+
+fn refused(message: Str) -> CommandResult {
+  CommandResult { exit_code: 2, stderr: "maplabel: {message}\n" }
+}
+
+fn run_place(county: County, sheets: Str = "") -> CommandResult {
+  run_command("place - {sheets}", input: county.file())
+}
+
+fn picture_of(county: County, sheet: Str = "") -> Text {
+  run_command("preview - {sheet}", input: county.file()).stdout
+}
+
+data LeftOffRecord is Json { id: Text, reason: Text, by: List<Text>? }
+
+// Returns a line for each sheet, with each label's first corner and each reason. A repeat has a +.
+fn summary(county: County, sheets: Str = "") -> List<Text> {
+  printed = run_place(county, sheets).stdout
+  printed.lines().map(line => {
+    sheet = json.parse(line)
+    var words = List<Text>()
+    for label in sheet.at("labels").items() {
+      mark = if label.at("repeat").opt_bool() == true { "+" } else { "" }
+      corner = label.at("pieces").item(0).at("corner")
+      words.push("{label.at("id").text()}{mark}@{corner.item(0).int()},{corner.item(1).int()}")
+    }
+
+    for listed in sheet.at("left_off").items() {
+      LeftOffRecord { id, reason, by } = listed.decode<LeftOffRecord>()
+      words.push(if by is some(ids) { "{id}:{reason}({ids.join(",")})" } else { "{id}:{reason}" })
+    }
+
+    words.join(" ")
+  })
+}
+
+data PieceRecord is Json { text: Text?, corner: [Int; 2], along: [Int; 2], down: [Int; 2] }
+
+// Returns the pieces of all the labels on a map of one sheet.
+fn pieces_of(county: County) -> List<PieceRecord> {
+  sheet = json.parse(run_place(county).stdout)
+  var pieces = List<PieceRecord>()
+  for label in sheet.at("labels").items() {
+    pieces.append(label.at("pieces").decode<List<PieceRecord>>())
+  }
+
+  pieces
+}
+
+// The maps that several tests share, and what's printed for them.
+
+fn row_of(columns: Int, features: [Feature], max_labels: Str? = none) -> County {
+  County { columns, features, max_labels }
+}
+
+fn mill_lane(from: Int, to: Int, repeat: Str? = `{}`) -> Feature {
+  road("Mill Lane", [(from, 4000), (to, 4000)], repeat)
+}
+
+fn ely(priority: Int) -> Feature { town("v", "Ely", priority, (4500, 4200), radius: 0) }
+
+fn three_towns() -> List<Feature> {
+  [
+    town("a", "Ely", 9, (1000, 1000)),
+    town("b", "Bath", 7, (4000, 1000)),
+    town("c", "Wells", 5, (7000, 1000)),
+  ]
+}
+
+const thinned_sheet = `{"column":1,"row":1,"frame":[0,0,10000,8000],"labels":[`
+  + `{"id":"a","pieces":[{"text":"Ely","corner":[1117,600],"along":[600,0],"down":[0,400]},`
+  + `{"corner":[950,950],"along":[100,0],"down":[0,100]}]},`
+  + `{"id":"b","pieces":[{"text":"Bath","corner":[4117,600],"along":[800,0],"down":[0,400]},`
+  + `{"corner":[3950,950],"along":[100,0],"down":[0,100]}]}],`
+  + `"left_off":[{"id":"c","reason":"sheet_full"}]}`
+  + "\n"
+
+const ring_for_wells =
+  "<g fill='none' stroke='#d0604c'><circle cx='7000' cy='1000' r='50' stroke-width='20'/>\n</g>"
 
 const crossing =
   `{"id":"city","pieces":[{"text":"R&D","corner":[94,10],"along":[18,0],"down":[0,10]},`
@@ -60,28 +140,22 @@ test "place goes row by row, and prints a turned letter and everything that's in
 test "a name that would cross the map's edge is off the map, and a blank one has no text"
     with scenarios {
   with_tool(() => {
-    file = """
-      \{"grid": \{"columns": 1, "rows": 1, "sheet_width": 10000, "sheet_height": 8000},
-       "fonts": \{"f": \{"height": 400, "default_width": 210}},
-       "features": [
-        \{"id": "r", "label": "Mill Lane", "priority": 3, "font": "f",
-         "road": [[-90000, 1000], [300, 1000]]},
-        \{"id": "a", "label": "Mill Lane", "priority": 2, "font": "f",
-         "area": [[[-90000, -90000], [300, -90000], [300, 300], [-90000, 300]]]},
-        \{"id": "w", "label": "Mill Lane", "priority": 1, "font": "f",
-         "road": [[1000, 1000], [2100, 1000], [1000, 1100]]},
-        \{"id": "p", "label": " ", "priority": 0, "font": "f", "point": [500, 500]}]}
-      """
-    expect run_command("place -", input: file).stdout
+    features: List<Feature> = [
+      Feature { ..road("Mill Lane", [(-90_000, 1000), (300, 1000)]), priority: 3 },
+      Feature { ..lake("Mill Lane", [box(-90_000, -90_000, 300, 300)]), priority: 2 },
+      Feature {
+        ..road("Mill Lane", [(1000, 1000), (2100, 1000), (1000, 1100)]),
+        id: "w",
+        priority: 1,
+      },
+      town("p", " ", 0, (500, 500), radius: 0),
+    ]
+    expect run_place(County { features, font: Font { default_width: 210 } }).stdout
       == `{"column":1,"row":1,"frame":[0,0,10000,8000],"labels":[],"left_off":[`
         + `{"id":"r","reason":"off_map"},{"id":"a","reason":"off_map"},`
         + `{"id":"w","reason":"road_too_winding"},{"id":"p","reason":"no_text"}]}`
         + "\n"
   })
-}
-
-fn refused(message: Str) -> CommandResult {
-  CommandResult { exit_code: 2, stderr: "maplabel: {message}\n" }
 }
 
 test "a mistake prints nothing but its message" with scenarios {
@@ -128,196 +202,129 @@ test "a preview rings the towns that were dropped, and not one that's labeled ne
   })
 }
 
-// A row of sheets that are 10,000 by 8,000, with a font that's 400 high and 200 wide.
-fn county(columns: Int, features: [Text], max_labels: Str? = none) -> Text {
-  limit = if max_labels is some(given) { "\"max_labels\": {given}," } else { "" }
-  """
-    \{"grid": \{"columns": {columns}, "rows": 1, "sheet_width": 10000, "sheet_height": 8000}, {limit}
-     "fonts": \{"f": \{"height": 400, "default_width": 200}}, "features": [{features.join(", ")}]}
-    """
-}
-
-fn mill_lane(from: Int, to: Int, repeat: Str = "\{}") -> Text {
-  """
-    \{"id": "r", "label": "Mill Lane", "priority": 5, "font": "f",
-     "road": [[{from}, 4000], [{to}, 4000]], "repeat": {repeat}}
-    """
-}
-
-fn ely(priority: Int) -> Text {
-  """
-    \{"id": "v", "label": "Ely", "priority": {priority}, "font": "f", "point": [4500, 4200]}
-    """
-}
-
-fn first_sheet_of(columns: Int, feature: Str) -> CommandResult {
-  run_command("place - 1,1", input: county(columns, [feature]))
-}
-
 test "a repeat that isn't allowed is refused, with what's wrong" with scenarios {
   with_tool(() => {
-    expect first_sheet_of(3, ely(3).replace(`"point"`, `"repeat": {}, "point"`))
+    expect run_place(row_of(3, [Feature { ..ely(3), repeat: `{}` }]), "1,1")
       == refused(`feature "v": only a road or an area can repeat`)
-    expect first_sheet_of(3, mill_lane(0, 30_000, `{"priority": 6}`))
+    expect run_place(row_of(3, [mill_lane(0, 30_000, `{"priority": 6}`)]), "1,1")
       == refused(`feature "r": a repeat's priority can't be higher than the feature's`)
     for repeat in [`{"apart": -1}`, `{"apart": 1000001}`] {
-      expect first_sheet_of(3, mill_lane(0, 30_000, repeat))
+      expect run_place(row_of(3, [mill_lane(0, 30_000, repeat)]), "1,1")
         == refused(`"features[0].repeat.apart": must be 0 to 1000000`)
     }
 
-    expect first_sheet_of(3, mill_lane(0, 30_000, `{"every": 2}`))
-      == refused(`"features[0].repeat": line 3: the name at column 49 isn't allowed here`)
-    expect first_sheet_of(100_001, mill_lane(0, 30_000))
+    expect run_place(row_of(3, [mill_lane(0, 30_000, `{"every": 2}`)]), "1,1")
+      == refused(`"features[0].repeat": line 23: the name at column 12 isn't allowed here`)
+    expect run_place(row_of(100_001, [mill_lane(0, 30_000)]), "1,1")
       == refused(`feature "r": a name can't repeat on a grid of more than 100,000 sheets`)
-    expect first_sheet_of(100_000, mill_lane(0, 30_000, `{"priority": 5}`)).exit_code == 0
-  })
-}
-
-data LeftOffRecord is Json { id: Text, reason: Text, by: List<Text>? }
-
-// Returns a line for each sheet, with each label's first corner and each reason. A repeat has a +.
-fn summary(
-  columns: Int,
-  features: [Text],
-  sheets: Str = "",
-  max_labels: Str? = none,
-) -> List<Text> {
-  printed = run_command("place - {sheets}", input: county(columns, features, max_labels)).stdout
-  printed.lines().map(line => {
-    sheet = json.parse(line)
-    var words = List<Text>()
-    for label in sheet.at("labels").items() {
-      mark = if label.at("repeat").opt_bool() == true { "+" } else { "" }
-      corner = label.at("pieces").item(0).at("corner")
-      words.push("{label.at("id").text()}{mark}@{corner.item(0).int()},{corner.item(1).int()}")
-    }
-
-    for listed in sheet.at("left_off").items() {
-      LeftOffRecord { id, reason, by } = listed.decode<LeftOffRecord>()
-      words.push(if by is some(ids) { "{id}:{reason}({ids.join(",")})" } else { "{id}:{reason}" })
-    }
-
-    words.join(" ")
+    expect run_place(row_of(100_000, [mill_lane(0, 30_000, `{"priority": 5}`)]), "1,1").exit_code
+      == 0
   })
 }
 
 test "a road that repeats is named on each of its sheets" with scenarios {
   with_tool(() => {
-    road = mill_lane(0, 30_000)
-    expect summary(3, [road]) == ["r+@4100,3800", "r@14100,3800", "r+@24100,3800"]
-    expect summary(3, [road.replace(`, "repeat": {}`, "")])
+    lane = mill_lane(0, 30_000)
+    expect summary(row_of(3, [lane])) == ["r+@4100,3800", "r@14100,3800", "r+@24100,3800"]
+    expect summary(row_of(3, [Feature { ..lane, repeat: none }]))
       == ["r:elsewhere", "r@14100,3800", "r:elsewhere"]
-    expect summary(2, [mill_lane(0, 20_000)])
+    expect summary(row_of(2, [mill_lane(0, 20_000)]))
       == ["r@9100,3800 r+@4100,3800", "r@9100,3800 r+@14100,3800"]
 
-    expect first_sheet_of(3, road).stdout.contains(`[{"id":"r","repeat":true,"pieces":[`)
-    expect not run_command("place - 2,1", input: county(3, [road])).stdout.contains("repeat")
-    expect run_command("preview -", input: county(3, [road])).stdout.count(">M</text>") == 3
-    expect run_command("preview - 3,1", input: county(3, [road])).stdout.contains(" 4100 3800)")
+    expect run_place(row_of(3, [lane]), "1,1").stdout
+      .contains(`[{"id":"r","repeat":true,"pieces":[`)
+    expect not run_place(row_of(3, [lane]), "2,1").stdout.contains("repeat")
+    expect picture_of(row_of(3, [lane])).count(">M</text>") == 3
+    expect picture_of(row_of(3, [lane]), "3,1").contains(" 4100 3800)")
   })
 }
 
 test "a repeat competes at its own priority, and after a first name that ties" with scenarios {
   with_tool(() => {
-    road = mill_lane(0, 30_000)
-    expect summary(3, [road, ely(3)], "1,1") == ["r+@4100,3800 v@4567,4200"]
-    expect summary(3, [road, ely(5)], "1,1") == ["v@4567,3800 r+@5300,3800"]
-    expect summary(3, [mill_lane(0, 30_000, `{"priority": 1}`), ely(3)], "1,1")
+    lane = mill_lane(0, 30_000)
+    expect summary(row_of(3, [lane, ely(3)]), "1,1") == ["r+@4100,3800 v@4567,4200"]
+    expect summary(row_of(3, [lane, ely(5)]), "1,1") == ["v@4567,3800 r+@5300,3800"]
+    expect summary(row_of(3, [mill_lane(0, 30_000, `{"priority": 1}`), ely(3)]), "1,1")
       == ["v@4567,3800 r+@5300,3800"]
   })
 }
 
 test "repeats keep apart from a first name that's cut, or are blocked by it" with scenarios {
   with_tool(() => {
-    expect summary(2, [mill_lane(0, 20_000, `{"apart": 6000}`)])
+    expect summary(row_of(2, [mill_lane(0, 20_000, `{"apart": 6000}`)]))
       == ["r@9100,3800 r+@1300,3800", "r@9100,3800 r+@16900,3800"]
-    expect summary(2, [mill_lane(0, 20_000, `{"apart": 8000}`)])
+    expect summary(row_of(2, [mill_lane(0, 20_000, `{"apart": 8000}`)]))
       == ["r@9100,3800 r:blocked(r)", "r@9100,3800 r:blocked(r)"]
   })
 }
 
 test "repeats keep apart from each other, even on a sheet that's made alone" with scenarios {
   with_tool(() => {
-    road = mill_lane(0, 50_000, `{"apart": 9000}`)
-    expect summary(5, [road])
+    lane = mill_lane(0, 50_000, `{"apart": 9000}`)
+    expect summary(row_of(5, [lane]))
       == ["r+@4100,3800", "r:blocked(r)", "r@24100,3800", "r+@34900,3800", "r+@45700,3800"]
-    expect summary(5, [road], "5,1") == ["r+@45700,3800"]
+    expect summary(row_of(5, [lane]), "5,1") == ["r+@45700,3800"]
   })
 }
 
 test "a sheet may have no room for a repeat, and a name that fits nowhere has none" with scenarios {
   with_tool(() => {
-    expect summary(3, [mill_lane(0, 11_000)]) == ["r@4600,3800", "r:no_room_on_sheet", ""]
-    expect summary(3, [mill_lane(9500, 10_500)]) == ["r:road_too_short", "r:road_too_short", ""]
+    expect summary(row_of(3, [mill_lane(0, 11_000)])) == ["r@4600,3800", "r:no_room_on_sheet", ""]
+    expect summary(row_of(3, [mill_lane(9500, 10_500)]))
+      == ["r:road_too_short", "r:road_too_short", ""]
   })
 }
 
 test "a lake that repeats is named on each of its sheets" with scenarios {
   with_tool(() => {
-    lake = `{"id": "a", "label": "Black Mere", "priority": 5, "font": "f", "repeat": {},`
-      + `"area": [[[1000, 1000], [29000, 1000], [29000, 7000], [1000, 7000]]]}`
-    expect summary(3, [lake]) == ["a+@4500,3800", "a@14000,3800", "a+@23500,3800"]
+    mere = lake("Black Mere", [box(1000, 1000, 29_000, 7000)], `{}`)
+    expect summary(row_of(3, [mere])) == ["a+@4500,3800", "a@14000,3800", "a+@23500,3800"]
   })
 }
 
-fn town(id: Str, label: Str, priority: Int, x: Int, y: Int = 1000) -> Text {
-  """
-    \{"id": "{id}", "label": "{label}", "priority": {priority}, "font": "f",
-     "point": [{x}, {y}], "radius": 50}
-    """
-}
-
-fn three_towns() -> List<Text> {
-  [town("a", "Ely", 9, 1000), town("b", "Bath", 7, 4000), town("c", "Wells", 5, 7000)]
-}
-
-const thinned_sheet = `{"column":1,"row":1,"frame":[0,0,10000,8000],"labels":[`
-  + `{"id":"a","pieces":[{"text":"Ely","corner":[1117,600],"along":[600,0],"down":[0,400]},`
-  + `{"corner":[950,950],"along":[100,0],"down":[0,100]}]},`
-  + `{"id":"b","pieces":[{"text":"Bath","corner":[4117,600],"along":[800,0],"down":[0,400]},`
-  + `{"corner":[3950,950],"along":[100,0],"down":[0,100]}]}],`
-  + `"left_off":[{"id":"c","reason":"sheet_full"}]}`
-  + "\n"
-
-const ring_for_wells =
-  "<g fill='none' stroke='#d0604c'><circle cx='7000' cy='1000' r='50' stroke-width='20'/>\n</g>"
-
 test "a limit keeps a sheet's most important names, and a preview rings the rest" with scenarios {
   with_tool(() => {
-    file = county(1, three_towns(), "2")
-    expect run_command("place -", input: file) == CommandResult { stdout: thinned_sheet }
-    expect run_command("preview - 1,1", input: file).stdout.contains(ring_for_wells)
+    county = row_of(1, three_towns(), "2")
+    expect run_place(county) == CommandResult { stdout: thinned_sheet }
+    expect picture_of(county, "1,1").contains(ring_for_wells)
 
     all = "a@1117,600 b@4117,600 c@7117,600"
-    expect summary(1, three_towns(), max_labels: "3") == [all]
-    expect summary(1, three_towns()) == [all]
+    expect summary(row_of(1, three_towns(), max_labels: "3")) == [all]
+    expect summary(row_of(1, three_towns())) == [all]
   })
 }
 
 test "under a limit, a tie goes by id and not by the order of the file" with scenarios {
   with_tool(() => {
-    tied = [town("c", "Wells", 5, 7000), town("b", "Bath", 5, 4000), town("a", "Ely", 5, 1000)]
-    expect run_command("place -", input: county(1, tied, "2")).stdout == thinned_sheet
+    tied = [
+      town("c", "Wells", 5, (7000, 1000)),
+      town("b", "Bath", 5, (4000, 1000)),
+      town("a", "Ely", 5, (1000, 1000)),
+    ]
+    expect run_place(row_of(1, tied, "2")).stdout == thinned_sheet
   })
 }
 
 test "the limit is for each sheet, so the whole map may have more" with scenarios {
   with_tool(() => {
-    towns = three_towns() + [town("d", "Rye", 1, 15_000, 4000)]
-    file = county(2, towns, "2")
-    expect run_command("place - 1,1", input: file).stdout == thinned_sheet
-    expect summary(2, towns, "2,1", "2") == ["d@15117,3600"]
+    towns = three_towns() + [town("d", "Rye", 1, (15_000, 4000))]
+    county = row_of(2, towns, "2")
+    expect run_place(county, "1,1").stdout == thinned_sheet
+    expect summary(county, "2,1") == ["d@15117,3600"]
 
-    picture = run_command("preview -", input: file).stdout
+    picture = picture_of(county)
     expect picture.count("<text") == 3 and picture.contains(ring_for_wells)
   })
 }
 
 test "on a full sheet, a name that's blocked or blank keeps its reason" with scenarios {
   with_tool(() => {
-    towns = three_towns()
-      + [town("e", "Ash", 8, 1000), town("f", "Ash", 2, 1000), town("g", "", 1, 1000, 5000)]
-    expect summary(1, towns, max_labels: "2")
+    towns = three_towns() + [
+      town("e", "Ash", 8, (1000, 1000)),
+      town("f", "Ash", 2, (1000, 1000)),
+      town("g", "", 1, (1000, 5000)),
+    ]
+    expect summary(row_of(1, towns, max_labels: "2"))
       == ["a@1117,600 b@4117,600 e:blocked(a) c:sheet_full f:blocked(a) g:no_text"]
   })
 }
@@ -328,8 +335,8 @@ test "a repeat counts toward the limit, and can be left off for it" with scenari
       (`{}`, "a@1117,600 r+@4100,3800 b:sheet_full"),
       (`{"priority": 1}`, "a@1117,600 b@4117,600 r:sheet_full"),
     ] {
-      road = mill_lane(0, 30_000, repeat).replace(`"priority": 5`, `"priority": 8`)
-      expect summary(3, three_towns()[..2] + [road], max_labels: "2")
+      lane = Feature { ..mill_lane(0, 30_000, repeat), priority: 8 }
+      expect summary(row_of(3, three_towns()[..2] + [lane], max_labels: "2"))
         == [first_sheet_has, "r@14100,3800", "r+@24100,3800"]
     }
   })
@@ -338,41 +345,23 @@ test "a repeat counts toward the limit, and can be left off for it" with scenari
 test "a limit is a whole number from 1 to 1,000,000" with scenarios {
   with_tool(() => {
     for given in ["0", "-1", "1000001", "2.5", `"2"`, "null", "true", "[2]", "1e30"] {
-      ended = run_command("place -", input: county(1, three_towns(), given))
+      ended = run_place(row_of(1, three_towns(), given))
       expect ended.exit_code == 2 and ended.stdout == "" and ended.stderr.contains("max_labels")
     }
 
-    expect summary(1, three_towns(), max_labels: "1") == ["a@1117,600 b:sheet_full c:sheet_full"]
-    expect summary(1, three_towns(), max_labels: "1000000") == summary(1, three_towns())
+    expect summary(row_of(1, three_towns(), max_labels: "1"))
+      == ["a@1117,600 b:sheet_full c:sheet_full"]
+    expect summary(row_of(1, three_towns(), max_labels: "1000000"))
+      == summary(row_of(1, three_towns()))
   })
-}
-
-fn road_through(label: Str, vertices: [(Int, Int)]) -> Text {
-  pairs = vertices.map(((x, y)) => "[{x}, {y}]").join(", ")
-  """
-    \{"id": "r", "label": "{label}", "priority": 5, "font": "f", "road": [{pairs}]}
-    """
-}
-
-data PieceRecord is Json { text: Text?, corner: [Int; 2], along: [Int; 2], down: [Int; 2] }
-
-// Returns the pieces of all the labels on a map of one sheet.
-fn pieces_of(file: Str) -> List<PieceRecord> {
-  sheet = json.parse(run_command("place -", input: file).stdout)
-  var pieces = List<PieceRecord>()
-  for label in sheet.at("labels").items() {
-    pieces.append(label.at("pieces").decode<List<PieceRecord>>())
-  }
-
-  pieces
 }
 
 test "a road with a small overshoot has its letters in order" with scenarios {
   with_tool(() => {
     eastward = [(1000, 4000), (4200, 4000), (4050, 4000), (9000, 4000)].list()
     for vertices in [eastward, eastward.reversed()] {
-      file = county(1, [road_through("Ilford Road", vertices)])
-      pieces = pieces_of(file.replace(`"height"`, `"widths": {"Iil": 100}, "height"`))
+      font = Font { widths: [("Iil", 100)] }
+      pieces = pieces_of(County { features: [road("Ilford Road", vertices)], font })
       expect pieces.filter_map(it => it.text).join("") == "Ilford Road"
       expect pieces.all(it => it.along[1] == 0)
       for i in 1..pieces.size {
@@ -385,11 +374,11 @@ test "a road with a small overshoot has its letters in order" with scenarios {
 test "a name that's padded with spaces is placed as if it weren't" with scenarios {
   with_tool(() => {
     features = [
-      town("a", "Ely".pad_end(30), 5, 9000),
-      road_through("Mill Lane".pad_end(30), [(1000, 4000), (6000, 4000)]),
+      town("a", "Ely".pad_end(30), 5, (9000, 1000)),
+      road("Mill Lane".pad_end(30), [(1000, 4000), (6000, 4000)]),
     ]
-    expect summary(1, features) == ["a@9117,600 r@2600,3800"]
-    pieces = pieces_of(county(1, features))
+    expect summary(row_of(1, features)) == ["a@9117,600 r@2600,3800"]
+    pieces = pieces_of(row_of(1, features))
     expect pieces[0].along == [600, 0]
     expect pieces.filter_map(it => it.text) == ["Ely", "M", "i", "l", "l", " ", "L", "a", "n", "e"]
   })
@@ -397,23 +386,22 @@ test "a name that's padded with spaces is placed as if it weren't" with scenario
 
 test "an area's padded name breaks where it would, and only spaces are no text" with scenarios {
   with_tool(() => {
-    lake = `{"id": "a", "label": "  Black Mere   ", "priority": 5, "font": "f",`
-      + `"area": [[[1000, 1000], [2400, 1000], [2400, 3000], [1000, 3000]]]}`
-    pieces = pieces_of(county(1, [lake]))
+    mere = lake("  Black Mere   ", [box(1000, 1000, 2400, 3000)])
+    pieces = pieces_of(row_of(1, [mere]))
     expect pieces.filter_map(it => it.text) == ["Black", "Mere"]
     expect pieces.map(it => it.corner) == [[1200, 1500], [1300, 1900]]
-    expect summary(1, [lake.replace("  Black Mere", "")]) == ["a:no_text"]
+    expect summary(row_of(1, [Feature { ..mere, label: "   " }])) == ["a:no_text"]
   })
 }
 
 test "a long name is placed on a winding road's one straight" with scenarios {
   with_tool(() => {
     zigzag = List.filled_by(81, i => (12_800 + 600 * i, 1000 + 2400 * (i % 2)))
-    road = road_through(
+    avenue = road(
       "Avenida Presidente Juscelino Kubitschek de Oliveira",
       [(1000, 6300), (1600, 1000)].list() + zigzag,
     )
-    pieces = pieces_of(county(1, [road]).replace(`"sheet_width": 10000`, `"sheet_width": 100000`))
+    pieces = pieces_of(County { features: [avenue], sheet_width: 100_000 })
     expect pieces.size == 51
     expect pieces.all(it => it.along == [200, 0] and it.corner[1] == 800)
     expect pieces.all(it => 1600 <= it.corner[0] <= 12_600)
@@ -422,19 +410,21 @@ test "a long name is placed on a winding road's one straight" with scenarios {
 
 test "a preview keeps a direction mark, and replaces what XML can't hold" with scenarios {
   with_tool(() => {
-    for (code, shown) in [
-      ("200e", "\u{200e}"),
-      ("200f", "\u{200f}"),
-      ("061c", "\u{61c}"),
-      ("202a", "\u{202a}"),
-      ("2066", "\u{2066}"),
-      ("0001", "\u{fffd}"),
-      ("ffff", "\u{fffd}"),
+    for (mark, shown) in [
+      ("\u{200e}", "\u{200e}"),
+      ("\u{200f}", "\u{200f}"),
+      ("\u{61c}", "\u{61c}"),
+      ("\u{202a}", "\u{202a}"),
+      ("\u{2066}", "\u{2066}"),
+      ("\u{1}", "\u{fffd}"),
+      ("\u{ffff}", "\u{fffd}"),
     ] {
-      escape = `\u` + code
-      file = county(1, [town("a", "Ely{escape}", 5, 1000)])
-        .replace(`"height"`, "\"widths\": \{\"{escape}\": 0}, \"height\"")
-      expect run_command("preview -", input: file).stdout.contains(">Ely{shown}</text>")
+      county = County {
+        features: [town("a", "Ely{mark}", 5, (1000, 1000))],
+        font: Font { widths: [(mark, 0)] },
+      }
+
+      expect picture_of(county).contains(">Ely{shown}</text>")
     }
   })
 }
