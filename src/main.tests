@@ -428,3 +428,107 @@ test "a preview keeps a direction mark, and replaces what XML can't hold" with s
     }
   })
 }
+
+test "a lake is too small if it's given as two tiles, or if its ring is given twice"
+    with scenarios {
+  with_tool(() => {
+    square = box(1000, 1000, 4000, 4000)
+    expect summary(row_of(1, [lake("Windermere", [square])])) == ["a@1500,2300"]
+    for rings in [[box(1000, 1000, 2500, 4000), box(2500, 1000, 4000, 4000)], [square, square]] {
+      expect summary(row_of(1, [lake("Windermere", rings)])) == ["a:area_too_small"]
+    }
+  })
+}
+
+test "a name doesn't run across the start of a loop" with scenarios {
+  with_tool(() => {
+    bends = [(4500, 4000), (4500, 5000), (3500, 4500), (2500, 5500), (1500, 5000), (1500, 4000)]
+    mid_straight = [(3000, 4000)].list()
+    expect summary(row_of(1, [road("Mill Lane", mid_straight + bends + mid_straight)]))
+      == ["r:road_too_winding"]
+
+    pieces = pieces_of(row_of(1, [road("Mill Lane", bends.list() + mid_straight + bends[..1])]))
+    expect pieces.size == 9 and pieces.all(it => it.along == [200, 0] and it.corner[1] == 3800)
+  })
+}
+
+test "a road along a sheet edge doesn't repeat" with scenarios {
+  with_tool(() => {
+    lane = road("Mill Lane", [(10_000, 0), (10_000, 24_000)], `{}`)
+    (unnamed, named) = ("r:no_room_on_sheet", "r@9800,12900 r:no_room_on_sheet")
+    expect summary(County { features: [lane], columns: 2, rows: 3 })
+      == [unnamed, unnamed, named, named, unnamed, unnamed]
+  })
+}
+
+test "a first name that's cut can fill both of its sheets, and leave no room for a repeat"
+    with scenarios {
+  with_tool(() => {
+    expect summary(row_of(2, [mill_lane(0, 20_000)], max_labels: "1"))
+      == ["r@9100,3800 r:sheet_full", "r@9100,3800 r:sheet_full"]
+  })
+}
+
+test "a road's letters run from left to right, each with its accent" with scenarios {
+  with_tool(() => {
+    for letters in [["\u{5d4}", "\u{5e8}", "\u{5e6}", "\u{5dc}"], ["C", "a", "f", "e\u{301}"]] {
+      pieces = pieces_of(County {
+        features: [road(letters.join(""), [(1000, 4000), (9000, 4000)])],
+        font: Font { widths: [("\u{301}", 0)] },
+      })
+
+      expect pieces.filter_map(it => it.text).join("|") == letters.join("|")
+      expect pieces.map(it => it.corner) == [[4600, 3800], [4800, 3800], [5000, 3800], [5200, 3800]]
+    }
+  })
+}
+
+// A feature that's on more than four sheets is surveyed, and a smaller one isn't.
+test "a sheet has the same repeats whether its features are on four sheets or five" with scenarios {
+  with_tool(() => {
+    for columns in [4, 5] {
+      lane = road("Mill Lane", [(0, 1000), (10_000 * columns, 1000)], `{}`)
+      mere = lake("Black Mere", [box(1000, 3000, 10_000 * columns - 1000, 7000)], `{}`)
+      expect summary(row_of(columns, [lane, mere]), "1,1") == ["a+@4500,4800 r+@4100,800"]
+    }
+  })
+}
+
+test "a road that has other places can be blocked while one of its straights is free"
+    with scenarios {
+  with_tool(() => {
+    cover = Feature { ..lake("A", [box(0, 3000, 82_000, 5000)]), priority: 6, font: "huge" }
+    winding = List.filled_by(601, i => (81_000 + 300 * i, 4000 + 900 * (i % 2)))
+      + List.filled_by(100, i => (263_800 + 300 * i, 4000 + 900 * (i % 2)))
+    for (vertices, answer) in [
+      ([(1000, 4000)].list() + winding, "a@0,3000 r:blocked(a)"),
+      (winding, "a@0,3000 r@261455,3800"),
+    ] {
+      county = County {
+        features: [road("Mill Lane", vertices), cover],
+        sheet_width: 300_000,
+        other_fonts: [("huge", Font { height: 2000, default_width: 82_000 })],
+      }
+
+      expect summary(county) == [answer]
+    }
+  })
+}
+
+test "an area with no ring or a short one, an unknown font and too large a map are refused"
+    with scenarios {
+  with_tool(() => {
+    expect run_place(row_of(1, [lake("Tarn", [])]))
+      == refused(`"features[0].area": needs at least 1 ring`)
+    expect run_place(row_of(1, [lake("Tarn", [[(0, 0), (1000, 1000)]])]))
+      == refused(`"features[0].area[0]": needs at least 3 vertices`)
+    expect run_place(row_of(1, [Feature { ..ely(5), id: "a", font: "bold" }]))
+      == refused(`feature "a": there's no font "bold"`)
+    expect run_place(County { features: [], rows: 125_000_001 })
+      == refused("the map is over 1,000,000,000,000 units across")
+    expect run_place(County { features: [], rows: 125_000_000 }, "1,125000000").stdout
+      == `{"column":1,"row":125000000,"frame":[0,999999992000,10000,1000000000000],`
+        + `"labels":[],"left_off":[]}`
+        + "\n"
+  })
+}
