@@ -1,11 +1,8 @@
 import random
 import ./plain_geometry { Spot }
+import ./sample_sites { box, points }
 
 const region = Rect { left: 0, top: 0, right: 1000, bottom: 1000 }
-
-fn box(left: Int, top: Int, right: Int, bottom: Int) -> List<Point> {
-  [(left, top), (right, top), (right, bottom), (left, bottom)].map(((x, y)) => Point { x, y })
-}
 
 fn inside(rings: [List<Point>], text: Str = "Tarn") -> List<Shape> {
   positions(Outline(rings), text, Font { height: 20, default_width: 10 }, region)
@@ -22,7 +19,7 @@ test "a label goes to the roomy side of an island" {
 }
 
 test "a long name doesn't hug the widest shore" {
-  lake = [(0, 0), (300, 0), (260, 200), (40, 200)].map(((x, y)) => Point { x, y })
+  lake = points([(0, 0), (300, 0), (260, 200), (40, 200)])
   expect 50 <= inside([lake], "Llyn Padarn")[0].bounds.top <= 100
 }
 
@@ -79,18 +76,18 @@ test "room isn't missed because the rest of the area is far away" {
   expect on_large_map(parts)[0].bounds == Rect { left: 80, top: 590, right: 120, bottom: 610 }
 
   lake_with_outlet = [(0, 0), (200, 0), (200, 200), (10, 200), (10, 40_000), (0, 40_000)]
-  expect on_large_map([lake_with_outlet.map(((x, y)) => Point { x, y })])[0].bounds.top == 90
+  expect on_large_map([points(lake_with_outlet)])[0].bounds.top == 90
 }
 
 test "room isn't missed in a strip that has no vertex near the map" {
   far = 100_000_000
   strip = [(-far, -99_300), (far, 100_700), (far, 100_740), (-far, -99_260)]
-  expect on_large_map([strip.map(((x, y)) => Point { x, y })]) succeeds
+  expect on_large_map([points(strip)]) succeeds
 }
 
 test "room isn't missed at the wide end of a wedge, whichever way it points" {
   (base, length) = (each(500..505), each(100, -100))
-  wedge = [(0, base), (56, base), (28, base + length)].map(((x, y)) => Point { x, y })
+  wedge = points([(0, base), (56, base), (28, base + length)])
   expect on_large_map([box(-20, 0, -10, 100_000), wedge]) succeeds
 }
 

@@ -1,3 +1,5 @@
+import ./sample_sites { area_of, box, road_through }
+
 fn town(id: Str, priority: Int, x: Int, y: Int, label: Str = "Ely") -> Feature {
   Feature { id, label, priority, font: "plain", site: :point(Vertex { x, y }, 0) }
 }
@@ -10,13 +12,6 @@ fn strip(take features: List<Feature>) -> Atlas {
     fonts: Map.of_pairs([("plain", Font { height: 12, widths })]),
     features,
   }
-}
-
-fn vertices(pairs: [(Int, Int)]) -> List<Vertex> { pairs.map(((x, y)) => Vertex { x, y }) }
-
-// A ring across the whole height of the strip.
-fn band(left: Int, right: Int) -> List<Vertex> {
-  vertices([(left, 0), (right, 0), (right, 12), (left, 12)])
 }
 
 fn named(id: Str, take site: Site) -> Feature {
@@ -58,22 +53,25 @@ test "a tie nine sheets away moves a label" {
 }
 
 test "a lake's name keeps off its island, and goes to a part that has room" {
-  expect lefts(sheet_alone(strip([named("a", :area([band(0, 100), band(20, 70)]))]), 1)) == "a@70"
-  expect lefts(sheet_alone(strip([named("a", :area([band(0, 20), band(50, 80)]))]), 1)) == "a@50"
+  with_island = named("a", area_of([box(0, 0, 100, 12), box(20, 0, 70, 12)]))
+  expect lefts(sheet_alone(strip([with_island]), 1)) == "a@70"
+
+  in_two_parts = named("a", area_of([box(0, 0, 20, 12), box(50, 0, 80, 12)]))
+  expect lefts(sheet_alone(strip([in_two_parts]), 1)) == "a@50"
 }
 
 test "a lake's or a road's name moves aside for a more important one" {
-  lake = named("b", :area([band(0, 100)]))
+  lake = named("b", area_of([box(0, 0, 100, 12)]))
   expect lefts(sheet_alone(strip([lake]), 1)) == "b@35"
   expect lefts(sheet_alone(strip([lake, town("a", 1, 48, 6)]), 1)) == "a@50 b@19"
 
-  road = named("b", :road(vertices([(0, 6), (100, 6)])))
+  road = named("b", road_through([(0, 6), (100, 6)]))
   expect lefts(sheet_alone(strip([road]), 1)) == "b@35"
   expect lefts(sheet_alone(strip([road, town("a", 1, 48, 6)]), 1)) == "a@50 b@11"
 }
 
 test "a lake's name still moves aside if the lake has a tiny part far away" {
-  lake = named("b", :area([band(0, 100), band(990, 992)]))
+  lake = named("b", area_of([box(0, 0, 100, 12), box(990, 0, 992, 12)]))
   expect lefts(sheet_alone(strip([lake, town("a", 1, 48, 6)]), 1)) == "a@50 b@19"
 }
 
@@ -102,14 +100,14 @@ fn columns_listing(take site: Site) -> List<Int> {
 }
 
 test "a road is listed on each sheet that it's on, and not where it's beyond the map" {
-  road = vertices([(50, 6), (50, -20), (350, -20), (350, 6), (500, 6)])
-  expect columns_listing(:road(road)) == [1, 4, 5, 6]
+  road = road_through([(50, 6), (50, -20), (350, -20), (350, 6), (500, 6)])
+  expect columns_listing(road) == [1, 4, 5, 6]
 }
 
 test "an area is listed on a sheet that it surrounds, and not in a hole or between its parts" {
-  shore = vertices([(50, -20), (650, -20), (650, 30), (50, 30)])
-  island = vertices([(250, -10), (450, -10), (450, 20), (250, 20)])
-  expect columns_listing(:area([shore, island, band(850, 860)])) == [1, 2, 3, 5, 6, 7, 9]
+  shore = box(50, -20, 650, 30)
+  island = box(250, -10, 450, 20)
+  expect columns_listing(area_of([shore, island, box(850, 0, 860, 12)])) == [1, 2, 3, 5, 6, 7, 9]
 }
 
 test "an atlas with a repeated id or a missing font is refused" {
@@ -118,7 +116,7 @@ test "an atlas with a repeated id or a missing font is refused" {
 }
 
 fn repeating_road(id: Str, from: Int, to: Int, apart: Length = 0) -> Feature {
-  Feature { ..named(id, :road(vertices([(from, 6), (to, 6)]))), repeat: Repeat { apart } }
+  Feature { ..named(id, road_through([(from, 6), (to, 6)])), repeat: Repeat { apart } }
 }
 
 // The first name is from 145 to 175. The repeat's one place is from 65 to 95, under the town's
@@ -132,7 +130,7 @@ test "a blocked repeat names its own feature if that's in its way too, and only 
 }
 
 test "a label that's blocked by two names of one feature gives its id once" {
-  lane = Feature { ..named("lane", :road(vertices([(40, 6), (125, 6)]))), priority: -1 }
+  lane = Feature { ..named("lane", road_through([(40, 6), (125, 6)])), priority: -1 }
   sheet = sheet_alone(strip([repeating_road("r", 0, 200), lane]), 1)
   expect lefts(sheet) == "r@85 r@35"
   expect sheet.left_off == [LeftOff { id: "lane", reason: :blocked(["r"]) }]
@@ -151,7 +149,7 @@ test "a blocked first name has repeats, and the whole map only lists it if they 
 }
 
 test "repeats are refused by the number of sheets, however they're laid out" {
-  lake = Feature { ..named("a", :area([band(0, 100)])), repeat: Repeat {} }
+  lake = Feature { ..named("a", area_of([box(0, 0, 100, 12)])), repeat: Repeat {} }
   (columns, rows, is_accepted) = each(
     (250, 400, true),
     (1, 100_000, true),
@@ -194,7 +192,7 @@ test "a label that only reaches an edge needs no room on the next sheet, and tak
 }
 
 test "a road's name moves off a full sheet, and is kept before a lesser one" {
-  road = named("r", :road(vertices([(58, 6), (130, 6)])))
+  road = named("r", road_through([(58, 6), (130, 6)]))
   atlas = limited(1, [town("t", 9, 160, 6), road, town("u", -1, 10, 6)])
   (first, second) = (sheet_alone(atlas, 1), sheet_alone(atlas, 2))
   expect lefts(first) == "r@67" and first.left_off == [crowded_out("u")]

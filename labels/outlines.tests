@@ -1,12 +1,9 @@
 import random
 import ./plain_geometry { Spot }
-
-fn outline(rings: [List<(Int, Int)>]) -> Outline {
-  Outline(rings.map(ring => ring.map(((x, y)) => Point { x, y })))
-}
+import ./sample_sites { box, points }
 
 fn lake_with_island() -> Outline {
-  outline([[(0, 0), (100, 0), (100, 100), (0, 100)], [(40, 40), (60, 40), (50, 60)]])
+  Outline([box(0, 0, 100, 100), points([(40, 40), (60, 40), (50, 60)])])
 }
 
 test "an island splits a band, even one that it's wholly within" {

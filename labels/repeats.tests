@@ -1,17 +1,12 @@
-import ./features { Feature, Repeat, Site, Vertex }
+import ./features { Feature, Repeat, Site }
 import ./fonts { Font }
+import ./sample_sites { area_of, box, road_through }
 
 const grid = Grid { columns: 3, rows: 3, sheet_width: 100, sheet_height: 100 }
 
 fn first_name(id: Str, priority: Int, take site: Site, repeat: Repeat? = Repeat {}) -> Entry {
   feature = Feature { id, label: "A1", priority, font: "", site, repeat }
   Entry(feature, Frozen.of(Font { height: 10, default_width: 6 }))
-}
-
-fn vertices(pairs: [(Int, Int)]) -> List<Vertex> { pairs.map(((x, y)) => Vertex { x, y }) }
-
-fn square(low: Int, high: Int) -> List<Vertex> {
-  vertices([(low, low), (high, low), (high, high), (low, high)])
 }
 
 // A repeat is written with its column and row.
@@ -25,15 +20,15 @@ fn lineup(take firsts: List<Entry>) -> Text {
 }
 
 test "a feature has a repeat on each sheet that it's on, even at an edge, row by row" {
-  road = vertices([(250, -500), (250, 150), (200, 150), (50, 150), (50, 200)])
-  expect lineup([first_name("r", 0, :road(road))]) == "r r31 r12 r22 r32 r13"
-  expect lineup([first_name("a", 0, :area([square(-50, 350), square(90, 210)]))])
+  road = road_through([(250, -500), (250, 150), (200, 150), (50, 150), (50, 200)])
+  expect lineup([first_name("r", 0, road)]) == "r r31 r12 r22 r32 r13"
+  expect lineup([first_name("a", 0, area_of([box(-50, -50, 350, 350), box(90, 90, 210, 210)]))])
     == "a a11 a21 a31 a12 a32 a13 a23 a33"
-  expect lineup([first_name("a", 0, :area([square(400, 500)]))]) == "a"
+  expect lineup([first_name("a", 0, area_of([box(400, 400, 500, 500)]))]) == "a"
 }
 
 test "a repeat ranks by its own priority, after the first names that tie with it, and then by id" {
-  site: Site = :road(vertices([(50, 50), (150, 50)]))
+  site = road_through([(50, 50), (150, 50)])
   firsts: List<Entry> = [
     first_name("z", 5, site, Repeat { priority: 3 }),
     first_name("y", 4, site),

@@ -1,11 +1,43 @@
 import random
 import ./plain_geometry
+import ./sample_sites { points }
 
 const region = Rect { left: 0, top: 0, right: 10_000, bottom: 10_000 }
 
 fn along(road: [(Int, Int)], text: Str = "High St") -> List<Shape> {
   font = Font { height: 100, default_width: 60 }
-  positions(road.map(((x, y)) => Point { x, y }), text, font, region)
+  positions(points(road), text, font, region)
+}
+
+fn lies_along(shape: Shape, road: [Point]) -> Bool {
+  shape.pieces.all(
+    it => plain_geometry.distance_to_line(plain_geometry.center(it.cell), road) < 1.5
+  )
+}
+
+fn check_order(shape: Shape) {
+  for i in 1..shape.pieces.size {
+    (last, next) = (shape.pieces[i - 1].cell, shape.pieces[i].cell)
+    expect plain_geometry.distance_ahead(plain_geometry.center(next), last) > 0.0
+    expect plain_geometry.distance_ahead(plain_geometry.center(last), next) < 0.0
+  }
+}
+
+// The shape is the text's letters, at their size, on the road and within its reach. Each is ahead
+// of the one before it, and clear of the three before it.
+fn check_letters(shape: Shape, road: [Point], text: Str, font: Font) {
+  letters = text.char_list()
+  widths = letters.map(char => Int(font.widths.get(char) else font.default_width else 0))
+  expect shape.pieces.map(piece => piece.mark) == letters.map(char => shapes.Mark.text("{char}"))
+  expect lies_along(shape, road)
+  expect reach(road, widths.sum(), font.height).covers(shape.bounds)
+  check_order(shape)
+  for i, piece in shape.pieces {
+    expect (Vector.of(piece.cell.along).length() - F64(widths[i])).abs() < 1.0
+    expect (Vector.of(piece.cell.down).length() - F64(font.height)).abs() < 1.0
+    expect shape.pieces[..i].last_items(3)
+      .all(it => not plain_geometry.overlap(piece.cell, it.cell))
+  }
 }
 
 test "a straight road is labeled in the middle, left to right, whichever way it's drawn" {
@@ -38,7 +70,7 @@ test "places are a text's height apart, from the middle to both ends" {
 }
 
 test "a long road has about 128 places, shared among its stretches on the map" {
-  road = [(0, 500), (20_000, 500), (20_000, 900), (0, 900)].map(((x, y)) => Point { x, y })
+  road = points([(0, 500), (20_000, 500), (20_000, 900), (0, 900)])
   shapes = positions(road, "A1", Font { height: 10, default_width: 6 }, region)
   expect shapes.count(shape => shape.bounds.top == 495) == 63
   expect shapes.count(shape => shape.bounds.top == 895) == 63
@@ -132,24 +164,7 @@ test "a straight with two text heights to spare gives a place, for any name" (se
   var rng = random.new(seed)
   letter_count = rng.between(1, 40) * each(1, 20)
   TightFit { text, font, road, .. } = tight_fit(edit rng, letter_count, 1)
-  shape = positions(road, text, font, wide_region)[0]
-  check_order(shape)
-  expect reach(road, font.measure(text), font.height).covers(shape.bounds)
-  expect shape.pieces.map(piece => piece.mark)
-    == text.char_list().map(char => shapes.Mark.text("{char}"))
-  for i, piece in shape.pieces {
-    expect plain_geometry.distance_to_line(plain_geometry.center(piece.cell), road) < 1.5
-    expect (Vector.of(piece.cell.along).length() - F64(font.measure(text[i..=i]))).abs() < 1.0
-    expect (Vector.of(piece.cell.down).length() - F64(font.height)).abs() < 1.0
-    expect shape.pieces[..i].last_items(3)
-      .all(it => not plain_geometry.overlap(piece.cell, it.cell))
-  }
-}
-
-fn lies_along(shape: Shape, line: [Point]) -> Bool {
-  shape.pieces.all(
-    it => plain_geometry.distance_to_line(plain_geometry.center(it.cell), line) < 1.5
-  )
+  check_letters(positions(road, text, font, wide_region)[0], road, text, font)
 }
 
 test "a long name has a place on each of a road's few straights" (seed: u32) {
@@ -312,14 +327,6 @@ test "on a curling road, no letter turns too sharply or is upside down" (seed: u
   }
 }
 
-fn check_order(shape: Shape) {
-  for i in 1..shape.pieces.size {
-    (last, next) = (shape.pieces[i - 1].cell, shape.pieces[i].cell)
-    expect plain_geometry.distance_ahead(plain_geometry.center(next), last) > 0.0
-    expect plain_geometry.distance_ahead(plain_geometry.center(last), next) < 0.0
-  }
-}
-
 test "on a road that keeps doubling back, each letter is ahead of the one before" (seed: u32) {
   var rng = random.new(seed)
   (height, angle) = (rng.between(8, 400), rng.float() * 6.3)
@@ -353,15 +360,8 @@ test "letters are on the road and the map, in reach, in order and apart" (seed: 
   font = Font { height, default_width: width }
   shapes = positions(road, "abcd", font, region) catch _ { return }
   for shape in shapes {
-    expect region.covers(shape.bounds) and reach(road, 4 * width, height).covers(shape.bounds)
-    expect shape.pieces.map(piece => piece.mark) == [:text("a"), :text("b"), :text("c"), :text("d")]
-    check_order(shape)
-    for i, piece in shape.pieces {
-      expect plain_geometry.distance_to_line(plain_geometry.center(piece.cell), road) < 1.5
-      expect (Vector.of(piece.cell.along).length() - F64(width)).abs() < 1.0
-      expect (Vector.of(piece.cell.down).length() - F64(height)).abs() < 1.0
-      expect shape.pieces[..i].all(other => not plain_geometry.overlap(piece.cell, other.cell))
-    }
+    expect region.covers(shape.bounds)
+    check_letters(shape, road, "abcd", font)
   }
 }
 

@@ -1,5 +1,7 @@
+import ./sample_sites { points }
+
 fn on_map(road: [(Int, Int)]) -> List<Track> {
-  within(road.map(((x, y)) => Point { x, y }), Rect { left: 0, top: 0, right: 100, bottom: 100 })
+  within(points(road), Rect { left: 0, top: 0, right: 100, bottom: 100 })
 }
 
 test "a distance leads round a corner, past a repeated vertex" {
