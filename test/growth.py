@@ -1,12 +1,10 @@
 #!/usr/bin/env python3
 # Checks that the built program, $PROGRAM, takes time in proportion to the map. It compares CPU
 # times with each other, so it doesn't matter how fast the machine is.
-import json
 import math
-import os
 import random
-import resource
-import subprocess
+
+from program import Run, feature, save
 
 SHEET = 10_000
 SMALL, LARGE = 20_000, 160_000  # Each map has this many vertices, and a sheet for every ten.
@@ -71,19 +69,11 @@ def river(count):
 
 def seconds_for(sites, count, is_cut):
     across, size = (sheets_across(count), SHEET) if is_cut else (1, sheets_across(count) * SHEET)
-    grid = {"columns": across, "rows": across, "sheet_width": size, "sheet_height": size}
-    fonts = {"f": {"height": 300, "default_width": 170}}
-    features = [
-        {"id": str(i), "label": "Long Water", "priority": i % 3, "font": "f", **site}
-        for i, site in enumerate(sites(count))
-    ]
-    source = json.dumps({"grid": grid, "fonts": fonts, "features": features}).encode()
-
-    before = resource.getrusage(resource.RUSAGE_CHILDREN)
-    printed = subprocess.check_output([os.environ["PROGRAM"], "place", "-"], input=source)
-    after = resource.getrusage(resource.RUSAGE_CHILDREN)
-    assert printed.count(b"\n") == across * across
-    return after.ru_utime - before.ru_utime + after.ru_stime - before.ru_stime
+    features = [feature(i, "Long Water", i % 3, **site) for i, site in enumerate(sites(count))]
+    save(features, columns=across, rows=across, sheet_width=size, sheet_height=size)
+    run = Run("place", piped=True)
+    assert run.printed().count(b"\n") == across * across
+    return run.seconds
 
 
 # Each kind of feature comes as many small ones and as one large one. Those that are many also come

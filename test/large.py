@@ -1,35 +1,19 @@
 #!/usr/bin/env python3
 # Runs the built program, $PROGRAM, on large maps, and judges its output with geometry of its own.
 import itertools
-import json
 import math
 import os
 import random
-import resource
-import subprocess
 from collections import defaultdict
 from xml.etree import ElementTree
+
+from program import Run, feature, save
 
 rng = random.Random(1)
 
 
-def save(features, max_labels=None, **grid):
-    fonts = {"f": {"height": 300, "default_width": 170}}
-    limit = {"max_labels": max_labels} if max_labels else {}
-    with open("map.json", "w") as file:
-        file.write(json.dumps({"grid": grid, **limit, "fonts": fonts, "features": features}))
-
-
-def run(command, *sheets):
-    return subprocess.check_output([os.environ["PROGRAM"], command, "map.json", *sheets])
-
-
 def place(*sheets):
-    return [json.loads(line) for line in run("place", *sheets).splitlines()]
-
-
-def feature(number, priority, label, **site):
-    return {"id": f"f{number:07}", "label": label, "priority": priority, "font": "f", **site}
+    return Run("place", *sheets).sheets()
 
 
 def random_site(side):
@@ -70,7 +54,7 @@ def squares_under(outline, size):
 def crowded_map(max_labels=None):
     count, size = 40_000, 30_000
     names = ["Ely", "Wells", "Long Water", "St Just \x00\uffff<"]
-    features = [feature(i, rng.randrange(3), rng.choice(names), **random_site(8 * size)) for i in range(count)]
+    features = [feature(i, priority=rng.randrange(3), label=rng.choice(names), **random_site(8 * size)) for i in range(count)]
     save(features, max_labels, columns=8, rows=8, sheet_width=size, sheet_height=size)
     sheets = place()
     for column, row in [(1, 1), (4, 5), (5, 5), (8, 8)]:
@@ -101,7 +85,7 @@ def crowded_map(max_labels=None):
                 nearby[square].append(outline)
         assert touched == shown_on[name], name
 
-    picture = ElementTree.fromstring(run("preview"))
+    picture = ElementTree.fromstring(Run("preview").printed())
     texts = sum("text" in piece for label in labels.values() for piece in label["pieces"])
     assert len(picture.findall(".//{*}text")) == texts
 
@@ -109,7 +93,7 @@ def crowded_map(max_labels=None):
 # On a strip this low, each label can only go right or left, and one at the far end pushes them all.
 def long_chain():
     count = 200_000
-    towns = [feature(i, 0, "Wells", point=[1000 * (count - i), 150]) for i in range(count)]
+    towns = [feature(i, "Wells", point=[1000 * (count - i), 150]) for i in range(count)]
     for columns, left in [(count // 10 + 1, 1050), (count // 10, 100)]:
         save(towns, columns=columns, rows=1, sheet_width=10_000, sheet_height=300)
         assert place("1,1")[0]["labels"][-1]["pieces"][0]["corner"] == [left, 0]
@@ -117,7 +101,7 @@ def long_chain():
 
 def one_pile():
     count = 100_000
-    towns = [feature(i, i, "Wells", point=[5000, 5000]) for i in range(count)]
+    towns = [feature(i, "Wells", i, point=[5000, 5000]) for i in range(count)]
     save(towns, columns=1, rows=1, sheet_width=10_000, sheet_height=10_000)
     [sheet] = place()
     assert [label["id"] for label in sheet["labels"]] == [town["id"] for town in towns[:-5:-1]]
@@ -129,14 +113,9 @@ def long_river():
     count, pool = 100_000, range(50_300, 50_320)
     west = [[5000 + rng.randrange(100), 100 * i] for i in range(count)]
     east = [[x + (3000 if i in pool else 300), y] for i, (x, y) in enumerate(west)]
-    save([feature(0, 0, "Long Water", area=[west + east[::-1]])], columns=1, rows=1, sheet_width=10_000, sheet_height=100 * count)
+    save([feature(0, "Long Water", area=[west + east[::-1]])], columns=1, rows=1, sheet_width=10_000, sheet_height=100 * count)
     [piece] = place()[0]["labels"][0]["pieces"]
     assert all(5000 <= x < 8100 and 100 * pool[0] <= y <= 100 * pool[-1] for x, y in corners(piece))
-
-
-def cpu_seconds():
-    usage = resource.getrusage(resource.RUSAGE_CHILDREN)
-    return usage.ru_utime + usage.ru_stime
 
 
 def check_repeats(sheets):
@@ -159,11 +138,11 @@ def repeated_sea():
     north = [[size + at * 9 // 10, depth] for at, depth in zip(along, depths)]
     east = [[far - y, x] for x, y in north]
     shore = north + east + [[far - x, far - y] for x, y in north + east]
-    save([feature(0, 0, "North Sea", area=[shore], repeat={})], columns=20, rows=20, sheet_width=size, sheet_height=size)
+    save([feature(0, "North Sea", area=[shore], repeat={})], columns=20, rows=20, sheet_width=size, sheet_height=size)
 
-    before = cpu_seconds()
-    sheets = place()
-    assert cpu_seconds() - before < 60
+    run = Run("place")
+    assert run.seconds < 60
+    sheets = run.sheets()
     check_repeats(sheets)
     assert all(sheet["labels"] for sheet in sheets if 1 < sheet["column"] < 20 and 1 < sheet["row"] < 20)
     assert {left["reason"] for sheet in sheets for left in sheet["left_off"]} == {"no_room_on_sheet"}
@@ -174,7 +153,7 @@ def repeated_sea():
 def most_sheets():
     columns, width, apart = 100_000, 3000, 2600
     road = [[0, 150], [columns * width, 150]]
-    save([feature(0, 0, "A12", road=road, repeat={"apart": apart})], columns=columns, rows=1, sheet_width=width, sheet_height=300)
+    save([feature(0, "A12", road=road, repeat={"apart": apart})], columns=columns, rows=1, sheet_width=width, sheet_height=300)
     sheets = place()
     check_repeats(sheets)
     starts = sorted({label["pieces"][0]["corner"][0] for sheet in sheets for label in sheet["labels"]})
@@ -186,18 +165,18 @@ def most_sheets():
 def long_chain_of_repeats():
     columns, size = 3000, 10_000
     shore = [[0, 0], [columns * size, 0], [columns * size, size], [0, size]]
-    save([feature(0, 0, "Long Water", area=[shore], repeat={"apart": 9000})], columns=columns, rows=1, sheet_width=size, sheet_height=size)
+    save([feature(0, "Long Water", area=[shore], repeat={"apart": 9000})], columns=columns, rows=1, sheet_width=size, sheet_height=size)
     assert place(f"{columns},1") == place()[-1:]
 
 
 # Counting a sheet's labels afresh for each new one would take far too long.
 def large_limit():
     count, limit = 200_000, 150_000
-    towns = [feature(i, 0, "Ely", point=[1000 * (i % 500 + 1), 1000 * (i // 500 + 1)]) for i in range(count)]
+    towns = [feature(i, "Ely", point=[1000 * (i % 500 + 1), 1000 * (i // 500 + 1)]) for i in range(count)]
     save(towns, limit, columns=1, rows=1, sheet_width=10**6, sheet_height=10**6)
-    before = cpu_seconds()
-    [sheet] = place()
-    assert cpu_seconds() - before < 20
+    run = Run("place")
+    assert run.seconds < 20
+    [sheet] = run.sheets()
     assert [label["id"] for label in sheet["labels"]] == [town["id"] for town in towns[:limit]]
     assert sheet["left_off"] == [{"id": town["id"], "reason": "sheet_full"} for town in towns[limit:]]
 
@@ -205,7 +184,7 @@ def large_limit():
 # Each dot is on an edge and fills two sheets, so every other town is kept, from the far end.
 def long_chain_of_full_sheets():
     for count, kept in [(50_001, 1), (50_000, 0)]:
-        towns = [feature(i, 0, "Ely", point=[10_000 * (count - i), 500], radius=40) for i in range(count)]
+        towns = [feature(i, "Ely", point=[10_000 * (count - i), 500], radius=40) for i in range(count)]
         save(towns, 1, columns=count + 1, rows=1, sheet_width=10_000, sheet_height=1000)
         [sheet] = place("1,1")
         assert (len(sheet["labels"]), len(sheet["left_off"])) == (kept, 1 - kept)
@@ -213,31 +192,29 @@ def long_chain_of_full_sheets():
 
 # Four names lie side by side, and each covers 255,000 sheets that it shares with no other.
 def pile_on_tiny_sheets():
-    towns = [feature(i, 0, "Wells", point=[5001, 5001]) for i in range(100_000)]
+    towns = [feature(i, "Wells", point=[5001, 5001]) for i in range(100_000)]
     save(towns, 1, columns=10**12, rows=10**12, sheet_width=1, sheet_height=1)
-    before = cpu_seconds()
-    assert run("preview").count(b"<text") == 4
-    assert cpu_seconds() - before < 5
+    run = Run("preview")
+    assert run.printed().count(b"<text") == 4
+    assert run.seconds < 5
 
 
 def largest_numbers():
     far, top = 10**12, 2**63 - 1
     features = [
-        feature(0, top, "Lake", area=[[[-far, -far], [far, -far], [far, far], [-far, far]]]),
-        feature(1, -top - 1, "Road", road=[[-far, -far], [far, far]]),
-        feature(2, 0, "Town", point=[far, far], radius=10**6),
+        feature(0, "Lake", top, area=[[[-far, -far], [far, -far], [far, far], [-far, far]]]),
+        feature(1, "Road", -top - 1, road=[[-far, -far], [far, far]]),
+        feature(2, "Town", point=[far, far], radius=10**6),
     ]
     save(features, columns=1, rows=1, sheet_width=far, sheet_height=far)
     assert len(place()[0]["labels"]) == 3
-    ElementTree.fromstring(run("preview"))
+    ElementTree.fromstring(Run("preview").printed())
 
 
 def lost_output():
-    save([feature(0, 0, "Ely", point=[500, 500])], columns=1, rows=1, sheet_width=1000, sheet_height=1000)
+    save([feature(0, "Ely", point=[500, 500])], columns=1, rows=1, sheet_width=1000, sheet_height=1000)
     for command in ["place", "preview"]:
-        with open("/dev/full", "w") as full:
-            ended = subprocess.run([os.environ["PROGRAM"], command, "map.json"], stdout=full, stderr=subprocess.PIPE)
-        assert ended.returncode == 3 and b"the output is incomplete" in ended.stderr, ended
+        assert b"the output is incomplete" in Run(command, output="/dev/full", exit_code=3).errors
 
 
 crowded_map()
