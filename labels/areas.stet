@@ -3,7 +3,7 @@ import ./fonts { Font }
 import ./geometry { Cell, Point, Rect }
 import ./outlines { Outline, Span }
 import ./shapes { Misfit, Piece, Shape }
-import ./tracks { Vector }
+import ./vectors { Vector }
 
 // These keep the work on a very large or ragged area in proportion to its outline.
 const rows_per_area = 64

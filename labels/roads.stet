@@ -1,17 +1,15 @@
-// Positions along a road. Each letter is centered on the road, and turned to follow it.
-import ./fonts { Font, Letter }
-import ./geometry { Cell, Point, Rect }
+// Chooses the places along a road that a name is tried at.
+import ./fonts { Font }
+import ./geometry { Point, Rect }
+import ./lettering { Name, reading_way }
 import ./outlines { Outline }
-import ./shapes { Misfit, Piece, Shape }
+import ./shapes { Misfit, Shape }
 import ./straights
-import ./tracks { Straight, Track, Vector }
+import ./tracks { Straight, Track }
 
-const sharpest_turn = 0.82    // The cosine of 35°, between one letter and the next.
-const furthest_over = -0.34   // The cosine of 110°. A letter that's turned further is upside down.
 const tries_per_road = 128.0  // Places along a very long road are spread out to about this many.
 const enough_places = 8       // If fewer of those fit, closer places are tried.
 const steps_per_name = 8.0    // Those are this many to a name's width, or a text's height apart.
-const rounding_overlap = 3.0  // Rounding can't push two letters further into each other than this.
 const spare_heights = 2.0     // A straight with this many text heights to spare always has a place.
 
 // Returns the space that any label of this width may take.
@@ -20,17 +18,11 @@ pub fn reach(road: [Point], width: Int, height: Int) -> Rect {
   Rect.around(road).grown((width + height) / 2 + 3)
 }
 
-data Name { letters: List<Letter>, width: F64, height: F64 }
-
-fn Name.new(text: Str, font: Font) -> Name {
-  Name { width: F64(font.measure(text)), letters: font.letters(text), height: F64(font.height) }
-}
-
 // Whether even the closer places are too far apart to find each straight that has room.
-fn Name.is_long(self) -> Bool { @width / steps_per_name > spare_heights * @height }
+fn is_long(name: Name) -> Bool { name.width / steps_per_name > spare_heights * name.height }
 
-fn Name.straights_on(self, track: Track) -> List<Straight> {
-  track.straights(@width + spare_heights * @height, @height / 10.0)
+fn straights_on(track: Track, name: Name) -> List<Straight> {
+  track.straights(name.width + spare_heights * name.height, name.height / 10.0)
 }
 
 // Whether each letter lies ahead of the one before it, as they're printed.
@@ -82,7 +74,7 @@ pub fn positions(road: [Point], text: Str, font: Font, region: Rect) -> List<Sha
   if search.blames_road() and not region.covers(Rect.around(road)) {
     whole = tracks.within(road, Rect.around(road))
     search = sample(whole, name, region)
-    if search.blames_road() and whole.any(track => not name.straights_on(track).is_empty()) {
+    if search.blames_road() and whole.any(track => not straights_on(track, name).is_empty()) {
       search.refuse(:off_map)
     }
   }
@@ -159,7 +151,7 @@ fn Search.finish(take self, stretches: [Track], name: Name, region: Rect) -> Lis
   }
 
   // A shorter name is sampled on each straight, but maybe so near a bend that it doesn't fit.
-  if @candidates.is_empty() or (@is_sparse and name.is_long()) {
+  if @candidates.is_empty() or (@is_sparse and is_long(name)) {
     for track in stretches {
       invariant @is_sound(region)
 
@@ -190,7 +182,7 @@ fn Search.try_places(edit self, track: Track, offsets: [F64], name: Name, region
 fn Search.try_straights(edit self, track: Track, name: Name, region: Rect) {
   claim if (old self).is_sound(region) { @is_sound(region) }
 
-  for straight in name.straights_on(track) {
+  for straight in straights_on(track, name) {
     shape = lay_on_straight(straight, name, region) catch misfit {
       @refuse(misfit)
       continue
@@ -230,12 +222,6 @@ fn offsets_near_bends(track: Track, bends: [F64], width: F64, step: F64) -> List
   offsets
 }
 
-// Text reads from left to right, or else upward, whichever way the road was drawn. Returns 1 if
-// that's with the direction, and -1 if it's against it.
-fn reading_way(direction: Vector) -> F64 {
-  if direction.x > 0.0 or (direction.x == 0.0 and direction.y < 0.0) { 1.0 } else { -1.0 }
-}
-
 fn check_fit(shape: Shape, region: Rect) {
   claim if succeeds { fits(shape, region) }
 
@@ -254,112 +240,10 @@ fn lay_on_straight(straight: Straight, name: Name, region: Rect) -> Shape {
   shape
 }
 
-// Sets the letters around `middle`. Returns their shape, and about how many radians they turn by.
 fn lay_out(track: Track, middle: F64, name: Name, region: Rect) -> (Shape, F64) {
   claim if succeeds { fits(result.0, region) }
 
-  Name { letters, width, height } = name
-
-  chord = track.point_at(middle + width / 2.0).minus(track.point_at(middle - width / 2.0))
-  way = reading_way(chord)
-
-  // Letters that spread may run past the road's far end, while there's road left behind them.
-  (start, near_end) = (middle - way * width / 2.0, if way > 0.0 { 0.0 } else { track.length() })
-  (shape, bend) = set_letters(track, start, way, letters, height) catch :road_too_short {
-    if (start - near_end).abs() >= height { fail Misfit.road_too_short }
-    set_letters(track, near_end, way, letters, height)
-  }
-
+  (shape, bend) = lettering.follow(track, middle, name)
   check_fit(shape, region)
   (shape, bend)
-}
-
-// The letters that are set so far. `extents[i]` covers `pieces[i]` and all before it.
-data Setting { pieces: List<Piece> = [], extents: List<Rect> = [] }
-
-fn Setting.new(letter_count: Size) -> Setting {
-  var setting = Setting {}
-  setting.pieces.reserve(letter_count)
-  setting.extents.reserve(letter_count)
-  setting
-}
-
-fn Setting.add(edit self, text: Str, cell: Cell) {
-  @pieces.push(Piece { mark: :text(text), cell })
-  bounds = cell.bounds()
-  @extents.push(if @extents.last() is some(last) { last.joined(bounds) } else { bounds })
-}
-
-fn Setting.clashes(self, cell: Cell) -> Bool {
-  bounds = cell.bounds()
-  for i, piece in reverse @pieces {
-    if not @extents[i].meets(bounds) { break }
-    if piece.cell.clashes(cell, 0) { return true }
-  }
-
-  false
-}
-
-fn set_letters(track: Track, from: F64, way: F64, letters: [Letter], height: F64) -> (Shape, F64) {
-  var setting = Setting(letters.size), start = from
-  var last_heading: Vector? = none, bend = 0.0
-  for letter in letters {
-    (cell, heading, end) = set_letter(track, start, way, F64(letter.width), height, setting)
-    if heading.x < furthest_over { fail Misfit.road_too_winding }
-    if last_heading is some(last) {
-      if heading.dot(last) < sharpest_turn { fail Misfit.road_too_winding }
-      bend += heading.minus(last).length()
-    }
-
-    setting.add(letter.text, cell)
-    last_heading = heading
-    start = end
-  }
-
-  (Shape(setting.pieces), bend)
-}
-
-// Sets a letter from `start`, or a little further on if it would run into one that's already set,
-// as on the inside of a bend. Returns its cell, its direction and where along the track it ends.
-fn set_letter(
-  track: Track,
-  start: F64,
-  way: F64,
-  width: F64,
-  height: F64,
-  earlier: Setting,
-) -> (Cell, Vector, F64) {
-  var spacing = 0.0
-  while spacing <= max(height / 2.0, 2.0) {
-    end = start + way * (spacing + width)
-    if not (-0.5 <= end <= track.length() + 0.5) { fail Misfit.road_too_short }
-
-    middle = end - way * width / 2.0
-    heading = heading_at(track, middle, way * max(width, height))
-    cell = cell_at(track.point_at(middle), heading.times(width), heading.turned().times(height))
-    if not earlier.clashes(cell) { return (cell, heading, end) }
-    spacing = wider(spacing, height)
-  }
-
-  fail Misfit.road_too_winding
-}
-
-// Returns the next spacing to try. They go by a fiftieth of the height, after a few single units
-// for letters on a straight slant, which only overlap because they're rounded.
-fn wider(spacing: F64, height: F64) -> F64 {
-  stride = max(height / 50.0, 0.5)
-  if spacing >= stride { return spacing + stride }
-  if spacing < rounding_overlap { min(spacing + 1.0, stride) } else { stride }
-}
-
-// Returns the road's direction over a span, so that narrow letters don't follow every small kink.
-fn heading_at(track: Track, middle: F64, span: F64) -> Vector {
-  chord = track.point_at(middle + span / 2.0).minus(track.point_at(middle - span / 2.0))
-  if chord.length() == 0.0 { fail Misfit.road_too_winding }
-  chord.times(1.0 / chord.length())
-}
-
-fn cell_at(center: Vector, along: Vector, down: Vector) -> Cell {
-  corner = center.minus(along.plus(down).times(0.5))
-  Cell { corner: corner.rounded(), along: along.rounded(), down: down.rounded() }
 }

@@ -1,6 +1,9 @@
 import random
+import ./geometry { Cell }
 import ./plain_geometry
 import ./sample_sites { points }
+import ./shapes { Piece }
+import ./vectors { Vector }
 
 const region = Rect { left: 0, top: 0, right: 10_000, bottom: 10_000 }
 

@@ -4,7 +4,7 @@
 import ./fonts { Letter }
 import ./geometry { Cell, Point, cross }
 import ./shapes { Misfit, Piece, Shape }
-import ./tracks { Vector }
+import ./vectors { Vector }
 
 const furthest_astray = 1.5  // Only letters of a unit or so can't be kept this near their places.
 
