@@ -1,16 +1,15 @@
 // Chooses the places along a road that a name is tried at.
 import ./fonts { Font }
 import ./geometry { Point, Rect }
-import ./lettering { Name, reading_way }
+import ./lettering { Name }
 import ./outlines { Outline }
 import ./shapes { Misfit, Shape }
-import ./straights
-import ./tracks { Straight, Track }
+import ./straights { Straight }
+import ./tracks { Track }
 
 const tries_per_road = 128.0  // Places along a very long road are spread out to about this many.
 const enough_places = 8       // If fewer of those fit, closer places are tried.
 const steps_per_name = 8.0    // Those are this many to a name's width, or a text's height apart.
-const spare_heights = 2.0     // A straight with this many text heights to spare always has a place.
 
 // Returns the space that any label of this width may take.
 pub fn reach(road: [Point], width: Int, height: Int) -> Rect {
@@ -19,10 +18,8 @@ pub fn reach(road: [Point], width: Int, height: Int) -> Rect {
 }
 
 // Whether even the closer places are too far apart to find each straight that has room.
-fn is_long(name: Name) -> Bool { name.width / steps_per_name > spare_heights * name.height }
-
-fn straights_on(track: Track, name: Name) -> List<Straight> {
-  track.straights(name.width + spare_heights * name.height, name.height / 10.0)
+fn is_long(name: Name) -> Bool {
+  name.width / steps_per_name > straights.spare_heights * name.height
 }
 
 // Whether each letter lies ahead of the one before it, as they're printed.
@@ -74,7 +71,8 @@ pub fn positions(road: [Point], text: Str, font: Font, region: Rect) -> List<Sha
   if search.blames_road() and not region.covers(Rect.around(road)) {
     whole = tracks.within(road, Rect.around(road))
     search = sample(whole, name, region)
-    if search.blames_road() and whole.any(track => not straights_on(track, name).is_empty()) {
+    if search.blames_road()
+        and whole.any(track => not straights.with_room_for(name, track).is_empty()) {
       search.refuse(:off_map)
     }
   }
@@ -182,7 +180,7 @@ fn Search.try_places(edit self, track: Track, offsets: [F64], name: Name, region
 fn Search.try_straights(edit self, track: Track, name: Name, region: Rect) {
   claim if (old self).is_sound(region) { @is_sound(region) }
 
-  for straight in straights_on(track, name) {
+  for straight in straights.with_room_for(name, track) {
     shape = lay_on_straight(straight, name, region) catch misfit {
       @refuse(misfit)
       continue
@@ -233,9 +231,7 @@ fn check_fit(shape: Shape, region: Rect) {
 fn lay_on_straight(straight: Straight, name: Name, region: Rect) -> Shape {
   claim if succeeds { fits(result, region) }
 
-  heading = straight.heading.times(reading_way(straight.heading))
-  start = straight.center.minus(heading.times(name.width / 2.0))
-  shape = straights.set_letters(start, heading, name.letters, name.height)
+  shape = straight.set_edge_to_edge(name)
   check_fit(shape, region)
   shape
 }

@@ -22,21 +22,3 @@ test "a road that leaves the map and comes back is two stretches" {
 test "a road that passes a corner of the map isn't on it" {
   expect on_map([(-50, 40), (40, -50)]).is_empty()
 }
-
-test "a straight is measured from end to end, and not along its steps" {
-  [track] = on_map(List.filled_by(81, i => (i / 2, (i + 1) / 2))) else panic("one track")
-  expect not track.straights(56.0, 0.1).is_empty()
-  expect track.straights(57.0, 0.1).is_empty()
-}
-
-test "a road that turns back along its line isn't a straight" {
-  [track] = on_map([(0, 0), (42, 42), (40, 40), (80, 80)]) else panic("one track")
-  expect track.straights(70.0, 1.0).is_empty()
-}
-
-test "the search for straights ends on a road of the longest legs" {
-  far = 1_000_000_000_000
-  road = List.filled_by(20_000, i => Point { x: far * (i % 2), y: far * (i % 2) })
-  [track] = within(road, Rect.around(road)) else panic("one track")
-  expect not track.straights(20.5, 0.1).is_empty()
-}
