@@ -17,67 +17,31 @@ pub fn reach(road: [Point], width: Int, height: Int) -> Rect {
   Rect.around(road).grown((width + height) / 2 + 3)
 }
 
-// Whether even the closer places are too far apart to find each straight that has room.
-fn is_long(name: Name) -> Bool {
-  name.width / steps_per_name > straights.spare_heights * name.height
-}
-
-// Whether each letter lies ahead of the one before it, as they're printed.
-fn is_in_order(shape: Shape) -> Bool {
-  for i in 1..shape.pieces.size {
-    if not shape.pieces[i].cell.is_ahead_of(shape.pieces[i - 1].cell) { return false }
-  }
-
-  true
-}
-
-data Candidate { shape: Shape, cost: F64 }
-
-// The places that fit so far, and the reason to give if none does.
-data Search {
-  candidates: List<Candidate> = [],
-  reason: Misfit? = none,
-  is_sparse: Bool = false,  // Few of the places that were spread along the road fit.
-}
-
-fn Search.refuse(edit self, misfit: Misfit) {
-  if @reason is none or misfit is :off_map { @reason = misfit }
-}
-
-// Whether the name has fitted nowhere, not even by leaving the region.
-fn Search.blames_road(self) -> Bool { @candidates.is_empty() and @reason is not some(:off_map) }
-
-spec fn fits(shape: Shape, region: Rect) -> Bool {
-  shape.has_text_within(region) and is_in_order(shape)
-}
-
-spec fn Search.is_sound(self, region: Rect) -> Bool {
-  every candidate in @candidates { fits(candidate.shape, region) }
-}
-
 // Returns the positions that are on the map, preferring those that are straight and central.
 pub fn positions(road: [Point], text: Str, font: Font, region: Rect) -> List<Shape> {
   claim if succeeds {
-    every shape in result { is_in_order(shape) }
+    not result.is_empty() and every shape in result { fits(shape, region) }
   }
 
   name = Name(text, font)
   stretches = tracks.within(road, region)
   if stretches.is_empty() { fail Misfit.off_map }
 
-  var search = sample(stretches, name, region)
+  var search = Search { name, region }
+  search.make_passes([:spread, :near_bends], stretches)
 
   // The map's edge may be to blame, so the road is only at fault if no part of it will do.
   if search.blames_road() and not region.covers(Rect.around(road)) {
     whole = tracks.within(road, Rect.around(road))
-    search = sample(whole, name, region)
-    if search.blames_road()
-        and whole.any(track => not straights.with_room_for(name, track).is_empty()) {
+    search = Search { name, region }
+    search.make_passes([:spread, :near_bends], whole)
+    if search.blames_road() and whole.any(it => not straights.with_room_for(name, it).is_empty()) {
       search.refuse(:off_map)
     }
   }
 
-  search.finish(stretches, name, region)
+  search.make_passes([:on_straights], stretches)
+  search.best_first()
 }
 
 // What's worked out once for a road that's named on many sheets.
@@ -92,7 +56,7 @@ pub fn Survey.new(take road: Frozen<List<Point>>, take outline: Frozen<Outline>)
 // reason. It only sets letters near the sheet.
 pub fn Survey.positions(self, text: Str, font: Font, frame: Rect) -> List<Shape> {
   claim if succeeds {
-    every shape in result { is_in_order(shape) }
+    not result.is_empty() and every shape in result { fits(shape, frame) }
   }
 
   name = Name(text, font)
@@ -100,61 +64,99 @@ pub fn Survey.positions(self, text: Str, font: Font, frame: Rect) -> List<Shape>
   stretches = tracks.within(@road[from..=to], frame)
   if stretches.is_empty() { fail Misfit.off_map }
 
-  var search = sample(stretches, name, frame)
+  var search = Search { name, region: frame }
+  search.make_passes([:spread, :near_bends], stretches)
   if search.blames_road() {
     // A place that's tried for a bend starts within 1.5 widths and 4.5 heights of it.
     near = frame.grown(2 * font.measure(text) + 8 * font.height)
-    search = sample(@whole, name, frame, near)
+    search = Search { name, region: frame, bends_in: near }
+    search.make_passes([:spread, :near_bends], @whole)
   }
 
-  search.finish(stretches, name, frame)
+  search.make_passes([:on_straights], stretches)
+  search.best_first()
 }
 
-// Tries evenly spaced places. With `bends_in`, closer places are only tried around the bends in
-// that rectangle.
-fn sample(stretches: [Track], name: Name, region: Rect, bends_in: Rect? = none) -> Search {
-  claim result.is_sound(region)
+// A search makes up to three passes, in this order.
+type Pass =
+  | spread        // Places are evenly spaced along the road.
+  | near_bends    // They're closer together, but only around each bend.
+  | on_straights  // There's one at each end of each straight that has room to spare.
 
-  Name { width, height, .. } = name
-  var length = 0.0
-  for track in stretches { length += track.length() }
-  step = max(length / tries_per_road, height)
+// An offset is from the middle of the track to the middle of the name.
+type Place = along(offset: F64) | on(Straight)
 
-  var search = Search {}
-  for track in stretches {
-    search.try_places(track, offsets((track.length() - width) / 2.0, step), name, region)
+data Candidate { shape: Shape, cost: F64, pass: Pass }
+
+// The places that fit so far, and the reason to give if none does.
+type Search {
+  name: read Name,
+  region: Rect,
+  bends_in: Rect? = none,  // If there's a rectangle, only the bends in it are tried.
+  candidates: List<Candidate> = [],
+  reason: Misfit? = none,
+}
+  claim every candidate in @candidates { fits(candidate.shape, @region) }
+
+// Says when each pass is made, from what the earlier ones found.
+fn Search.needs(self, pass: Pass, stretches: [Track]) -> Bool {
+  few_fit = @candidates.count(candidate => candidate.pass is :spread) < enough_places
+  match pass {
+    :spread => true
+
+    // Places that are far apart can miss what straights there are, as on a long mountain road.
+    :near_bends => few_fit and spread_step(stretches, @name) > close_step(@name)
+
+    // Even the closer places can step over a long name's straight. A shorter name is tried on each
+    // one, but maybe so near a bend that it doesn't fit.
+    :on_straights => @candidates.is_empty() or (few_fit and is_long(@name))
   }
+}
 
-  // Places that are far apart can miss what straights there are, as on a long mountain road.
-  fine_step = max(width / steps_per_name, height)
-  search.is_sparse = search.candidates.size < enough_places
-  if search.is_sparse and step > fine_step {
+// Makes those of the passes that are needed.
+fn Search.make_passes(edit self, passes: [Pass], stretches: [Track]) {
+  claim @region == old @region
+
+  step = spread_step(stretches, @name)
+  for pass in passes {
+    if not @needs(pass, stretches) { continue }
     for track in stretches {
-      invariant search.is_sound(region)
-
-      bends = if bends_in is some(rect) { track.distances_in(rect) } else { track.distances }
-      search.try_places(track, offsets_near_bends(track, bends, width, fine_step), name, region)
+      match pass {
+        :spread => for offset in offsets((track.length() - @name.width) / 2.0, step) {
+          @try_place(:along(offset), track, pass)
+        }
+        :near_bends => {
+          bends = if @bends_in is some(rect) { track.distances_in(rect) } else { track.distances }
+          for offset in offsets_near_bends(track, bends, @name.width, close_step(@name)) {
+            @try_place(:along(offset), track, pass)
+          }
+        }
+        :on_straights => for straight in straights.with_room_for(@name, track) {
+          @try_place(:on(straight), track, pass)
+        }
+      }
     }
   }
-
-  search
 }
 
-// Adds the straights that the samples may have missed, and returns the positions, best first. Fails
-// with `off_map` if the letters fit somewhere, but only by leaving the region.
-fn Search.finish(take self, stretches: [Track], name: Name, region: Rect) -> List<Shape> {
-  proved require @is_sound(region)
+fn Search.try_place(edit self, place: Place, track: Track, pass: Pass) {
+  claim @region == old @region
+
+  (shape, cost) = lay_out(@name, place, track, @region) catch misfit { return @refuse(misfit) }
+  @candidates.push(Candidate { shape, cost, pass })
+}
+
+fn Search.refuse(edit self, misfit: Misfit) {
+  if @reason is none or misfit is :off_map { @reason = misfit }
+}
+
+// Whether the name has fitted nowhere, not even by leaving the region.
+fn Search.blames_road(self) -> Bool { @candidates.is_empty() and @reason is not some(:off_map) }
+
+// Fails with `off_map` if the letters fit somewhere, but only by leaving the region.
+fn Search.best_first(take self) -> List<Shape> {
   claim if succeeds {
-    not result.is_empty() and every shape in result { fits(shape, region) }
-  }
-
-  // A shorter name is sampled on each straight, but maybe so near a bend that it doesn't fit.
-  if @candidates.is_empty() or (@is_sparse and is_long(name)) {
-    for track in stretches {
-      invariant @is_sound(region)
-
-      @try_straights(track, name, region)
-    }
+    not result.is_empty() and every shape in result { fits(shape, (old self).region) }
   }
 
   Search { candidates, reason, .. } = take self
@@ -162,33 +164,15 @@ fn Search.finish(take self, stretches: [Track], name: Name, region: Rect) -> Lis
   candidates.sorted_by(candidate => candidate.cost).map(candidate => candidate.shape)
 }
 
-// Each offset is from the middle of the track to the middle of the name.
-fn Search.try_places(edit self, track: Track, offsets: [F64], name: Name, region: Rect) {
-  claim if (old self).is_sound(region) { @is_sound(region) }
-
-  for offset in offsets {
-    middle = track.length() / 2.0 + offset
-    (shape, bend) = lay_out(track, middle, name, region) catch misfit {
-      @refuse(misfit)
-      continue
-    }
-
-    @candidates.push(Candidate { shape, cost: bend + offset.abs() / track.length() })
-  }
+fn spread_step(stretches: [Track], name: Name) -> F64 {
+  var length = 0.0
+  for track in stretches { length += track.length() }
+  max(length / tries_per_road, name.height)
 }
 
-fn Search.try_straights(edit self, track: Track, name: Name, region: Rect) {
-  claim if (old self).is_sound(region) { @is_sound(region) }
+fn close_step(name: Name) -> F64 { max(name.width / steps_per_name, name.height) }
 
-  for straight in straights.with_room_for(name, track) {
-    shape = lay_on_straight(straight, name, region) catch misfit {
-      @refuse(misfit)
-      continue
-    }
-
-    @candidates.push(Candidate { shape, cost: straight.offset / track.length() })
-  }
-}
+fn is_long(name: Name) -> Bool { close_step(name) > straights.spare_heights * name.height }
 
 // Returns 0, -step, step, -2 * step and so on, as far as the limit.
 fn offsets(limit: F64, step: F64) -> List<F64> {
@@ -220,26 +204,38 @@ fn offsets_near_bends(track: Track, bends: [F64], width: F64, step: F64) -> List
   offsets
 }
 
-fn check_fit(shape: Shape, region: Rect) {
-  claim if succeeds { fits(shape, region) }
+// Returns the name's shape at a place, and a cost that's lower the straighter and more central
+// that is.
+fn lay_out(name: Name, place: Place, track: Track, region: Rect) -> (Shape, F64) {
+  claim if succeeds { fits(result.0, region) }
+
+  (shape, bend) = match place {
+    :along(offset) => lettering.follow(track, track.length() / 2.0 + offset, name)
+    :on(straight) => (straight.set_edge_to_edge(name), 0.0)
+  }
 
   // Headings pass over a small overshoot, but the letters' centers follow it backward.
   if not is_in_order(shape) { fail Misfit.road_too_winding }
   if not region.covers(shape.bounds) { fail Misfit.off_map }
+  (shape, bend + place.distance_from_middle() / track.length())
 }
 
-fn lay_on_straight(straight: Straight, name: Name, region: Rect) -> Shape {
-  claim if succeeds { fits(result, region) }
-
-  shape = straight.set_edge_to_edge(name)
-  check_fit(shape, region)
-  shape
+fn Place.distance_from_middle(self) -> F64 {
+  match self {
+    :along(offset) => offset.abs()
+    :on(straight) => straight.offset
+  }
 }
 
-fn lay_out(track: Track, middle: F64, name: Name, region: Rect) -> (Shape, F64) {
-  claim if succeeds { fits(result.0, region) }
+spec fn fits(shape: Shape, region: Rect) -> Bool {
+  shape.has_text_within(region) and is_in_order(shape)
+}
 
-  (shape, bend) = lettering.follow(track, middle, name)
-  check_fit(shape, region)
-  (shape, bend)
+// Whether each letter lies ahead of the one before it, as they're printed.
+fn is_in_order(shape: Shape) -> Bool {
+  for i in 1..shape.pieces.size {
+    if not shape.pieces[i].cell.is_ahead_of(shape.pieces[i - 1].cell) { return false }
+  }
+
+  true
 }
