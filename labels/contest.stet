@@ -18,13 +18,13 @@ import ./space_index { SpaceIndex, are_rising }
 
 const least_depth_kept = 16  // In a chain of conflicts up to this long, no work is done twice.
 
-// A label's rank is its place in the order of importance, from 0. `blockers` has a rank for each
-// position: that of the most important label in its way. `own_name` is the most important of the
-// feature's own names that's in the way of any position.
+// A label's rank is its place in the order of importance, from 0. `blockers` has the ranks that a
+// blocked label blames: the most important label in the way of each position, and then the most
+// important of its feature's own names that's in the way of any, if one is.
 pub type Verdict =
   | undecided
   | placed(shape: Shape, position: Int)
-  | blocked(blockers: List<Int>, own_name: Int?)
+  | blocked(blockers: List<Int>)
   | sheet_full  // It has clear positions, but each touches a sheet that's full.
   | misfit(Misfit)
   | needless  // It's a repeat that its first name doesn't call for.
@@ -60,7 +60,7 @@ pub type Contest {
     if verdict is :placed(shape, _) { shape.has_text_within(@region) }
   }
   claim every verdict in @verdicts {
-    if verdict is :blocked(blockers, _) { not blockers.is_empty() }
+    if verdict is :blocked(blockers) { not blockers.is_empty() }
   }
   claim every rank, verdict in @verdicts {
     verdict is :undecided
@@ -87,14 +87,7 @@ pub type Contest {
 // A label that's partway through its positions. The one being tried is `shapes[position]`, and it's
 // known to be clear of every rank below `checked`. Each one before it has added to `blockers`,
 // unless it was clear and touched a full sheet.
-data Attempt {
-  rank: Int,
-  shapes: List<Shape>,
-  position: Int,
-  blockers: List<Int>,
-  checked: Int,
-  own_name: Int? = none,
-}
+data Attempt { rank: Int, shapes: List<Shape>, position: Int, blockers: List<Int>, checked: Int }
 
 // A label that can't go on until a more important one is decided.
 type Waiting = unbegun(rank: Int) | begun(Attempt)
@@ -197,11 +190,9 @@ pub fn Contest.decide(edit self, rank: Int) {
       }
     }
 
-    if @advance(edit attempt) is some(rival) {
+    if (@advance(edit attempt) else @conclude(attempt)) is some(rival) {
       waiting.push(:begun(attempt))
       waiting.push(:unbegun(rival))
-    } else {
-      @record(attempt.rank, verdict_of(attempt))
     }
   }
 }
@@ -256,7 +247,7 @@ fn Contest.begin(edit self, rank: Int) -> Attempt? {
 fn calls_for_repeat(first: Verdict, frame: Rect) -> Bool {
   match first {
     :placed(shape, _) => not frame.covers(shape.bounds)
-    :blocked(_, _) | :sheet_full => true
+    :blocked(_) | :sheet_full => true
     :misfit(_) => false
     :undecided | :needless => panic("a repeat was begun before its first name was decided")
   }
@@ -272,37 +263,66 @@ fn Contest.advance(edit self, edit attempt: Attempt) -> Int? {
     0 <= rival < attempt.rank and @verdicts[rival] is :undecided
   } else {
     is_finished(self, attempt)
-      and if attempt.blockers.size == attempt.shapes.size and attempt.own_name is some(own) {
-        is_own_blocker(@entries, @verdicts, @gap, attempt.rank, attempt.shapes, own)
-      }
   }
 
   while attempt.position < attempt.shapes.size {
     invariant only_counts(self, old self) and is_sound(self, attempt)
 
     shape = attempt.shapes[attempt.position]
-    nearest = @spaces.first_meeting(shape.bounds.grown(@gap), attempt.checked, attempt.rank)
-    rival = @own_name_near(attempt.rank, shape.bounds, attempt.checked, nearest)
-    if rival == attempt.rank {
-      attempt.checked = rival
-      match @room_for(attempt.rank, shape) {
-        :enough => return none
-        :full => attempt.move_on()
-        :depends_on(other) => return other
+    match @next_rival(attempt.rank, shape.bounds, attempt.checked) {
+      some(rival) if @verdicts[rival] is :undecided => return rival
+      some(rival) if @is_in_the_way(rival, attempt.rank, shape) => {
+        attempt.blockers.push(rival)
+        attempt.move_on()
       }
-    } else if @verdicts[rival] is :undecided {
-      return rival
-    } else if @is_in_the_way(rival, attempt.rank, shape) {
-      attempt.blockers.push(rival)
-      attempt.move_on()
-    } else {
-      attempt.checked = rival + 1
+      some(rival) => attempt.checked = rival + 1
+      none => {
+        attempt.checked = attempt.rank
+        match @room_for(attempt.rank, shape) {
+          :enough => return none
+          :full => attempt.move_on()
+          :depends_on(other) => return other
+        }
+      }
     }
   }
 
-  if attempt.blockers.size < attempt.shapes.size { return none }
-  attempt.own_name = @own_name_in_the_way(attempt.rank, attempt.shapes)
-  if attempt.own_name is some(own) and @verdicts[own] is :undecided { own } else { none }
+  none
+}
+
+// Returns the most important label, from the rank `from` on, that outranks this one and may be too
+// close to `rect`. That's any label within the gap, or one of its feature's names within `apart`.
+fn Contest.next_rival(self, rank: Int, rect: Rect, from: Int) -> Int? {
+  nearest = @spaces.first_meeting(rect.grown(@gap), from, rank)
+  if @own_name_near(rank, rect, from, nearest) is some(own) { return own }
+  if nearest < rank { nearest } else { none }
+}
+
+// Records the verdict on an attempt that has gone as far as it can. A blocked label may first have
+// to wait for one of its feature's own names, and then this returns that one's rank.
+fn Contest.conclude(edit self, attempt: Attempt) -> Int? {
+  proved require is_sound(self, attempt) and is_finished(self, attempt)
+  proved require @entries[attempt.rank].positions(@region) == :found(attempt.shapes)
+  claim if result is some(rival) {
+    identical(self, old self) and 0 <= rival < attempt.rank and @verdicts[rival] is :undecided
+  } else {
+    settles(self, old self, attempt.rank) and keeps_findings_of(self, old self)
+  }
+
+  Attempt { rank, shapes, position, blockers, .. } = attempt
+  verdict: Verdict = if shapes.get(position) is some(shape) {
+    :placed(shape, position)
+  } else if blockers.size < shapes.size {
+    :sheet_full
+  } else if @own_name_in_the_way(rank, shapes) is some(own) {
+    if @verdicts[own] is :undecided { return own }
+    :blocked(blockers + [own])
+  } else {
+    :blocked(blockers)
+  }
+
+  @record(rank, verdict)
+  none
 }
 
 fn Attempt.move_on(edit self) {
@@ -341,8 +361,7 @@ fn Contest.own_name_in_the_way(self, rank: Int, shapes: [Shape]) -> Int? {
 
   var from = 0
   loop {
-    own = @own_name_near(rank, @reaches[rank], from, rank)
-    if own == rank { return none }
+    own = try @own_name_near(rank, @reaches[rank], from, rank)
     if @verdicts[own] is :undecided or shapes.any(shape => @is_in_the_way(own, rank, shape)) {
       return own
     }
@@ -352,33 +371,22 @@ fn Contest.own_name_in_the_way(self, rank: Int, shapes: [Shape]) -> Int? {
 }
 
 // Returns the lowest rank in `from..below` that names the same feature as `rank` does, and may be
-// too close to `rect`. Returns `below` if there's none.
-fn Contest.own_name_near(self, rank: Int, rect: Rect, from: Int, below: Int) -> Int {
-  claim result == below
-    or (from <= result < below
-      and 0 <= result < @entries.size
-      and are_kin(@entries[rank], @entries[result]))
+// too close to `rect`.
+fn Contest.own_name_near(self, rank: Int, rect: Rect, from: Int, below: Int) -> Int? {
+  claim if result is some(own) {
+    from <= own < below and 0 <= own < @entries.size and are_kin(@entries[rank], @entries[own])
+  }
+
   claim every other, entry in @entries {
-    if from <= other < result
+    if from <= other < (result else below)
         and are_kin(@entries[rank], entry)
         and space(@verdicts[other], @reaches[other]) is some(held) {
       not are_near(rect, held, least_space(@entries[rank], entry, @gap))
     }
   }
 
-  repeat = @entries[rank].feature.repeat else return below
+  repeat = try @entries[rank].feature.repeat
   @family_of(rank).first_meeting(rect.grown(max(@gap, repeat.apart)), from, below)
-}
-
-fn verdict_of(take attempt: Attempt) -> Verdict {
-  Attempt { shapes, position, blockers, own_name, .. } = take attempt
-  if shapes.get(position) is some(shape) {
-    :placed(shape, position)
-  } else if blockers.size < shapes.size {
-    :sheet_full
-  } else {
-    :blocked(blockers, own_name)
-  }
 }
 
 fn Contest.record(edit self, rank: Int, take verdict: Verdict) {
@@ -395,7 +403,7 @@ fn Contest.record(edit self, rank: Int, take verdict: Verdict) {
     @entries[rank].positions(@region),
   )
   proved require if verdict is :placed(shape, _) { shape.has_text_within(@region) }
-  proved require if verdict is :blocked(blockers, _) { not blockers.is_empty() }
+  proved require if verdict is :blocked(blockers) { not blockers.is_empty() }
   claim settles(self, old self, rank)
   claim keeps_findings_of(self, old self)
 
@@ -416,6 +424,6 @@ fn space(verdict: Verdict, reach: Rect) -> Rect? {
   match verdict {
     :undecided => reach
     :placed(shape, _) => shape.bounds
-    :blocked(_, _) | :sheet_full | :misfit(_) | :needless => none
+    :blocked(_) | :sheet_full | :misfit(_) | :needless => none
   }
 }

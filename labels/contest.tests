@@ -30,7 +30,7 @@ fn first_clear(shapes: [Shape], earlier: [Verdict], gap: Size) -> Verdict {
     blockers.push(blocker else return :placed(shape, position))
   }
 
-  :blocked(blockers, none)
+  :blocked(blockers)
 }
 
 test "in any order, or alone, a label gets the verdict that the rule gives" (seed: u32) {

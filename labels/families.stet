@@ -65,16 +65,16 @@ pub fn Family.put(edit self, rank: Int, space: Rect?) {
   @spaces.put(@count_below(rank), space)
 }
 
-// Returns the lowest rank in `from..below` whose space meets `rect`, or else `below`.
-pub fn Family.first_meeting(self, rect: Rect, from: Int, below: Int) -> Int {
-  claim result == below or (from <= result < below and @ranks.has(result))
+// Returns the lowest rank in `from..below` whose space meets `rect`.
+pub fn Family.first_meeting(self, rect: Rect, from: Int, below: Int) -> Int? {
+  claim if result is some(found) { from <= found < below and @ranks.has(found) }
   claim every i, rank in @ranks {
-    if from <= rank < result { not (@space_at(i) is some(held) and held.meets(rect)) }
+    if from <= rank < (result else below) { not (@space_at(i) is some(held) and held.meets(rect)) }
   }
 
   end = @count_below(below)
   found = @spaces.first_meeting(rect, @count_below(from), end)
-  if found == end { below } else { @ranks[found] }
+  if found == end { none } else { @ranks[found] }
 }
 
 fn Family.count_below(self, rank: Int) -> Int {

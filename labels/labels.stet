@@ -295,7 +295,7 @@ fn is_left_off_sheet(contest: Contest, rank: Int, frame: Rect) -> Bool {
 
   entry = contest.entries[rank]
   if entry.sheet is some(own) {
-    return own == frame and contest.verdicts[rank] is :blocked(_, _) | :sheet_full | :misfit(_)
+    return own == frame and contest.verdicts[rank] is :blocked(_) | :sheet_full | :misfit(_)
   }
 
   has_repeats = entry.feature.repeat is not none and contest.verdicts[rank] is not :misfit(_)
@@ -318,25 +318,16 @@ fn reason_for(contest: Contest, rank: Int) -> Reason {
 
   match contest.verdicts[rank] {
     :placed(_, _) => :elsewhere
-    :blocked(blockers, own_name) => {
-      var ranks = copy blockers
-      if own_name is some(own) { ranks.push(own) }
-      ranks.sort()
+    :blocked(blockers) => {
+      var ranks = blockers.sorted()
       ranks.dedup()
       prove every blocker in blockers { ranks.has(blocker) }
-      prove if own_name is some(own) { ranks.has(own) }
-      prove every kept in ranks {
-        (blockers.has(kept) or own_name == kept) and 0 <= kept < rank
-      }
+      prove every kept in ranks { blockers.has(kept) and 0 <= kept < rank }
 
       ids = ranks.map(blocker => contest.entries[blocker].feature.id)
       prove every kept in ranks { ids.has(contest.entries[kept].feature.id) }
       prove every id in ids {
         any kept in ranks { contest.entries[kept].feature.id == id }
-      }
-
-      prove if own_name is some(own) {
-        contest.entries[own].feature.id == contest.entries[rank].feature.id
       }
 
       :blocked(each_once(ids))

@@ -27,9 +27,11 @@ spec fn follows_rule(
       and any shape in shapes {
         is_wholly_clear(entries, verdicts, reaches, gap, rank, shape)
       }
-    (:blocked(blockers, own_name), :found(shapes)) => blockers.size == shapes.size
-      and are_blocked(entries, verdicts, gap, rank, shapes, blockers)
-      and if own_name is some(own) { is_own_blocker(entries, verdicts, gap, rank, shapes, own) }
+    (:blocked(blockers), :found(shapes)) => shapes.size <= blockers.size <= shapes.size + 1
+      and are_blocked(entries, verdicts, gap, rank, shapes, blockers[..shapes.size])
+      and if blockers.get(shapes.size) is some(own) {
+        is_own_blocker(entries, verdicts, gap, rank, shapes, own)
+      }
     (:misfit(given), :misfit(found)) => given == found
     (:needless, _) => true  // `is_tried` says when.
     else => false
@@ -60,7 +62,7 @@ pub spec fn is_tried(entries: [Entry], verdicts: [Verdict], rank: Int) -> Bool? 
   match verdicts[first] {
     :undecided | :needless => none
     :misfit(_) => false
-    :blocked(_, _) | :sheet_full => true
+    :blocked(_) | :sheet_full => true
     :placed(shape, _) => not frame.covers(shape.bounds)
   }
 }
@@ -149,7 +151,7 @@ spec fn is_clear(
       match verdicts[rival] {
         :undecided => not are_near(shape.bounds, reaches[rival], needed)
         :placed(other, _) => not shape.collides(other, needed)
-        :blocked(_, _) | :sheet_full | :misfit(_) | :needless => true
+        :blocked(_) | :sheet_full | :misfit(_) | :needless => true
       }
     }
 }
@@ -305,7 +307,7 @@ pub spec fn differ_only_in_limit(a: Contest, b: Contest, count: Int) -> Bool {
 pub spec fn end_alike(a: Contest, b: Contest, rank: Int) -> Bool {
   if a.has_decided(rank) and b.has_decided(rank) {
     a.shape_of(rank) == b.shape_of(rank)
-      and (a.verdicts[rank] is :blocked(_, _)) == (b.verdicts[rank] is :blocked(_, _))
+      and (a.verdicts[rank] is :blocked(_)) == (b.verdicts[rank] is :blocked(_))
       and (a.verdicts[rank] is :sheet_full) == (b.verdicts[rank] is :sheet_full)
   }
 }
@@ -395,7 +397,7 @@ proof fn tries_no_further(a: Contest, b: Contest, rank: Int) {
     b.verdicts[rank] is :placed(_, theirs) and theirs <= mine
   }
 
-  claim if a.verdicts[rank] is :sheet_full { b.verdicts[rank] is not :blocked(_, _) }
+  claim if a.verdicts[rank] is :sheet_full { b.verdicts[rank] is not :blocked(_) }
 
   if a.verdicts[rank] is :placed(shape, _) {
     prove not disagree_on_room(a, b, rank, shape)

@@ -85,7 +85,7 @@ spec fn must_be_listed(contest: Contest, rank: Int, frame: Rect) -> Bool {
   if not (0 <= rank < contest.entries.size) { return false }
   (entry, verdict) = (contest.entries[rank], contest.verdicts[rank])
   if entry.sheet is some(own) {
-    return own == frame and verdict is :blocked(_, _) | :sheet_full | :misfit(_)
+    return own == frame and verdict is :blocked(_) | :sheet_full | :misfit(_)
   }
 
   (entry.feature.repeat is none or verdict is :misfit(_))
@@ -139,15 +139,13 @@ spec fn explains(contest: Contest, rank: Int, reason: Reason) -> Bool {
   entries = contest.entries
   0 <= rank < entries.size and match (contest.verdicts[rank], reason) {
     (:placed(_, _), :elsewhere) => true
-    (:blocked(blockers, own_name), :blocked(by)) => {
+    (:blocked(blockers), :blocked(by)) => {
       not by.is_empty()
         and (every blocker in blockers {
           0 <= blocker < rank and by.has(entries[blocker].feature.id)
         })
-        and (if own_name is not none { by.has(entries[rank].feature.id) })
         and every id in by {
-          (own_name is not none and id == entries[rank].feature.id)
-            or any blocker in blockers { 0 <= blocker < rank and entries[blocker].feature.id == id }
+          any blocker in blockers { 0 <= blocker < rank and entries[blocker].feature.id == id }
         }
     }
     (:sheet_full, :sheet_full) => true
