@@ -7,7 +7,7 @@
 // The work is lazy, though. To decide one label, only the more important ones that might be in its
 // way or fill its sheets are decided, and so on for those, however far that leads. Every verdict
 // is kept.
-part proofs/contest
+part chain, proofs/contest
 
 import ./entries { Entry, Positions, are_kin, least_space }
 import ./families { Family, are_names_of, families_of }
@@ -15,8 +15,6 @@ import ./geometry { Rect, are_near }
 import ./limits { Limit, Question, Room, Tally, has_room, least_on, most_on, touches_full_sheet }
 import ./shapes { Misfit, Shape }
 import ./space_index { SpaceIndex, are_rising }
-
-const least_depth_kept = 16  // In a chain of conflicts up to this long, no work is done twice.
 
 // A label's rank is its place in the order of importance, from 0. `blockers` has the ranks that a
 // blocked label blames: the most important label in the way of each position, and then the most
@@ -89,9 +87,6 @@ pub type Contest {
 // unless it was clear and touched a full sheet.
 data Attempt { rank: Int, shapes: List<Shape>, position: Int, blockers: List<Int>, checked: Int }
 
-// A label that can't go on until a more important one is decided.
-type Waiting = unbegun(rank: Int) | begun(Attempt)
-
 // `entries` go from the most important to the least.
 pub fn Contest.new(
   take entries: List<Entry>,
@@ -136,68 +131,61 @@ pub fn Contest.decide(edit self, rank: Int) {
 
   if @verdicts[rank] is not :undecided { return }
 
-  // Each label waits for the one after it. This isn't recursion, because a chain of conflicts can
-  // be as long as the map has labels.
-  var waiting: List<Waiting> = [:unbegun(rank)]
-
-  // A long chain's positions wouldn't fit in memory, so only its last few labels keep theirs. So
-  // that no label is begun more than twice, those that have restarted keep theirs too. Each of
-  // those saw `depth_kept` others decided meanwhile, so a square root keeps both kinds few.
-  depth_kept = max(least_depth_kept, @entries.size.isqrt() / 2)
-  var restarted = Set<Int>()
-  while waiting.pop() is some(popped) {
+  var chain = Chain(rank, @entries.size)
+  while chain.pop() is some(label) {
     invariant continues(self, old self)
-    invariant if waiting.is_empty() {
+    invariant if chain.waiting.is_empty() {
       @verdicts[rank] is not :undecided
     } else {
-      waiting[0].rank() == rank
+      chain.waiting[0].rank() == rank
     }
 
-    invariant every i, later in waiting {
-      every earlier in waiting[..i] { later.rank() < earlier.rank() }
+    invariant every i, later in chain.waiting {
+      every earlier in chain.waiting[..i] { later.rank() < earlier.rank() }
     }
 
-    invariant every held in waiting {
-      0 <= held.rank() <= rank and @verdicts[held.rank()] is :undecided
-    }
+    invariant every held in chain.waiting { can_go_on(self, held) }
 
-    invariant every held in waiting {
-      if held is :begun(attempt) { is_sound(self, attempt) }
-    }
-
-    invariant every held in waiting {
-      if held is :begun(attempt) {
-        @entries[attempt.rank].positions(@region) == :found(attempt.shapes)
-      }
-    }
-
-    far_back = waiting.size - depth_kept
-    if waiting.get(far_back) is some(:begun(held)) and restarted.add(held.rank) {
-      waiting[far_back] = :unbegun(held.rank)
-    }
-
-    var attempt = match take popped {
-      :begun(begun) => begun
-      :unbegun(next) => {
-        first = @first_name_of(next)
-        if first != next and @verdicts[first] is :undecided {
-          waiting.push(:unbegun(next))
-          waiting.push(:unbegun(first))
-          continue
-        }
-
-        @begin(next) else continue
-      }
-    }
-
-    if (@advance(edit attempt) else @conclude(attempt)) is some(rival) {
-      waiting.push(:begun(attempt))
-      waiting.push(:unbegun(rival))
-    }
+    if @work_on(label) is some(wait) { chain.push(wait) }
   }
 }
 
-// Returns the rank of the feature's first name, which has to be decided before its repeats.
+// Gives the label its verdict, or else says what it has to wait for.
+fn Contest.work_on(edit self, take label: Waiting) -> Wait? {
+  proved require can_go_on(self, label)
+  claim if result is some(wait) {
+    only_counts(self, old self)
+      and wait.label.rank() == (old label).rank()
+      and can_go_on(self, wait.label)
+      and 0 <= wait.rival < wait.label.rank()
+      and @verdicts[wait.rival] is :undecided
+  } else {
+    settles(self, old self, (old label).rank()) and keeps_findings_of(self, old self)
+  }
+
+  var attempt = match take label {
+    :begun(begun) => begun
+    :unbegun(rank) => {
+      if @first_name_to_wait_for(rank) is some(rival) {
+        return Wait { label: :unbegun(rank), rival }
+      }
+
+      try @begin(rank)
+    }
+  }
+
+  if @advance(edit attempt) is some(rival) { return Wait { label: :begun(attempt), rival } }
+  rival = try @conclude(attempt)
+  Wait { label: :begun(attempt), rival }
+}
+
+// Whether a sheet needs a repeat depends on the first name, so that has to be decided before it.
+fn Contest.first_name_to_wait_for(self, rank: Int) -> Int? {
+  first = @first_name_of(rank)
+  if first != rank and @verdicts[first] is :undecided { first } else { none }
+}
+
+// Returns the rank of the feature's first name.
 fn Contest.first_name_of(self, rank: Int) -> Int {
   claim 0 <= result <= rank
   claim if @entries[rank].sheet is not none { result == first_rank(@entries, rank) }

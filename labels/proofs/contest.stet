@@ -189,6 +189,16 @@ spec fn is_finished(contest: Contest, attempt: Attempt) -> Bool {
     and has_room(contest.limit, contest.verdicts, contest.reaches, attempt.rank, shape)
 }
 
+// The label is undecided, and any attempt that it has begun is sound and has its positions.
+spec fn can_go_on(contest: Contest, label: Waiting) -> Bool {
+  0 <= label.rank() < contest.entries.size
+    and contest.verdicts[label.rank()] is :undecided
+    and if label is :begun(attempt) {
+      is_sound(contest, attempt)
+        and contest.entries[attempt.rank].positions(contest.region) == :found(attempt.shapes)
+    }
+}
+
 spec fn Waiting.rank(self) -> Int {
   match self {
     :unbegun(rank) => rank
