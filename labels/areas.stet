@@ -52,11 +52,11 @@ pub fn Survey.new(take outline: Frozen<Outline>, text: Str, take font: Frozen<Fo
   Survey { outline, text, font, boxes }
 }
 
-// Returns what `positions` does for a sheet that the area is on, or nothing where that would fail.
-// It only looks at the shore near the sheet.
+// Returns what `positions` does for a sheet that the area is on, and fails when it does, though
+// maybe for another reason. It only looks at the shore near the sheet.
 pub fn Survey.positions(self, frame: Rect) -> List<Shape> {
   claim if succeeds {
-    every shape in result { shape.has_text_within(frame) }
+    not result.is_empty() and every shape in result { shape.has_text_within(frame) }
   }
 
   layouts = layouts_of(@text, @font)
@@ -69,6 +69,7 @@ pub fn Survey.positions(self, frame: Rect) -> List<Shape> {
   }
 
   shapes.retain(shape => frame.covers(shape.bounds))
+  if shapes.is_empty() { fail Misfit.area_too_small }
   shapes
 }
 

@@ -222,7 +222,8 @@ test "a survey gives a sheet the positions that it would have as the whole map" 
     }
 
     if outline.meets(frame) {
-      expect survey.positions(frame) == (positions(outline, "a bc", font, frame) catch _ { [] })
+      expect (survey.positions(frame) catch _ { [] })
+        == (positions(outline, "a bc", font, frame) catch _ { [] })
     }
   }
 }

@@ -28,7 +28,8 @@ type Trace =
   | road(line: Frozen<List<Point>>, outline: Frozen<Outline>)
   | area(Frozen<Outline>)
 
-// What the repeats of a large feature share, so that they needn't each go over all of it.
+// What the repeats of a large feature share, so that they needn't each go over all of it. Each
+// kind is made for one name, and then gives a sheet's positions, or fails if there are none.
 type Survey = road(Frozen<roads.Survey>) | area(Frozen<areas.Survey>)
 
 // Makes the feature's first name.
@@ -49,18 +50,21 @@ pub fn Entry.repeats_on(self, frames: [Rect]) -> List<Entry> {
       and identical(repeat.font, @font)
   }
 
-  survey = if frames.size > sheets_at_a_corner { @surveyed() } else { none }
+  // Text that can't be printed has no survey, and its repeats are never tried.
+  survey = if frames.size > sheets_at_a_corner {
+    @surveyed() catch _ { none }
+  } else {
+    none
+  }
+
   frames.map(frame => Entry { ..self, sheet: frame, survey })
 }
 
 fn Entry.surveyed(self) -> Survey? {
   match @trace {
     :point(_, _) => none
-    :road(line, outline) => :road(Frozen.of(roads.Survey(line, outline)))
-
-    // Text that can't be printed has no repeats.
-    :area(outline) =>
-      :area(Frozen.of(areas.Survey(outline, @feature.name(), @font) catch _ { return none }))
+    :road(line, outline) => :road(Frozen.of(roads.Survey(line, outline, @feature.name(), @font)))
+    :area(outline) => :area(Frozen.of(areas.Survey(outline, @feature.name(), @font)))
   }
 }
 
@@ -133,8 +137,7 @@ pub fn Entry.positions(self, region: Rect) -> Positions {
 
   if @sheet is some(frame) {
     if not region.covers(frame) { panic("a repeat's sheet isn't on the map") }
-    found = @shapes_on_sheet(frame) catch _ { [] }
-    return if found.is_empty() { :misfit(:no_room_on_sheet) } else { :found(found) }
+    return :found(@shapes_on_sheet(frame) catch _ { return :misfit(:no_room_on_sheet) })
   }
 
   shapes = @shapes(region) catch e {
@@ -150,11 +153,11 @@ pub fn Entry.positions(self, region: Rect) -> Positions {
 
 fn Entry.shapes_on_sheet(self, frame: Rect) -> List<Shape> {
   claim if succeeds {
-    every shape in result { shape.has_text_within(frame) }
+    not result.is_empty() and every shape in result { shape.has_text_within(frame) }
   }
 
   match @survey {
-    some(:road(survey)) => survey.positions(@feature.name(), @font, frame)
+    some(:road(survey)) => survey.positions(frame)
     some(:area(survey)) => survey.positions(frame)
     none => @shapes(frame)
   }

@@ -45,31 +45,41 @@ pub fn positions(road: [Point], text: Str, font: Font, region: Rect) -> List<Sha
 }
 
 // What's worked out once for a road that's named on many sheets.
-pub type Survey { road: Frozen<List<Point>>, outline: Frozen<Outline>, whole: List<Track> }
+pub type Survey {
+  road: Frozen<List<Point>>,
+  outline: Frozen<Outline>,
+  name: Name,
+  whole: List<Track>,
+  bend_reach: Int,  // No bend that's further than this from a sheet gives a place on it.
+}
 
-pub fn Survey.new(take road: Frozen<List<Point>>, take outline: Frozen<Outline>) -> Survey {
+pub fn Survey.new(
+  take road: Frozen<List<Point>>,
+  take outline: Frozen<Outline>,
+  text: Str,
+  font: Font,
+) -> Survey {
+  // A place that's tried for a bend starts within 1.5 widths and 4.5 heights of it.
+  bend_reach = 2 * font.measure(text) + 8 * font.height
   whole = tracks.within(road, outline.bounds)
-  Survey { road, outline, whole }
+  Survey { road, outline, name: Name(text, font), whole, bend_reach }
 }
 
 // Returns what `positions` does for a sheet, and fails when it does, though maybe for another
 // reason. It only sets letters near the sheet.
-pub fn Survey.positions(self, text: Str, font: Font, frame: Rect) -> List<Shape> {
+pub fn Survey.positions(self, frame: Rect) -> List<Shape> {
   claim if succeeds {
     not result.is_empty() and every shape in result { fits(shape, frame) }
   }
 
-  name = Name(text, font)
   (from, to) = @outline.range_near(frame) else fail Misfit.off_map
   stretches = tracks.within(@road[from..=to], frame)
   if stretches.is_empty() { fail Misfit.off_map }
 
-  var search = Search { name, region: frame }
+  var search = Search { name: @name, region: frame }
   search.make_passes([:spread, :near_bends], stretches)
   if search.blames_road() {
-    // A place that's tried for a bend starts within 1.5 widths and 4.5 heights of it.
-    near = frame.grown(2 * font.measure(text) + 8 * font.height)
-    search = Search { name, region: frame, bends_in: near }
+    search = Search { name: @name, region: frame, bends_in: frame.grown(@bend_reach) }
     search.make_passes([:spread, :near_bends], @whole)
   }
 

@@ -183,8 +183,8 @@ test "a repeat has a place on such a straight, and one beyond the map isn't wind
   letter_count = rng.between(20, 200)
   TightFit { text, font, road, straights } = tight_fit(edit rng, letter_count, 1)
   frame = Rect.around(straights[0]).grown(rng.between(1, 100) * font.height)
-  survey = Survey(Frozen.of(copy road), Frozen.of(Outline.along(road)))
-  expect survey.positions(text, font, frame) == positions(road, text, font, frame)
+  survey = Survey(Frozen.of(copy road), Frozen.of(Outline.along(road)), text, font)
+  expect survey.positions(frame) == positions(road, text, font, frame)
 
   far_end = road.first_where(it => not frame.covers(Rect.at(it))) else panic("the road is longer")
   expect positions(road, text, font, Rect.at(far_end).grown(font.height)) fails Misfit.off_map
@@ -382,9 +382,9 @@ test "the smallest letters are in reach, in any direction" {
 }
 
 fn check_survey(road: [Point], font: Font, frames: [Rect]) {
-  survey = Survey(Frozen.of(copy road), Frozen.of(Outline.along(road)))
+  survey = Survey(Frozen.of(copy road), Frozen.of(Outline.along(road)), "A 12", font)
   for frame in frames {
-    expect (survey.positions("A 12", font, frame) catch _ { [] })
+    expect (survey.positions(frame) catch _ { [] })
       == (positions(road, "A 12", font, frame) catch _ { [] })
   }
 }
