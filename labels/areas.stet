@@ -16,6 +16,21 @@ const enough_rows = 8
 
 data TextLine { text: Str, width: Int }
 
+// The part of an area that's in a region.
+data Patch {
+  region: Rect,
+
+  // Room is measured to this. It only has to be right inside the region, so it may be cut to that.
+  shore: read Outline,
+
+  // Rows are chosen by this, as a corner that's beside the region counts too.
+  whole: read Outline,
+}
+
+fn Patch.new(outline: Outline, region: Rect) -> Patch {
+  Patch { region, shore: outline, whole: outline }
+}
+
 // Returns the positions that are wholly inside both the area and the map, the roomiest first.
 pub fn positions(outline: Outline, text: Str, font: Font, region: Rect) -> List<Shape> {
   claim if succeeds {
@@ -26,9 +41,9 @@ pub fn positions(outline: Outline, text: Str, font: Font, region: Rect) -> List<
   if not outline.meets(region) { fail Misfit.off_map }
 
   // The map's edge may be to blame, so the area is only too small if no part of it has room.
-  var shapes = positions_in(outline, outline, layouts, font, region)
+  var shapes = Patch(outline, region).positions(layouts, font)
   if shapes.is_empty() and not region.covers(outline.bounds) {
-    shapes = positions_in(outline, outline, layouts, font, outline.bounds)
+    shapes = Patch(outline, outline.bounds).positions(layouts, font)
   }
 
   if shapes.is_empty() { fail Misfit.area_too_small }
@@ -47,8 +62,8 @@ pub type Survey {
 }
 
 pub fn Survey.new(take outline: Frozen<Outline>, text: Str, take font: Frozen<Font>) -> Survey {
-  boxes = layouts_of(text, font)
-    .map(lines => boxes_in(outline, outline, lines, font.height, outline.bounds))
+  boxes =
+    layouts_of(text, font).map(lines => Patch(outline, outline.bounds).boxes(lines, font.height))
   Survey { outline, text, font, boxes }
 }
 
@@ -60,11 +75,13 @@ pub fn Survey.positions(self, frame: Rect) -> List<Shape> {
   }
 
   layouts = layouts_of(@text, @font)
-  var shapes = positions_in(@outline, @outline.cut_to(frame), layouts, @font, frame)
+  shore = @outline.cut_to(frame)
+  var shapes = Patch { region: frame, shore, whole: @outline }.positions(layouts, @font)
   if shapes.is_empty() {
+    everywhere = Patch(@outline, @outline.bounds)
     for i, lines in layouts {
       boxes = @boxes[i].filter(box => frame.covers(box))
-      shapes.append(roomiest_first(boxes, @outline, lines, @font.height, @outline.bounds))
+      shapes.append(everywhere.roomiest_first(boxes, lines, @font.height))
     }
   }
 
@@ -73,19 +90,9 @@ pub fn Survey.positions(self, frame: Rect) -> List<Shape> {
   shapes
 }
 
-// Returns the positions of each layout in turn. `near` is the outline, or the outline cut to the
-// region.
-fn positions_in(
-  outline: Outline,
-  near: Outline,
-  layouts: [List<TextLine>],
-  font: Font,
-  region: Rect,
-) -> List<Shape> {
-  layouts.flat_map(lines => {
-    boxes = boxes_in(outline, near, lines, font.height, region)
-    roomiest_first(boxes, near, lines, font.height, region)
-  })
+// Returns the positions of each layout in turn.
+fn Patch.positions(self, layouts: [List<TextLine>], font: Font) -> List<Shape> {
+  layouts.flat_map(lines => @roomiest_first(@boxes(lines, font.height), lines, font.height))
 }
 
 // Returns the text on one line, and then on two if it can be broken.
@@ -118,39 +125,27 @@ fn wrapped(text: Str, font: Font) -> [TextLine; 2]? {
 fn widest(lines: [TextLine]) -> Int { lines.map(line => line.width).max() else panic("no lines") }
 
 // Returns the places where these lines fit, one above the other.
-fn boxes_in(
-  outline: Outline,
-  near: Outline,
-  lines: [TextLine],
-  line_height: Int,
-  region: Rect,
-) -> List<Rect> {
+fn Patch.boxes(self, lines: [TextLine], line_height: Int) -> List<Rect> {
   (width, height) = (widest(lines), lines.size * line_height)
-  visible = outline.bounds.cut_to(region)
+  visible = @whole.bounds.cut_to(@region)
   fine_step = line_height.ceil_div(4)
   row_step = max(fine_step, visible.height() / rows_per_area)
   rows = outward(visible.top, visible.bottom - height, row_step)
-  var boxes = boxes_on(rows, near, width, height, visible)
+  var boxes = boxes_on(rows, @shore, width, height, visible)
 
   // Rows that are far apart can miss most of the room, as in a small lake with a long outlet.
   if row_step > fine_step and Set.of(boxes.map(box => box.top)).size < enough_rows {
-    worth_trying = rows_worth_trying(outline, height, fine_step, visible)
-    closer = rows_with_room(worth_trying, near, width, height, visible)
-    boxes.append(boxes_on(closer, near, width, height, visible))
+    worth_trying = rows_worth_trying(@whole, height, fine_step, visible)
+    closer = rows_with_room(worth_trying, @shore, width, height, visible)
+    boxes.append(boxes_on(closer, @shore, width, height, visible))
   }
 
   boxes
 }
 
-fn roomiest_first(
-  boxes: [Rect],
-  outline: Outline,
-  lines: [TextLine],
-  line_height: Int,
-  region: Rect,
-) -> List<Shape> {
+fn Patch.roomiest_first(self, boxes: [Rect], lines: [TextLine], line_height: Int) -> List<Shape> {
   // The sort is stable, so of those that are equally roomy the most central comes first.
-  var ranked = boxes.map(box => (room_around(box, outline, region), box))
+  var ranked = boxes.map(box => (room_around(box, @shore, @region), box))
   ranked.sort_by(((room, _)) => -room)
   ranked.map(((_, box)) => stacked(lines, line_height, box))
 }
