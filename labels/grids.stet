@@ -9,6 +9,35 @@ pub data Grid { columns: Extent, rows: Extent, sheet_width: Extent, sheet_height
   where columns <= max_coordinate / sheet_width and rows <= max_coordinate / sheet_height,
     "the map is over 1,000,000,000,000 units across"
 
+// A rectangle of whole sheets. Its sides are counted in sheets from the map's top left corner,
+// while those of a frame, which is a Rect, are in the map's units.
+internal data Block { left: Int, top: Int, right: Int, bottom: Int }
+
+internal type Halves = side_by_side | stacked
+
+internal fn Block.columns(self) -> Int { @right - @left }
+internal fn Block.rows(self) -> Int { @bottom - @top }
+internal fn Block.is_one_sheet(self) -> Bool { @columns() == 1 and @rows() == 1 }
+
+// The left or upper half comes first.
+internal fn Block.split(self, halves: Halves) -> (Block, Block) {
+  match halves {
+    :side_by_side => {
+      middle = @left + @columns() / 2
+      (Block { ..self, right: middle }, Block { ..self, left: middle })
+    }
+    :stacked => {
+      middle = @top + @rows() / 2
+      (Block { ..self, bottom: middle }, Block { ..self, top: middle })
+    }
+  }
+}
+
+// The block has at least one sheet, and no sheet that the grid doesn't.
+internal spec fn Grid.has_block(self, block: Block) -> Bool {
+  0 <= block.left < block.right <= @columns and 0 <= block.top < block.bottom <= @rows
+}
+
 // The rectangle's sides are these many sheets from the map's top left corner.
 internal spec fn Grid.is_block(
   self,
@@ -25,23 +54,20 @@ internal spec fn Grid.is_block(
 }
 
 // The frame is that of one of the block's sheets.
-internal spec fn Grid.has_sheet(self, block: Rect, frame: Rect) -> Bool {
+internal spec fn Grid.has_sheet(self, block: Block, frame: Rect) -> Bool {
   any column in block.left..block.right {
     any row in block.top..block.bottom { @is_block(frame, column, row, column + 1, row + 1) }
   }
 }
 
-// Returns the block of all the sheets.
-internal fn Grid.all_sheets(self) -> Rect {
-  Rect { left: 0, top: 0, right: @columns, bottom: @rows }
+internal fn Grid.all_sheets(self) -> Block {
+  Block { left: 0, top: 0, right: @columns, bottom: @rows }
 }
 
-pub fn Grid.region(self) -> Rect {
-  Rect { left: 0, top: 0, right: @columns * @sheet_width, bottom: @rows * @sheet_height }
-}
+pub fn Grid.region(self) -> Rect { @frame_around(@all_sheets()) }
 
-// Returns the part of the map that a block shows, whose sides are measured in sheets.
-internal fn Grid.frame_around(self, block: Rect) -> Rect {
+// Returns the part of the map that a block shows.
+internal fn Grid.frame_around(self, block: Block) -> Rect {
   claim @is_block(result, block.left, block.top, block.right, block.bottom)
   claim every frame: Rect {
     if @has_sheet(block, frame) { result.covers(frame) }
@@ -58,12 +84,7 @@ internal fn Grid.frame_around(self, block: Rect) -> Rect {
 // Returns the part of the map that a sheet shows, or none if there's no such sheet.
 pub fn Grid.frame(self, column: Int, row: Int) -> Rect? {
   if not (1 <= column <= @columns and 1 <= row <= @rows) { return none }
-  Rect {
-    left: (column - 1) * @sheet_width,
-    top: (row - 1) * @sheet_height,
-    right: column * @sheet_width,
-    bottom: row * @sheet_height,
-  }
+  @frame_around(Block { left: column - 1, top: row - 1, right: column, bottom: row })
 }
 
 test "sheets are counted from 1, and tile the map" {
@@ -71,4 +92,10 @@ test "sheets are counted from 1, and tile the map" {
   expect grid.region() == Rect { left: 0, top: 0, right: 300, bottom: 100 }
   expect grid.frame(3, 2) == Rect { left: 200, top: 50, right: 300, bottom: 100 }
   expect grid.frame(each(0, 4), 1) is none and grid.frame(1, each(0, 3)) is none
+}
+
+test "a block splits into halves, and the second has any odd sheet" {
+  block = Block { left: 2, top: 1, right: 5, bottom: 5 }
+  expect block.split(:side_by_side) == (Block { ..block, right: 3 }, Block { ..block, left: 3 })
+  expect block.split(:stacked) == (Block { ..block, bottom: 3 }, Block { ..block, top: 3 })
 }

@@ -6,7 +6,7 @@ part proofs/limits
 
 import ./contest { Verdict, extends }
 import ./geometry { Rect, are_near }
-import ./grids { Grid }
+import ./grids { Block, Grid }
 import ./shapes { Shape }
 import ./space_index { SpaceIndex, are_rising }
 
@@ -49,11 +49,11 @@ pub fn Question.room(self, edit tallies: Map<Rect, Tally>) -> Room {
   @room_in(@limit.grid.all_sheets(), edit tallies)
 }
 
-// The block is measured in sheets. A label can cover far too many to ask about each, so it's
-// halved, and a small block is passed over if all its sheets together don't reach the limit.
-fn Question.room_in(self, block: Rect, edit tallies: Map<Rect, Tally>) -> Room {
+// A label can cover far too many sheets to ask about each, so the block is halved, and a small one
+// is passed over if all its sheets together don't reach the limit.
+fn Question.room_in(self, block: Block, edit tallies: Map<Rect, Tally>) -> Room {
   proved require @is_well_put() and @can_trust(tallies)
-  proved require has_area(block) and @limit.grid.all_sheets().covers(block)
+  proved require @limit.grid.has_block(block)
   claim @can_trust(tallies)
   claim match result {
     :enough => every sheet: Rect {
@@ -85,22 +85,15 @@ fn Question.room_in(self, block: Rect, edit tallies: Map<Rect, Tally>) -> Room {
   if not bounds.meets(frame) { return :enough }
 
   // A side that's one sheet long can't be halved.
-  across = if block.width() > 1 { frame.width() } else { 0 }
-  down = if block.height() > 1 { frame.height() } else { 0 }
+  across = if block.columns() > 1 { frame.width() } else { 0 }
+  down = if block.rows() > 1 { frame.height() } else { 0 }
   if max(across, down) <= max(bounds.width(), bounds.height()) {
     if not @shape.touches(frame) { return :enough }
     room = @count_in(frame, edit tallies)
-    if room is not :full or (block.width() == 1 and block.height() == 1) { return room }
+    if room is not :full or block.is_one_sheet() { return room }
   }
 
-  (first, second) = if across >= down {
-    middle = block.left + block.width() / 2
-    (Rect { ..block, right: middle }, Rect { ..block, left: middle })
-  } else {
-    middle = block.top + block.height() / 2
-    (Rect { ..block, bottom: middle }, Rect { ..block, top: middle })
-  }
-
+  (first, second) = block.split(if across >= down { :side_by_side } else { :stacked })
   room = @room_in(first, edit tallies)
   if room is :enough { @room_in(second, edit tallies) } else { room }
 }

@@ -3,7 +3,7 @@ import ./atlases
 import ./entries { Entry }
 import ./features { site_shows_in_larger }
 import ./geometry { Rect }
-import ./grids { Grid }
+import ./grids { Block, Grid }
 
 // Higher priorities come first. Of equal ones, first names go by id, and then repeats go by id, row
 // and column. An id belongs to one feature, and every name of it but the earliest is a repeat.
@@ -95,9 +95,9 @@ fn comes_before(a: Entry, b: Entry) -> Bool {
   }
 }
 
-// Adds the frame of each sheet in the block that the feature is on. The block is measured in
-// sheets, and it's halved so that a long road doesn't ask about every sheet within its bounds.
-fn add_frames(entry: Entry, grid: Grid, block: Rect, edit frames: List<Rect>) {
+// Adds the frame of each sheet in the block that the feature is on. The block is halved, so
+// that a long road doesn't ask about every sheet within its bounds.
+fn add_frames(entry: Entry, grid: Grid, block: Block, edit frames: List<Rect>) {
   claim every frame in old frames { frames.has(frame) }
   claim every sheet: Rect {
     if grid.has_sheet(block, sheet) and entry.feature.site.shows_in(sheet) { frames.has(sheet) }
@@ -113,15 +113,10 @@ fn add_frames(entry: Entry, grid: Grid, block: Rect, edit frames: List<Rect>) {
   }
 
   if not entry.lies_on(frame) { return }
-  if block.width() == 1 and block.height() == 1 { return frames.push(frame) }
+  if block.is_one_sheet() { return frames.push(frame) }
 
-  if block.width() >= block.height() {
-    middle = block.left + block.width() / 2
-    add_frames(entry, grid, Rect { ..block, right: middle }, edit frames)
-    add_frames(entry, grid, Rect { ..block, left: middle }, edit frames)
-  } else {
-    middle = block.top + block.height() / 2
-    add_frames(entry, grid, Rect { ..block, bottom: middle }, edit frames)
-    add_frames(entry, grid, Rect { ..block, top: middle }, edit frames)
-  }
+  (first, second) =
+    block.split(if block.columns() >= block.rows() { :side_by_side } else { :stacked })
+  add_frames(entry, grid, first, edit frames)
+  add_frames(entry, grid, second, edit frames)
 }
