@@ -1,9 +1,10 @@
-// What the user gives, and the order of importance that follows from it.
+// What the user gives, and the ranked first names that follow from it.
 import ./entries { Entry }
 import ./features { Feature }
 import ./fonts { Font, Length }
 import ./grids { Grid }
 import ./limits { MaxLabels }
+import ./standings { Standing }
 
 const max_sheets_with_repeats = 100_000
 
@@ -48,11 +49,6 @@ fn check_repeat(feature: Feature, grid: Grid) fails AtlasError {
   if grid.columns > max_sheets_with_repeats / grid.rows {
     fail :too_many_sheets_to_repeat(feature.id)
   }
-}
-
-// Ids break ties, and are unique, so the order in which features were listed doesn't matter.
-pub fn outranks(a: Feature, b: Feature) -> Bool {
-  a.priority > b.priority or (a.priority == b.priority and a.id < b.id)
 }
 
 // Higher priorities come first, and equal ones go by id. No id is repeated. They're all first
@@ -121,7 +117,9 @@ pub fn ranked_entries(atlas: Atlas) -> List<Entry> fails AtlasError {
     entries.push(Entry(copy feature, font))
   }
 
-  entries.sort_with((a, b) => outranks(a.feature, b.feature))
+  entries.sort_with(
+    (a, b) => Standing.of_first_name(a.feature).outranks(Standing.of_first_name(b.feature))
+  )
   entries
 }
 
@@ -157,5 +155,5 @@ pub proof fn ranking_is_unique(a: [Entry], b: [Entry]) {
 
   claim identical(a, b)
 
-  same_members_sorted(a, b, (x, y) => outranks(x.feature, y.feature))
+  same_members_sorted(a, b, (x, y) => x.standing().outranks(y.standing()))
 }

@@ -7,6 +7,7 @@ import ./outlines { Outline, has_edge }
 import ./points
 import ./roads
 import ./shapes { Misfit, Shape }
+import ./standings { Standing }
 
 // A small feature is on at most this many sheets, and there may be too many of those to survey
 // each.
@@ -74,6 +75,10 @@ pub fn Entry.priority(self) -> Int {
   } else {
     @feature.priority
   }
+}
+
+pub fn Entry.standing(self) -> Standing {
+  Standing { priority: @priority(), id: @feature.id, sheet: @sheet }
 }
 
 // They're two names of a feature that repeats.

@@ -80,19 +80,8 @@ pub fn with_repeats(take firsts: List<Entry>, grid: Grid) -> List<Entry> {
 
   if repeats.is_empty() { return firsts }
   firsts.append(repeats)
-  firsts.sort_with((a, b) => comes_before(a, b))
+  firsts.sort_with((a, b) => a.standing().outranks(b.standing()))
   firsts
-}
-
-fn comes_before(a: Entry, b: Entry) -> Bool {
-  if a.priority() != b.priority() { return a.priority() > b.priority() }
-  match (a.sheet, b.sheet) {
-    (none, none) => a.feature.id < b.feature.id
-    (none, some(_)) => true
-    (some(_), none) => false
-    (some(mine), some(theirs)) =>
-      (a.feature.id[..], mine.top, mine.left) < (b.feature.id[..], theirs.top, theirs.left)
-  }
 }
 
 // Adds the frame of each sheet in the block that the feature is on. The block is halved, so
