@@ -154,11 +154,7 @@ pub fn Contest.decide(edit self, rank: Int) {
 fn Contest.work_on(edit self, take label: Waiting) -> Wait? {
   proved require can_go_on(self, label)
   claim if result is some(wait) {
-    only_counts(self, old self)
-      and wait.label.rank() == (old label).rank()
-      and can_go_on(self, wait.label)
-      and 0 <= wait.rival < wait.label.rank()
-      and @verdicts[wait.rival] is :undecided
+    only_counts(self, old self) and is_true_wait(self, wait, (old label).rank())
   } else {
     settles(self, old self, (old label).rank()) and keeps_findings_of(self, old self)
   }
@@ -175,8 +171,7 @@ fn Contest.work_on(edit self, take label: Waiting) -> Wait? {
   }
 
   if @advance(edit attempt) is some(rival) { return Wait { label: :begun(attempt), rival } }
-  rival = try @conclude(attempt)
-  Wait { label: :begun(attempt), rival }
+  @conclude(attempt)
 }
 
 // Whether a sheet needs a repeat depends on the first name, so that has to be decided before it.
@@ -286,30 +281,30 @@ fn Contest.next_rival(self, rank: Int, rect: Rect, from: Int) -> Int? {
   if nearest < rank { nearest } else { none }
 }
 
-// Records the verdict on an attempt that has gone as far as it can. A blocked label may first have
-// to wait for one of its feature's own names, and then this returns that one's rank.
-fn Contest.conclude(edit self, attempt: Attempt) -> Int? {
-  proved require is_sound(self, attempt) and is_finished(self, attempt)
-  proved require @entries[attempt.rank].positions(@region) == :found(attempt.shapes)
-  claim if result is some(rival) {
-    identical(self, old self) and 0 <= rival < attempt.rank and @verdicts[rival] is :undecided
+// Records the verdict on an attempt that has gone as far as it can, unless it's blocked and has to
+// wait to know whether one of its feature's own names is in its way too.
+fn Contest.conclude(edit self, take attempt: Attempt) -> Wait? {
+  proved require can_go_on(self, :begun(attempt)) and is_finished(self, attempt)
+  claim if result is some(wait) {
+    identical(self, old self) and is_true_wait(self, wait, (old attempt).rank)
   } else {
-    settles(self, old self, attempt.rank) and keeps_findings_of(self, old self)
+    settles(self, old self, (old attempt).rank) and keeps_findings_of(self, old self)
   }
 
-  Attempt { rank, shapes, position, blockers, .. } = attempt
-  verdict: Verdict = if shapes.get(position) is some(shape) {
-    :placed(shape, position)
-  } else if blockers.size < shapes.size {
-    :sheet_full
-  } else if @own_name_in_the_way(rank, shapes) is some(own) {
-    if @verdicts[own] is :undecided { return own }
-    :blocked(blockers + [own])
+  rank = attempt.rank
+  if attempt.shapes.get(attempt.position) is some(shape) {
+    @record(rank, :placed(shape, attempt.position))
+  } else if attempt.blockers.size < attempt.shapes.size {
+    @record(rank, :sheet_full)
   } else {
-    :blocked(blockers)
+    if @own_name_in_the_way(rank, attempt.shapes) is some(own) {
+      if @verdicts[own] is :undecided { return Wait { label: :begun(attempt), rival: own } }
+      attempt.blockers.push(own)
+    }
+
+    @record(rank, :blocked(attempt.blockers))
   }
 
-  @record(rank, verdict)
   none
 }
 

@@ -110,17 +110,20 @@ type Search {
 
 // Says when each pass is made, from what the earlier ones found.
 fn Search.needs(self, pass: Pass, stretches: [Track]) -> Bool {
-  few_fit = @candidates.count(candidate => candidate.pass is :spread) < enough_places
   match pass {
     :spread => true
 
     // Places that are far apart can miss what straights there are, as on a long mountain road.
-    :near_bends => few_fit and spread_step(stretches, @name) > close_step(@name)
+    :near_bends => spread_step(stretches, @name) > close_step(@name) and @few_spread_fit()
 
     // Even the closer places can step over a long name's straight. A shorter name is tried on each
     // one, but maybe so near a bend that it doesn't fit.
-    :on_straights => @candidates.is_empty() or (few_fit and is_long(@name))
+    :on_straights => @candidates.is_empty() or (is_long(@name) and @few_spread_fit())
   }
+}
+
+fn Search.few_spread_fit(self) -> Bool {
+  @candidates.count(candidate => candidate.pass is :spread) < enough_places
 }
 
 // Makes those of the passes that are needed.

@@ -199,6 +199,14 @@ spec fn can_go_on(contest: Contest, label: Waiting) -> Bool {
     }
 }
 
+// The label of this rank can go on later, and its rival is more important and undecided.
+spec fn is_true_wait(contest: Contest, wait: Wait, rank: Int) -> Bool {
+  wait.label.rank() == rank
+    and can_go_on(contest, wait.label)
+    and 0 <= wait.rival < rank
+    and contest.verdicts[wait.rival] is :undecided
+}
+
 spec fn Waiting.rank(self) -> Int {
   match self {
     :unbegun(rank) => rank
