@@ -51,7 +51,7 @@ pub fn Entry.repeats_on(self, frames: [Rect]) -> List<Entry> {
       and identical(repeat.font, @font)
   }
 
-  // Text that can't be printed has no survey, and its repeats are never tried.
+  // Text that can't be printed needs no survey, as its repeats are never tried.
   survey = if frames.size > sheets_at_a_corner {
     @surveyed() catch _ { none }
   } else {

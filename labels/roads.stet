@@ -48,21 +48,19 @@ pub fn positions(road: [Point], text: Str, font: Font, region: Rect) -> List<Sha
 pub type Survey {
   road: Frozen<List<Point>>,
   outline: Frozen<Outline>,
-  name: Name,
+  text: Text,
+  font: Frozen<Font>,
   whole: List<Track>,
-  bend_reach: Int,  // No bend that's further than this from a sheet gives a place on it.
 }
 
 pub fn Survey.new(
   take road: Frozen<List<Point>>,
   take outline: Frozen<Outline>,
   text: Str,
-  font: Font,
+  take font: Frozen<Font>,
 ) -> Survey {
-  // A place that's tried for a bend starts within 1.5 widths and 4.5 heights of it.
-  bend_reach = 2 * font.measure(text) + 8 * font.height
   whole = tracks.within(road, outline.bounds)
-  Survey { road, outline, name: Name(text, font), whole, bend_reach }
+  Survey { road, outline, text, font, whole }
 }
 
 // Returns what `positions` does for a sheet, and fails when it does, though maybe for another
@@ -72,14 +70,17 @@ pub fn Survey.positions(self, frame: Rect) -> List<Shape> {
     not result.is_empty() and every shape in result { fits(shape, frame) }
   }
 
+  name = Name(@text, @font)
   (from, to) = @outline.range_near(frame) else fail Misfit.off_map
   stretches = tracks.within(@road[from..=to], frame)
   if stretches.is_empty() { fail Misfit.off_map }
 
-  var search = Search { name: @name, region: frame }
+  var search = Search { name, region: frame }
   search.make_passes([:spread, :near_bends], stretches)
   if search.blames_road() {
-    search = Search { name: @name, region: frame, bends_in: frame.grown(@bend_reach) }
+    // A place that's tried for a bend starts within 1.5 widths and 4.5 heights of it.
+    near = frame.grown(2 * @font.measure(@text) + 8 * @font.height)
+    search = Search { name, region: frame, bends_in: near }
     search.make_passes([:spread, :near_bends], @whole)
   }
 

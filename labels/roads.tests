@@ -183,7 +183,7 @@ test "a repeat has a place on such a straight, and one beyond the map isn't wind
   letter_count = rng.between(20, 200)
   TightFit { text, font, road, straights } = tight_fit(edit rng, letter_count, 1)
   frame = Rect.around(straights[0]).grown(rng.between(1, 100) * font.height)
-  survey = Survey(Frozen.of(copy road), Frozen.of(Outline.along(road)), text, font)
+  survey = Survey(Frozen.of(copy road), Frozen.of(Outline.along(road)), text, Frozen.of(font))
   expect survey.positions(frame) == positions(road, text, font, frame)
 
   far_end = road.first_where(it => not frame.covers(Rect.at(it))) else panic("the road is longer")
@@ -382,7 +382,7 @@ test "the smallest letters are in reach, in any direction" {
 }
 
 fn check_survey(road: [Point], font: Font, frames: [Rect]) {
-  survey = Survey(Frozen.of(copy road), Frozen.of(Outline.along(road)), "A 12", font)
+  survey = Survey(Frozen.of(copy road), Frozen.of(Outline.along(road)), "A 12", Frozen.of(font))
   for frame in frames {
     expect (survey.positions(frame) catch _ { [] })
       == (positions(road, "A 12", font, frame) catch _ { [] })
