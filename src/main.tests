@@ -5,6 +5,8 @@ import ./sample_files { County, Feature, Font, box, lake, road, town }
 
 const two_sheets: Str = embed "../test/two_sheets.json"
 const four_sheets: Str = embed "../test/four_sheets.json"
+const readme: Str = embed "../README.md"
+const readme_map: Str = embed "../demo/ely.json"
 
 fn with_tool(scene: fn()) {
   scenarios.run(main, autostart: false, files: [("map.json", two_sheets)], scene)
@@ -116,6 +118,14 @@ test "place prints the sheets that are named, or all of them" with scenarios {
     expect run_command("place map.json 2,1 1,1")
       == CommandResult { stdout: second_sheet + first_sheet }
     expect run_command("place - 2,1", input: two_sheets) == CommandResult { stdout: second_sheet }
+  })
+}
+
+test "the README shows its example's file, and all that place prints for it" with scenarios {
+  with_tool(() => {
+    for shown in [readme_map, run_command("place -", input: readme_map).stdout] {
+      expect readme.contains("```json\n{shown}```")
+    }
   })
 }
 
